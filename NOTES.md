@@ -1,0 +1,19 @@
+# Notes
+
+## Open questions about the spec
+- **Is a movement the path traveled, or the distance from where the item was at the last build?**
+  It's taken as the distance, since that alone decides whether a list is still right.
+- **Does a demand lapse if the items move back?** The spec says "once", so it stands until a build
+  is recorded.
+- **What about removing an item?** The spec only names adding one. A removal demands a rebuild too,
+  since the list may name an item that's gone.
+
+## Rules that must always hold
+1. I'm told to rebuild once the two largest movements together exceed the margin, so a list that
+   I'm told to keep never misses a nearby pair.
+2. I'm told to rebuild whenever an item is added.
+3. I'm never told to rebuild without a reason.
+4. My margin changes only when I rebuild.
+5. My margin, and any margin that I'm advised to use, is within my bounds.
+6. Each step that I record is charged to exactly one build.
+7. The advised margin settles near the cheapest one, even if my timings are noisy.
