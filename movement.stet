@@ -1,0 +1,117 @@
+// Measures how far items have moved since a list was built.
+
+import vectors { Vec3 }
+
+must only panic explicitly
+
+pub type Position = Vec3<F64>
+
+// Returns the sum of the two largest movements, which is the most that any two items can have
+// closed on each other. With only one item, it's that item's movement.
+pub fn two_largest(before: [Position], now: [Position]) -> F64 {
+  require before.size == now.size
+
+  claim result >= 0.0
+  claim every margin: F64 {
+    if margin >= 0.0 { (result > margin) == exceeds(before, now, margin) }
+  }
+
+  // Both are squared, so that the loop takes no roots.
+  var largest = 0.0, second = 0.0
+  spec var largest_at = -1
+  spec var second_at = -1
+  for at in 0..now.size {
+    invariant 0.0 <= second <= largest
+    invariant -1 <= largest_at < at and -1 <= second_at < at
+    invariant second_at == -1 or (second_at != largest_at and largest_at != -1)
+    invariant largest
+      == if largest_at < 0 { 0.0 } else { square(before[largest_at], now[largest_at]) }
+    invariant second == if second_at < 0 { 0.0 } else { square(before[second_at], now[second_at]) }
+    invariant every i in 0..at { i == largest_at or square(before[i], now[i]) <= second }
+
+    squared = distance_squared(before[at], now[at])
+    if squared <= second { continue }
+    if squared > largest {
+      (largest, second) = (squared, largest)
+      spec second_at = largest_at
+      spec largest_at = at
+    } else {
+      second = squared
+      spec second_at = at
+    }
+  }
+
+  prove every i in 0..now.size {
+    distance(before[i], now[i]) <= largest.sqrt() + second.sqrt()
+  } by {
+    roots_add_up(square(before[i], now[i]), 0.0, largest, second)
+  }
+
+  prove every i in 0..now.size {
+    every j in 0..now.size {
+      i == j
+        or distance(before[i], now[i]) + distance(before[j], now[j])
+          <= largest.sqrt() + second.sqrt()
+    }
+  } by {
+    roots_add_up(square(before[i], now[i]), square(before[j], now[j]), largest, second)
+  }
+
+  largest.sqrt() + second.sqrt()
+}
+
+// A distance that can't be measured counts as infinite, so that it's never taken for a short one.
+fn distance_squared(a: Position, b: Position) -> F64 {
+  claim result == square(a, b) and result >= 0.0
+
+  squared = (b - a).length_squared()
+  if squared.is_nan() { F64.infinity() } else { squared }
+}
+
+// Whether some item, or some two items together, have moved farther than the margin.
+pub spec fn exceeds(before: [Position], now: [Position], margin: F64) -> Bool {
+  before.size == now.size and any i in 0..now.size {
+    distance(before[i], now[i]) > margin or any j in 0..now.size {
+      i != j and distance(before[i], now[i]) + distance(before[j], now[j]) > margin
+    }
+  }
+}
+
+spec fn distance(a: Position, b: Position) -> F64 { square(a, b).sqrt() }
+
+spec fn square(a: Position, b: Position) -> F64 {
+  opaque
+
+  claim result >= 0.0
+
+  (x, y, z) = (b.x - a.x, b.y - a.y, b.z - a.z)
+  sum = x * x + y * y + z * z
+  if sum.is_nan() { F64.infinity() } else { sum }
+}
+
+// Rounding never puts two sums of roots in the wrong order.
+proof fn roots_add_up(a: F64, b: F64, largest: F64, second: F64) {
+  require a >= 0.0, b >= 0.0, 0.0 <= second <= largest
+
+  claim if a <= largest { a.sqrt() <= largest.sqrt() + second.sqrt() }
+  claim if (a <= largest and b <= second) or (b <= largest and a <= second) {
+    a.sqrt() + b.sqrt() <= largest.sqrt() + second.sqrt()
+  }
+
+  if a <= largest and b <= second {
+    sums_in_order(a.sqrt(), b.sqrt(), largest.sqrt(), second.sqrt())
+  }
+
+  if b <= largest and a <= second {
+    sums_in_order(b.sqrt(), a.sqrt(), largest.sqrt(), second.sqrt())
+  }
+}
+
+proof fn sums_in_order(a: F64, b: F64, c: F64, d: F64) {
+  require 0.0 <= a <= c, 0.0 <= b <= d
+
+  claim a + b <= c + d and b + a <= c + d
+
+  prove a + b <= c + b
+  prove c + b <= c + d
+}

@@ -1,0 +1,34 @@
+import vectors { vec3 }
+
+fn from_origin(now: [Position]) -> F64 { two_largest(List.filled(now.size, Vec3.zero()), now) }
+
+test "the two largest movements are added, wherever they are in the list" {
+  var now: List<Position> = [vec3(3.0, 4.0, 0.0), vec3(1.0, 0.0, 0.0), vec3(0.0, 0.0, -2.0)]
+  now.swap(each(0..3), each(0..3))
+  expect from_origin(now) == 7.0
+}
+
+test "two equal movements both count" {
+  expect from_origin([vec3(2.0, 0.0, 0.0), vec3(0.0, -2.0, 0.0)]) == 4.0
+}
+
+test "fewer than two items" {
+  expect from_origin([]) == 0.0
+  expect from_origin([vec3(1.0, 2.0, 2.0)]) == 3.0
+}
+
+test "a movement that can't be measured is infinite" {
+  far = vec3(0.0, each(F64.nan(), F64.infinity(), F64.max_value()), 0.0)
+  expect from_origin([vec3(1.0, 0.0, 0.0), far, vec3(2.0, 0.0, 0.0)]) == F64.infinity()
+}
+
+type GridPoint = (i8, i8, i8)
+
+fn position(point: GridPoint) -> Position { vec3(F64(point.0), F64(point.1), F64(point.2)) }
+
+test "it agrees with sorting all the movements" (moves: List<(GridPoint, GridPoint)>) {
+  before = moves.map(move => position(move.0))
+  now = moves.map(move => position(move.1))
+  lengths = moves.map(move => (position(move.1) - position(move.0)).length()).sorted()
+  expect two_largest(before, now) == lengths.last_items(2).sum()
+}
