@@ -12,6 +12,7 @@ pub fn two_largest(before: [Position], now: [Position]) -> F64 {
   require before.size == now.size
 
   claim result >= 0.0
+  claim every position in now { position.is_finite() or result == F64.infinity() }
   claim every margin: F64 {
     if margin >= 0.0 { (result > margin) == exceeds(before, now, margin) }
   }
