@@ -1,18 +1,24 @@
 // Says when a cached list of nearby pairs has to be rebuilt, and which margin to build it with.
 //
 // You keep the list, and search for its pairs. After each move, call `check`. If it says to
-// rebuild, list the pairs within cutoff + margin and call `record_build`.
+// rebuild, list the pairs within cutoff + margin and call `record_build`. After each step,
+// call `record_step`.
 
 pub module
 
+import ./ledger
 import ./movement
 import ./settings
 
 must only panic explicitly
 
+pub type Count = ledger.Count
+
 pub type Position = movement.Position
 pub type Settings = settings.Settings
 pub type BadSetting = settings.BadSetting
+pub type Ledger = ledger.Ledger
+pub type Build = ledger.Build
 
 // Either the list is still right, or it has to be rebuilt before it's used, with this margin.
 pub type Advice = keep | rebuild(F64, Reason)
@@ -27,12 +33,16 @@ pub type Reason =
 pub type Problem =
   | position_not_finite(Int)  // This holds the item's index.
   | margin_out_of_bounds
+  | negative_time
+  | no_list  // There's no build to charge the step to.
 
 Problem is Shown {
   fn text(self) -> Text {
     match self {
       :position_not_finite(index) => "the position of item {index} isn't finite"
       :margin_out_of_bounds => "the margin isn't between min_margin and max_margin"
+      :negative_time => "the elapsed time is negative"
+      :no_list => "a step was recorded before the build of its list"
     }
   }
 }
@@ -44,7 +54,10 @@ pub type Tuner {
   // The margin of the list that's in use. Before the first build, it's the one that's advised.
   pub readonly margin: F64,
 
-  // Where the items were when that list was built.
+  // What each recent build has cost.
+  pub readonly ledger: Ledger = Ledger.new(),
+
+  // Where the items were when the list in use was built.
   built_at: List<Position> = [],
 
   // Why the list has to be rebuilt. Once this is set, only a build clears it.
@@ -52,6 +65,8 @@ pub type Tuner {
 }
   claim @settings.mistake() is none
   claim @settings.min_margin <= @margin <= @settings.max_margin
+  claim @demand == :no_list or @ledger.builds > 0
+  claim every pub method except [record_build, record_step] { identical(@ledger, old @ledger) }
   claim every pub method { identical(@settings, old @settings) }
   claim every pub method except [record_build] {
     @margin == old @margin
@@ -108,13 +123,25 @@ pub fn Tuner.record_added_item(edit self) {
 
 // Records that a list was built from these positions, with this margin. You may rebuild when it
 // wasn't demanded, and use any margin that's within the bounds.
-pub fn Tuner.record_build(edit self, positions: [Position], margin: F64) fails Problem {
+// `list_size` is how many pairs it has, and `elapsed` is how long it took to build.
+pub fn Tuner.record_build(
+  edit self,
+  positions: [Position],
+  margin: F64,
+  list_size: Size,
+  elapsed: Duration,
+) fails Problem {
   claim succeeds
     == (@settings.min_margin <= margin <= @settings.max_margin
-      and positions.all(position => position.is_finite()))
+      and positions.all(position => position.is_finite())
+      and elapsed >= 0s)
 
   claim if succeeds {
     @margin == margin and identical(@built_at, positions) and @demand is none
+  }
+
+  claim if succeeds {
+    @ledger.builds == old @ledger.builds + 1 and @ledger.steps == old @ledger.steps
   }
 
   claim if fails { identical(self, Tuner { ..old self, demand: :no_list }) }
@@ -122,12 +149,27 @@ pub fn Tuner.record_build(edit self, positions: [Position], margin: F64) fails P
   // The caller's old list is gone, so if this one is refused, there's none to vouch for.
   @demand = :no_list
   if not (@settings.min_margin <= margin <= @settings.max_margin) { fail :margin_out_of_bounds }
+  if elapsed < 0s { fail :negative_time }
   check_finite(positions)
 
+  @ledger.open(Build { margin, items: positions.size, list_size, build_time: elapsed })
   @margin = margin
   @built_at.clear()
   @built_at.extend(positions)
   @demand = none
+}
+
+// Records one step that used the list, and charges it to the latest build. Leave the time of any
+// rebuild out of `elapsed`.
+pub fn Tuner.record_step(edit self, elapsed: Duration) fails Problem {
+  claim fails == (elapsed < 0s or old @demand == :no_list)
+  claim if succeeds { ledger.is_charged_once(old @ledger, @ledger, elapsed) }
+  claim if fails { identical(self, old self) }
+  claim @demand == old @demand
+
+  if elapsed < 0s { fail :negative_time }
+  if @demand == :no_list { fail :no_list }
+  @ledger.charge_step(elapsed)
 }
 
 fn check_finite(positions: [Position]) fails Problem {

@@ -9,7 +9,7 @@ fn on_line(xs: [F64]) -> List<Position> { xs.map(x => vec3(x, 0.0, 0.0)) }
 // Returns a tuner whose list was built with a margin of 1.
 fn built_at(xs: [F64]) -> Tuner {
   var tuner = Tuner.new(usual)
-  tuner.record_build(on_line(xs), 1.0)
+  tuner.record_build(on_line(xs), 1.0, 0, 1ms)
   tuner
 }
 
@@ -39,7 +39,7 @@ test "a demand stands until a build, even if the items move back" {
   var tuner = built_at([0.0, 10.0])
   expect tuner.check(on_line([2.0, 10.0])) is :rebuild(_, :moved)
   expect tuner.check(on_line([0.0, 10.0])) is :rebuild(_, :moved)
-  tuner.record_build(on_line([5.0, 10.0]), 2.0)
+  tuner.record_build(on_line([5.0, 10.0]), 2.0, 0, 1ms)
   expect tuner.margin == 2.0 and tuner.check(on_line([7.0, 10.0])) == :keep
 }
 
@@ -62,12 +62,13 @@ test "a position that isn't finite is refused" {
   broken = on_line([0.0, each(F64.nan(), F64.infinity(), -F64.infinity())])
   expect tuner.check(broken) fails :position_not_finite(1)
   expect tuner.check(on_line([0.0, 10.0])) == :keep
-  expect tuner.record_build(broken, 1.0) fails :position_not_finite(1)
+  expect tuner.record_build(broken, 1.0, 0, 1ms) fails :position_not_finite(1)
 }
 
 test "a build outside the bounds is refused, and leaves no list to keep" {
   var tuner = built_at([0.0])
-  expect tuner.record_build(on_line([0.0]), each(0.24, 4.01, F64.nan())) fails :margin_out_of_bounds
+  margin = each(0.24, 4.01, F64.nan())
+  expect tuner.record_build(on_line([0.0]), margin, 0, 1ms) fails :margin_out_of_bounds
   expect tuner.margin == 1.0 and tuner.check(on_line([0.0])) is :rebuild(_, :no_list)
 }
 

@@ -1,0 +1,71 @@
+// Keeps an account for each build, and charges each step to one of them.
+
+must only panic explicitly
+
+// Costs are fitted to this many builds. More would smooth out noise, but follow a change later.
+pub const builds_kept = 24
+
+pub type Count = Int where it >= 0
+
+// One list, with what it cost to build and to use.
+pub data Build {
+  margin: F64,
+  items: Size,
+  list_size: Size,
+  build_time: Duration,
+  steps: Count = 0,
+  step_time: Duration = 0s,  // This is the total for all its steps.
+}
+
+pub type Ledger {
+  // The latest builds, oldest first. The last one is open, and is the only one that's charged.
+  pub readonly recent: List<Build> = [],
+
+  // These count from the start.
+  pub readonly builds: Count = 0,
+  pub readonly steps: Count = 0,
+
+  // The steps of the builds that are no longer in `recent`.
+  pub readonly earlier_steps: Count = 0,
+}
+  // No step is lost or counted twice.
+  claim @steps == @earlier_steps + @recent.sum(build => build.steps)
+  claim @recent.size == min(@builds, builds_kept)
+
+internal fn Ledger.new() -> Ledger { Ledger {} }
+
+// Closes the open account, and opens one for a new build.
+internal fn Ledger.open(edit self, build: Build) {
+  require build.steps == 0
+
+  claim @builds == old @builds + 1 and @steps == old @steps
+  claim identical(@recent, (old @recent)[max(0, old @recent.size + 1 - builds_kept)..] + [build])
+
+  if @recent.size == builds_kept { @earlier_steps += @recent.remove(0).steps }
+  @recent.push(build)
+  @builds += 1
+}
+
+internal fn Ledger.charge_step(edit self, elapsed: Duration) {
+  require @builds > 0
+
+  claim is_charged_once(old self, self, elapsed)
+
+  edit open = @recent[@recent.size - 1]
+  open.steps += 1
+  open.step_time += elapsed
+  @steps += 1
+}
+
+// Whether the open build has gained one step and its time, and every other account is as it was.
+pub spec fn is_charged_once(before: Ledger, after: Ledger, elapsed: Duration) -> Bool {
+  last = before.recent.size - 1
+  last >= 0
+    and after.recent.size == before.recent.size
+    and after.builds == before.builds
+    and after.steps == before.steps + 1
+    and after.earlier_steps == before.earlier_steps
+    and identical(after.recent[..last], before.recent[..last])
+    and after.recent[last].steps == before.recent[last].steps + 1
+    and after.recent[last].step_time == before.recent[last].step_time + elapsed
+}

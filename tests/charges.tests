@@ -1,0 +1,51 @@
+// Which build each step is charged to.
+import slack { Build, Position, Settings, Tuner }
+import vectors { vec3 }
+
+const usual = Settings { cutoff: 2.0, min_margin: 0.25, max_margin: 4.0 }
+const here: List<Position> = [vec3(0.0, 0.0, 0.0)]
+const far: List<Position> = [vec3(9.0, 0.0, 0.0)]
+
+test "a step is charged to the latest build, even while a rebuild is overdue" {
+  var tuner = Tuner.new(usual)
+  tuner.record_build(here, 1.0, 40, 9ms)
+  tuner.record_step(1ms)
+  expect tuner.check(far) is :rebuild(_, :moved)
+  tuner.record_step(2ms)
+  tuner.record_build(far, 2.0, 70, 12ms)
+  tuner.record_step(4ms)
+  expect tuner.ledger.recent == [
+    Build { margin: 1.0, items: 1, list_size: 40, build_time: 9ms, steps: 2, step_time: 3ms },
+    Build { margin: 2.0, items: 1, list_size: 70, build_time: 12ms, steps: 1, step_time: 4ms },
+  ]
+}
+
+test "a step without a list is refused, and isn't charged" {
+  var tuner = Tuner.new(usual)
+  expect tuner.record_step(1ms) fails :no_list
+  tuner.record_build(here, 1.0, 0, 1ms)
+  expect tuner.record_build(here, 99.0, 0, 1ms) fails :margin_out_of_bounds
+  expect tuner.record_step(1ms) fails :no_list
+  expect tuner.ledger.steps == 0 and tuner.ledger.builds == 1
+}
+
+test "a time may be zero, but not negative" {
+  var tuner = Tuner.new(usual)
+  tuner.record_build(here, 1.0, 0, 0s)
+  tuner.record_step(0s)
+  expect tuner.record_step(-1us) fails :negative_time
+  expect tuner.record_build(here, 1.0, 0, -1us) fails :negative_time
+  expect tuner.ledger.steps == 1 and tuner.ledger.builds == 1
+}
+
+test "old builds are dropped, and their steps still count" {
+  var tuner = Tuner.new(usual)
+  for steps in 1..=30 {
+    tuner.record_build(here, 1.0, 0, 1ms)
+    for _ in 0..steps { tuner.record_step(1ms) }
+  }
+
+  ledger = tuner.ledger
+  expect ledger.recent.map(build => build.steps) == List.filled_by(24, i => i + 7)
+  expect ledger.builds == 30 and ledger.steps == 465 and ledger.earlier_steps == 21
+}
