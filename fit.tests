@@ -1,0 +1,35 @@
+fn timings(points: [(F64, F64)]) -> List<Timing> {
+  points.map(((size, time)) => Timing { size, time })
+}
+
+test "a median goes by weight" {
+  light = [Vote { value: 9.0, weight: 1.0 }, Vote { value: 1.0, weight: 1.0 }]
+  expect median([light[0], light[1], Vote { value: 5.0, weight: 1.0 }]) == 5.0
+  expect median([light[0], light[1], Vote { value: 20.0, weight: 3.0 }]) == 20.0
+  expect median([]) is none
+}
+
+test "an exact line is found, and one wild timing doesn't move it" {
+  var points = List.filled_by(8, i => (F64(10 * i + 10), F64(20 * i + 120)))
+  points[each(0..8)].1 *= each(1.0, 0.0, 1e6)
+  expect line(timings(points)) == Line { fixed: 100.0, slope: 2.0 }
+}
+
+test "with one size, all the time is put down to the list" {
+  expect line(timings([(10.0, 30.0), (10.0, 30.0)])) == Line { fixed: 0.0, slope: 3.0 }
+}
+
+test "with empty lists, all the time is fixed" {
+  expect line(timings([(0.0, 30.0)])) == Line { fixed: 30.0, slope: 0.0 }
+}
+
+test "nothing is fitted to no timings" { expect line([]) is none }
+
+test "a larger list is never fitted as cheaper, and no cost as negative" (points: List<(u8, u32)>) {
+  fitted = line(timings(points.map(((size, time)) => (F64(size), F64(time))))) else {
+    expect points.is_empty()
+    return
+  }
+
+  expect 0.0 <= fitted.slope < F64.infinity() and 0.0 <= fitted.fixed < F64.infinity()
+}
