@@ -1,0 +1,40 @@
+fn History.watch(edit self, steps: Int, speed: F64, exponent: F64) {
+  @start_list()
+  for step in 1..=steps { @observe(step, speed * F64(step).pow(exponent), 100.0) }
+}
+
+test "straight motion and a random walk are told apart" {
+  exponent = each(1.0, 0.5)
+  var history = History.new()
+  history.watch(16, 0.25, exponent)
+  pace = history.pace()
+  expect pace.speed.is_near(0.25, 1e-9) and pace.exponent.is_near(exponent, 1e-9)
+}
+
+test "a jump doesn't count as speed, whether it ends a list or comes in its first step" {
+  var history = History.new()
+  history.watch(8, 0.25, 1.0)
+  history.observe(9, 5000.0, 100.0)
+  history.watch(1, F64.infinity(), 1.0)
+  expect history.pace() == Pace { speed: 0.25, exponent: 1.0 }
+}
+
+test "an old speed is forgotten" {
+  var history = History.new()
+  history.watch(64, 0.25, 1.0)
+  for _ in 0..5 { history.watch(2, 8.0, 1.0) }
+  expect history.pace().speed == 8.0
+}
+
+test "a list lasts forever if nothing moves" {
+  var history = History.new()
+  history.observe(0, 3.0, 100.0)
+  history.watch(each(0, 1, 9), 0.0, 1.0)
+  expect history.pace().lifetime(1.0) == F64.infinity()
+}
+
+test "a list serves at least one step, and a random walk takes longer to use a margin up" {
+  expect Pace { speed: 2.0, exponent: 1.0 }.lifetime(1.0) == 1.0
+  expect Pace { speed: 2.0, exponent: 1.0 }.lifetime(8.0) == 4.5
+  expect Pace { speed: 2.0, exponent: 0.5 }.lifetime(8.0) == 16.5
+}
