@@ -34,6 +34,13 @@ pub type Ledger {
 
 internal fn Ledger.new() -> Ledger { Ledger {} }
 
+// Returns how many steps the latest build has been charged.
+internal fn Ledger.open_steps(self) -> Count {
+  require @builds > 0
+
+  @recent[@recent.size - 1].steps
+}
+
 // Closes the open account, and opens one for a new build.
 internal fn Ledger.open(edit self, build: Build) {
   require build.steps == 0

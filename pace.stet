@@ -65,9 +65,6 @@ fn Trace.speed(self, exponent: F64) -> Vote {
 
 // Returns how many steps a list with this margin would serve, which is infinite if nothing moves.
 pub fn Pace.lifetime(self, margin: F64) -> F64 {
-  moves = (margin / @speed).pow(1.0 / @exponent)
-
-  // A list serves the step that it's built for, and one more for each whole move that fits. On
-  // average, half a move is left over.
-  if moves < 1.0 { 1.0 } else { moves + 0.5 }
+  // It serves the step that it's built for, and one more for each whole move that fits.
+  (margin / @speed).pow(1.0 / @exponent).floor() + 1.0
 }

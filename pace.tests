@@ -35,6 +35,6 @@ test "a list lasts forever if nothing moves" {
 
 test "a list serves at least one step, and a random walk takes longer to use a margin up" {
   expect Pace { speed: 2.0, exponent: 1.0 }.lifetime(1.0) == 1.0
-  expect Pace { speed: 2.0, exponent: 1.0 }.lifetime(8.0) == 4.5
-  expect Pace { speed: 2.0, exponent: 0.5 }.lifetime(8.0) == 16.5
+  expect Pace { speed: 2.0, exponent: 1.0 }.lifetime(9.0) == 5.0
+  expect Pace { speed: 2.0, exponent: 0.5 }.lifetime(9.0) == 21.0
 }

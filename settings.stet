@@ -12,15 +12,19 @@ pub data Settings {
   cutoff: F64,
   min_margin: F64,
   max_margin: F64,
+
+  // How many directions the items are spread in. For a plane, say 2, and leave z at 0.
+  dimensions: Int = 3,
 }
 
-pub type BadSetting = cutoff | margins
+pub type BadSetting = cutoff | margins | dimensions
 
 BadSetting is Shown {
   fn text(self) -> Text {
     match self {
       :cutoff => "cutoff has to be from 0 to {longest}"
       :margins => "the bounds have to satisfy {shortest} <= min_margin <= max_margin <= {longest}"
+      :dimensions => "dimensions has to be 1, 2 or 3"
     }
   }
 }
@@ -28,6 +32,7 @@ BadSetting is Shown {
 internal fn Settings.mistake(self) -> BadSetting? {
   if not (0.0 <= @cutoff <= longest) { return :cutoff }
   if not (shortest <= @min_margin <= @max_margin <= longest) { return :margins }
+  if not (1 <= @dimensions <= 3) { return :dimensions }
   none
 }
 

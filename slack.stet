@@ -6,8 +6,10 @@
 
 pub module
 
+import ./forecast { Forecast }
 import ./ledger
 import ./movement
+import ./pace
 import ./settings
 
 must only panic explicitly
@@ -60,6 +62,8 @@ pub type Tuner {
   // Where the items were when the list in use was built.
   built_at: List<Position> = [],
 
+  history: pace.History = pace.History.new(),
+
   // Why the list has to be rebuilt. Once this is set, only a build clears it.
   demand: Reason? = :no_list,
 }
@@ -98,19 +102,27 @@ pub fn Tuner.check(edit self, positions: [Position]) -> Advice fails Problem {
     @demand == reason and @settings.min_margin <= margin <= @settings.max_margin
   }
 
-  reason = @demand else @change_since_build(positions) else return :keep
+  if @demand is none and positions.size == @built_at.size {
+    moved = movement.two_largest(@built_at, positions)
 
-  // A position that isn't finite counts as having moved too far, so it always gets here.
-  check_finite(positions)
-  @demand = reason
-  :rebuild(@margin, reason)
+    // A position that isn't finite counts as infinitely far, so other checks can skip this pass.
+    if moved > @margin { check_finite(positions) }
+    @history.observe(@ledger.open_steps(), moved, @margin)
+    if moved > @margin { @demand = :moved }
+  } else {
+    check_finite(positions)
+    @demand = @demand else if positions.size > @built_at.size { :item_added } else { :item_removed }
+  }
+
+  if @demand is some(reason) { :rebuild(@next_margin(), reason) } else { :keep }
 }
 
-fn Tuner.change_since_build(self, positions: [Position]) -> Reason? {
-  if positions.size > @built_at.size { return :item_added }
-  if positions.size < @built_at.size { return :item_removed }
-  if movement.two_largest(@built_at, positions) > @margin { return :moved }
-  none
+// Returns the margin to use if you rebuild now. It's the one that `check` gives with a demand.
+pub fn Tuner.next_margin(self) -> F64 {
+  claim @settings.min_margin <= result <= @settings.max_margin
+
+  forecast = Forecast.of(@settings, @ledger, @history.pace()) else return @margin
+  forecast.next_margin(@margin, @ledger.builds)
 }
 
 // Demands a rebuild for a new item. `check` notices by itself when there are more positions, so
@@ -153,6 +165,7 @@ pub fn Tuner.record_build(
   check_finite(positions)
 
   @ledger.open(Build { margin, items: positions.size, list_size, build_time: elapsed })
+  @history.start_list()
   @margin = margin
   @built_at.clear()
   @built_at.extend(positions)

@@ -78,4 +78,5 @@ test "settings that make no sense are refused" {
   expect Tuner.new(Settings { ..usual, min_margin: bad }) fails :margins
   expect Tuner.new(Settings { ..usual, max_margin: bad }) fails :margins
   expect Tuner.new(Settings { ..usual, min_margin: each(0.0, 4.5) }) fails :margins
+  expect Tuner.new(Settings { ..usual, dimensions: each(0, 4) }) fails :dimensions
 }

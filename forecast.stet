@@ -1,0 +1,92 @@
+// Predicts what each margin would cost, and chooses the next one.
+
+import ./fit { Line, Timing }
+import ./ledger { Build, Ledger }
+import ./pace { Pace }
+import ./settings { Settings }
+
+must only panic explicitly
+
+// Each margin that's tried is this many times the last. Speeds aren't known more closely than this.
+const search_ratio = 1.03
+
+// A forecast is only trusted near the margins that were measured, so a rebuild changes the margin
+// by at most this factor.
+const largest_change = 1.5
+
+// Builds go this factor above and below the best margin in turn. If they all used the same one, the
+// timings would stop showing what a larger list costs.
+const probe_ratio = 1.1
+
+// A probe that would raise the cost by more than this factor, as one often does at a bound, is only
+// made once in so many builds. That number is odd, so that these probes take turns too.
+const cheap_probe = 1.02
+const costly_probe_interval = 7
+
+// Sizes and times are for one item, so that they still apply when the number of items changes.
+pub type Forecast {
+  settings: Settings,
+  step_cost: Line,
+  build_cost: Line,
+  pace: Pace,
+
+  // The latest list, from which the size of any other is scaled.
+  known: Build,
+}
+
+// Returns none until a step has been recorded for a list with some items.
+pub fn Forecast.of(settings: Settings, ledger: Ledger, pace: Pace) -> Forecast? {
+  builds = ledger.recent.filter(build => build.items > 0)
+  used = builds.filter(build => build.steps > 0)
+  Forecast {
+    settings,
+    step_cost: try fit.line(used.map(build => timing(build, build.step_time, build.steps))),
+    build_cost: try fit.line(builds.map(build => timing(build, build.build_time, 1))),
+    pace,
+    known: try builds.last(),
+  }
+}
+
+fn timing(build: Build, total: Duration, runs: Int) -> Timing {
+  Timing { size: size_per_item(build), time: F64(total.micros()) / F64(runs) / F64(build.items) }
+}
+
+fn size_per_item(build: Build) -> F64 { F64(build.list_size) / F64(build.items) }
+
+// A list grows with the volume that's searched around each item.
+fn Forecast.list_size(self, margin: F64) -> F64 {
+  reach = (@settings.cutoff + margin) / (@settings.cutoff + @known.margin)
+  size_per_item(@known) * reach.powi(@settings.dimensions)
+}
+
+// Returns the time of one step, with its share of a build.
+fn Forecast.cost(self, margin: F64) -> F64 {
+  size = @list_size(margin)
+  @step_cost.at(size) + @build_cost.at(size) / @pace.lifetime(margin)
+}
+
+// This searches between the bounds, and not just nearby. While a list lasts only one step, a
+// slightly wider margin is worse, even if a much wider one is best. A tie goes to `current`.
+fn Forecast.cheapest_margin(self, current: F64) -> F64 {
+  span = (@settings.max_margin / @settings.min_margin).ln() / search_ratio.ln()
+  count = span.ceil().to_int() else panic("the bounds were checked by Tuner.new")
+  var best = current, lowest_cost = @cost(current), margin = @settings.min_margin
+  for _ in 0..=count {
+    cost = @cost(margin)
+    if cost < lowest_cost { (best, lowest_cost) = (margin, cost) }
+    margin = min(margin * search_ratio, @settings.max_margin)
+  }
+
+  best
+}
+
+// Returns the margin to use after `current`, when there have been this many builds.
+pub fn Forecast.next_margin(self, current: F64, builds: Int) -> F64 {
+  best = @cheapest_margin(current)
+  probe = if builds % 2 == 0 { best * probe_ratio } else { best / probe_ratio }
+  is_probing = @cost(probe) <= @cost(best) * cheap_probe or builds % costly_probe_interval == 0
+  wanted = if is_probing { probe } else { best }
+  wanted
+    .clamp(current / largest_change, current * largest_change)
+    .clamp(@settings.min_margin, @settings.max_margin)
+}

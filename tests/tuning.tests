@@ -1,0 +1,131 @@
+// Runs the tuner in made-up worlds whose true costs are known, and compares what it spends with
+// the best fixed margin, which is found by running them all.
+import random
+import slack { Position, Settings, Tuner }
+import vectors { vec3 }
+
+const usual = Settings { cutoff: 2.0, min_margin: 0.02, max_margin: 4.0 }
+
+// One item does all the moving. Times are in microseconds.
+data World {
+  settings: Settings = usual,
+  speed: F64 = 0.02,
+  exponent: F64 = 1.0,
+  step_fixed: F64 = 2000.0,
+  step_per_pair: F64 = 1.0,
+  build_fixed: F64 = 30_000.0,
+  build_per_pair: F64 = 4.0,
+
+  // A timing is reported wrong by up to this fraction, and sometimes includes an hour's pause.
+  noise: F64 = 0.0,
+  pause_chance: F64 = 0.0,
+}
+
+fn World.pairs(self, margin: F64) -> F64 {
+  10_000.0 * (1.0 + margin / @settings.cutoff).powi(@settings.dimensions)
+}
+
+fn World.step_time(self, margin: F64) -> F64 { @step_fixed + @step_per_pair * @pairs(margin) }
+fn World.build_time(self, margin: F64) -> F64 { @build_fixed + @build_per_pair * @pairs(margin) }
+fn World.movement(self, age: Int) -> F64 { @speed * F64(age).pow(@exponent) }
+
+fn World.reported(self, time: F64, edit rng: random.Rng) -> Duration {
+  measured = time * (1.0 + @noise * (2.0 * rng.float() - 1.0))
+  pause = if rng.chance(@pause_chance) { 1h } else { 0s }
+  (measured.round().to_int() else panic("a time is finite")) * 1us + pause
+}
+
+const steps = 2000
+
+// Returns the true cost of a run with the tuner's margins.
+fn World.run(self, edit tuner: Tuner, seed: Int) -> F64 {
+  var rng = random.new(seed), total = 0.0, age = 0
+  origin: List<Position> = [vec3(0.0, 0.0, 0.0)]
+  for _ in 0..steps {
+    if tuner.check([vec3(@movement(age), 0.0, 0.0)]) is :rebuild(margin, _) {
+      pairs = @pairs(margin).round().to_int() else panic("a size is finite")
+      tuner.record_build(origin, margin, pairs, @reported(@build_time(margin), edit rng))
+      total += @build_time(margin)
+      age = 0
+    }
+
+    tuner.record_step(@reported(@step_time(tuner.margin), edit rng))
+    total += @step_time(tuner.margin)
+    age += 1
+  }
+
+  total
+}
+
+fn World.run_fixed(self, margin: F64) -> F64 {
+  var total = @build_time(margin), age = 0
+  for _ in 0..steps {
+    if @movement(age) > margin {
+      total += @build_time(margin)
+      age = 0
+    }
+
+    total += @step_time(margin)
+    age += 1
+  }
+
+  total
+}
+
+// Returns the tuner's cost as a multiple of the best fixed margin's, after a run to settle in.
+fn World.overspend(self, edit tuner: Tuner, seed: Int = 0) -> F64 {
+  Settings { min_margin, max_margin, .. } = @settings
+  margins = List.filled_by(61, i => min_margin * (max_margin / min_margin).pow(F64(i) / 60.0))
+  best = margins.map(margin => @run_fixed(margin)).min() else panic("there are 61")
+  _ = @run(edit tuner, seed)
+  @run(edit tuner, seed + 1) / best
+}
+
+test "it comes within 3% of the best fixed margin" {
+  world = each(
+    World {},
+    World { speed: 0.002 },
+    World { speed: 0.1 },
+    World { speed: 0.05, exponent: 0.5 },
+    World { build_fixed: 3_000_000.0 },
+    World { build_fixed: 0.0, build_per_pair: 0.2 },
+    World { step_fixed: 100_000.0 },
+    World { settings: Settings { ..usual, dimensions: 2 } },
+    World { settings: Settings { ..usual, max_margin: 0.1 } },
+    World { settings: Settings { ..usual, min_margin: 1.5 } },
+  )
+
+  var tuner = Tuner.new(world.settings)
+  expect world.overspend(edit tuner) <= 1.03
+}
+
+test "it comes within 5% although timings are 20% off and some include a long pause" {
+  world = World { speed: each(0.01, 0.05), noise: 0.2, pause_chance: 0.002 }
+  var tuner = Tuner.new(world.settings)
+  expect world.overspend(edit tuner, each(0..5)) <= 1.05
+}
+
+test "it follows a change of speed or of cost" {
+  var tuner = Tuner.new(usual)
+  _ = World {}.run(edit tuner, 0)
+  changed = each(World { speed: 0.1 }, World { speed: 0.004 }, World { step_per_pair: 10.0 })
+  expect changed.overspend(edit tuner) <= 1.03
+}
+
+test "it finds a wide margin from one so narrow that each list lasts a step" {
+  world = World { speed: 0.3, build_fixed: 1_000_000.0 }
+  var tuner = Tuner.new(usual)
+  tuner.record_build([vec3(0.0, 0.0, 0.0)], 0.02, 10_300, 1s)
+  expect world.overspend(edit tuner) <= 1.03
+}
+
+test "it goes to the narrowest margins if no list can last two steps" {
+  var tuner = Tuner.new(usual)
+  expect World { speed: 9.0 }.overspend(edit tuner) <= 1.03
+}
+
+test "with no step recorded, the margin stays" {
+  var tuner = Tuner.new(usual)
+  tuner.record_build([vec3(0.0, 0.0, 0.0)], 0.5, 100, 1s)
+  expect tuner.check([vec3(1.0, 0.0, 0.0)]) == :rebuild(0.5, :moved)
+}
