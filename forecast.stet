@@ -1,7 +1,7 @@
 // Predicts what each margin would cost, and chooses the next one.
 
 import ./fit { Line, Timing }
-import ./ledger { Build, Ledger }
+import ./ledger { Build, Ledger, Reason }
 import ./pace { Pace }
 import ./settings { Settings }
 
@@ -29,6 +29,7 @@ pub type Forecast {
   step_cost: Line,
   build_cost: Line,
   pace: Pace,
+  stretches: Stretches,
 
   // The latest list, from which the size of any other is scaled.
   known: Build,
@@ -43,8 +44,36 @@ pub fn Forecast.of(settings: Settings, ledger: Ledger, pace: Pace) -> Forecast? 
     step_cost: try fit.line(used.map(build => timing(build, build.step_time, build.steps))),
     build_cost: try fit.line(builds.map(build => timing(build, build.build_time, 1))),
     pace,
+    stretches: Stretches.of(ledger.recent),
     known: try builds.last(),
   }
+}
+
+// Recent steps, divided at each interruption: a rebuild that no margin would have prevented.
+data Stretches { ended: List<F64> = [], open: F64 = 0.0 }
+
+fn Stretches.of(builds: [Build]) -> Stretches {
+  var stretches = Stretches {}
+  for build in builds {
+    if is_interruption(build.reason) and stretches.open > 0.0 {
+      stretches.ended.push(replace(edit stretches.open, 0.0))
+    }
+
+    stretches.open += F64(build.steps)
+  }
+
+  stretches
+}
+
+// Returns the builds for each step that these would have needed, with lists of this lifetime.
+fn Stretches.build_rate(self, lifetime: F64) -> F64 {
+  builds = @ended.sum(steps => max((steps / lifetime).ceil(), 1.0)) + @open / lifetime
+  builds / (@ended.sum() + @open)
+}
+
+table is_interruption(reason: Reason?) -> Bool {
+  :moved => false
+  none or :no_list or :item_added or :item_removed => true
 }
 
 fn timing(build: Build, total: Duration, runs: Int) -> Timing {
@@ -62,7 +91,7 @@ fn Forecast.list_size(self, margin: F64) -> F64 {
 // Returns the time of one step, with its share of a build.
 fn Forecast.cost(self, margin: F64) -> F64 {
   size = @list_size(margin)
-  @step_cost.at(size) + @build_cost.at(size) / @pace.lifetime(margin)
+  @step_cost.at(size) + @build_cost.at(size) * @stretches.build_rate(@pace.lifetime(margin))
 }
 
 // This searches between the bounds, and not just nearby. While a list lasts only one step, a

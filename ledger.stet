@@ -7,8 +7,16 @@ pub const builds_kept = 24
 
 pub type Count = Int where it >= 0
 
+// Why a rebuild is demanded.
+pub type Reason =
+  | no_list  // No build has been recorded, or the last one was refused.
+  | item_added
+  | item_removed
+  | moved  // The two largest movements together exceeded the margin.
+
 // One list, with what it cost to build and to use.
 pub data Build {
+  reason: Reason?,  // This is none if the caller rebuilt without a demand.
   margin: F64,
   items: Size,
   list_size: Size,

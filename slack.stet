@@ -21,15 +21,10 @@ pub type Settings = settings.Settings
 pub type BadSetting = settings.BadSetting
 pub type Ledger = ledger.Ledger
 pub type Build = ledger.Build
+pub type Reason = ledger.Reason
 
 // Either the list is still right, or it has to be rebuilt before it's used, with this margin.
 pub type Advice = keep | rebuild(F64, Reason)
-
-pub type Reason =
-  | no_list  // No build has been recorded, or the last one was refused.
-  | item_added
-  | item_removed
-  | moved  // The two largest movements together exceeded the margin.
 
 // Why a report was refused.
 pub type Problem =
@@ -159,12 +154,12 @@ pub fn Tuner.record_build(
   claim if fails { identical(self, Tuner { ..old self, demand: :no_list }) }
 
   // The caller's old list is gone, so if this one is refused, there's none to vouch for.
-  @demand = :no_list
+  reason = replace(edit @demand, :no_list)
   if not (@settings.min_margin <= margin <= @settings.max_margin) { fail :margin_out_of_bounds }
   if elapsed < 0s { fail :negative_time }
   check_finite(positions)
 
-  @ledger.open(Build { margin, items: positions.size, list_size, build_time: elapsed })
+  @ledger.open(Build { reason, margin, items: positions.size, list_size, build_time: elapsed })
   @history.start_list()
   @margin = margin
   @built_at.clear()

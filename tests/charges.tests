@@ -15,8 +15,24 @@ test "a step is charged to the latest build, even while a rebuild is overdue" {
   tuner.record_build(far, 2.0, 70, 12ms)
   tuner.record_step(4ms)
   expect tuner.ledger.recent == [
-    Build { margin: 1.0, items: 1, list_size: 40, build_time: 9ms, steps: 2, step_time: 3ms },
-    Build { margin: 2.0, items: 1, list_size: 70, build_time: 12ms, steps: 1, step_time: 4ms },
+    Build {
+      reason: :no_list,
+      margin: 1.0,
+      items: 1,
+      list_size: 40,
+      build_time: 9ms,
+      steps: 2,
+      step_time: 3ms,
+    },
+    Build {
+      reason: :moved,
+      margin: 2.0,
+      items: 1,
+      list_size: 70,
+      build_time: 12ms,
+      steps: 1,
+      step_time: 4ms,
+    },
   ]
 }
 

@@ -11,6 +11,7 @@ data World {
   settings: Settings = usual,
   speed: F64 = 0.02,
   exponent: F64 = 1.0,
+  steps_between_arrivals: Int? = none,
   step_fixed: F64 = 2000.0,
   step_per_pair: F64 = 1.0,
   build_fixed: F64 = 30_000.0,
@@ -29,6 +30,10 @@ fn World.step_time(self, margin: F64) -> F64 { @step_fixed + @step_per_pair * @p
 fn World.build_time(self, margin: F64) -> F64 { @build_fixed + @build_per_pair * @pairs(margin) }
 fn World.movement(self, age: Int) -> F64 { @speed * F64(age).pow(@exponent) }
 
+fn World.has_arrival(self, step: Int) -> Bool {
+  @steps_between_arrivals is some(interval) and step % interval == 0
+}
+
 fn World.reported(self, time: F64, edit rng: random.Rng) -> Duration {
   measured = time * (1.0 + @noise * (2.0 * rng.float() - 1.0))
   pause = if rng.chance(@pause_chance) { 1h } else { 0s }
@@ -41,7 +46,8 @@ const steps = 2000
 fn World.run(self, edit tuner: Tuner, seed: Int) -> F64 {
   var rng = random.new(seed), total = 0.0, age = 0
   origin: List<Position> = [vec3(0.0, 0.0, 0.0)]
-  for _ in 0..steps {
+  for step in 1..=steps {
+    if @has_arrival(step) { tuner.record_added_item() }
     if tuner.check([vec3(@movement(age), 0.0, 0.0)]) is :rebuild(margin, _) {
       pairs = @pairs(margin).round().to_int() else panic("a size is finite")
       tuner.record_build(origin, margin, pairs, @reported(@build_time(margin), edit rng))
@@ -59,8 +65,8 @@ fn World.run(self, edit tuner: Tuner, seed: Int) -> F64 {
 
 fn World.run_fixed(self, margin: F64) -> F64 {
   var total = @build_time(margin), age = 0
-  for _ in 0..steps {
-    if @movement(age) > margin {
+  for step in 1..=steps {
+    if @movement(age) > margin or @has_arrival(step) {
       total += @build_time(margin)
       age = 0
     }
@@ -122,6 +128,15 @@ test "it finds a wide margin from one so narrow that each list lasts a step" {
 test "it goes to the narrowest margins if no list can last two steps" {
   var tuner = Tuner.new(usual)
   expect World { speed: 9.0 }.overspend(edit tuner) <= 1.03
+}
+
+test "it doesn't pay for a margin that new items would leave unused" {
+  world = World { speed: 0.005, build_fixed: 3_000_000.0, steps_between_arrivals: each(1, 4, 25) }
+  var tuner = Tuner.new(usual)
+  expect world.overspend(edit tuner) <= 1.03
+
+  // Without arrivals, the best margin here is about 1.
+  expect tuner.margin < 0.6
 }
 
 test "with no step recorded, the margin stays" {
