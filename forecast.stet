@@ -97,10 +97,16 @@ fn Forecast.cost(self, margin: F64) -> F64 {
 // This searches between the bounds, and not just nearby. While a list lasts only one step, a
 // slightly wider margin is worse, even if a much wider one is best. A tie goes to `current`.
 fn Forecast.cheapest_margin(self, current: F64) -> F64 {
+  require 0.0 < @settings.min_margin <= current <= @settings.max_margin
+
+  claim result > 0.0
+
   span = (@settings.max_margin / @settings.min_margin).ln() / search_ratio.ln()
   count = span.ceil().to_int() else panic("the bounds were checked by Tuner.new")
   var best = current, lowest_cost = @cost(current), margin = @settings.min_margin
   for _ in 0..=count {
+    invariant best > 0.0 and margin > 0.0
+
     cost = @cost(margin)
     if cost < lowest_cost { (best, lowest_cost) = (margin, cost) }
     margin = min(margin * search_ratio, @settings.max_margin)
@@ -111,6 +117,10 @@ fn Forecast.cheapest_margin(self, current: F64) -> F64 {
 
 // Returns the margin to use after `current`, when there have been this many builds.
 pub fn Forecast.next_margin(self, current: F64, builds: Int) -> F64 {
+  require 0.0 < @settings.min_margin <= current <= @settings.max_margin
+
+  claim @settings.min_margin <= result <= @settings.max_margin
+
   best = @cheapest_margin(current)
   probe = if builds % 2 == 0 { best * probe_ratio } else { best / probe_ratio }
   is_probing = @cost(probe) <= @cost(best) * cheap_probe or builds % costly_probe_interval == 0

@@ -5,8 +5,6 @@ must only panic explicitly
 // Costs are fitted to this many builds. More would smooth out noise, but follow a change later.
 pub const builds_kept = 24
 
-pub type Count = Int where it >= 0
-
 // Why a rebuild is demanded.
 pub type Reason =
   | no_list  // No build has been recorded, or the last one was refused.
@@ -21,7 +19,7 @@ pub data Build {
   items: Size,
   list_size: Size,
   build_time: Duration,
-  steps: Count = 0,
+  steps: Size = 0,
   step_time: Duration = 0s,  // This is the total for all its steps.
 }
 
@@ -30,11 +28,11 @@ pub type Ledger {
   pub readonly recent: List<Build> = [],
 
   // These count from the start.
-  pub readonly builds: Count = 0,
-  pub readonly steps: Count = 0,
+  pub readonly builds: Size = 0,
+  pub readonly steps: Size = 0,
 
   // The steps of the builds that are no longer in `recent`.
-  pub readonly earlier_steps: Count = 0,
+  pub readonly earlier_steps: Size = 0,
 }
   // No step is lost or counted twice.
   claim @steps == @earlier_steps + @recent.sum(build => build.steps)
@@ -43,7 +41,7 @@ pub type Ledger {
 internal fn Ledger.new() -> Ledger { Ledger {} }
 
 // Returns how many steps the latest build has been charged.
-internal fn Ledger.open_steps(self) -> Count {
+internal fn Ledger.open_steps(self) -> Size {
   require @builds > 0
 
   @recent[@recent.size - 1].steps

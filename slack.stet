@@ -14,8 +14,6 @@ import ./settings
 
 must only panic explicitly
 
-pub type Count = ledger.Count
-
 pub type Position = movement.Position
 pub type Settings = settings.Settings
 pub type BadSetting = settings.BadSetting
