@@ -1,20 +1,26 @@
 // Measures how far items have moved since a list was built.
 
+import hint
 import vectors { Vec3 }
 
 must only panic explicitly
 
 pub type Position = Vec3<F64>
 
+// The length after which space wraps around on each axis. It's infinite on one that doesn't wrap.
+pub type Period = Vec3<F64>
+
+pub const unbounded = Period { x: F64.infinity(), y: F64.infinity(), z: F64.infinity() }
+
 // Returns the sum of the two largest movements, which is the most that any two items can have
 // closed on each other. With only one item, it's that item's movement.
-pub fn two_largest(before: [Position], now: [Position]) -> F64 {
+pub fn two_largest(before: [Position], now: [Position], period: Period) -> F64 {
   require before.size == now.size
 
   claim result >= 0.0
   claim every position in now { position.is_finite() or result == F64.infinity() }
   claim every margin: F64 {
-    if margin >= 0.0 { (result > margin) == exceeds(before, now, margin) }
+    if margin >= 0.0 { (result > margin) == exceeds(before, now, period, margin) }
   }
 
   // Both are squared, so that the loop takes no roots.
@@ -26,11 +32,14 @@ pub fn two_largest(before: [Position], now: [Position]) -> F64 {
     invariant -1 <= largest_at < at and -1 <= second_at < at
     invariant second_at == -1 or (second_at != largest_at and largest_at != -1)
     invariant largest
-      == if largest_at < 0 { 0.0 } else { square(before[largest_at], now[largest_at]) }
-    invariant second == if second_at < 0 { 0.0 } else { square(before[second_at], now[second_at]) }
-    invariant every i in 0..at { i == largest_at or square(before[i], now[i]) <= second }
+      == if largest_at < 0 { 0.0 } else { square(before[largest_at], now[largest_at], period) }
+    invariant second
+      == if second_at < 0 { 0.0 } else { square(before[second_at], now[second_at], period) }
+    invariant every i in 0..at {
+      i == largest_at or square(before[i], now[i], period) <= second
+    }
 
-    squared = distance_squared(before[at], now[at])
+    squared = distance_squared(before[at], now[at], period)
     if squared <= second { continue }
     if squared > largest {
       (largest, second) = (squared, largest)
@@ -43,51 +52,76 @@ pub fn two_largest(before: [Position], now: [Position]) -> F64 {
   }
 
   prove every i in 0..now.size {
-    distance(before[i], now[i]) <= largest.sqrt() + second.sqrt()
+    distance(before[i], now[i], period) <= largest.sqrt() + second.sqrt()
   } by {
-    roots_add_up(square(before[i], now[i]), 0.0, largest, second)
+    roots_add_up(square(before[i], now[i], period), 0.0, largest, second)
   }
 
   prove every i in 0..now.size {
     every j in 0..now.size {
       i == j
-        or distance(before[i], now[i]) + distance(before[j], now[j])
+        or distance(before[i], now[i], period) + distance(before[j], now[j], period)
           <= largest.sqrt() + second.sqrt()
     }
   } by {
-    roots_add_up(square(before[i], now[i]), square(before[j], now[j]), largest, second)
+    roots_add_up(
+      square(before[i], now[i], period),
+      square(before[j], now[j], period),
+      largest,
+      second,
+    )
   }
 
   largest.sqrt() + second.sqrt()
 }
 
 // A distance that can't be measured counts as infinite, so that it's never taken for a short one.
-fn distance_squared(a: Position, b: Position) -> F64 {
-  claim result == square(a, b) and result >= 0.0
+fn distance_squared(a: Position, b: Position, period: Period) -> F64 {
+  claim result == square(a, b, period) and result >= 0.0
 
-  squared = (b - a).length_squared()
+  (x, y, z) = (gap(a.x, b.x, period.x), gap(a.y, b.y, period.y), gap(a.z, b.z, period.z))
+  squared = x * x + y * y + z * z
   if squared.is_nan() { F64.infinity() } else { squared }
 }
 
+// Returns the distance along one axis, by the shorter way around.
+fn gap(from: F64, to: F64, period: F64) -> F64 {
+  direct = (to - from).abs()
+  if direct <= period * 0.5 or not direct.is_finite() { return direct }
+  hint.cold_path()
+  ahead = direct.floor_mod(period)
+  min(ahead, period - ahead)
+}
+
 // Whether some item, or some two items together, have moved farther than the margin.
-pub spec fn exceeds(before: [Position], now: [Position], margin: F64) -> Bool {
+pub spec fn exceeds(before: [Position], now: [Position], period: Period, margin: F64) -> Bool {
   before.size == now.size and any i in 0..now.size {
-    distance(before[i], now[i]) > margin or any j in 0..now.size {
-      i != j and distance(before[i], now[i]) + distance(before[j], now[j]) > margin
+    distance(before[i], now[i], period) > margin or any j in 0..now.size {
+      i != j and distance(before[i], now[i], period) + distance(before[j], now[j], period) > margin
     }
   }
 }
 
-spec fn distance(a: Position, b: Position) -> F64 { square(a, b).sqrt() }
+spec fn distance(a: Position, b: Position, period: Period) -> F64 { square(a, b, period).sqrt() }
 
-spec fn square(a: Position, b: Position) -> F64 {
+spec fn square(a: Position, b: Position, period: Period) -> F64 {
   opaque
 
   claim result >= 0.0
 
-  (x, y, z) = (b.x - a.x, b.y - a.y, b.z - a.z)
+  x = shorter_way((b.x - a.x).abs(), period.x)
+  y = shorter_way((b.y - a.y).abs(), period.y)
+  z = shorter_way((b.z - a.z).abs(), period.z)
   sum = x * x + y * y + z * z
   if sum.is_nan() { F64.infinity() } else { sum }
+}
+
+spec fn shorter_way(length: F64, period: F64) -> F64 {
+  if length.is_finite() and not (length <= period * 0.5) {
+    min(length.floor_mod(period), period - length.floor_mod(period))
+  } else {
+    length
+  }
 }
 
 // Rounding never puts two sums of roots in the wrong order.

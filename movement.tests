@@ -1,6 +1,8 @@
 import vectors { vec3 }
 
-fn from_origin(now: [Position]) -> F64 { two_largest(List.filled(now.size, Vec3.zero()), now) }
+fn from_origin(now: [Position]) -> F64 {
+  two_largest(List.filled(now.size, Vec3.zero()), now, unbounded)
+}
 
 test "the two largest movements are added, wherever they are in the list" {
   var now: List<Position> = [vec3(3.0, 4.0, 0.0), vec3(1.0, 0.0, 0.0), vec3(0.0, 0.0, -2.0)]
@@ -30,5 +32,18 @@ test "it agrees with sorting all the movements" (moves: List<(GridPoint, GridPoi
   before = moves.map(move => position(move.0))
   now = moves.map(move => position(move.1))
   lengths = moves.map(move => (position(move.1) - position(move.0)).length()).sorted()
-  expect two_largest(before, now) == lengths.last_items(2).sum()
+  expect two_largest(before, now, unbounded) == lengths.last_items(2).sum()
+}
+
+test "where space wraps, a movement is to the nearest image" (from: GridPoint, to: GridPoint) {
+  period = vec3(20.0, 37.0, F64.infinity())
+  var lengths = List<F64>()
+  for i in -13..=13 {
+    for j in -7..=7 {
+      image = position(to) + vec3(20.0 * F64(i), 37.0 * F64(j), 0.0)
+      lengths.push((image - position(from)).length())
+    }
+  }
+
+  expect two_largest([position(from)], [position(to)], period) == lengths.min()
 }

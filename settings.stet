@@ -1,5 +1,7 @@
 // What a tuner is told once, at the start.
 
+import ./movement { Period }
+
 must only panic explicitly
 
 // Lengths are squared as they're measured. Beyond these, a square could overflow or round to 0.
@@ -15,9 +17,12 @@ pub data Settings {
 
   // How many directions the items are spread in. For a plane, say 2, and leave z at 0.
   dimensions: Int = 3,
+
+  // The sides of the box, if space wraps around. Leave a side infinite if that axis doesn't wrap.
+  period: Period = movement.unbounded,
 }
 
-pub type BadSetting = cutoff | margins | dimensions
+pub type BadSetting = cutoff | margins | dimensions | period
 
 BadSetting is Shown {
   fn text(self) -> Text {
@@ -25,6 +30,7 @@ BadSetting is Shown {
       :cutoff => "cutoff has to be from 0 to {longest}"
       :margins => "the bounds have to satisfy {shortest} <= min_margin <= max_margin <= {longest}"
       :dimensions => "dimensions has to be 1, 2 or 3"
+      :period => "each side of period has to be positive"
     }
   }
 }
@@ -33,6 +39,7 @@ internal fn Settings.mistake(self) -> BadSetting? {
   if not (0.0 <= @cutoff <= longest) { return :cutoff }
   if not (shortest <= @min_margin <= @max_margin <= longest) { return :margins }
   if not (1 <= @dimensions <= 3) { return :dimensions }
+  if not (@period.x > 0.0 and @period.y > 0.0 and @period.z > 0.0) { return :period }
   none
 }
 

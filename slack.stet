@@ -15,6 +15,7 @@ import ./settings
 must only panic explicitly
 
 pub type Position = movement.Position
+pub type Period = movement.Period
 pub type Settings = settings.Settings
 pub type BadSetting = settings.BadSetting
 pub type Ledger = ledger.Ledger
@@ -88,7 +89,7 @@ pub fn Tuner.check(edit self, positions: [Position]) -> Advice fails Problem {
     (result is :keep)
       == (old @demand is none
         and positions.size == @built_at.size
-        and not movement.exceeds(@built_at, positions, @margin))
+        and not movement.exceeds(@built_at, positions, @settings.period, @margin))
   }
 
   claim if succeeds and result is :rebuild(margin, reason) {
@@ -96,7 +97,7 @@ pub fn Tuner.check(edit self, positions: [Position]) -> Advice fails Problem {
   }
 
   if @demand is none and positions.size == @built_at.size {
-    moved = movement.two_largest(@built_at, positions)
+    moved = movement.two_largest(@built_at, positions, @settings.period)
 
     // A position that isn't finite counts as infinitely far, so other checks can skip this pass.
     if moved > @margin { check_finite(positions) }

@@ -35,6 +35,13 @@ test "movement is measured from the build, and not along the path" {
   for x in [0.9, -0.9, 0.9, -0.9] { expect tuner.check(on_line([x, 10.0])) == :keep }
 }
 
+test "an item that wraps around the box has only moved a little" {
+  var tuner = Tuner.new(Settings { ..usual, period: vec3(10.0, 10.0, 10.0) })
+  tuner.record_build(on_line([9.75, 5.0]), 1.0, 0, 1ms)
+  expect tuner.check(on_line([0.25, 5.5])) == :keep
+  expect tuner.check(on_line([0.5, 5.5])) is :rebuild(_, :moved)
+}
+
 test "a demand stands until a build, even if the items move back" {
   var tuner = built_at([0.0, 10.0])
   expect tuner.check(on_line([2.0, 10.0])) is :rebuild(_, :moved)
@@ -79,4 +86,5 @@ test "settings that make no sense are refused" {
   expect Tuner.new(Settings { ..usual, max_margin: bad }) fails :margins
   expect Tuner.new(Settings { ..usual, min_margin: each(0.0, 4.5) }) fails :margins
   expect Tuner.new(Settings { ..usual, dimensions: each(0, 4) }) fails :dimensions
+  expect Tuner.new(Settings { ..usual, period: vec3(1.0, each(0.0, F64.nan()), 1.0) }) fails :period
 }
