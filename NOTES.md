@@ -7,6 +7,9 @@
   is recorded.
 - **What about removing an item?** The spec only names adding one. A removal demands a rebuild too,
   since the list may name an item that's gone.
+- **May a rebuild be advised just because the list costs too much?** The spec says "exactly when",
+  so not by default. Items that come to rest then keep a wide list for good, which the setting
+  `may_rebuild_early` mends.
 
 ## Rules that must always hold
 1. I'm told to rebuild once the two largest movements together exceed the margin, so a list that

@@ -49,13 +49,14 @@ pub fn Forecast.of(settings: Settings, ledger: Ledger, pace: Pace) -> Forecast? 
   }
 }
 
-// Recent steps, divided at each interruption: a rebuild that no margin would have prevented.
+// Recent steps, divided at each interruption: a rebuild that movement didn't cause, and that a
+// wider margin wouldn't have prevented.
 data Stretches { ended: List<F64> = [], open: F64 = 0.0 }
 
 fn Stretches.of(builds: [Build]) -> Stretches {
   var stretches = Stretches {}
   for build in builds {
-    if is_interruption(build.reason) and stretches.open > 0.0 {
+    if build.reason != :moved and stretches.open > 0.0 {
       stretches.ended.push(replace(edit stretches.open, 0.0))
     }
 
@@ -69,11 +70,6 @@ fn Stretches.of(builds: [Build]) -> Stretches {
 fn Stretches.build_rate(self, lifetime: F64) -> F64 {
   builds = @ended.sum(steps => max((steps / lifetime).ceil(), 1.0)) + @open / lifetime
   builds / (@ended.sum() + @open)
-}
-
-table is_interruption(reason: Reason?) -> Bool {
-  :moved => false
-  none or :no_list or :item_added or :item_removed => true
 }
 
 fn timing(build: Build, total: Duration, runs: Int) -> Timing {
@@ -128,4 +124,10 @@ pub fn Forecast.next_margin(self, current: F64, builds: Int) -> F64 {
   wanted
     .clamp(current / largest_change, current * largest_change)
     .clamp(@settings.min_margin, @settings.max_margin)
+}
+
+// Whether changing from one margin to another would save more in these steps than its build costs.
+pub fn Forecast.would_repay(self, from: F64, to: F64, steps: Int) -> Bool {
+  saving = @step_cost.at(@list_size(from)) - @step_cost.at(@list_size(to))
+  saving * F64(steps) > @build_cost.at(@list_size(to))
 }

@@ -5,16 +5,17 @@ must only panic explicitly
 // Costs are fitted to this many builds. More would smooth out noise, but follow a change later.
 pub const builds_kept = 24
 
-// Why a rebuild is demanded.
+// Why to rebuild. The first four are demands, which stand until a build is recorded.
 pub type Reason =
   | no_list  // No build has been recorded, or the last one was refused.
   | item_added
   | item_removed
-  | moved  // The two largest movements together exceeded the margin.
+  | moved     // The two largest movements together exceeded the margin.
+  | too_wide  // The list is still right, but a narrower one would pay for its build.
 
 // One list, with what it cost to build and to use.
 pub data Build {
-  reason: Reason?,  // This is none if the caller rebuilt without a demand.
+  reason: Reason?,  // This is none if the build wasn't demanded.
   margin: F64,
   items: Size,
   list_size: Size,

@@ -20,6 +20,10 @@ pub data Settings {
 
   // The sides of the box, if space wraps around. Leave a side infinite if that axis doesn't wrap.
   period: Period = movement.unbounded,
+
+  // Whether a list that's still right may be given up for a narrower one, when that would pay.
+  // Without this, items that come to rest keep whatever margin they had.
+  may_rebuild_early: Bool = false,
 }
 
 pub type BadSetting = cutoff | margins | dimensions | period

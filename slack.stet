@@ -14,6 +14,10 @@ import ./settings
 
 must only panic explicitly
 
+// A forecast costs more than a small check, so a list is only reviewed for an early rebuild at this
+// many steps, and then each time that its age doubles.
+const first_review = 16
+
 pub type Position = movement.Position
 pub type Period = movement.Period
 pub type Settings = settings.Settings
@@ -22,7 +26,7 @@ pub type Ledger = ledger.Ledger
 pub type Build = ledger.Build
 pub type Reason = ledger.Reason
 
-// Either the list is still right, or it has to be rebuilt before it's used, with this margin.
+// Keep the list, or rebuild it with this margin before you use it again.
 pub type Advice = keep | rebuild(F64, Reason)
 
 // Why a report was refused.
@@ -57,12 +61,14 @@ pub type Tuner {
   built_at: List<Position> = [],
 
   history: pace.History = pace.History.new(),
+  next_review: Int = first_review,
 
   // Why the list has to be rebuilt. Once this is set, only a build clears it.
   demand: Reason? = :no_list,
 }
   claim @settings.mistake() is none
   claim @settings.min_margin <= @margin <= @settings.max_margin
+  claim @demand != :too_wide
   claim @demand == :no_list or @ledger.builds > 0
   claim every pub method except [record_build, record_step] { identical(@ledger, old @ledger) }
   claim every pub method { identical(@settings, old @settings) }
@@ -86,14 +92,22 @@ pub fn Tuner.check(edit self, positions: [Position]) -> Advice fails Problem {
   claim fails == positions.any(position => not position.is_finite())
   claim if fails { identical(self, old self) }
   claim if succeeds {
-    (result is :keep)
+    (@demand is none)
       == (old @demand is none
         and positions.size == @built_at.size
         and not movement.exceeds(@built_at, positions, @settings.period, @margin))
   }
 
-  claim if succeeds and result is :rebuild(margin, reason) {
-    @demand == reason and @settings.min_margin <= margin <= @settings.max_margin
+  claim if succeeds {
+    match result {
+      :keep => @demand is none
+      :rebuild(_, :too_wide) => @demand is none and @settings.may_rebuild_early
+      :rebuild(_, reason) => @demand == reason
+    }
+  }
+
+  claim if succeeds and result is :rebuild(margin, _) {
+    @settings.min_margin <= margin <= @settings.max_margin
   }
 
   if @demand is none and positions.size == @built_at.size {
@@ -108,7 +122,23 @@ pub fn Tuner.check(edit self, positions: [Position]) -> Advice fails Problem {
     @demand = @demand else if positions.size > @built_at.size { :item_added } else { :item_removed }
   }
 
-  if @demand is some(reason) { :rebuild(@next_margin(), reason) } else { :keep }
+  if @demand is some(reason) { return :rebuild(@next_margin(), reason) }
+  if @settings.may_rebuild_early and @ledger.open_steps() >= @next_review {
+    @next_review = 2 * @ledger.open_steps()
+    if @is_too_wide() { return :rebuild(@next_margin(), :too_wide) }
+  }
+
+  :keep
+}
+
+// A list that has lasted this long is expected to last as long again, so it's too wide if the next
+// margin would have paid for its build by now.
+fn Tuner.is_too_wide(self) -> Bool {
+  require @ledger.builds > 0
+
+  forecast = Forecast.of(@settings, @ledger, @history.pace()) else return false
+  next = forecast.next_margin(@margin, @ledger.builds)
+  forecast.would_repay(@margin, next, @ledger.open_steps())
 }
 
 // Returns the margin to use if you rebuild now. It's the one that `check` gives with a demand.
@@ -160,6 +190,7 @@ pub fn Tuner.record_build(
 
   @ledger.open(Build { reason, margin, items: positions.size, list_size, build_time: elapsed })
   @history.start_list()
+  @next_review = first_review
   @margin = margin
   @built_at.clear()
   @built_at.extend(positions)

@@ -144,3 +144,33 @@ test "with no step recorded, the margin stays" {
   tuner.record_build([vec3(0.0, 0.0, 0.0)], 0.5, 100, 1s)
   expect tuner.check([vec3(1.0, 0.0, 0.0)]) == :rebuild(0.5, :moved)
 }
+
+test "items that come to rest keep their wide list, unless an early rebuild is allowed" {
+  may_rebuild_early = each(false, true)
+  var tuner = Tuner.new(Settings { ..usual, may_rebuild_early })
+  _ = World { speed: 0.3, build_fixed: 1_000_000.0 }.run(edit tuner, 0)
+  (wide, builds) = (tuner.margin, tuner.ledger.builds)
+  expect wide > 1.5
+  _ = World { speed: 0.0, build_fixed: 1_000_000.0 }.run(edit tuner, 0)
+  if may_rebuild_early {
+    expect tuner.margin < wide / 3.0
+  } else {
+    expect tuner.margin == wide and tuner.ledger.builds == builds
+  }
+}
+
+test "steady movement never calls for an early rebuild" {
+  var tuner = Tuner.new(Settings { ..usual, may_rebuild_early: true })
+  expect World { speed: 0.002, noise: 0.2 }.overspend(edit tuner, each(0..3)) <= 1.03
+  expect tuner.ledger.recent.all(build => build.reason == :moved)
+}
+
+test "advice to rebuild early may be ignored, and doesn't hide a later demand" {
+  var tuner = Tuner.new(Settings { ..usual, may_rebuild_early: true })
+  origin: List<Position> = [vec3(0.0, 0.0, 0.0)]
+  tuner.record_build(origin, 3.0, 1000, 1ms)
+  for _ in 0..16 { tuner.record_step(1ms) }
+  expect tuner.check(origin) == :rebuild(2.0, :too_wide)
+  expect tuner.check(origin) == :keep
+  expect tuner.check([vec3(3.5, 0.0, 0.0)]) is :rebuild(_, :moved)
+}
