@@ -50,9 +50,9 @@ internal fn Ledger.open_steps(self) -> Size {
 
 // Closes the open account, and opens one for a new build.
 internal fn Ledger.open(edit self, build: Build) {
-  require build.steps == 0
+  require build.steps == 0, build.step_time == 0s
 
-  claim @builds == old @builds + 1 and @steps == old @steps
+  claim is_opened(old self, self)
   claim identical(@recent, (old @recent)[max(0, old @recent.size + 1 - builds_kept)..] + [build])
 
   if @recent.size == builds_kept { @earlier_steps += @recent.remove(0).steps }
@@ -69,6 +69,18 @@ internal fn Ledger.charge_step(edit self, elapsed: Duration) {
   open.steps += 1
   open.step_time += elapsed
   @steps += 1
+}
+
+// Whether there's one new account, with nothing charged to it, and those before it are as they
+// were.
+pub spec fn is_opened(before: Ledger, after: Ledger) -> Bool {
+  last = after.recent.size - 1
+  0 <= last <= before.recent.size
+    and after.builds == before.builds + 1
+    and after.steps == before.steps
+    and identical(after.recent[..last], before.recent[before.recent.size - last..])
+    and after.recent[last].steps == 0
+    and after.recent[last].step_time == 0s
 }
 
 // Whether the open build has gained one step and its time, and every other account is as it was.

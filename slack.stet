@@ -176,10 +176,7 @@ pub fn Tuner.record_build(
     @margin == margin and identical(@built_at, positions) and @demand is none
   }
 
-  claim if succeeds {
-    @ledger.builds == old @ledger.builds + 1 and @ledger.steps == old @ledger.steps
-  }
-
+  claim if succeeds { ledger.is_opened(old @ledger, @ledger) }
   claim if fails { identical(self, Tuner { ..old self, demand: :no_list }) }
 
   // The caller's old list is gone, so if this one is refused, there's none to vouch for.
@@ -215,3 +212,11 @@ fn check_finite(positions: [Position]) fails Problem {
     fail :position_not_finite(index)
   }
 }
+
+// These let a proof in another module speak of a tuner's private state.
+
+pub spec fn Tuner.was_built_at(self, positions: [Position]) -> Bool {
+  identical(@built_at, positions)
+}
+
+pub spec fn Tuner.has_demand(self) -> Bool { @demand is not none }

@@ -1,0 +1,74 @@
+// Laws about several calls. This file is only here for its proofs, and users can't import it.
+
+import ./movement
+import ./slack { Position, Tuner }
+
+pub type Call =
+  | check(List<Position>)
+  | step(Duration)
+  | add_item
+  | build(List<Position>, F64, Size, Duration)
+
+// Returns whether the call was accepted.
+fn make(edit tuner: Tuner, call: Call) -> Bool {
+  {
+    match call {
+      :check(positions) => _ = tuner.check(positions)
+      :step(elapsed) => tuner.record_step(elapsed)
+      :add_item => tuner.record_added_item()
+      :build(positions, margin, size, elapsed) =>
+        tuner.record_build(positions, margin, size, elapsed)
+    }
+  } catch _ {
+    return false
+  }
+
+  true
+}
+
+// Whatever is called after a build, short of another one, the margin stays. And the list is only
+// kept if no item was added or removed, and the movements since that build fit in its margin.
+pub fn keeps_only_a_valid_list(
+  edit tuner: Tuner,
+  built_at: [Position],
+  margin: F64,
+  list_size: Size,
+  elapsed: Duration,
+  calls: [Call],
+  now: [Position],
+) -> Bool {
+  require calls.all(call => call is not :build(_, _, _, _))
+
+  claim if succeeds { tuner.margin == margin }
+  claim if succeeds and result {
+    now.size == built_at.size
+      and calls.all(call => call is not :add_item)
+      and not movement.exceeds(built_at, now, tuner.settings.period, margin)
+  }
+
+  tuner.record_build(built_at, margin, list_size, elapsed)
+  for at, call in calls {
+    invariant tuner.margin == margin and tuner.was_built_at(built_at)
+    invariant tuner.has_demand() or calls[..at].all(made => made is not :add_item)
+
+    _ = make(edit tuner, call)
+  }
+
+  tuner.check(now) is :keep
+}
+
+// Whatever is called, the builds' accounts gain just as many steps as were accepted.
+pub fn charges_each_step_once(edit tuner: Tuner, calls: [Call]) -> Int {
+  claim charged(tuner) == charged(old tuner) + result
+
+  var accepted = 0
+  for call in calls {
+    if make(edit tuner, call) and call is :step(_) { accepted += 1 }
+  }
+
+  accepted
+}
+
+spec fn charged(tuner: Tuner) -> Int {
+  tuner.ledger.earlier_steps + tuner.ledger.recent.sum(build => build.steps)
+}
