@@ -98,6 +98,16 @@ pub fn Tuner.check(edit self, positions: [Position]) -> Advice fails Problem {
         and not movement.exceeds(@built_at, positions, @settings.period, @margin))
   }
 
+  claim if succeeds and old @demand is none {
+    if positions.size > @built_at.size {
+      @demand == :item_added
+    } else if positions.size < @built_at.size {
+      @demand == :item_removed
+    } else {
+      @demand is none or @demand == :moved
+    }
+  }
+
   claim if succeeds {
     match result {
       :keep => @demand is none
@@ -152,14 +162,14 @@ pub fn Tuner.next_margin(self) -> F64 {
 // Demands a rebuild for a new item. `check` notices by itself when there are more positions, so
 // this is only needed if the count stays the same, as when a new item takes an old one's index.
 pub fn Tuner.record_added_item(edit self) {
-  claim @demand is not none
+  claim if old @demand is none { @demand == :item_added }
 
   @demand = @demand else :item_added
 }
 
 // Records that a list was built from these positions, with this margin. You may rebuild when it
-// wasn't demanded, and use any margin that's within the bounds.
-// `list_size` is how many pairs it has, and `elapsed` is how long it took to build.
+// wasn't demanded, and use any margin that's within the bounds. `list_size` is how many pairs the
+// list has, and `elapsed` is how long it took to build.
 pub fn Tuner.record_build(
   edit self,
   positions: [Position],
