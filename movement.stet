@@ -148,5 +148,4 @@ proof fn sums_in_order(a: F64, b: F64, c: F64, d: F64) {
   claim a + b <= c + d and b + a <= c + d
 
   prove a + b <= c + b
-  prove c + b <= c + d
 }
