@@ -1,7 +1,7 @@
 // Predicts what each margin would cost, and chooses the next one.
 
 import ./fit { Line, Timing }
-import ./ledger { Build, Ledger, Reason }
+import ./ledger { Build, Ledger }
 import ./pace { Pace }
 import ./settings { Settings }
 

@@ -1,6 +1,5 @@
 // Measures how far items have moved since a list was built.
 
-import hint
 import vectors { Vec3 }
 
 must only panic explicitly
@@ -88,7 +87,6 @@ fn distance_squared(a: Position, b: Position, period: Period) -> F64 {
 fn gap(from: F64, to: F64, period: F64) -> F64 {
   direct = (to - from).abs()
   if direct <= period * 0.5 or not direct.is_finite() { return direct }
-  hint.cold_path()
   ahead = direct.floor_mod(period)
   min(ahead, period - ahead)
 }

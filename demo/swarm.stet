@@ -1,6 +1,5 @@
 // The part of the demo that's not about the package: drones that drift through a box that wraps
 // around, and a search for the pairs that are near each other.
-import arrays
 import random
 import slack { Position }
 import vectors { vec3 }
@@ -34,14 +33,9 @@ pub fn Swarm.pairs_within(self, reach: F64) -> List<(Int, Int)> {
   require @side >= 3.0 * reach  // With fewer cells, one would be adjacent on both sides.
 
   across = (@side / reach).floor().to_int() else panic("the reach is positive")
-  cell_of = @positions.map(position => {
-    scaled = position.scale(F64(across) / @side)
-    arrays.map([scaled.x, scaled.y, scaled.z], x => x.floor().to_int_clamped(0, across - 1))
-  })
-
   var cells = List.filled(across.pow(3), List<Int>()), pairs = List<(Int, Int)>()
-  for i, cell in cell_of {
-    [x, y, z] = cell
+  for i, position in @positions {
+    (x, y, z) = (@cell(position.x, across), @cell(position.y, across), @cell(position.z, across))
     for near in 0..27 {
       for j in cells[cell_index(x + near % 3 - 1, y + near / 3 % 3 - 1, z + near / 9 - 1, across)] {
         if @is_within(i, j, reach) { pairs.push((i, j)) }
@@ -52,6 +46,10 @@ pub fn Swarm.pairs_within(self, reach: F64) -> List<(Int, Int)> {
   }
 
   pairs
+}
+
+fn Swarm.cell(self, coordinate: F64, across: Int) -> Int {
+  (coordinate / @side * F64(across)).floor().to_int() else panic("a drone is inside the box")
 }
 
 fn cell_index(x: Int, y: Int, z: Int, across: Int) -> Int {
