@@ -86,9 +86,10 @@ fn distance_squared(a: Position, b: Position, period: Period) -> F64 {
 // Returns the distance along one axis, by the shorter way around.
 fn gap(from: F64, to: F64, period: F64) -> F64 {
   direct = (to - from).abs()
-  if direct <= period * 0.5 or not direct.is_finite() { return direct }
-  ahead = direct.floor_mod(period)
-  min(ahead, period - ahead)
+
+  // A proof can't follow floor_mod, and positions that are inside the box don't need it.
+  ahead = if direct > period and direct.is_finite() { direct.floor_mod(period) } else { direct }
+  if period - ahead < ahead { period - ahead } else { ahead }
 }
 
 // Whether some item, or some two items together, have moved farther than the margin.
@@ -100,7 +101,9 @@ pub spec fn exceeds(before: [Position], now: [Position], period: Period, margin:
   }
 }
 
-spec fn distance(a: Position, b: Position, period: Period) -> F64 { square(a, b, period).sqrt() }
+pub spec fn distance(a: Position, b: Position, period: Period) -> F64 {
+  square(a, b, period).sqrt()
+}
 
 spec fn square(a: Position, b: Position, period: Period) -> F64 {
   opaque
@@ -114,12 +117,9 @@ spec fn square(a: Position, b: Position, period: Period) -> F64 {
   if sum.is_nan() { F64.infinity() } else { sum }
 }
 
-spec fn shorter_way(length: F64, period: F64) -> F64 {
-  if length.is_finite() and not (length <= period * 0.5) {
-    min(length.floor_mod(period), period - length.floor_mod(period))
-  } else {
-    length
-  }
+pub spec fn shorter_way(length: F64, period: F64) -> F64 {
+  within = if length.is_finite() and length > period { length.floor_mod(period) } else { length }
+  if period - within < within { period - within } else { within }
 }
 
 // Rounding never puts two sums of roots in the wrong order.

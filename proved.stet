@@ -1,6 +1,7 @@
 // Laws about several calls. This file is only here for its proofs, and users can't import it.
 
 import ./movement
+import ./pairs
 import ./slack { Position, Tuner }
 
 pub type Call =
@@ -28,6 +29,7 @@ fn make(edit tuner: Tuner, call: Call) -> Bool {
 
 // Whatever is called after a build, short of another one, the margin stays. And the list is only
 // kept if no item was added or removed, and the movements since that build fit in its margin.
+// Advice to rebuild early counts as keeping the list, since it may be ignored.
 pub fn keeps_only_a_valid_list(
   edit tuner: Tuner,
   built_at: [Position],
@@ -46,6 +48,15 @@ pub fn keeps_only_a_valid_list(
       and not movement.exceeds(built_at, now, tuner.settings.period, margin)
   }
 
+  // This is the harm that the rule is there to prevent.
+  claim if succeeds and result {
+    not pairs.misses_a_pair(built_at, now, tuner.settings.cutoff, margin, tuner.settings.period)
+  } by {
+    pairs.small_movements_miss_no_pair(
+      built_at, now, tuner.settings.cutoff, margin, tuner.settings.period,
+    )
+  }
+
   tuner.record_build(built_at, margin, list_size, elapsed)
   for at, call in calls {
     invariant tuner.margin == margin and tuner.was_built_at(built_at)
@@ -54,7 +65,7 @@ pub fn keeps_only_a_valid_list(
     _ = make(edit tuner, call)
   }
 
-  tuner.check(now) is :keep
+  tuner.check(now) is :keep | :rebuild(_, :too_wide)
 }
 
 // Whatever is called, the builds' accounts gain just as many steps as were accepted.

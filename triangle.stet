@@ -18,8 +18,29 @@ pub spec fn in_range(gaps: Gaps) -> Bool {
   0.0 <= gaps.x <= 1e25 and 0.0 <= gaps.y <= 1e25 and 0.0 <= gaps.z <= 1e25
 }
 
+pub spec fn sum(a: Gaps, b: Gaps) -> Gaps { Gaps { x: a.x + b.x, y: a.y + b.y, z: a.z + b.z } }
+
+pub proof fn inequality(a: Gaps, b: Gaps, both: Gaps) {
+  require in_range(a), in_range(b), in_range(both), length(a) <= 1e24, length(b) <= 1e24
+  require both.x <= (a.x + b.x) * (1.0 + 1e-14)
+  require both.y <= (a.y + b.y) * (1.0 + 1e-14)
+  require both.z <= (a.z + b.z) * (1.0 + 1e-14)
+
+  claim length(both) <= (length(a) + length(b)) * (1.0 + 3e-12) + 1e-24
+
+  lengths_add_up(a, max(length(a), 1e-25), b, max(length(b), 1e-25), both)
+}
+
+pub proof fn diagonal(side: F64) {
+  require 1e-25 <= side <= 1e24
+
+  claim length(Gaps { x: side, y: side, z: side }) <= 3.0 * side
+
+  root_both_sides(side * side + side * side + side * side, 2.0 * side)
+}
+
 // If `a` is no longer than `r`, and `b` than `s`, then the two together are no longer than r + s.
-pub proof fn lengths_add_up(a: Gaps, r: F64, b: Gaps, s: F64, both: Gaps) {
+proof fn lengths_add_up(a: Gaps, r: F64, b: Gaps, s: F64, both: Gaps) {
   require in_range(a), 1e-25 <= r <= 1e25, length(a) <= r
   require in_range(b), 1e-25 <= s <= 1e25, length(b) <= s
   require in_range(both)

@@ -1,0 +1,130 @@
+// Says what it means for a list to miss a pair, and proves that movements which fit in the margin
+// can't cause that. Nothing here is run.
+
+part proofs/pairs
+
+import ./movement { Period, Position }
+import ./triangle { Gaps }
+
+// Whether two items are within the cutoff now, but were too far apart to be listed at the build.
+// It leaves out a pair that was within rounding of being listed, and one that isn't `is_covered`.
+pub spec fn misses_a_pair(
+  built_at: [Position],
+  now: [Position],
+  cutoff: F64,
+  margin: F64,
+  period: Period,
+) -> Bool {
+  built_at.size == now.size and any i in 0..now.size {
+    any j in 0..now.size {
+      i != j and is_missed(built_at[i], built_at[j], now[i], now[j], cutoff, margin, period)
+    }
+  }
+}
+
+// The four positions have to fit in one box, wherever its corner is.
+spec fn is_missed(
+  a_then: Position,
+  b_then: Position,
+  a_now: Position,
+  b_now: Position,
+  cutoff: F64,
+  margin: F64,
+  period: Period,
+) -> Bool {
+  opaque
+
+  is_covered(a_then, b_then, period)
+    and is_covered(a_now, b_now, period)
+    and is_covered(b_then, a_now, period)
+    and is_covered(a_then, a_now, period)
+    and is_covered(b_then, b_now, period)
+    and 0.0 <= cutoff <= 1e20
+    and 0.0 <= margin <= 1e20
+    and separation(a_now, b_now, period) <= cutoff
+    and separation(a_then, b_then, period)
+      > cutoff + margin + rounding(cutoff + margin + wrapped_sides(period))
+}
+
+// The distance to the nearest image, as a user's search would measure it. This is written apart
+// from how movement is measured, so that a slip in that can't change both.
+spec fn separation(a: Position, b: Position, period: Period) -> F64 {
+  triangle.length(gaps(a, b, period))
+}
+
+spec fn gaps(a: Position, b: Position, period: Period) -> Gaps {
+  Gaps { x: gap(a.x, b.x, period.x), y: gap(a.y, b.y, period.y), z: gap(a.z, b.z, period.z) }
+}
+
+spec fn gap(a: F64, b: F64, side: F64) -> F64 { min((b - a).abs(), side - (b - a).abs()) }
+
+// Whether the proof covers two positions: they fit in one box, and no length is extreme.
+spec fn is_covered(a: Position, b: Position, period: Period) -> Bool {
+  fits(a.x, b.x, period.x) and fits(a.y, b.y, period.y) and fits(a.z, b.z, period.z)
+}
+
+spec fn fits(a: F64, b: F64, side: F64) -> Bool {
+  a.abs() <= 1e20
+    and b.abs() <= 1e20
+    and (side == F64.infinity() or (0.0 < side <= 1e20 and (b - a).abs() <= side))
+}
+
+// The most that rounding can add to a pair's distance.
+spec fn rounding(lengths: F64) -> F64 { 1e-11 * lengths + 1e-20 }
+
+spec fn wrapped_sides(period: Period) -> F64 {
+  wrapped(period.x) + wrapped(period.y) + wrapped(period.z)
+}
+
+spec fn wrapped(side: F64) -> F64 {
+  if side == F64.infinity() { 0.0 } else { side }
+}
+
+pub proof fn small_movements_miss_no_pair(
+  built_at: [Position],
+  now: [Position],
+  cutoff: F64,
+  margin: F64,
+  period: Period,
+) {
+  claim if not movement.exceeds(built_at, now, period, margin) {
+    not misses_a_pair(built_at, now, cutoff, margin, period)
+  }
+
+  if built_at.size == now.size {
+    prove every i in 0..now.size {
+      every j in 0..now.size {
+        if is_missed(built_at[i], built_at[j], now[i], now[j], cutoff, margin, period) {
+          movement.distance(built_at[i], now[i], period)
+              + movement.distance(built_at[j], now[j], period)
+            > margin
+        }
+      }
+    } by {
+      missed_pair_has_moved(built_at[i], built_at[j], now[i], now[j], cutoff, margin, period)
+    }
+  }
+}
+
+// Inside the box, a movement is measured to the nearest image.
+pub proof fn movement_is_separation(a: Position, b: Position, period: Period) {
+  require is_covered(a, b, period)
+
+  claim movement.distance(a, b, period) == separation(a, b, period)
+
+  same_gap(a.x, b.x, period.x)
+  same_gap(a.y, b.y, period.y)
+  same_gap(a.z, b.z, period.z)
+  gaps_are_small(a, b, period)
+}
+
+// The limits above don't leave out everything: here a pair is missed across the edge of the box.
+pub proof fn a_pair_can_be_missed() {
+  spec period = Period { x: 10.0, y: 10.0, z: F64.infinity() }
+  spec still = Position { x: 0.5, y: 0.0, z: 0.0 }
+  spec then = Position { x: 8.25, y: 0.0, z: 0.0 }
+  spec now = Position { x: 9.5, y: 0.0, z: 0.0 }
+  claim misses_a_pair([still, then], [still, now], 1.0, 1.0, period)
+
+  prove is_missed(still, then, still, now, 1.0, 1.0, period)
+}
