@@ -1,0 +1,128 @@
+// Keeps a real list of pairs for a crowd of items, and compares it at every step with a search of
+// all pairs. This reaches what the proof in pairs.stet leaves out: positions that have left the
+// box, and lists that are built as the tuner advises.
+import random
+import slack { Period, Position, Reason, Settings, Tuner }
+import vectors { vec3 }
+
+const cutoff = 1.0
+const usual = Settings { cutoff, min_margin: 0.05, max_margin: 1.0 }
+const endless = F64.infinity()
+
+// Tries each image on each axis, and shares no formula with the package.
+fn separation(a: Position, b: Position, period: Period) -> F64 {
+  vec3(nearest(b.x - a.x, period.x), nearest(b.y - a.y, period.y), nearest(b.z - a.z, period.z))
+    .length()
+}
+
+fn nearest(offset: F64, side: F64) -> F64 {
+  var shortest = offset.abs()
+  while (shortest - side).abs() < shortest { shortest = (shortest - side).abs() }
+  shortest
+}
+
+fn pairs_within(positions: [Position], reach: F64, period: Period) -> List<(Int, Int)> {
+  var pairs = List<(Int, Int)>()
+  for i in 0..positions.size {
+    for j in 0..i {
+      if separation(positions[i], positions[j], period) <= reach { pairs.push((i, j)) }
+    }
+  }
+
+  pairs
+}
+
+// How a caller reports an item in a box that wraps.
+type Reporting = inside_box | never_wrapped | any_image
+
+fn Reporting.of(self, position: Position, period: Period, edit rng: random.Rng) -> Position {
+  sides = period.map(side => if side == endless { 0.0 } else { side })
+  match self {
+    :inside_box => position - sides.times(position.over(period).map(F64.floor))
+    :never_wrapped => position
+    :any_image => position + sides.map(side => side * F64(rng.between(-3, 3)))
+  }
+}
+
+fn random_vector(edit rng: random.Rng) -> Position { vec3(rng.float(), rng.float(), rng.float()) }
+
+// The crowd creeps at first, so that its list is too wide, and then flies. Returns the reason for
+// each rebuild that was advised.
+fn run_crowd(
+  settings: Settings,
+  reporting: Reporting,
+  obeys_early: Bool,
+  seed: Int,
+) -> List<Reason> {
+  var rng = random.new(seed), tuner = Tuner.new(settings), period = settings.period
+  var places = List.filled_by(10, _ => random_vector(edit rng).scale(3.0))
+  velocities = List.filled_by(10, _ => random_vector(edit rng).map(x => (x - 0.5) / 8.0))
+  var listed = List<(Int, Int)>(), reasons = List<Reason>(), found = 0
+  for step in 0..160 {
+    for i, velocity in velocities {
+      places[i] += velocity.scale(if step < 80 { 0.01 } else { 0.5 })
+    }
+
+    positions = places.map(place => reporting.of(place, period, edit rng))
+    if tuner.check(positions) is :rebuild(margin, reason) {
+      reasons.push(reason)
+      if reason != :too_wide or obeys_early {
+        listed = pairs_within(positions, cutoff + margin, period)
+        tuner.record_build(positions, margin, listed.size + 10, 8ms * (listed.size + 10))
+      }
+    }
+
+    near = pairs_within(positions, cutoff, period)
+    expect near.all(pair => listed.has(pair))
+    found += near.size
+    tuner.record_step(1ms * (listed.size + 10))
+  }
+
+  expect found > 0
+  reasons
+}
+
+test "a crowd's kept list has every nearby pair, in open space and in a box that wraps" {
+  period = each(vec3(endless, endless, endless), vec3(3.0, 3.5, 4.0), vec3(endless, 3.0, 1.5))
+  (may_rebuild_early, obeys_early) = each((false, false), (true, false), (true, true))
+  settings = Settings { ..usual, period, may_rebuild_early }
+  reasons = run_crowd(settings, each(Reporting.all), obeys_early, each(0..3))
+
+  // Lists were both kept and used up, and there was early advice to take or ignore.
+  expect 5 <= reasons.count(reason => reason == :moved) <= 40
+  expect reasons.has(:too_wide) == may_rebuild_early
+}
+
+test "two items that close head-on across the edge of the box are never missed, on any axis" {
+  period = vec3(6.0, 7.0, 8.0)
+  axis = each(vec3(1.0, 0.0, 0.0), vec3(0.0, 1.0, 0.0), vec3(0.0, 0.0, 1.0))
+  (reporting, gap) = (each(Reporting.all), F64(each(16..24)) / 8.0)
+  var rng = random.new(0), tuner = Tuner.new(Settings { ..usual, period })
+  var is_listed = false
+  for step in 0..40 {
+    along = [F64(step) / 16.0 - 0.25, gap - 0.25 - F64(step) / 32.0]
+    positions = along.map(x => reporting.of(axis.scale(x), period, edit rng))
+    if tuner.check(positions) is :rebuild(_, _) {
+      is_listed = separation(positions[0], positions[1], period) <= cutoff + 1.0
+      tuner.record_build(positions, 1.0, Int(is_listed), 1ms)
+    }
+
+    expect is_listed or separation(positions[0], positions[1], period) > cutoff
+  }
+
+  // They close by 3/32 a step, so a list serves 11 steps.
+  expect tuner.ledger.builds == 4
+}
+
+// This is why the proof allows for rounding. In F64, 1.8 - 0.6 is just over 1.2.
+test "a pair that's within rounding of the list's reach needs the allowance that README.md gives" {
+  built_at: List<Position> = [vec3(0.6, 0.0, 0.0), vec3(1.8, 0.0, 0.0)]
+  now: List<Position> = [vec3(0.6, 0.0, 0.0), vec3(1.6, 0.0, 0.0)]
+  var tuner = Tuner.new(usual)
+  tuner.record_build(built_at, 0.2, 0, 1ms)
+  expect tuner.check(now) == :keep and pairs_within(now, cutoff, usual.period) == [(1, 0)]
+
+  reach = cutoff + 0.2
+  expect pairs_within(built_at, reach, usual.period) == []
+  expect pairs_within(built_at, reach + (1e-11 * reach + 1e-20), usual.period) == [(1, 0)]
+}
