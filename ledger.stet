@@ -52,7 +52,7 @@ internal fn Ledger.open_steps(self) -> Size {
 internal fn Ledger.open(edit self, build: Build) {
   require build.steps == 0, build.step_time == 0s
 
-  claim is_opened(old self, self)
+  claim is_opened(old self, self, build)
   claim identical(@recent, (old @recent)[max(0, old @recent.size + 1 - builds_kept)..] + [build])
 
   if @recent.size == builds_kept { @earlier_steps += @recent.remove(0).steps }
@@ -71,19 +71,20 @@ internal fn Ledger.charge_step(edit self, elapsed: Duration) {
   @steps += 1
 }
 
-// Whether there's one new account, with nothing charged to it, and those before it are as they
-// were.
-pub spec fn is_opened(before: Ledger, after: Ledger) -> Bool {
+// Whether there's one new account, which is this build's with nothing charged to it, and those
+// before it are as they were.
+pub spec fn is_opened(before: Ledger, after: Ledger, build: Build) -> Bool {
   last = after.recent.size - 1
   0 <= last <= before.recent.size
     and after.builds == before.builds + 1
     and after.steps == before.steps
     and identical(after.recent[..last], before.recent[before.recent.size - last..])
+    and identical(after.recent[last], build)
     and after.recent[last].steps == 0
     and after.recent[last].step_time == 0s
 }
 
-// Whether the open build has gained one step and its time, and every other account is as it was.
+// Whether the open build has gained one step and its time, and all else is as it was.
 pub spec fn is_charged_once(before: Ledger, after: Ledger, elapsed: Duration) -> Bool {
   last = before.recent.size - 1
   last >= 0
@@ -94,4 +95,7 @@ pub spec fn is_charged_once(before: Ledger, after: Ledger, elapsed: Duration) ->
     and identical(after.recent[..last], before.recent[..last])
     and after.recent[last].steps == before.recent[last].steps + 1
     and after.recent[last].step_time == before.recent[last].step_time + elapsed
+    and identical(uncharged(after.recent[last]), uncharged(before.recent[last]))
 }
+
+spec fn uncharged(build: Build) -> Build { Build { ..build, steps: 0, step_time: 0s } }

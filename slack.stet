@@ -186,7 +186,17 @@ pub fn Tuner.record_build(
     @margin == margin and identical(@built_at, positions) and @demand is none
   }
 
-  claim if succeeds { ledger.is_opened(old @ledger, @ledger) }
+  // The new account holds what was reported, and the demand that this build met.
+  claim if succeeds {
+    ledger.is_opened(old @ledger, @ledger, Build {
+      reason: old @demand,
+      margin,
+      items: positions.size,
+      list_size,
+      build_time: elapsed,
+    })
+  }
+
   claim if fails { identical(self, Tuner { ..old self, demand: :no_list }) }
 
   // The caller's old list is gone, so if this one is refused, there's none to vouch for.

@@ -65,3 +65,16 @@ test "old builds are dropped, and their steps still count" {
   expect ledger.recent.map(build => build.steps) == List.filled_by(24, i => i + 7)
   expect ledger.builds == 30 and ledger.steps == 465 and ledger.earlier_steps == 21
 }
+
+test "an account holds its number of items, and the demand that its build met, if any" {
+  var tuner = Tuner.new(usual)
+  tuner.record_build(here, 1.0, 0, 1ms)
+  tuner.record_build(here + far, 1.0, 0, 1ms)
+  expect tuner.check(here + far + far) is :rebuild(_, :item_added)
+  tuner.record_build(here + far + far, 1.0, 0, 1ms)
+  expect tuner.check([]) is :rebuild(_, :item_removed)
+  tuner.record_build([], 1.0, 0, 1ms)
+  expect tuner.ledger.recent.map(build => build.items) == [1, 2, 3, 0]
+  expect tuner.ledger.recent.map(build => build.reason)
+    == [:no_list, none, :item_added, :item_removed]
+}
