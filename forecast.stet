@@ -116,6 +116,9 @@ pub fn Forecast.next_margin(self, current: F64, builds: Int) -> F64 {
   require 0.0 < @settings.min_margin <= current <= @settings.max_margin
 
   claim @settings.min_margin <= result <= @settings.max_margin
+  claim current / largest_change <= result <= current * largest_change
+
+  prove current / largest_change <= current <= current * largest_change
 
   best = @cheapest_margin(current)
   probe = if builds % 2 == 0 { best * probe_ratio } else { best / probe_ratio }

@@ -117,7 +117,7 @@ pub fn Tuner.check(edit self, positions: [Position]) -> Advice fails Problem {
   }
 
   claim if succeeds and result is :rebuild(margin, _) {
-    @settings.min_margin <= margin <= @settings.max_margin
+    @settings.min_margin <= margin <= @settings.max_margin and margin == @next_margin()
   }
 
   if @demand is none and positions.size == @built_at.size {
@@ -154,6 +154,7 @@ fn Tuner.is_too_wide(self) -> Bool {
 // Returns the margin to use if you rebuild now. It's the one that `check` gives with a demand.
 pub fn Tuner.next_margin(self) -> F64 {
   claim @settings.min_margin <= result <= @settings.max_margin
+  claim @margin / 1.5 <= result <= @margin * 1.5
 
   forecast = Forecast.of(@settings, @ledger, @history.pace()) else return @margin
   forecast.next_margin(@margin, @ledger.builds)

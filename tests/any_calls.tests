@@ -81,7 +81,7 @@ fn Model.call(edit self, edit tuner: Tuner, call: Call) {
 fn Model.check(edit self, edit tuner: Tuner) {
   @is_due = @is_due or @has_outgrown_list()
   match tuner.check(@positions) {
-    :rebuild(margin, _) => expect @is_due and 0.5 <= margin <= 4.0
+    :rebuild(margin, _) => expect @is_due and 0.5 <= margin <= 4.0 and margin == tuner.next_margin()
     :keep => {
       expect not @is_due
 

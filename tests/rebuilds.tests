@@ -1,5 +1,5 @@
 // When a rebuild is demanded, as a user of the package sees it.
-import slack { Position, Settings, Tuner }
+import slack { Position, Reason, Settings, Tuner }
 import vectors { vec3 }
 
 const usual = Settings { cutoff: 2.0, min_margin: 0.25, max_margin: 4.0 }
@@ -87,4 +87,25 @@ test "settings that make no sense are refused" {
   expect Tuner.new(Settings { ..usual, min_margin: each(0.0, 4.5) }) fails :margins
   expect Tuner.new(Settings { ..usual, dimensions: each(0, 4) }) fails :dimensions
   expect Tuner.new(Settings { ..usual, period: vec3(1.0, each(0.0, F64.nan()), 1.0) }) fails :period
+}
+
+test "every kind of demand advises the margin that next_margin gives" {
+  // This list is so wide that the margin narrows as fast as it may.
+  var tuner = Tuner.new(usual)
+  tuner.record_build(on_line([0.0, 10.0]), 3.0, 100, 1ms)
+  tuner.record_step(1ms)
+  expect tuner.check(on_line([0.25, 10.0])) == :keep and tuner.next_margin() == 2.0
+
+  reason: Reason = each(:no_list, :item_added, :item_removed, :moved)
+  now = match reason {
+    :item_added => on_line([0.25, 10.0, 20.0])
+    :item_removed => on_line([0.25])
+    else => on_line([3.25, 10.0])
+  }
+
+  if reason == :no_list {
+    expect tuner.record_build(now, 1.0, 0, -1us) fails :negative_time
+  }
+
+  expect tuner.check(now) == :rebuild(2.0, reason)
 }
