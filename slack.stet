@@ -71,6 +71,7 @@ pub type Tuner {
   claim @demand != :too_wide
   claim @demand == :no_list or @ledger.builds > 0
   claim every pub method except [record_build, record_step] { identical(@ledger, old @ledger) }
+  claim every pub method except [record_build, check] { @next_review == old @next_review }
   claim every pub method { identical(@settings, old @settings) }
   claim every pub method except [record_build] {
     @margin == old @margin
@@ -118,6 +119,17 @@ pub fn Tuner.check(edit self, positions: [Position]) -> Advice fails Problem {
 
   claim if succeeds and result is :rebuild(margin, _) {
     @settings.min_margin <= margin <= @settings.max_margin and margin == @next_margin()
+  }
+
+  // Early advice only comes with a review, and the next is when the list is twice as old.
+  claim if succeeds {
+    if @demand is none
+        and @settings.may_rebuild_early
+        and @ledger.open_steps() >= old @next_review {
+      @next_review == 2 * @ledger.open_steps()
+    } else {
+      @next_review == old @next_review and result is not :rebuild(_, :too_wide)
+    }
   }
 
   if @demand is none and positions.size == @built_at.size {
@@ -184,7 +196,7 @@ pub fn Tuner.record_build(
       and elapsed >= 0s)
 
   claim if succeeds {
-    @margin == margin and identical(@built_at, positions) and @demand is none
+    @margin == margin and identical(@built_at, positions) and @demand is none and @next_review == 16
   }
 
   // The new account holds what was reported, and the demand that this build met.

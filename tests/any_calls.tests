@@ -12,6 +12,7 @@ type Call =
   | remove
   | replace(u8)
   | step(u32)
+  | rest(u32)  // Enough steps for the list to be reviewed for an early rebuild.
   | check
   | build(u16, u32)
 
@@ -66,6 +67,7 @@ fn Model.call(edit self, edit tuner: Tuner, call: Call) {
     } else {
       expect tuner.record_step(Int(micros) * 1us) fails :no_list
     }
+    :rest(micros) => for _ in 0..16 { @call(edit tuner, :step(micros)) }
     :check => @check(edit tuner)
     :build(size, micros) => {
       @margin = tuner.next_margin()
@@ -80,19 +82,25 @@ fn Model.call(edit self, edit tuner: Tuner, call: Call) {
 
 fn Model.check(edit self, edit tuner: Tuner) {
   @is_due = @is_due or @has_outgrown_list()
-  match tuner.check(@positions) {
-    :rebuild(margin, _) => expect @is_due and 0.5 <= margin <= 4.0 and margin == tuner.next_margin()
-    :keep => {
-      expect not @is_due
+  advice = tuner.check(@positions)
+  expect @is_due == (advice is :rebuild(_, reason) and reason != :too_wide)
+  if advice is :rebuild(margin, _) {
+    expect 0.5 <= margin <= 4.0 and margin == tuner.next_margin()
+  }
 
-      // This is the harm that the rule is there to prevent.
-      expect pairs_within(@positions, cutoff).all(pair => @pairs.has(pair))
-    }
+  if advice is :rebuild(margin, :too_wide) {
+    expect tuner.settings.may_rebuild_early and margin < @margin
+  }
+
+  // This is the harm that the rule is there to prevent.
+  if not @is_due {
+    expect pairs_within(@positions, cutoff).all(pair => @pairs.has(pair))
   }
 }
 
 test "the tuner agrees with the model, and a kept list has every nearby pair" (calls: List<Call>) {
-  var tuner = Tuner.new(usual), model = Model { margin: tuner.margin }
+  var tuner = Tuner.new(Settings { ..usual, may_rebuild_early: each(false, true) })
+  var model = Model { margin: tuner.margin }
   opening: List<Call> = [:step(1), :add(0, 0), :add(3, 0), :add(-2, 1), :build(1, 100)]
   for call in opening + calls {
     model.call(edit tuner, call)

@@ -1,0 +1,44 @@
+// When a list that's still right is given up for a narrower one.
+import slack { Position, Settings, Tuner }
+import vectors { vec3 }
+
+const usual = Settings { cutoff: 2.0, min_margin: 0.02, max_margin: 4.0, may_rebuild_early: true }
+const at_rest: List<Position> = [vec3(0.0, 0.0, 0.0)]
+
+// Uses a wide list for 200 steps of 1 ms, and returns its age at each advice, which is ignored.
+fn ages_at_advice(edit tuner: Tuner, build_time: Duration, steps_per_check: Int = 1) -> List<Int> {
+  tuner.record_build(at_rest, 3.0, 1000, build_time)
+  var ages = List<Int>()
+  for age in 1..=200 {
+    tuner.record_step(1ms)
+    if age % steps_per_check == 0 and tuner.check(at_rest) is :rebuild(margin, reason) {
+      expect margin == 2.0 and reason == :too_wide
+      ages.push(age)
+    }
+  }
+
+  ages
+}
+
+test "each list is reviewed when it's 16 steps old, and each time that its age doubles" {
+  var tuner = Tuner.new(usual)
+  for _ in 0..3 { expect ages_at_advice(edit tuner, 1ms) == [16, 32, 64, 128] }
+}
+
+test "a review that's missed comes at the next check" {
+  var tuner = Tuner.new(usual)
+  expect ages_at_advice(edit tuner, 1ms, steps_per_check: 10) == [20, 40, 80, 160]
+}
+
+test "there's no advice until the narrower list would have paid for its build" {
+  // It's (4/5)^3 of the size, so it saves 0.488 ms a step. 64 steps pay for a build of 31.2 ms,
+  // which took 61 ms for the wide list.
+  var cheaper = Tuner.new(usual), dearer = Tuner.new(usual)
+  expect ages_at_advice(edit cheaper, 60ms) == [64, 128]
+  expect ages_at_advice(edit dearer, 62ms) == [128]
+}
+
+test "there's no advice if a narrower list would save nothing" {
+  var narrowest = Tuner.new(Settings { ..usual, min_margin: 3.0 })
+  expect ages_at_advice(edit narrowest, each(0s, 1ms)) == []
+}
