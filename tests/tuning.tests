@@ -6,9 +6,14 @@ import vectors { vec3 }
 
 const usual = Settings { cutoff: 2.0, min_margin: 0.02, max_margin: 4.0 }
 
-// One item does all the moving. Times are in microseconds.
+// One item does all the moving. Times are in microseconds, and they and the pairs are for each
+// item.
 data World {
   settings: Settings = usual,
+
+  // Each build has the next of these numbers of items, as if a rebuild let some come and go.
+  crowds: List<Size> = [1],
+
   speed: F64 = 0.02,
   exponent: F64 = 1.0,
   steps_between_arrivals: Int? = none,
@@ -42,20 +47,24 @@ fn World.reported(self, time: F64, edit rng: random.Rng) -> Duration {
 
 const steps = 2000
 
-// Returns the true cost of a run with the tuner's margins.
+// Returns the true cost for each item of a run with the tuner's margins.
 fn World.run(self, edit tuner: Tuner, seed: Int) -> F64 {
   var rng = random.new(seed), total = 0.0, age = 0
-  origin: List<Position> = [vec3(0.0, 0.0, 0.0)]
+  var positions = List.filled(@crowds[0], vec3(0.0, 0.0, 0.0))
   for step in 1..=steps {
     if @has_arrival(step) { tuner.record_added_item() }
-    if tuner.check([vec3(@movement(age), 0.0, 0.0)]) is :rebuild(margin, _) {
+    positions[0].x = @movement(age)
+    if tuner.check(positions) is :rebuild(margin, _) {
+      items = @crowds[tuner.ledger.builds % @crowds.size]
+      positions = List.filled(items, vec3(0.0, 0.0, 0.0))
       pairs = @pairs(margin).round().to_int() else panic("a size is finite")
-      tuner.record_build(origin, margin, pairs, @reported(@build_time(margin), edit rng))
+      elapsed = @reported(@build_time(margin), edit rng)
+      tuner.record_build(positions, margin, pairs * items, elapsed * items)
       total += @build_time(margin)
       age = 0
     }
 
-    tuner.record_step(@reported(@step_time(tuner.margin), edit rng))
+    tuner.record_step(@reported(@step_time(tuner.margin), edit rng) * positions.size)
     total += @step_time(tuner.margin)
     age += 1
   }
@@ -97,6 +106,10 @@ test "it comes within 3% of the best fixed margin" {
     World { build_fixed: 0.0, build_per_pair: 0.2 },
     World { step_fixed: 100_000.0 },
     World { settings: Settings { ..usual, dimensions: 2 } },
+    World { settings: Settings { ..usual, dimensions: 1 } },
+    World { settings: Settings { ..usual, dimensions: 1 }, speed: 0.1, build_fixed: 300_000.0 },
+    World { crowds: [40] },
+    World { crowds: [1, 40, 6] },
     World { settings: Settings { ..usual, max_margin: 0.1 } },
     World { settings: Settings { ..usual, min_margin: 1.5 } },
   )
