@@ -80,9 +80,19 @@ pub type Tuner {
   }
 
 pub fn Tuner.new(take settings: Settings) -> Tuner fails BadSetting {
+  claim succeeds
+    == (0.0 <= old settings.cutoff <= 1e150
+      and 1e-150 <= old settings.min_margin <= old settings.max_margin <= 1e150
+      and 1 <= old settings.dimensions <= 3
+      and old settings.period.x > 0.0
+      and old settings.period.y > 0.0
+      and old settings.period.z > 0.0)
+
   claim if succeeds {
     identical(result.settings, old settings) and result.demand == :no_list
   }
+
+  claim if succeeds { result.ledger.builds == 0 and result.ledger.steps == 0 }
 
   if settings.mistake() is some(mistake) { fail mistake }
   Tuner { margin: settings.first_margin(), settings }
