@@ -33,3 +33,15 @@ test "a larger list is never fitted as cheaper, and no cost as negative" (points
 
   expect 0.0 <= fitted.slope < F64.infinity() and 0.0 <= fitted.fixed < F64.infinity()
 }
+
+test "a median that falls between two votes is the lower" { expect plain_median([9.0, 1.0]) == 1.0 }
+
+test "sizes that are far apart decide the slope, against more that are close together" {
+  near = [(100.0, 300.0), (101.0, 300.0), (102.0, 300.0), (103.0, 300.0)]
+  expect line(timings(near + [(0.0, 100.0)])) is some(fitted) and 1.9 < fitted.slope <= 2.0
+}
+
+test "a line is never so steep that a typical list would cost more than it did" {
+  points = [(10.0, 10.0), (11.0, 22.0), (12.0, 36.0)]
+  expect line(timings(points)) == Line { fixed: 0.0, slope: 2.0 }
+}

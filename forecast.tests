@@ -58,3 +58,16 @@ test "a rebuild that movement didn't cause is expected whatever the margin" {
   expect stretches.build_rate(F64.infinity()) == 1.0 / 15.0
   expect stretches.build_rate(4.0) == (3.0 + 1.25) / 15.0
 }
+
+test "if every margin costs the same, the one in use is the cheapest" {
+  free = Build { ..made_up_build(1, 1.0, 20), build_time: 0s, step_time: 0s }
+  expect forecast_of(usual, [free]).cheapest_margin(1.0) == 1.0
+}
+
+test "a probe that's costly is made once in seven builds, to each side in turn" {
+  // Nothing moves, so the narrowest margin is best, and only a probe above it is within the bounds.
+  settings = Settings { ..usual, min_margin: 1.0 }
+  forecast = forecast_of(settings, [made_up_build(1, 1.0, 20)], Pace { ..steady, speed: 0.0 })
+  margins = List.filled_by(30, builds => forecast.next_margin(1.0, builds))
+  expect margins == List.filled_by(30, builds => if builds % 14 == 0 { 1.1 } else { 1.0 })
+}

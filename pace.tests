@@ -38,3 +38,16 @@ test "a list serves at least one step, and a random walk takes longer to use a m
   expect Pace { speed: 2.0, exponent: 1.0 }.lifetime(9.0) == 5.0
   expect Pace { speed: 2.0, exponent: 0.5 }.lifetime(9.0) == 21.0
 }
+
+test "movement is taken to grow no faster than in a straight line, and never to stop growing" {
+  (seen, taken) = each((2.0, 1.0), (0.0, 0.25), (-1.0, 0.25))
+  var history = History.new()
+  history.watch(8, 0.25, seen)
+  expect history.pace().exponent == taken
+}
+
+test "items are taken to go straight until a list has been measured twice" {
+  var history = History.new()
+  history.watch(1, 0.25, 0.5)
+  expect history.pace() == Pace { speed: 0.25, exponent: 1.0 }
+}

@@ -109,3 +109,11 @@ test "every kind of demand advises the margin that next_margin gives" {
 
   expect tuner.check(now) == :rebuild(2.0, reason)
 }
+
+test "a refusal names the first position that isn't finite" {
+  var tuner = built_at([0.0, 1.0, 2.0, 3.0]), xs = [0.0, 1.0, 2.0, F64.nan()]
+  at = each(0..4)
+  xs[at] = F64.infinity()
+  expect tuner.check(on_line(xs)) fails :position_not_finite(at)
+  expect tuner.record_build(on_line(xs), 1.0, 0, 1ms) fails :position_not_finite(at)
+}

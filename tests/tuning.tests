@@ -187,3 +187,13 @@ test "advice to rebuild early may be ignored, and doesn't hide a later demand" {
   expect tuner.check(origin) == :keep
   expect tuner.check([vec3(3.5, 0.0, 0.0)]) is :rebuild(_, :moved)
 }
+
+test "after many builds, the margin still strays to each side of the best in turn" {
+  var tuner = Tuner.new(usual)
+  _ = World { speed: 0.05, exponent: 0.5 }.run(edit tuner, 0)
+  expect tuner.ledger.builds > 40
+  margins = tuner.ledger.recent.map(build => build.margin).last_items(10)
+  for i in 2..margins.size {
+    expect (margins[i] - margins[i - 1]) * (margins[i - 1] - margins[i - 2]) < 0.0
+  }
+}

@@ -1,0 +1,26 @@
+// What a tuner passes on to the parts that choose its margin.
+import vectors { vec3 }
+
+const usual = Settings { cutoff: 2.0, min_margin: 0.02, max_margin: 4.0 }
+
+// Builds a list, and moves its one item to each of these places in turn, a step apart.
+fn Tuner.use_list(edit self, margin: F64, xs: [F64]) {
+  @record_build([vec3(0.0, 0.0, 0.0)], margin, 1000, 10ms)
+  for x in xs {
+    @record_step(1ms)
+    _ = @check([vec3(x, 0.0, 0.0)])
+  }
+}
+
+test "each list is measured by itself, so one odd list is outvoted" {
+  var tuner = Tuner.new(usual)
+  for _ in 0..2 { tuner.use_list(1.0, [0.25, 0.5, 0.75, 1.0]) }
+  tuner.use_list(1.0, [0.01, 0.01])
+  expect tuner.history.pace() == pace.Pace { speed: 0.25, exponent: 1.0 }
+}
+
+test "a jump that ends a list isn't taken for the items' speed" {
+  var tuner = Tuner.new(usual)
+  tuner.use_list(1.0, [0.25, 0.5, 500.0])
+  expect tuner.history.pace() == pace.Pace { speed: 0.25, exponent: 1.0 }
+}
