@@ -1,6 +1,14 @@
 # Notes
 
 ## Open questions about the spec
+- **Should the tuning serve items that vibrate in place?** Rule 7 doesn't hold for them today, and
+  `may_rebuild_early` often makes it worse (README.md has the figures). Mending that takes a model
+  of movement that levels off, and a review that can tell vibration from rest. Until then, it's a
+  known limit.
+- **Should a rebuild come a hair early, to allow for rounding?** The spec says "exceed", so it
+  doesn't, and rule 1 holds only to within rounding. With a cutoff of 1 and a margin of 0.2, items at
+  0.6 and 1.8 aren't listed in F64, and the list is kept when the second moves to 1.6. README.md says
+  how much farther to search if that matters.
 - **Is a movement the path traveled, or the distance from where the item was at the last build?**
   It's taken as the distance, since that alone decides whether a list is still right.
 - **Does a demand lapse if the items move back?** The spec says "once", so it stands until a build
@@ -23,11 +31,9 @@
 
 ## Other rules
 - Movements that add up to exactly the margin keep the list. A lone item may move the whole margin.
-- The first margin that's advised is the geometric mean of the bounds. Later advice is within a
-  factor of 1.5 of the margin in use, and is that margin until a step has been recorded.
+- The first margin that's advised is the geometric mean of the bounds. Later advice is the margin
+  in use until a step has been recorded.
 - A step that's recorded while a rebuild is overdue is charged to the old list, which it used.
 - A refused build leaves no list: a rebuild is demanded, and steps are refused until there's one.
   Any other refused call changes nothing.
-- Advice to rebuild early isn't a demand, and may be ignored. It can come when a list is 16 steps
-  old, and again each time that its age doubles.
-- Margins are from 1e-150 to 1e150, and the cutoff from 0 to 1e150, so that their squares fit an F64.
+- Advice to rebuild early isn't a demand, so the next check may say to keep the list.

@@ -67,7 +67,7 @@ step with no list.
 | `min_margin`, `max_margin` | The bounds. The lower one has to be above 0. |
 | `dimensions` | 3 by default. For a plane, say 2 and leave `z` at 0. |
 | `period` | The sides of a fixed box that wraps around, if you measure pairs by the nearest image. An infinite side doesn't wrap, which is the default. |
-| `may_rebuild_early` | Lets `check` also advise a rebuild, for the reason `:too_wide`, when a narrower list would pay for itself. Turn it on if your items may come to rest. |
+| `may_rebuild_early` | Lets `check` also advise a rebuild, for the reason `:too_wide`, when a narrower list would pay for itself. Turn it on if your items may come to rest, but not if they vibrate in place (see below). |
 
 demo/ runs 4,000 drones with seven fixed margins and a tuned one. Build it with
 `stet build demo/main.stet -o tmp/demo`, and run `tmp/demo`. In one run, the fixed margins took from
@@ -82,22 +82,67 @@ step time plus share of a build, and strays 10% to either side to keep the fits 
 `check` takes one pass over the positions, at about 2 ns an item, and choosing a margin takes about
 20 µs. Times are counted in microseconds, so steps and builds much shorter than that can't be tuned.
 
+## How well it tunes
+These figures come from made-up worlds with known costs. They're tested, and not proved.
+
+| The items | Cost over the best fixed margin's |
+|-|-|
+| Go straight or wander | Within 3% |
+| Go straight, with timings that are 20% off and include long pauses | Within 5% |
+| Vibrate about fixed places, as in a warm solid | Often 10 to 30%, and over 100% if a swing takes only about 10 steps |
+| Vibrate, with `may_rebuild_early` | Often worse: in one test, 63% where it's 4% without |
+
+For items that vibrate, the best margin is usually one that's just wide enough never to be used up.
+The package takes movement to keep growing, so it doesn't aim for that margin.
+- From a narrower one, it may stop short, and go on rebuilding.
+- A wider one is kept for good, since nothing demands a rebuild. That can be the first margin, which
+  costs 31% over in one test, and more with wider bounds.
+- `may_rebuild_early` brings that test down to 7%. But it also keeps giving up lists that would have
+  lasted, since it doesn't count the rebuilds that a narrower one will need.
+
+The tests' figures aren't upper limits. In a search of 84 such worlds, the worst was 123% over, and
+171% with `may_rebuild_early`. So if you know how far your items swing, build your first list with a
+margin that just covers two of them going from one end of their swings to the other, and leave
+`may_rebuild_early` off.
+
 ## What's proved
+- **A list that you may keep misses no nearby pair.** If two items are within the cutoff now, they
+  were within `cutoff + margin` at the build, but for rounding. That holds in open space and in a
+  box that wraps, and if you ignore advice to rebuild early. The proof stops here:
+  - Rounding can add up to `1e-11 * (cutoff + margin + the sides that wrap) + 1e-20`. If a pair at
+    the very edge of the cutoff matters to you, search that much farther.
+  - On an axis that wraps, the two items' positions, then and now, have to be within one side's
+    length of each other, as they are if you keep them inside the box.
+  - No coordinate, cutoff, margin or side that wraps is over 1e20 in size.
+  - It's up to you to list every pair within that reach, and to record an item that takes another's
+    index.
 - A rebuild is demanded exactly when the two largest movements together exceed the margin, the
   number of items has changed, you recorded an added item, there's no list, or an earlier demand
   hasn't been met. Movements are worked out in F64, so a sum within rounding of the margin may fall
-  on either side.
+  on either side. Within the limits above, a movement is the distance to the nearest image.
 - `check` says to rebuild whenever there's a demand, and otherwise says to keep the list, unless you
-  set `may_rebuild_early`.
+  set `may_rebuild_early`. Advice to rebuild early only comes with a review, which is at the first
+  check once a list is 16 steps old, and then once it's twice as old as at its last review.
 - Only a recorded build changes the margin. That margin, and any that's advised, is within the bounds.
-- Each accepted step adds one step and its time to the latest build, and changes no other build's
-  count or time. The steps of all builds, with those that have left the ledger, add up to the steps
-  that were accepted.
-- `check`, `record_build` and `record_step` fail only for the reasons above.
+- The margin that `check` advises is the one that `next_margin` then gives, and is within a factor
+  of 1.5 of the margin in use.
+- A build's account holds the margin, number of items, list size and time that you reported, and the
+  demand that it met, if any.
+- Each accepted step adds one step and its time to the latest build, and changes nothing else in any
+  account. The steps of all builds, with those that have left the ledger, add up to the steps that
+  were accepted.
+- `check`, `record_build` and `record_step` fail only for the reasons above. `Tuner.new` accepts
+  just the settings with a cutoff from 0 to 1e150, bounds in order from 1e-150 to 1e150, 1 to 3
+  dimensions and positive sides.
+
+These are about calls that return. Overflow of a count is checked at run time, and so is that the
+search for a margin has a finite number of steps, which is tested with the most extreme settings.
 
 ## What's only tested
-- A kept list has every pair within the cutoff, which is compared with a search of all pairs.
-- In a box that wraps, the distance formula finds the nearest image.
-- Which settings are refused.
-- The tuning. In made-up worlds with known costs, it settles within 3% of the best fixed margin's
-  cost, and within 5% if timings are 20% off and include long pauses.
+- Positions that have left a box that wraps: that movement is to the nearest image, and that a kept
+  list has every nearby pair. Both are compared with a search of the images.
+- What a review decides: that early advice comes once a narrower list would have paid for its build,
+  and that its margin is narrower.
+- Which problem a refusal names.
+- The tuning: the first margin, the fitted costs, how they scale with `dimensions` and the number of
+  items, and the margin that's chosen from them.
