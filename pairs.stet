@@ -125,6 +125,4 @@ pub proof fn a_pair_can_be_missed() {
   spec then = Position { x: 8.25, y: 0.0, z: 0.0 }
   spec now = Position { x: 9.5, y: 0.0, z: 0.0 }
   claim misses_a_pair([still, then], [still, now], 1.0, 1.0, period)
-
-  prove is_missed(still, then, still, now, 1.0, 1.0, period)
 }

@@ -35,8 +35,6 @@ pub proof fn diagonal(side: F64) {
   require 1e-25 <= side <= 1e24
 
   claim length(Gaps { x: side, y: side, z: side }) <= 3.0 * side
-
-  root_both_sides(side * side + side * side + side * side, 2.0 * side)
 }
 
 // If `a` is no longer than `r`, and `b` than `s`, then the two together are no longer than r + s.
@@ -128,16 +126,6 @@ proof fn dot_of_units(u: Gaps, v: Gaps) {
   require is_unit(u), is_unit(v)
 
   claim dot(u, v) <= 1.0 + 2e-13
-
-  product_under_mean(u.x, v.x)
-  product_under_mean(u.y, v.y)
-  product_under_mean(u.z, v.z)
-}
-
-proof fn product_under_mean(u: F64, v: F64) {
-  require 0.0 <= u <= 2.0, 0.0 <= v <= 2.0
-
-  claim 2.0 * (u * v) <= u * u + v * v + 1e-14
 }
 
 proof fn product_scales(a: F64, r: F64, b: F64, s: F64) {

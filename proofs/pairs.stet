@@ -38,8 +38,6 @@ proof fn same_gap(a: F64, b: F64, side: F64) {
   require fits(a, b, side)
 
   claim identical(movement.shorter_way((b - a).abs(), side), gap(a, b, side))
-
-  prove 0.0 <= (b - a).abs() <= 3e20
 }
 
 spec fn is_small(gaps: Gaps) -> Bool {
