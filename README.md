@@ -96,7 +96,7 @@ For items that vibrate, the best margin is usually one that's just wide enough n
 The package takes movement to keep growing, so it doesn't aim for that margin.
 - From a narrower one, it may stop short, and go on rebuilding.
 - A wider one is kept for good, since nothing demands a rebuild. That can be the first margin, which
-  costs 31% over in one test, and more with wider bounds.
+  costs 31% over in one test, and more with a higher `max_margin`.
 - `may_rebuild_early` brings that test down to 7%. But it also keeps giving up lists that would have
   lasted, since it doesn't count the rebuilds that a narrower one will need.
 
