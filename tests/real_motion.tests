@@ -50,6 +50,11 @@ fn vibrating(amplitude: F64, cycle: F64) -> Film {
   }))
 }
 
+// The positions are only brought up to date once in so many steps.
+fn in_hops(film: Film, interval: Int) -> Film {
+  List.filled_by(film.size, step => copy film[step - step % interval])
+}
+
 // Times are in microseconds.
 data World { film: Film, build_fixed: F64 = 30_000.0 }
 
@@ -134,4 +139,9 @@ test "a first margin that vibrating items never use up is kept for good" {
   first = tuner.margin
   _ = World { film: vibrating(0.01, 40.0) }.run(edit tuner)
   expect tuner.margin == first and tuner.ledger.builds == 1 and tuner.next_margin() < first
+}
+
+test "items that only move at every other step aren't taken to be at rest" {
+  (plain, early) = World { film: in_hops(flying(0.04), 2), build_fixed: 3_000_000.0 }.overspend()
+  expect plain <= 1.03 and early <= 1.03
 }
