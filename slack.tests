@@ -24,3 +24,11 @@ test "a jump that ends a list isn't taken for the items' speed" {
   tuner.use_list(1.0, [0.25, 0.5, 500.0])
   expect tuner.history.pace() == pace.Pace { speed: 0.25, exponent: 1.0 }
 }
+
+test "a margin that was used up isn't expected to last longer next time" (path: List<u8>, end: u8) {
+  // The item goes anywhere within the margin, and then to where some wider one would have held.
+  xs = path.map(x => F64(x) / 255.0) + [1.01 + F64(end) / 100.0]
+  var tuner = Tuner.new(usual)
+  tuner.use_list(1.0, xs)
+  expect tuner.history.pace().lifetime(1.0) <= F64(xs.size)
+}

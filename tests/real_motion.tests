@@ -145,3 +145,10 @@ test "items that only move at every other step aren't taken to be at rest" {
   (plain, early) = World { film: in_hops(flying(0.04), 2), build_fixed: 3_000_000.0 }.overspend()
   expect plain <= 1.03 and early <= 1.03
 }
+
+test "with items that move in hops, it comes within 20% of the best fixed margin" {
+  size = each(0.01, 0.04)
+  film = in_hops(if each(true, false) { flying(size) } else { wandering(size) }, each(2, 5, 10))
+  (plain, early) = World { film, build_fixed: each(300_000.0, 3_000_000.0) }.overspend()
+  expect plain <= 1.2 and early <= 1.2
+}
