@@ -76,8 +76,9 @@ demo/ runs 4,000 drones with seven fixed margins and a tuned one. Build it with
 ## How it chooses
 The time of a step and of a build are each fitted as a line in the list's size, by medians, so that a
 pause doesn't mislead it. A list's size is scaled by volume, and its lifetime comes from how movement
-has grown with the steps, whether items go straight or wander. It aims for the margin with the lowest
-step time plus share of a build, and strays 10% to either side to keep the fits informed.
+has grown with the steps, whether items go straight, wander or move in hops. It aims for the margin
+with the lowest step time plus share of a build, and strays 10% to either side to keep the fits
+informed.
 
 `check` takes one pass over the positions, at about 2 ns an item, and choosing a margin takes about
 20 µs. Times are counted in microseconds, so steps and builds much shorter than that can't be tuned.
@@ -89,6 +90,7 @@ These figures come from made-up worlds with known costs. They're tested, and not
 |-|-|
 | Go straight or wander | Within 3% |
 | Go straight, with timings that are 20% off and include long pauses | Within 5% |
+| Go straight or wander, but only move once in 2 to 10 steps | Within 20% |
 | Vibrate about fixed places, as in a warm solid | Often 10 to 30%, and over 100% if a swing takes only about 10 steps |
 | Vibrate, with `may_rebuild_early` | Often worse: in one test, 63% where it's 4% without |
 

@@ -1,7 +1,8 @@
 // Learns how fast movement uses up a margin.
 //
 // Movement is taken to be speed * steps^exponent. The exponent is 1 for items that go straight,
-// 1/2 for a random walk, and less for items that are held in place.
+// 1/2 for a random walk, and less for items that are held in place. Items may also move in hops,
+// with little to see in between, so the movements that used lists up limit a lifetime too.
 
 import ./fit { Vote }
 
@@ -14,9 +15,15 @@ const lists_kept = 5
 const lowest_exponent = 0.25
 
 // The two largest movements together, after a list had been used for some steps.
-data Sample { steps: F64, movement: F64 }
+pub data Sample { steps: F64, movement: F64 }
 
-data Trace { first: Sample, last: Sample }
+data Trace {
+  first: Sample,
+  last: Sample,
+
+  // The sample that used the list up, unless it was a jump that no margin would cover.
+  ending: Sample? = none,
+}
 
 pub type History {
   // The traces of the latest lists that have one, oldest first.
@@ -30,7 +37,7 @@ pub fn History.new() -> History { History {} }
 
 pub fn History.start_list(edit self) { @is_tracing = false }
 
-pub fn History.observe(edit self, steps: Int, movement: F64, margin: F64) {
+pub fn History.observe(edit self, steps: Int, movement: F64, margin: F64, max_margin: F64) {
   if steps == 0 { return }  // The items moved, but not in any step that we know of.
 
   sample = Sample { steps: F64(steps), movement }
@@ -38,20 +45,40 @@ pub fn History.observe(edit self, steps: Int, movement: F64, margin: F64) {
     if @traces.size == lists_kept { _ = @traces.remove(0) }
     @traces.push(Trace { first: sample, last: sample })
     @is_tracing = true
-  } else if movement <= margin and edit @traces.last() is some(trace) {
-    // The sample that ends a list is left out, since it may be a jump that no margin would cover.
+  }
+
+  edit trace = @traces.last() else panic("the list in use has a trace")
+  if movement <= margin {
     trace.last = sample
+  } else if movement <= max_margin {
+    trace.ending = sample
   }
 }
 
-pub data Pace { speed: F64, exponent: F64 }
+pub data Pace {
+  speed: F64,
+  exponent: F64,
+
+  // How a typical list was used up, or none if a typical one wasn't.
+  ending: Sample? = none,
+}
 
 // Each list's vote is weighted by how long it lasted. If no movement has been seen, the speed is 0.
 pub fn History.pace(self) -> Pace {
   exponents = @traces.filter_map(trace => trace.exponent())
   exponent = (fit.median(exponents) else 1.0).clamp(lowest_exponent, 1.0)
   speeds = @traces.map(trace => trace.speed(exponent))
-  Pace { speed: fit.median(speeds) else 0.0, exponent }
+  Pace { speed: fit.median(speeds) else 0.0, exponent, ending: @typical_ending() }
+}
+
+fn History.typical_ending(self) -> Sample? {
+  typical = try fit.median(@traces.map(trace => trace.ending_speed()))
+  (try @traces.first_where(trace => trace.ending_speed().value == typical)).ending
+}
+
+fn Trace.ending_speed(self) -> Vote {
+  ending = @ending else return Vote { value: 0.0, weight: @last.steps }
+  Vote { value: ending.movement / ending.steps, weight: ending.steps }
 }
 
 fn Trace.exponent(self) -> Vote? {
@@ -65,6 +92,12 @@ fn Trace.speed(self, exponent: F64) -> Vote {
 
 // Returns how many steps a list with this margin would serve, which is infinite if nothing moves.
 pub fn Pace.lifetime(self, margin: F64) -> F64 {
-  // It serves the step that it's built for, and one more for each whole move that fits.
-  (margin / @speed).pow(1.0 / @exponent).floor() + 1.0
+  steady = @moves_to_use_up(margin, @speed)
+  ending = @ending else return steady
+  min(steady, ending.steps * @moves_to_use_up(margin, ending.movement))
+}
+
+// Returns how many moves of this length fit in the margin, and one more that doesn't.
+fn Pace.moves_to_use_up(self, margin: F64, length: F64) -> F64 {
+  (margin / length).pow(1.0 / @exponent).floor() + 1.0
 }

@@ -1,6 +1,8 @@
 fn History.watch(edit self, steps: Int, speed: F64, exponent: F64) {
   @start_list()
-  for step in 1..=steps { @observe(step, speed * F64(step).pow(exponent), 100.0) }
+  for step in 1..=steps {
+    @observe(step, speed * F64(step).pow(exponent), 100.0, 1000.0)
+  }
 }
 
 test "straight motion and a random walk are told apart" {
@@ -14,7 +16,7 @@ test "straight motion and a random walk are told apart" {
 test "a jump doesn't count as speed, whether it ends a list or comes in its first step" {
   var history = History.new()
   history.watch(8, 0.25, 1.0)
-  history.observe(9, 5000.0, 100.0)
+  history.observe(9, 5000.0, 100.0, 1000.0)
   history.watch(1, F64.infinity(), 1.0)
   expect history.pace() == Pace { speed: 0.25, exponent: 1.0 }
 }
@@ -28,7 +30,7 @@ test "an old speed is forgotten" {
 
 test "a list lasts forever if nothing moves" {
   var history = History.new()
-  history.observe(0, 3.0, 100.0)
+  history.observe(0, 3.0, 100.0, 1000.0)
   history.watch(each(0, 1, 9), 0.0, 1.0)
   expect history.pace().lifetime(1.0) == F64.infinity()
 }
@@ -50,4 +52,25 @@ test "items are taken to go straight until a list has been measured twice" {
   var history = History.new()
   history.watch(1, 0.25, 0.5)
   expect history.pace() == Pace { speed: 0.25, exponent: 1.0 }
+}
+
+// The items stay put for 4 steps, and then hop out of the margin.
+fn History.watch_hop(edit self, length: F64) {
+  @watch(4, 0.0, 1.0)
+  @observe(5, length, 100.0, 1000.0)
+}
+
+test "a list lasts until the hop that doesn't fit, and one odd hop is outvoted" {
+  var history = History.new(), lengths = [200.0; 3]
+  lengths[each(0..3)] = each(101.0, 900.0, 5000.0)
+  for length in lengths { history.watch_hop(length) }
+  pace = history.pace()
+  expect [1.0, 199.0, 200.0, 700.0].map(margin => pace.lifetime(margin)) == [5.0, 5.0, 10.0, 20.0]
+}
+
+test "a hop is forgotten once the items have rested for longer" {
+  var history = History.new()
+  history.watch_hop(200.0)
+  history.watch(6, 0.0, 1.0)
+  expect history.pace().lifetime(1.0) == F64.infinity()
 }

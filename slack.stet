@@ -147,7 +147,7 @@ pub fn Tuner.check(edit self, positions: [Position]) -> Advice fails Problem {
 
     // A position that isn't finite counts as infinitely far, so other checks can skip this pass.
     if moved > @margin { check_finite(positions) }
-    @history.observe(@ledger.open_steps(), moved, @margin)
+    @history.observe(@ledger.open_steps(), moved, @margin, @settings.max_margin)
     if moved > @margin { @demand = :moved }
   } else {
     check_finite(positions)
