@@ -32,3 +32,16 @@ test "a margin that was used up isn't expected to last longer next time" (path: 
   tuner.use_list(1.0, xs)
   expect tuner.history.pace().lifetime(1.0) <= F64(xs.size)
 }
+
+test "a check that comes before the items have moved doesn't make them seem slower" {
+  var tuner = Tuner.new(usual), now: List<Position> = [vec3(0.0, 0.0, 0.0)]
+  tuner.record_build(now, 0.5, 1000, 10ms)
+  for _ in 0..3 {
+    tuner.record_step(1ms)
+    expect tuner.check(now) == :keep
+    now[0].x += 0.25
+    _ = tuner.check(now)
+  }
+
+  expect tuner.history.pace().speed == 0.25
+}
