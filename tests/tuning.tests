@@ -197,3 +197,24 @@ test "after many builds, the margin still strays to each side of the best in tur
     expect (margins[i] - margins[i - 1]) * (margins[i - 1] - margins[i - 2]) < 0.0
   }
 }
+
+// The item moves by `stride` 256ths, and the list may be checked before that as well as after.
+data Move { stride: i8, has_extra_check: Bool }
+
+test "extra checks of items that haven't moved change no advice" (moves: List<Move>) {
+  var plain = Tuner.new(usual), now: List<Position> = [vec3(0.0, 0.0, 0.0)]
+  plain.record_build(now, 0.5, 1000, 10ms)
+  var anxious = copy plain
+  for move in moves {
+    plain.record_step(1ms)
+    anxious.record_step(1ms)
+    if move.has_extra_check { expect anxious.check(now) == :keep }
+    now[0].x += F64(move.stride) / 256.0
+    advice = plain.check(now)
+    expect anxious.check(now) == advice and anxious.next_margin() == plain.next_margin()
+    if advice is :rebuild(margin, _) {
+      plain.record_build(now, margin, 1000, 10ms)
+      anxious.record_build(now, margin, 1000, 10ms)
+    }
+  }
+}
