@@ -21,9 +21,14 @@ data Trace {
   first: Sample,
   last: Sample,
 
+  // What `last` was a step earlier, in case a later check of the same step ends the list.
+  before_last: Sample,
+
   // The sample that used the list up, unless it was a jump that no margin would cover.
   ending: Sample? = none,
 }
+
+fn Trace.new(sample: Sample) -> Trace { Trace { first: sample, last: sample, before_last: sample } }
 
 pub type History {
   // The traces of the latest lists that have one, oldest first.
@@ -37,22 +42,23 @@ pub fn History.new() -> History { History {} }
 
 pub fn History.start_list(edit self) { @is_tracing = false }
 
+// Of several checks in one step, only the latest counts, since the others may have come before the
+// items moved.
 pub fn History.observe(edit self, steps: Int, movement: F64, margin: F64, max_margin: F64) {
   if steps == 0 { return }  // The items moved, but not in any step that we know of.
 
   sample = Sample { steps: F64(steps), movement }
   if not @is_tracing {
     if @traces.size == lists_kept { _ = @traces.remove(0) }
-    @traces.push(Trace { first: sample, last: sample })
+    @traces.push(Trace.new(sample))
     @is_tracing = true
   }
 
   edit trace = @traces.last() else panic("the list in use has a trace")
-  if movement <= margin {
-    trace.last = sample
-  } else if movement <= max_margin {
-    trace.ending = sample
-  }
+  if sample.steps == trace.first.steps { trace = Trace.new(sample) }
+  if sample.steps > trace.last.steps { trace.before_last = trace.last }
+  trace.last = if movement <= margin { sample } else { trace.before_last }
+  if margin < movement <= max_margin { trace.ending = sample }
 }
 
 pub data Pace {
