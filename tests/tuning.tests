@@ -218,3 +218,9 @@ test "extra checks of items that haven't moved change no advice" (moves: List<Mo
     }
   }
 }
+
+test "pauses don't mislead it when lists last so long that most of them include one" {
+  world = World { speed: 0.001, noise: 0.2, pause_chance: 0.01 }
+  var tuner = Tuner.new(usual)
+  expect world.overspend(edit tuner, each(0..5)) <= 1.05
+}
