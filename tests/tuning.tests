@@ -224,3 +224,28 @@ test "pauses don't mislead it when lists last so long that most of them include 
   var tuner = Tuner.new(usual)
   expect world.overspend(edit tuner, each(0..5)) <= 1.05
 }
+
+// Uses lists of four margins for 40 steps each, and returns the margin that's then advised.
+fn margin_after(extra_time: fn(Int) -> Duration) -> F64 {
+  world = World { speed: 0.002 }
+  var tuner = Tuner.new(usual)
+  for list, margin in [0.12, 0.15, 0.09, 0.1] {
+    pairs = world.pairs(margin).to_int() else panic("a size is finite")
+    tuner.record_build([vec3(0.0, 0.0, 0.0)], margin, pairs, 30ms + 4us * pairs)
+    for age in 0..40 {
+      tuner.record_step(2ms + 1us * pairs + extra_time(40 * list + age))
+      _ = tuner.check([vec3(world.movement(age + 1), 0.0, 0.0)])
+    }
+  }
+
+  tuner.next_margin()
+}
+
+test "long pauses change no advice, whichever lists they come in" (pauses: List<(u8, u16)>) {
+  // Up to one step in ten is paused, for anything from 2 s to 18 hours.
+  at = each(1..10)
+  extra = Map.of(pauses, ((slot, seconds)) => (Int(slot) % 16 * 10 + at, 2s + 1s * Int(seconds)))
+  usual_advice = margin_after(_ => 0s)
+  expect margin_after(step => extra.get(step) else 0s) == usual_advice
+  expect 0.07 < usual_advice < 0.14  // So the limit on a change of margin hides nothing.
+}
