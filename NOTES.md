@@ -34,6 +34,9 @@
 - The first margin that's advised is the geometric mean of the bounds. Later advice is the margin
   in use until a step has been recorded.
 - A step that's recorded while a rebuild is overdue is charged to the old list, which it used.
+- A step counts as paused if it takes over ten times as long as its list's build and a usual step
+  together, unless it's the list's first, or one in eight of the list's steps already does. It's
+  charged like any other, but isn't used to choose a margin.
 - A refused build leaves no list: a rebuild is demanded, and steps are refused until there's one.
   Any other refused call changes nothing.
 - Advice to rebuild early isn't a demand, so the next check may say to keep the list.

@@ -74,8 +74,8 @@ demo/ runs 4,000 drones with seven fixed margins and a tuned one. Build it with
 470 to 2,556 ms, and the tuned one took 466.
 
 ## How it chooses
-The time of a step and of a build are each fitted as a line in the list's size, by medians, so that a
-pause doesn't mislead it. A list's size is scaled by volume, and its lifetime comes from how movement
+The time of a step and of a build are each fitted as a line in the list's size, by medians, and steps
+that include a long pause are left out. A list's size is scaled by volume, and its lifetime comes from how movement
 has grown with the steps, whether items go straight, wander or move in hops. It aims for the margin
 with the lowest step time plus share of a build, and strays 10% to either side to keep the fits
 informed.
@@ -130,8 +130,8 @@ margin that just covers two of them going from one end of their swings to the ot
   of 1.5 of the margin in use.
 - A build's account holds the margin, number of items, list size and time that you reported, and the
   demand that it met, if any.
-- Each accepted step adds one step and its time to the latest build, and changes nothing else in any
-  account. The steps of all builds, with those that have left the ledger, add up to the steps that
+- Each accepted step adds one step and its time to the latest build, and may count them as paused
+  too. It changes nothing else in any account. The steps of all builds, with those that have left the ledger, add up to the steps that
   were accepted.
 - `check`, `record_build` and `record_step` fail only for the reasons above. `Tuner.new` accepts
   just the settings with a cutoff from 0 to 1e150, bounds in order from 1e-150 to 1e150, 1 to 3
@@ -145,6 +145,7 @@ search for a margin has a finite number of steps, which is tested with the most 
   list has every nearby pair. Both are compared with a search of the images.
 - What a review decides: that early advice comes once a narrower list would have paid for its build,
   and that its margin is narrower.
+- Which steps are counted as paused.
 - Which problem a refusal names.
 - The tuning: the first margin, the fitted costs, how they scale with `dimensions` and the number of
   items, and the margin that's chosen from them.

@@ -41,7 +41,7 @@ pub fn Forecast.of(settings: Settings, ledger: Ledger, pace: Pace) -> Forecast? 
   used = builds.filter(build => build.steps > 0)
   Forecast {
     settings,
-    step_cost: try fit.line(used.map(build => timing(build, build.step_time, build.steps))),
+    step_cost: try fit.line(used.map(step_timing)),
     build_cost: try fit.line(builds.map(build => timing(build, build.build_time, 1))),
     pace,
     stretches: Stretches.of(ledger.recent),
@@ -70,6 +70,11 @@ fn Stretches.of(builds: [Build]) -> Stretches {
 fn Stretches.build_rate(self, lifetime: F64) -> F64 {
   builds = @ended.sum(steps => max((steps / lifetime).ceil(), 1.0)) + @open / lifetime
   builds / (@ended.sum() + @open)
+}
+
+// The medians can't be left to outvote a pause, since lists may last so long that most include one.
+fn step_timing(build: Build) -> Timing {
+  timing(build, build.step_time - build.paused_time, build.steps - build.paused_steps)
 }
 
 fn timing(build: Build, total: Duration, runs: Int) -> Timing {

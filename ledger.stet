@@ -5,6 +5,11 @@ must only panic explicitly
 // Costs are fitted to this many builds. More would smooth out noise, but follow a change later.
 pub const builds_kept = 24
 
+// A step is taken to include a pause if it takes this many times as long as the build and a usual
+// step together. But if more than one step in so many is that slow, it's the work that's uneven.
+const pause_ratio = 10
+const steps_per_pause = 8
+
 // Why to rebuild. The first four are demands, which stand until a build is recorded.
 pub type Reason =
   | no_list  // No build has been recorded, or the last one was refused.
@@ -22,6 +27,19 @@ pub data Build {
   build_time: Duration,
   steps: Size = 0,
   step_time: Duration = 0s,  // This is the total for all its steps.
+
+  // The part of `steps` and `step_time` that's put down to pauses, and isn't used for tuning.
+  paused_steps: Size = 0,
+  paused_time: Duration = 0s,
+}
+
+// A list's first step is never taken for a pause, so there's always a step to compare with.
+fn Build.is_pause(self, elapsed: Duration) -> Bool {
+  if @paused_steps >= @steps.ceil_div(steps_per_pause) { return false }
+  usual = (@step_time - @paused_time) / (@steps - @paused_steps)
+
+  // A time of 0 may be anything up to the clock's tick.
+  elapsed > (@build_time + usual + 1us) * pause_ratio
 }
 
 pub type Ledger {
@@ -66,6 +84,11 @@ internal fn Ledger.charge_step(edit self, elapsed: Duration) {
   claim is_charged_once(old self, self, elapsed)
 
   edit open = @recent[@recent.size - 1]
+  if open.is_pause(elapsed) {
+    open.paused_steps += 1
+    open.paused_time += elapsed
+  }
+
   open.steps += 1
   open.step_time += elapsed
   @steps += 1
@@ -84,7 +107,8 @@ pub spec fn is_opened(before: Ledger, after: Ledger, build: Build) -> Bool {
     and after.recent[last].step_time == 0s
 }
 
-// Whether the open build has gained one step and its time, and all else is as it was.
+// Whether the open build has gained one step and its time, which may be counted as paused too, and
+// all else is as it was.
 pub spec fn is_charged_once(before: Ledger, after: Ledger, elapsed: Duration) -> Bool {
   last = before.recent.size - 1
   last >= 0
@@ -95,7 +119,19 @@ pub spec fn is_charged_once(before: Ledger, after: Ledger, elapsed: Duration) ->
     and identical(after.recent[..last], before.recent[..last])
     and after.recent[last].steps == before.recent[last].steps + 1
     and after.recent[last].step_time == before.recent[last].step_time + elapsed
+    and is_paused_at_most_once(before.recent[last], after.recent[last], elapsed)
     and identical(uncharged(after.recent[last]), uncharged(before.recent[last]))
 }
 
-spec fn uncharged(build: Build) -> Build { Build { ..build, steps: 0, step_time: 0s } }
+spec fn is_paused_at_most_once(before: Build, after: Build, elapsed: Duration) -> Bool {
+  if after.paused_steps == before.paused_steps {
+    after.paused_time == before.paused_time
+  } else {
+    after.paused_steps == before.paused_steps + 1
+      and after.paused_time == before.paused_time + elapsed
+  }
+}
+
+spec fn uncharged(build: Build) -> Build {
+  Build { ..build, steps: 0, step_time: 0s, paused_steps: 0, paused_time: 0s }
+}

@@ -78,3 +78,25 @@ test "an account holds its number of items, and the demand that its build met, i
   expect tuner.ledger.recent.map(build => build.reason)
     == [:no_list, none, :item_added, :item_removed]
 }
+
+// Returns the account of a list that took 2 ms to build, and whose steps took these times.
+fn account(step_times: [Duration]) -> Build {
+  var tuner = Tuner.new(usual)
+  tuner.record_build(here, 1.0, 0, 2ms)
+  for time in step_times { tuner.record_step(time) }
+  tuner.ledger.recent[0]
+}
+
+test "a step that takes over ten times a build and a usual step is charged, and noted as paused" {
+  expect account([1ms, 30ms]).paused_steps == 0
+  build = account([1ms, 31ms, 1ms])
+  expect build.steps == 3 and build.step_time == 33ms
+  expect build.paused_steps == 1 and build.paused_time == 31ms
+}
+
+test "steps that are always or often slow aren't put down to pauses" {
+  expect account([1h; 100]).paused_steps == 0
+  interval = each(2, 3, 4)
+  uneven = List.filled_by(100, step => if step % interval == 1 { 1s } else { 0s })
+  expect account(uneven).paused_steps == 1
+}
