@@ -42,3 +42,13 @@ test "there's no advice if a narrower list would save nothing" {
   var narrowest = Tuner.new(Settings { ..usual, min_margin: 3.0 })
   expect ages_at_advice(edit narrowest, each(0s, 1ms)) == []
 }
+
+test "there's no advice to give up a list for one that the items' swings would soon use up" {
+  // The list's margin of 3 holds for good, and the next one, of 2, wouldn't last one swing.
+  var tuner = Tuner.new(usual)
+  tuner.record_build(at_rest, 3.0, 1000, 1s)
+  for age in 1..=5000 {
+    tuner.record_step(1ms)
+    expect tuner.check([vec3(if age % 3 == 0 { 0.0 } else { 2.5 }, 0.0, 0.0)]) == :keep
+  }
+}
