@@ -50,6 +50,8 @@ fn vibrating(amplitude: F64, cycle: F64) -> Film {
   }))
 }
 
+fn first_few(film: Film, count: Int) -> Film { film.map(positions => copy positions[..count]) }
+
 // The positions are only brought up to date once in so many steps.
 fn in_hops(film: Film, interval: Int) -> Film {
   List.filled_by(film.size, step => copy film[step - step % interval])
@@ -151,4 +153,11 @@ test "with items that move in hops, it comes within 20% of the best fixed margin
   film = in_hops(if each(true, false) { flying(size) } else { wandering(size) }, each(2, 5, 10))
   (plain, early) = World { film, build_fixed: each(300_000.0, 3_000_000.0) }.overspend()
   expect plain <= 1.2 and early <= 1.2
+}
+
+test "allowing early rebuilds adds no more than 2% to the cost, however the items vibrate" {
+  film = vibrating(each(0.01, 0.03, 0.05, 0.1, 0.15, 0.3), each(10.0, 25.0, 40.0, 200.0))
+  world = World { film: first_few(film, each(1, items)), build_fixed: each(30_000.0, 300_000.0) }
+  var plain = Tuner.new(usual), early = Tuner.new(Settings { ..usual, may_rebuild_early: true })
+  expect world.run(edit early) <= 1.02 * world.run(edit plain)
 }
