@@ -1,10 +1,10 @@
 # Notes
 
 ## Open questions about the spec
-- **Should the tuning serve items that vibrate in place?** Rule 7 doesn't hold for them today, and
-  `may_rebuild_early` often makes it worse (README.md has the figures). Mending that takes a model
-  of movement that levels off, and a review that can tell vibration from rest. Until then, it's a
-  known limit.
+- **Should the tuning serve items that vibrate in place?** Rule 7 doesn't hold for them today
+  (README.md has the figures). A list that's used up within one swing never shows that the movement
+  levels off, so mending it takes trials of much wider margins, which would cost other users time.
+  Until then, it's a known limit.
 - **Should a rebuild come a hair early, to allow for rounding?** The spec says "exceed", so it
   doesn't, and rule 1 holds only to within rounding. With a cutoff of 1 and a margin of 0.2, items at
   0.6 and 1.8 aren't listed in F64, and the list is kept when the second moves to 1.6. README.md says

@@ -67,7 +67,7 @@ step with no list.
 | `min_margin`, `max_margin` | The bounds. The lower one has to be above 0. |
 | `dimensions` | 3 by default. For a plane, say 2 and leave `z` at 0. |
 | `period` | The sides of a fixed box that wraps around, if you measure pairs by the nearest image. An infinite side doesn't wrap, which is the default. |
-| `may_rebuild_early` | Lets `check` also advise a rebuild, for the reason `:too_wide`, when a narrower list would pay for itself. Turn it on if your items may come to rest, but not if they vibrate in place (see below). |
+| `may_rebuild_early` | Lets `check` also advise a rebuild, for the reason `:too_wide`, when a narrower list would pay for itself. Turn it on if your items may come to rest, or hardly move. |
 
 demo/ runs 4,000 drones with seven fixed margins and a tuned one. Build it with
 `stet build demo/main.stet -o tmp/demo`, and run `tmp/demo`. In one run, the fixed margins took from
@@ -92,20 +92,18 @@ These figures come from made-up worlds with known costs. They're tested, and not
 | Go straight, with timings that are 20% off and include long pauses | Within 5% |
 | Go straight or wander, but only move once in 2 to 10 steps | Within 20% |
 | Vibrate about fixed places, as in a warm solid | Often 10 to 30%, and over 100% if a swing takes only about 10 steps |
-| Vibrate, with `may_rebuild_early` | Often worse: in one test, 63% where it's 4% without |
 
 For items that vibrate, the best margin is usually one that's just wide enough never to be used up.
 The package takes movement to keep growing, so it doesn't aim for that margin.
 - From a narrower one, it may stop short, and go on rebuilding.
 - A wider one is kept for good, since nothing demands a rebuild. That can be the first margin, which
   costs 31% over in one test, and more with a higher `max_margin`.
-- `may_rebuild_early` brings that test down to 7%. But it also keeps giving up lists that would have
-  lasted, since it doesn't count the rebuilds that a narrower one will need.
+- `may_rebuild_early` brings that test down to 4%, and adds at most 2% in the tests of other swings.
+  It only advises a margin that's twice what the items have moved since the list's last review.
 
-The tests' figures aren't upper limits. In a search of 84 such worlds, the worst was 123% over, and
-171% with `may_rebuild_early`. So if you know how far your items swing, build your first list with a
-margin that just covers two of them going from one end of their swings to the other, and leave
-`may_rebuild_early` off.
+The tests' figures aren't upper limits. In a search of 64 such worlds, the worst was 120% over. So if
+you know how far your items swing, build your first list with a margin that just covers two of them
+going from one end of their swings to the other.
 
 ## What's proved
 - **A list that you may keep misses no nearby pair.** If two items are within the cutoff now, they
@@ -144,7 +142,7 @@ search for a margin has a finite number of steps, which is tested with the most 
 - Positions that have left a box that wraps: that movement is to the nearest image, and that a kept
   list has every nearby pair. Both are compared with a search of the images.
 - What a review decides: that early advice comes once a narrower list would have paid for its build,
-  and that its margin is narrower.
+  and that its margin is narrower, but wide enough for the items' latest movement.
 - Which steps are counted as paused.
 - Which problem a refusal names.
 - The tuning: the first margin, the fitted costs, how they scale with `dimensions` and the number of

@@ -7,6 +7,7 @@
 pub module
 
 import ./forecast { Forecast }
+import ./lately { Lately }
 import ./ledger
 import ./movement
 import ./pace
@@ -61,6 +62,7 @@ pub type Tuner {
   built_at: List<Position> = [],
 
   history: pace.History = pace.History.new(),
+  lately: Lately = Lately.since_build(),
   next_review: Int = first_review,
 
   // Why the list has to be rebuilt. Once this is set, only a build clears it.
@@ -68,6 +70,7 @@ pub type Tuner {
 }
   claim @settings.mistake() is none
   claim @settings.min_margin <= @margin <= @settings.max_margin
+  claim if @lately.reviewed_at is some(positions) { positions.size == @built_at.size }
   claim @demand != :too_wide
   claim @demand == :no_list or @ledger.builds > 0
   claim every pub method except [record_build, record_step] { identical(@ledger, old @ledger) }
@@ -148,6 +151,7 @@ pub fn Tuner.check(edit self, positions: [Position]) -> Advice fails Problem {
     // A position that isn't finite counts as infinitely far, so other checks can skip this pass.
     if moved > @margin { check_finite(positions) }
     @history.observe(@ledger.open_steps(), moved, @margin, @settings.max_margin)
+    @lately.observe(moved)
     if moved > @margin { @demand = :moved }
   } else {
     check_finite(positions)
@@ -157,20 +161,23 @@ pub fn Tuner.check(edit self, positions: [Position]) -> Advice fails Problem {
   if @demand is some(reason) { return :rebuild(@next_margin(), reason) }
   if @settings.may_rebuild_early and @ledger.open_steps() >= @next_review {
     @next_review = 2 * @ledger.open_steps()
-    if @is_too_wide() { return :rebuild(@next_margin(), :too_wide) }
+    is_too_wide = @is_too_wide(positions)
+    @lately = Lately.since_review(positions)
+    if is_too_wide { return :rebuild(@next_margin(), :too_wide) }
   }
 
   :keep
 }
 
 // A list that has lasted this long is expected to last as long again, so it's too wide if the next
-// margin would have paid for its build by now.
-fn Tuner.is_too_wide(self) -> Bool {
-  require @ledger.builds > 0
+// margin would have paid for its build by now, and wouldn't soon need another.
+fn Tuner.is_too_wide(self, positions: [Position]) -> Bool {
+  require @ledger.builds > 0, positions.size == @built_at.size
 
   forecast = Forecast.of(@settings, @ledger, @history.pace()) else return false
   next = forecast.next_margin(@margin, @ledger.builds)
   forecast.would_repay(@margin, next, @ledger.open_steps())
+    and next >= @lately.margin_needed(@built_at, positions, @settings.period)
 }
 
 // Returns the margin to use if you rebuild now. It's the one that `check` gives with a demand.
@@ -230,6 +237,7 @@ pub fn Tuner.record_build(
 
   @ledger.open(Build { reason, margin, items: positions.size, list_size, build_time: elapsed })
   @history.start_list()
+  @lately = Lately.since_build()
   @next_review = first_review
   @margin = margin
   @built_at.clear()

@@ -52,3 +52,18 @@ test "there's no advice to give up a list for one that the items' swings would s
     expect tuner.check([vec3(if age % 3 == 0 { 0.0 } else { 2.5 }, 0.0, 0.0)]) == :keep
   }
 }
+
+test "items that have moved far and come to rest get advice, and ones that take turns don't" {
+  // At each step one item is 2.5 from where it started, so the movement since the build is steady.
+  takes_turns = each(false, true)
+  var tuner = Tuner.new(usual), ages = List<Int>()
+  tuner.record_build(List.filled(3, at_rest[0]), 3.0, 1000, 1ms)
+  for age in 1..=200 {
+    tuner.record_step(1ms)
+    var positions = List.filled(3, at_rest[0])
+    positions[if takes_turns { age % 3 } else { 0 }].x = 2.5
+    if tuner.check(positions) is :rebuild(_, _) { ages.push(age) }
+  }
+
+  if takes_turns { expect ages == [] } else { expect ages == [32, 64, 128] }
+}
