@@ -136,10 +136,8 @@ pub fn Tuner.check(edit self, positions: [Position]) -> Advice fails Problem {
 
   // Early advice only comes with a review, and the next is when the list is twice as old.
   claim if succeeds {
-    if @demand is none
-        and @settings.may_rebuild_early
-        and @ledger.open_steps() >= old @next_review {
-      @next_review == 2 * @ledger.open_steps()
+    if @demand is none and @settings.may_rebuild_early and @age() >= old @next_review {
+      @next_review == 2 * @age()
     } else {
       @next_review == old @next_review and result is not :rebuild(_, :too_wide)
     }
@@ -263,6 +261,10 @@ fn check_finite(positions: [Position]) fails Problem {
     fail :position_not_finite(index)
   }
 }
+
+// The steps that the latest list has served. This doesn't call `open_steps`, as the code does, so
+// that a slip in that can't change both.
+spec fn Tuner.age(self) -> Int { @ledger.recent.last()?.steps else 0 }
 
 // These let a proof in another module speak of a tuner's private state.
 
