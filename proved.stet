@@ -72,13 +72,24 @@ pub fn keeps_only_a_valid_list(
 pub fn charges_each_step_once(edit tuner: Tuner, calls: [Call]) -> Int {
   claim charged(tuner) == charged(old tuner) + result
 
+  // While one list is in use, no step is turned away unless its time is negative.
+  claim if (old tuner).has_list() and calls.all(call => call is not :build(_, _, _, _)) {
+    result == calls.count(is_valid_step)
+  }
+
   var accepted = 0
-  for call in calls {
+  for at, call in calls {
+    invariant if (old tuner).has_list() and calls.all(made => made is not :build(_, _, _, _)) {
+      tuner.has_list() and accepted == calls[..at].count(is_valid_step)
+    }
+
     if make(edit tuner, call) and call is :step(_) { accepted += 1 }
   }
 
   accepted
 }
+
+spec fn is_valid_step(call: Call) -> Bool { call is :step(elapsed) and elapsed >= 0s }
 
 spec fn charged(tuner: Tuner) -> Int {
   tuner.ledger.earlier_steps + tuner.ledger.recent.sum(build => build.steps)

@@ -273,3 +273,5 @@ pub spec fn Tuner.was_built_at(self, positions: [Position]) -> Bool {
 }
 
 pub spec fn Tuner.has_demand(self) -> Bool { @demand is not none }
+
+pub spec fn Tuner.has_list(self) -> Bool { @demand != :no_list }
