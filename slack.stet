@@ -159,9 +159,10 @@ pub fn Tuner.check(edit self, positions: [Position]) -> Advice fails Problem {
   if @demand is some(reason) { return :rebuild(@next_margin(), reason) }
   if @settings.may_rebuild_early and @ledger.open_steps() >= @next_review {
     @next_review = 2 * @ledger.open_steps()
-    is_too_wide = @is_too_wide(positions)
+    next = @next_margin()
+    is_too_wide = @would_gain_by(next, positions)
     @lately = Lately.since_review(positions)
-    if is_too_wide { return :rebuild(@next_margin(), :too_wide) }
+    if is_too_wide { return :rebuild(next, :too_wide) }
   }
 
   :keep
@@ -169,11 +170,10 @@ pub fn Tuner.check(edit self, positions: [Position]) -> Advice fails Problem {
 
 // A list that has lasted this long is expected to last as long again, so it's too wide if the next
 // margin would have paid for its build by now, and wouldn't soon need another.
-fn Tuner.is_too_wide(self, positions: [Position]) -> Bool {
+fn Tuner.would_gain_by(self, next: F64, positions: [Position]) -> Bool {
   require @ledger.builds > 0, positions.size == @built_at.size
 
   forecast = Forecast.of(@settings, @ledger, @history.pace()) else return false
-  next = forecast.next_margin(@margin, @ledger.builds)
   forecast.would_repay(@margin, next, @ledger.open_steps())
     and next >= @lately.margin_needed(@built_at, positions, @settings.period)
 }
