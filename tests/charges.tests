@@ -100,3 +100,10 @@ test "steps that are always or often slow aren't put down to pauses" {
   uneven = List.filled_by(100, step => if step % interval == 1 { 1s } else { 0s })
   expect account(uneven).paused_steps == 1
 }
+
+test "one tick of the clock isn't a pause, even if all other times were 0" {
+  var tuner = Tuner.new(usual)
+  tuner.record_build(here, 1.0, 0, 0s)
+  for time in [0s, 0s, 1us] { tuner.record_step(time) }
+  expect tuner.ledger.recent[0].paused_steps == 0
+}
