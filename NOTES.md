@@ -5,6 +5,9 @@
   (README.md has the figures). A list that's used up within one swing never shows that the movement
   levels off, so mending it takes trials of much wider margins, which would cost other users time.
   Until then, it's a known limit.
+- **Should the tuning learn how a list grows with the margin?** Today it's taken to grow by volume,
+  so rule 7 doesn't hold for a tight cluster, whose list doesn't grow at all. Learning it from the
+  reported sizes would mend that, but could mistake a change of density for an effect of the margin.
 - **Should a rebuild come a hair early, to allow for rounding?** The spec says "exceed", so it
   doesn't, and rule 1 holds only to within rounding. With a cutoff of 1 and a margin of 0.2, items at
   0.6 and 1.8 aren't listed in F64, and the list is kept when the second moves to 1.6. README.md says
@@ -27,7 +30,8 @@
 4. My margin changes only when I rebuild.
 5. My margin, and any margin that I'm advised to use, is within my bounds.
 6. Each step that I record is charged to exactly one build.
-7. The advised margin settles near the cheapest one, even if my timings are noisy.
+7. The advised margin settles near the cheapest one, even if my timings are noisy. README.md
+   gives the known exceptions.
 
 ## Other rules
 - Movements that add up to exactly the margin keep the list. A lone item may move the whole margin.

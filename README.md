@@ -74,11 +74,11 @@ demo/ runs 4,000 drones with seven fixed margins and a tuned one. Build it with
 470 to 2,556 ms, and the tuned one took 466.
 
 ## How it chooses
-The time of a step and of a build are each fitted as a line in the list's size, by medians, and steps
-that include a long pause are left out. A list's size is scaled by volume, and its lifetime comes from how movement
-has grown with the steps, whether items go straight, wander or move in hops. It aims for the margin
-with the lowest step time plus share of a build, and strays 10% to either side to keep the fits
-informed.
+The time of a step and of a build are each fitted as a line in the list's size, by medians, and
+steps that include a long pause are left out. A list's size is scaled by volume, and its lifetime
+comes from how movement has grown with the steps, whether items go straight, wander or move in hops.
+It aims for the margin with the lowest step time plus share of a build, and strays 10% to either
+side to keep the fits informed.
 
 `check` takes one pass over the positions, at about 2 ns an item, and choosing a margin takes about
 20 µs. Times are counted in microseconds, so steps and builds much shorter than that can't be tuned.
@@ -93,17 +93,29 @@ These figures come from made-up worlds with known costs. They're tested, and not
 | Go straight or wander, but only move once in 2 to 10 steps | Within 20% |
 | Vibrate about fixed places, as in a warm solid | Often 10 to 30%, and over 100% if a swing takes only about 10 steps |
 
+Those are for a run that has settled, which takes several builds. Items that move so slowly that the
+first list outlasts the run keep the first margin, unless you set `may_rebuild_early`.
+
 For items that vibrate, the best margin is usually one that's just wide enough never to be used up.
 The package takes movement to keep growing, so it doesn't aim for that margin.
 - From a narrower one, it may stop short, and go on rebuilding.
 - A wider one is kept for good, since nothing demands a rebuild. That can be the first margin, which
   costs 31% over in one test, and more with a higher `max_margin`.
 - `may_rebuild_early` brings that test down to 4%, and adds at most 2% in the tests of other swings.
-  It only advises a margin that's twice what the items have moved since the list's last review.
+  It only advises a margin of at least twice what the items have moved since the list's last review.
 
-The tests' figures aren't upper limits. In a search of 64 such worlds, the worst was 120% over. So if
-you know how far your items swing, build your first list with a margin that just covers two of them
-going from one end of their swings to the other.
+The tests' figures aren't upper limits. In a search of 60 such worlds, the worst was 120% over. So
+if you know how far your items swing, build your first list with a margin that just covers two of
+them going from one end of their swings to the other.
+
+It also does worse in these cases, which were measured once and aren't in the tests.
+
+| The case | Cost over the best fixed margin's |
+|-|-|
+| The list doesn't grow with the margin, as in a cluster whose pairs are all listed already | 46 to 101% |
+| The items lie on a line, but `dimensions` is 3 | 6 to 12% |
+| An item jumps farther than `max_margin` every few steps | Up to 20% |
+| One step in ten includes a very long pause | Up to 300% |
 
 ## What's proved
 - **A list that you may keep misses no nearby pair.** If two items are within the cutoff now, they
@@ -129,8 +141,8 @@ going from one end of their swings to the other.
 - A build's account holds the margin, number of items, list size and time that you reported, and the
   demand that it met, if any.
 - Each accepted step adds one step and its time to the latest build, and may count them as paused
-  too. It changes nothing else in any account. The steps of all builds, with those that have left the ledger, add up to the steps that
-  were accepted.
+  too. It changes nothing else in any account. The steps of all builds, with those that have left
+  the ledger, add up to the steps that were accepted.
 - `check`, `record_build` and `record_step` fail only for the reasons above. `Tuner.new` accepts
   just the settings with a cutoff from 0 to 1e150, bounds in order from 1e-150 to 1e150, 1 to 3
   dimensions and positive sides.
@@ -140,7 +152,8 @@ search for a margin has a finite number of steps, which is tested with the most 
 
 ## What's only tested
 - Positions that have left a box that wraps: that movement is to the nearest image, and that a kept
-  list has every nearby pair. Both are compared with a search of the images.
+  list has every nearby pair. Both are compared with a search of the images. Rounding grows with how
+  far an item is reported to have gone, by about 1e-16 of that distance.
 - What a review decides: that early advice comes once a narrower list would have paid for its build,
   and that its margin is narrower, but wide enough for the items' latest movement.
 - Which steps are counted as paused.
