@@ -53,7 +53,7 @@ fn main() {
 |-|-|
 | `check(positions)` | Returns `:keep` or `:rebuild(margin, reason)`. Call it after the items move, and before you use the list. |
 | `record_build(positions, margin, list_size, elapsed)` | Starts a new list. You may rebuild whenever you like, with any margin within the bounds. |
-| `record_step(elapsed)` | Charges a step to the latest build. Record every step, and leave out the time of a rebuild. |
+| `record_step(elapsed)` | Charges a step to the latest build. Record every step. Leave out the time of a rebuild, and of work that doesn't use the list, such as writing output. |
 | `record_added_item()` | Demands a rebuild. `check` notices a change in the number of items, so you only need this when a new item takes an old one's index. |
 | `next_margin()` | Returns the margin to use for a rebuild of your own. |
 | `margin`, `ledger` | The margin in use, and the counts of builds and steps, with the accounts of the last 24 builds. |

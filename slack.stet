@@ -244,7 +244,7 @@ pub fn Tuner.record_build(
 }
 
 // Records one step that used the list, and charges it to the latest build. Leave the time of any
-// rebuild out of `elapsed`.
+// rebuild out of `elapsed`, and of work that doesn't use the list, such as writing output.
 pub fn Tuner.record_step(edit self, elapsed: Duration) fails Problem {
   claim fails == (elapsed < 0s or old @demand == :no_list)
   claim if succeeds { ledger.is_charged_once(old @ledger, @ledger, elapsed) }
