@@ -1,0 +1,115 @@
+// Made-up worlds with known costs, whose items really move, and the best fixed margin for each.
+import math { tau }
+import random
+import slack { Position, Settings, Tuner }
+import vectors { vec3 }
+
+pub const usual = Settings { cutoff: 2.0, min_margin: 0.02, max_margin: 4.0 }
+pub const items = 8
+
+// A run has this many steps to settle in, and as many again that are counted.
+const steps = 2000
+
+// Where all the items are at each step.
+pub type Film = List<List<Position>>
+
+fn normal_vector(edit rng: random.Rng) -> Position {
+  vec3(rng.normal(), rng.normal(), rng.normal())
+}
+
+fn uniform_vector(edit rng: random.Rng) -> Position { vec3(rng.float(), rng.float(), rng.float()) }
+
+pub fn flying(speed: F64) -> Film {
+  var rng = random.new(1)
+  velocities = List.filled_by(items, _ => normal_vector(edit rng).scale(speed))
+  List.filled_by(2 * steps, step => velocities.map(velocity => velocity.scale(F64(step))))
+}
+
+pub fn wandering(stride: F64) -> Film {
+  var rng = random.new(1), places = List.filled(items, vec3(0.0, 0.0, 0.0)), film: Film = []
+  for _ in 0..2 * steps {
+    for edit place in places { place += normal_vector(edit rng).scale(stride) }
+    film.push(places)
+  }
+
+  film
+}
+
+// Each item swings about a fixed place, as in a warm solid, with its own rate and phase on each
+// axis. A swing takes about `cycle` steps.
+pub fn vibrating(amplitude: F64, cycle: F64) -> Film {
+  var rng = random.new(1), swings = List<(Position, Position)>()
+  for _ in 0..items {
+    rate = uniform_vector(edit rng).map(x => (0.5 + x) * tau / cycle)
+    swings.push((rate, uniform_vector(edit rng).scale(tau)))
+  }
+
+  List.filled_by(2 * steps, step => swings.map(((rate, phase)) => {
+    (rate.scale(F64(step)) + phase).map(angle => amplitude * angle.sin())
+  }))
+}
+
+pub fn first_few(film: Film, count: Int) -> Film { film.map(positions => copy positions[..count]) }
+
+// The positions are only brought up to date once in so many steps.
+pub fn in_hops(film: Film, interval: Int) -> Film {
+  List.filled_by(film.size, step => copy film[step - step % interval])
+}
+
+// Times are in microseconds.
+pub data World { film: Film, build_fixed: F64 = 30_000.0 }
+
+fn pairs(margin: F64) -> F64 { 10_000.0 * (1.0 + margin / usual.cutoff).powi(3) }
+fn step_time(margin: F64) -> F64 { 2000.0 + pairs(margin) }
+fn World.build_time(self, margin: F64) -> F64 { @build_fixed + 4.0 * pairs(margin) }
+fn whole(amount: F64) -> Int { amount.round().to_int() else panic("an amount is finite") }
+
+// Returns the cost of the steps that are counted.
+pub fn World.run(self, edit tuner: Tuner) -> F64 {
+  var total = 0.0
+  for step, positions in @film {
+    if step == steps { total = 0.0 }
+    if tuner.check(positions) is :rebuild(margin, _) {
+      tuner.record_build(positions, margin, whole(pairs(margin)), 1us * whole(@build_time(margin)))
+      total += @build_time(margin)
+    }
+
+    tuner.record_step(1us * whole(step_time(tuner.margin)))
+    total += step_time(tuner.margin)
+  }
+
+  total
+}
+
+// This applies the rule for rebuilding by itself, so that the yardstick owes nothing to the
+// package.
+fn World.run_fixed(self, margin: F64) -> F64 {
+  var built_at = 0, builds = 0
+  for step, positions in @film {
+    var largest = 0.0, second = 0.0
+    for i, position in positions {
+      moved = (position - @film[built_at][i]).length()
+      (largest, second) = (max(largest, moved), max(second, min(largest, moved)))
+    }
+
+    if largest + second > margin {
+      built_at = step
+      builds += Int(step >= steps)
+    }
+  }
+
+  F64(steps) * step_time(margin) + F64(builds) * @build_time(margin)
+}
+
+fn World.best_fixed_cost(self) -> F64 {
+  margins = List.filled_by(121, i => 0.02 * 200.0.pow(F64(i) / 120.0))
+  margins.map(margin => @run_fixed(margin)).min() else panic("there are 121")
+}
+
+// Returns the tuner's cost as a multiple of the best fixed margin's, by default and with
+// `may_rebuild_early`.
+pub fn World.overspend(self) -> (F64, F64) {
+  var plain = Tuner.new(usual), early = Tuner.new(Settings { ..usual, may_rebuild_early: true })
+  best = @best_fixed_cost()
+  (@run(edit plain) / best, @run(edit early) / best)
+}
