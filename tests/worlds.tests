@@ -49,6 +49,25 @@ pub fn vibrating(amplitude: F64, cycle: F64) -> Film {
   }))
 }
 
+// Coordinate k is axis k % 3 of item k / 3.
+fn by_coordinate(place: fn(F64, F64) -> F64) -> Film {
+  List.filled_by(2 * steps, step => List.filled_by(items, item => {
+    vec3(0.0, 1.0, 2.0).map(axis => place(F64(step), F64(3 * item) + axis))
+  }))
+}
+
+// These two are like `vibrating` and `flying`, but are given by a formula.
+pub fn swinging(amplitude: F64, cycle: F64) -> Film {
+  by_coordinate((step, k) => amplitude * (tau * (0.5 + k / 24.0) * step / cycle + k * k).sin())
+}
+
+pub fn gliding(speed: F64) -> Film { by_coordinate((step, k) => speed * step * (k * k).sin()) }
+
+// Shows `first` until this step, and then `second` from its beginning.
+pub fn spliced(first: Film, at: Int, second: Film) -> Film {
+  first[..at] + second[..second.size - at]
+}
+
 pub fn first_few(film: Film, count: Int) -> Film { film.map(positions => copy positions[..count]) }
 
 // The positions are only brought up to date once in so many steps.
