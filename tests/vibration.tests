@@ -1,5 +1,6 @@
 // Items that vibrate in place, for which a margin that's just wide enough may last for good.
-import ./worlds { World, gliding, spliced, swinging }
+import slack { Settings, Tuner }
+import ./worlds { World, flying, followed_by, gliding, spliced, swinging, usual, vibrating }
 
 test "items that swing in place aren't rebuilt for ever" {
   (amplitude, cycle, build_fixed) = each(
@@ -21,4 +22,28 @@ test "slow swings keep a narrow margin that's often used up, since that's cheape
 test "the advice follows items that stop swinging and fly off" {
   (plain, early) = World { film: spliced(swinging(0.15, 10.0), 1000, gliding(0.002)) }.overspend()
   expect plain <= 1.05 and early <= 1.05
+}
+
+// The swings are wide enough to use the first margin up.
+test "it comes within 15% of the best fixed margin, however far and fast the items swing" {
+  set_time_limit(120s)
+  (amplitude, cycle) = (each(0.06, 0.1, 0.15, 0.2, 0.3), each(5.0, 10.0, 20.0, 40.0, 100.0, 200.0))
+  film = if each(true, false) { swinging(amplitude, cycle) } else { vibrating(amplitude, cycle) }
+  (plain, early) = World { film, build_fixed: each(30_000.0, 300_000.0) }.overspend()
+  expect plain <= 1.15 and early <= 1.15
+}
+
+test "it comes within 5% once the items have flown off, whatever their swings were" {
+  film = followed_by(vibrating(each(0.1, 0.2), each(10.0, 100.0)), 500, flying(each(0.002, 0.02)))
+  (plain, early) = World { film, build_fixed: each(30_000.0, 300_000.0) }.overspend()
+  expect plain <= 1.05 and early <= 1.05
+}
+
+// The yardstick is the swings alone, as a fixed margin could be lucky in when they begin.
+test "it finds the margin that lasts for items that only begin to swing during the run" {
+  swings = swinging(each(0.15, 0.3), each(10.0, 40.0))
+  before = each(flying(0.01), swinging(0.07, 10.0))
+  best = World { film: swings }.best_fixed_cost()
+  var tuner = Tuner.new(Settings { ..usual, may_rebuild_early: each(false, true) })
+  expect World { film: followed_by(before, 500, swings) }.run(edit tuner) <= 1.15 * best
 }

@@ -68,6 +68,12 @@ pub fn spliced(first: Film, at: Int, second: Film) -> Film {
   first[..at] + second[..second.size - at]
 }
 
+// The items move as in `first` until this step, and go on from there as in `second`.
+pub fn followed_by(first: Film, at: Int, second: Film) -> Film {
+  shifted = second.map(positions => List.filled_by(items, i => first[at][i] + positions[i] - second[0][i]))
+  spliced(first, at, shifted)
+}
+
 pub fn first_few(film: Film, count: Int) -> Film { film.map(positions => copy positions[..count]) }
 
 // The positions are only brought up to date once in so many steps.
@@ -120,7 +126,7 @@ fn World.run_fixed(self, margin: F64) -> F64 {
   F64(steps) * step_time(margin) + F64(builds) * @build_time(margin)
 }
 
-fn World.best_fixed_cost(self) -> F64 {
+pub fn World.best_fixed_cost(self) -> F64 {
   margins = List.filled_by(121, i => 0.02 * 200.0.pow(F64(i) / 120.0))
   margins.map(margin => @run_fixed(margin)).min() else panic("there are 121")
 }
