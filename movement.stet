@@ -86,6 +86,7 @@ fn distance_squared(a: Position, b: Position, period: Period) -> F64 {
 // Returns the distance along one axis, by the shorter way around.
 fn gap(from: F64, to: F64, period: F64) -> F64 {
   direct = (to - from).abs()
+  if direct <= period - direct { return direct }  // This is the usual case, and saves time.
 
   // A proof can't follow floor_mod, and positions that are inside the box don't need it.
   ahead = if direct > period and direct.is_finite() { direct.floor_mod(period) } else { direct }
