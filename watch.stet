@@ -1,0 +1,132 @@
+// Follows the items across rebuilds. A list can't show what a wider one would do, since it's used
+// up first, so this measures from its own copy of the positions, which it renews when it's stale.
+
+import ./movement { Period, Position }
+import ./pace { Sample }
+import ./roaming { Roaming }
+
+must only panic explicitly
+
+// Positions may have been taken at an unusual moment, so they're only used for this many lists.
+const most_lists = 64
+
+// Until a watch has spanned this many lists, it may not have seen the items get far.
+const lists_to_catch_up = 3
+
+// A movement that's measured twice is the same to within this share, even if it's been rounded.
+const rounding = 0.01
+
+pub type Watch {
+  // Where the items were when the watch started. Items that were added later aren't followed.
+  pub readonly from: List<Position> = [],
+
+  // What it has seen since, and what it saw before it was last renewed.
+  pub readonly current: Roaming = Roaming {},
+  previous: Roaming = Roaming {},
+
+  // The level that was known at the last build or renewal.
+  known_level: Roaming? = none,
+
+  // The movement that was measured last, and how many lists have ended since the start.
+  latest: F64 = 0.0,
+  lists: Size = 0,
+
+  // These are counts of the ledger's steps.
+  started_at: F64 = 0.0,
+  list_started_at: F64 = 0.0,
+}
+
+pub fn Watch.new() -> Watch { Watch {} }
+
+// Returns what shows that the movement levels off, or none if it doesn't seem to.
+pub fn Watch.level(self) -> Roaming? {
+  is_level = @current.is_level()
+  if @known_level is some(known) and known.explains(@current) {
+    if not is_level { return known }
+    if @current.farthest < known.lucky_margin() { return @current }  // The swings have shrunk.
+
+    // The level has now held for longer than this start shows, and one start may be lucky.
+    farthest = max(@current.farthest, min(@previous.farthest, known.farthest))
+    return Roaming { ..@current, steps: max(@current.steps, known.steps), farthest }
+  }
+
+  if is_level { @current } else { none }
+}
+
+// Returns the margin that the items have been seen to need, even from a lucky start.
+pub fn Watch.needed_margin(self) -> F64 {
+  earlier = if @lists < lists_to_catch_up { @previous.lucky_margin() } else { 0.0 }
+  max(@current.lucky_margin(), earlier)
+}
+
+// Notes where the items are, after this many steps in all.
+pub fn Watch.check(edit self, positions: [Position], steps: Size, period: Period) {
+  require @from.size <= positions.size
+
+  claim @from.size <= positions.size
+
+  @observe(positions, F64(steps), period)
+}
+
+fn Watch.last_seen(self) -> F64 { @started_at + @current.steps }
+
+fn Watch.observe(edit self, positions: [Position], step: F64, period: Period) {
+  require @from.size <= positions.size
+
+  claim @from.size <= positions.size
+
+  // Of several checks in the first step, the latest counts, as the others may precede the move.
+  if step == @started_at {
+    @start_from(positions)
+  } else {
+    @latest = movement.two_largest(@from, positions[..@from.size], period)
+    @current.observe(Sample { steps: step - @started_at, movement: @latest })
+  }
+}
+
+// Notes that a list was built from these positions, after this many steps in all. `is_in_vain` says
+// that the items have got so far that a list which covers them couldn't be the cheapest.
+pub fn Watch.start_list(
+  edit self,
+  positions: [Position],
+  steps: Size,
+  period: Period,
+  is_in_vain: Bool,
+) {
+  claim @from.size <= positions.size
+
+  step = F64(steps)
+  lasted = step - replace(edit @list_started_at, step)
+  if @from.is_empty() or positions.size < @from.size { return @renew(positions, step) }
+
+  // Some programs sort or shift their items as they rebuild, and we can't follow them through that.
+  checked = if step == @last_seen() { some(@latest) } else { none }
+  @observe(positions, step, period)
+  if checked is some(moved) and (@latest - moved).abs() > moved * rounding {
+    @current = Roaming { farthest: F64.infinity() }
+    return @renew(positions, step)
+  }
+
+  // The end of a long list may be the end of the vibration, which a new start would show soonest.
+  is_in_doubt = @current.is_level() and 2.0 * lasted > @current.steps
+  @known_level = @level()
+  @lists += 1
+  if is_in_vain or is_in_doubt or @lists >= most_lists { @renew(positions, step) }
+}
+
+// A level is only handed on if it was seen again, so that a stale one can't last.
+fn Watch.renew(edit self, positions: [Position], step: F64) {
+  claim @from.size == positions.size
+
+  @known_level = if @current.is_level() { @level() } else { none }
+  @previous = replace(edit @current, Roaming {})
+  (@started_at, @lists) = (step, 0)
+  @start_from(positions)
+}
+
+fn Watch.start_from(edit self, positions: [Position]) {
+  claim @from.size == positions.size
+
+  @from.clear()
+  @from.extend(positions)
+}

@@ -1,0 +1,79 @@
+import vectors { vec3 }
+
+const open_space = movement.unbounded
+
+fn on_line(xs: [F64]) -> List<Position> { xs.map(x => vec3(x, 0.0, 0.0)) }
+
+fn Watch.build(edit self, xs: [F64], steps: Size) {
+  @start_list(on_line(xs), steps, open_space, false)
+}
+
+// Checks one item at each of these steps, and rebuilds at every fourth.
+fn Watch.follow(edit self, first: Size, last: Size, place: fn(Int) -> F64) {
+  for step in first..=last {
+    @check(on_line([place(step)]), step, open_space)
+    if step % 4 == 0 { @build([place(step)], step) }
+  }
+}
+
+fn swing(step: Int) -> F64 { F64(step % 2) }
+
+fn after_swings(steps: Size) -> Watch {
+  var watch = Watch.new()
+  watch.build([0.0], 0)
+  watch.follow(1, steps, swing)
+  watch
+}
+
+test "movement is followed across rebuilds" {
+  var watch = Watch.new()
+  watch.build([0.0], 0)
+  watch.follow(1, 40, step => F64(step))
+  expect watch.current.farthest == 40.0 and watch.needed_margin() == 30.0
+  expect watch.level() is none
+}
+
+test "a level outlasts the start that it was seen from" {
+  watch = after_swings(4 * most_lists + 2)
+  expect watch.current.steps == 2.0
+  expect watch.level() is some(level) and level.farthest == 1.0 and level.steps == 256.0
+}
+
+test "a level is given up when the items fly off, fast or slowly" {
+  var watch = after_swings(4 * most_lists)
+  speed = each(0.001, 1.0)
+  watch.follow(257, 270, step => F64(step - 256) * speed)
+  expect watch.level() is none
+}
+
+test "a level follows swings that grow or shrink a little, and isn't stuck at an old one" {
+  var watch = after_swings(4 * most_lists)
+  amplitude = each(0.85, 1.3)
+  watch.follow(257, 600, step => swing(step) * amplitude)
+  expect watch.level()?.farthest == amplitude
+}
+
+test "an added item doesn't disturb the watch, and a removed one starts it again" {
+  var watch = after_swings(10)
+  watch.build([0.0, 50.0], 11)
+  expect watch.current.steps == 11.0 and watch.current.farthest == 1.0
+  watch.build([], 12)
+  expect watch.current == Roaming {} and watch.from.is_empty()
+}
+
+test "items that are sorted at a build aren't taken to have moved, or to need no wider margin" {
+  var watch = Watch.new()
+  watch.build([0.0, 9.0], 0)
+  watch.check(on_line([0.5, 9.0]), 1, open_space)
+  watch.build([9.0, 0.5], 1)
+  expect watch.current == Roaming {} and watch.needed_margin() == F64.infinity()
+}
+
+test "items that are wrapped into the box at a build are still followed" {
+  period = vec3(10.0, 10.0, 10.0)
+  var watch = Watch.new()
+  watch.start_list(on_line([9.75]), 0, period, false)
+  watch.check(on_line([10.25]), 1, period)
+  watch.start_list(on_line([0.25]), 1, period, false)
+  expect watch.current.farthest == 0.5
+}
