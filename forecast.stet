@@ -1,8 +1,10 @@
 // Predicts what each margin would cost, and chooses the next one.
 
 import ./fit { Line, Timing }
-import ./ledger { Build, Ledger }
+import ./lasting
+import ./ledger { Build, Ledger, Reason }
 import ./pace { Pace }
+import ./roaming { Roaming }
 import ./settings { Settings }
 
 must only panic explicitly
@@ -23,29 +25,53 @@ const probe_ratio = 1.1
 const cheap_probe = 1.02
 const costly_probe_interval = 7
 
+// A level was seen from one start, and a list from another may last this many times as long.
+const start_luck = 1.3
+
+// A margin somewhat below the level usually lasts, so the search starts if the level costs no more
+// than this many times the cheapest margin. It's slower to end, as going to and fro costs the most.
+const excess_to_try = 1.05
+const excess_to_stay = 1.15
+
+// What's known of how the items move.
+pub data Motion {
+  pace: Pace,
+
+  // What shows that the movement levels off, if it does.
+  level: Roaming? = none,
+
+  // The widest margin that the items have been seen to need.
+  needed_margin: F64 = F64.infinity(),
+}
+
 // Sizes and times are for one item, so that they still apply when the number of items changes.
 pub type Forecast {
   settings: Settings,
   step_cost: Line,
   build_cost: Line,
-  pace: Pace,
+  motion: Motion,
   stretches: Stretches,
+
+  // The latest builds that had some items, oldest first.
+  recent: List<Build>,
 
   // The latest list, from which the size of any other is scaled.
   known: Build,
 }
 
 // Returns none until a step has been recorded for a list with some items.
-pub fn Forecast.of(settings: Settings, ledger: Ledger, pace: Pace) -> Forecast? {
+pub fn Forecast.of(settings: Settings, ledger: Ledger, motion: Motion) -> Forecast? {
   builds = ledger.recent.filter(build => build.items > 0)
   used = builds.filter(build => build.steps > 0)
+  known = try builds.last()
   Forecast {
     settings,
     step_cost: try fit.line(used.map(step_timing)),
     build_cost: try fit.line(builds.map(build => timing(build, build.build_time, 1))),
-    pace,
+    motion,
     stretches: Stretches.of(ledger.recent),
-    known: try builds.last(),
+    known,
+    recent: builds,
   }
 }
 
@@ -89,10 +115,17 @@ fn Forecast.list_size(self, margin: F64) -> F64 {
   size_per_item(@known) * reach.powi(@settings.dimensions)
 }
 
+// The pace has movement go on growing, so near a level it says too little, and below it too much.
+fn Motion.lifetime(self, margin: F64) -> F64 {
+  level = @level else return @pace.lifetime(margin)
+  if margin >= level.lucky_margin() { return level.lifetime(margin) }
+  min(@pace.lifetime(margin), (level.lifetime(margin) * start_luck).floor())
+}
+
 // Returns the time of one step, with its share of a build.
 fn Forecast.cost(self, margin: F64) -> F64 {
   size = @list_size(margin)
-  @step_cost.at(size) + @build_cost.at(size) * @stretches.build_rate(@pace.lifetime(margin))
+  @step_cost.at(size) + @build_cost.at(size) * @stretches.build_rate(@motion.lifetime(margin))
 }
 
 // This searches between the bounds, and not just nearby. While a list lasts only one step, a
@@ -116,8 +149,8 @@ fn Forecast.cheapest_margin(self, current: F64) -> F64 {
   best
 }
 
-// Returns the margin to use after `current`, when there have been this many builds.
-pub fn Forecast.next_margin(self, current: F64, builds: Int) -> F64 {
+// Returns the margin to use after `current`, at a rebuild that meets this demand.
+pub fn Forecast.next_margin(self, current: F64, builds: Int, demand: Reason?) -> F64 {
   require 0.0 < @settings.min_margin <= current <= @settings.max_margin
 
   claim @settings.min_margin <= result <= @settings.max_margin
@@ -126,12 +159,42 @@ pub fn Forecast.next_margin(self, current: F64, builds: Int) -> F64 {
   prove current / largest_change <= current <= current * largest_change
 
   best = @cheapest_margin(current)
-  probe = if builds % 2 == 0 { best * probe_ratio } else { best / probe_ratio }
-  is_probing = @cost(probe) <= @cost(best) * cheap_probe or builds % costly_probe_interval == 0
-  wanted = if is_probing { probe } else { best }
-  wanted
+  wanted = if @motion.level is some(level) and @favors_lasting(level, best, current) {
+    lasting.next_margin(level, @recent, demand, @build_steps()) else current
+  } else {
+    @probe(best, builds)
+  }
+
+  // A list that's never used up is kept for good, so a margin mustn't leap past what's needed.
+  nudged = current * lasting.nudge(@build_steps())
+  widest = if @motion.needed_margin > nudged { @motion.needed_margin } else { nudged }
+  (if wanted <= widest { wanted } else { widest })
     .clamp(current / largest_change, current * largest_change)
     .clamp(@settings.min_margin, @settings.max_margin)
+}
+
+// Whether to look for a margin that lasts, when the forecast's cheapest is `best`.
+fn Forecast.favors_lasting(self, level: Roaming, best: F64, current: F64) -> Bool {
+  excess = if current >= level.lucky_margin() { excess_to_stay } else { excess_to_try }
+  best >= level.lucky_margin()
+    or (level.farthest <= @settings.max_margin and @cost(level.farthest) <= @cost(best) * excess)
+}
+
+// Returns the margin to try in place of the best, when there have been this many builds.
+fn Forecast.probe(self, best: F64, builds: Int) -> F64 {
+  probe = if builds % 2 == 0 { best * probe_ratio } else { best / probe_ratio }
+  is_probing = @cost(probe) <= @cost(best) * cheap_probe or builds % costly_probe_interval == 0
+  if is_probing { probe } else { best }
+}
+
+// Returns how many steps take as long as a build, with the latest list.
+fn Forecast.build_steps(self) -> F64 {
+  @build_cost.at(size_per_item(@known)) / @step_cost.at(size_per_item(@known))
+}
+
+// Whether a list with this margin is no match for one with `current`, even if it lasts for good.
+pub fn Forecast.rules_out(self, margin: F64, current: F64) -> Bool {
+  margin > @settings.max_margin or @step_cost.at(@list_size(margin)) > @cost(current)
 }
 
 // Whether changing from one margin to another would save more in these steps than its build costs.

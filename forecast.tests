@@ -23,7 +23,7 @@ fn forecast_of(settings: Settings, builds: [Build], pace: Pace = steady) -> Fore
     for _ in 0..build.steps { ledger.charge_step(build.step_time / build.steps) }
   }
 
-  Forecast.of(settings, ledger, pace) else panic("a step was recorded")
+  Forecast.of(settings, ledger, Motion { pace }) else panic("a step was recorded")
 }
 
 test "a list's size is scaled from the latest one, by length, area or volume" {
@@ -68,6 +68,6 @@ test "a probe that's costly is made once in seven builds, to each side in turn" 
   // Nothing moves, so the narrowest margin is best, and only a probe above it is within the bounds.
   settings = Settings { ..usual, min_margin: 1.0 }
   forecast = forecast_of(settings, [made_up_build(1, 1.0, 20)], Pace { ..steady, speed: 0.0 })
-  margins = List.filled_by(30, builds => forecast.next_margin(1.0, builds))
+  margins = List.filled_by(30, builds => forecast.next_margin(1.0, builds, :moved))
   expect margins == List.filled_by(30, builds => if builds % 14 == 0 { 1.1 } else { 1.0 })
 }

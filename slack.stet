@@ -6,12 +6,13 @@
 
 pub module
 
-import ./forecast { Forecast }
+import ./forecast { Forecast, Motion }
 import ./lately { Lately }
 import ./ledger
 import ./movement
 import ./pace
 import ./settings
+import ./watch { Watch }
 
 must only panic explicitly
 
@@ -62,6 +63,7 @@ pub type Tuner {
   built_at: List<Position> = [],
 
   history: pace.History = pace.History.new(),
+  watch: Watch = Watch.new(),
   lately: Lately = Lately.since_build(),
   next_review: Int = first_review,
 
@@ -71,6 +73,7 @@ pub type Tuner {
   claim @settings.mistake() is none
   claim @settings.min_margin <= @margin <= @settings.max_margin
   claim if @lately.reviewed_at is some(positions) { positions.size == @built_at.size }
+  claim @watch.from.size <= @built_at.size
   claim @demand != :too_wide
   claim @demand == :no_list or @ledger.builds > 0
   claim every pub method except [record_build, record_step] { identical(@ledger, old @ledger) }
@@ -149,6 +152,7 @@ pub fn Tuner.check(edit self, positions: [Position]) -> Advice fails Problem {
     // A position that isn't finite counts as infinitely far, so other checks can skip this pass.
     if moved > @margin { check_finite(positions) }
     @history.observe(@ledger.open_steps(), moved, @margin, @settings.max_margin)
+    @watch.check(positions, @ledger.steps, @settings.period)
     @lately.observe(moved)
     if moved > @margin { @demand = :moved }
   } else {
@@ -173,7 +177,7 @@ pub fn Tuner.check(edit self, positions: [Position]) -> Advice fails Problem {
 fn Tuner.would_gain_by(self, next: F64, positions: [Position]) -> Bool {
   require @ledger.builds > 0, positions.size == @built_at.size
 
-  forecast = Forecast.of(@settings, @ledger, @history.pace()) else return false
+  forecast = @forecast() else return false
   forecast.would_repay(@margin, next, @ledger.open_steps())
     and next >= @lately.margin_needed(@built_at, positions, @settings.period)
 }
@@ -183,8 +187,18 @@ pub fn Tuner.next_margin(self) -> F64 {
   claim @settings.min_margin <= result <= @settings.max_margin
   claim @margin / 1.5 <= result <= @margin * 1.5
 
-  forecast = Forecast.of(@settings, @ledger, @history.pace()) else return @margin
-  forecast.next_margin(@margin, @ledger.builds)
+  forecast = @forecast() else return @margin
+  forecast.next_margin(@margin, @ledger.builds, @demand)
+}
+
+fn Tuner.forecast(self) -> Forecast? {
+  motion = Motion {
+    pace: @history.pace(),
+    level: @watch.level(),
+    needed_margin: @watch.needed_margin(),
+  }
+
+  Forecast.of(@settings, @ledger, motion)
 }
 
 // Demands a rebuild for a new item. `check` notices by itself when there are more positions, so
@@ -233,6 +247,8 @@ pub fn Tuner.record_build(
   if elapsed < 0s { fail :negative_time }
   check_finite(positions)
 
+  is_in_vain = @forecast()?.rules_out(@watch.current.lucky_margin(), margin) else false
+  @watch.start_list(positions, @ledger.steps, @settings.period, is_in_vain)
   @ledger.open(Build { reason, margin, items: positions.size, list_size, build_time: elapsed })
   @history.start_list()
   @lately = Lately.since_build()

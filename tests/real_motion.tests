@@ -10,14 +10,14 @@ test "with items that fly or wander, it comes within 3% of the best fixed margin
   expect plain <= 1.03 and early <= 1.03
 }
 
-// These are the figures in README.md. They're known limits, which a change mustn't make worse.
-test "with items that vibrate, it can spend much more than the best fixed margin" {
+test "with items that vibrate, only a first margin that's too wide costs much more than the best" {
   (amplitude, cycle, build_fixed, plain_limit, early_limit) = each(
     (0.15, 200.0, 30_000.0, 1.01, 1.01),  // Lists are best used up long before a swing ends.
     (0.01, 40.0, 30_000.0, 1.31, 1.04),   // The first margin is too wide, and is never used up.
-    (0.1, 200.0, 300_000.0, 1.15, 1.15),  // It stops short of a margin that would last for good.
-    (0.15, 10.0, 30_000.0, 2.12, 2.12),   // The same, with much faster swings.
-    (0.1, 40.0, 300_000.0, 1.05, 1.05),   // It reaches a margin that lasts, and keeps it.
+    // A margin that lasts is best, and is slow to show itself.
+    (0.1, 200.0, 300_000.0, 1.15, 1.15),
+    (0.15, 10.0, 30_000.0, 1.15, 1.15),  // The same, with much faster swings.
+    (0.1, 40.0, 300_000.0, 1.05, 1.05),  // It reaches a margin that lasts, and keeps it.
   )
 
   (plain, early) = World { film: vibrating(amplitude, cycle), build_fixed }.overspend()

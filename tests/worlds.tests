@@ -70,7 +70,8 @@ pub fn spliced(first: Film, at: Int, second: Film) -> Film {
 
 // The items move as in `first` until this step, and go on from there as in `second`.
 pub fn followed_by(first: Film, at: Int, second: Film) -> Film {
-  shifted = second.map(positions => List.filled_by(items, i => first[at][i] + positions[i] - second[0][i]))
+  shifted =
+    second.map(positions => List.filled_by(items, i => first[at][i] + positions[i] - second[0][i]))
   spliced(first, at, shifted)
 }
 

@@ -1,0 +1,73 @@
+// Feels for the narrowest margin that lasts, once the items' movement has leveled off.
+//
+// No forecast can name that margin, since it depends on where in their swings the items are at the
+// build. A list that's too narrow is soon used up, while one that's too wide is kept for good, so
+// it's approached from below.
+
+import ./ledger { Build, Reason }
+import ./roaming { Roaming }
+
+must only panic explicitly
+
+// Whether lists last is judged by this many, since some are unlucky at any margin.
+const lists_judged = 5
+
+// Near a level, a margin that's 1% wider saves about a fifth of the builds. So it pays to widen it
+// while builds add more than the first share to the time of the steps, and to narrow it below the
+// second.
+const costly_share = 0.05
+const cheap_share = 0.005
+
+// The bounds on a nudge, which is a small change of margin.
+const least_nudge = 1.02
+const most_nudge = 1.1
+
+// A list that's too wide is replaced by one this factor above the level.
+const level_offset = 1.1
+
+// A margin that was felt for is right until the level has fallen by this factor.
+const settled_ratio = 1.2
+
+// A lone item's level may be out by this share, and that of a crowd by much less.
+const lone_doubt = 0.8
+
+// Returns the factor to nudge a margin by, when a build takes as long as this many steps. Dear
+// builds allow fewer tries.
+pub fn nudge(build_steps: F64) -> F64 {
+  claim result >= 1.0
+
+  factor = 1.0 + 0.01 * build_steps.sqrt()
+  if factor > least_nudge { min(factor, most_nudge) } else { least_nudge }
+}
+
+// Returns the margin to follow that of the last of these builds, at a rebuild that meets this
+// demand.
+pub fn next_margin(level: Roaming, builds: [Build], demand: Reason?, build_steps: F64) -> F64? {
+  current = (try builds.last()).margin
+  if demand != :moved {
+    return if is_too_wide(level, builds) {
+      min(level.farthest * level_offset, current)
+    } else {
+      current
+    }
+  }
+
+  judged = builds.last_items(lists_judged)
+  share = build_steps * F64(judged.size) / judged.sum(build => F64(build.steps))
+  if share > costly_share {
+    return max(current * nudge(build_steps), level.lucky_margin())
+  }
+
+  if share < cheap_share { current / nudge(build_steps) } else { current }
+}
+
+// Whether the last of these lists is wider than the level by more than luck would explain.
+fn is_too_wide(level: Roaming, builds: [Build]) -> Bool {
+  open = builds.last() else return false
+
+  // It's still on its way down.
+  has_settled = builds.last_items(2) is [before, _]
+    and before.margin / most_nudge <= open.margin <= before.margin * most_nudge
+  allowed = (if has_settled { settled_ratio } else { 1.0 }) + lone_doubt / F64(open.items).powi(2)
+  open.margin > level.farthest * allowed
+}

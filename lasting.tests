@@ -1,0 +1,43 @@
+const level = Roaming { steps: 100.0, farthest: 1.0 }
+
+// Returns builds of 100 items with these margins, which each served this many steps.
+fn lists(margins: [F64], steps: Size = 10) -> List<Build> {
+  margins.map(margin => Build {
+    reason: :moved,
+    margin,
+    items: 100,
+    list_size: 0,
+    build_time: 0s,
+    steps,
+  })
+}
+
+test "a nudge is larger for dearer builds, within its bounds" {
+  expect nudge(each(0.0, 1.0, F64.nan())) == 1.02
+  expect nudge(25.0) == 1.05
+  expect nudge(each(400.0, F64.infinity())) == 1.1
+}
+
+test "a margin that's used up is nudged by how much its builds cost" {
+  (steps, expected) = each((499, 1.05), (500, 1.0), (5000, 1.0), (5001, 1.0 / 1.05))
+  expect next_margin(level, lists([1.0], steps), :moved, 25.0) == expected
+}
+
+test "a margin that's far too narrow goes straight to one that has a chance" {
+  expect next_margin(level, lists([0.3]), :moved, 25.0) == 0.75
+}
+
+test "an unlucky list doesn't widen a margin that has just lasted" {
+  expect next_margin(level, lists([0.9], 2000) + lists([0.9], 2), :moved, 25.0) == 0.9
+}
+
+test "a new item leaves a margin that was felt for, and narrows one that's too wide" {
+  expect next_margin(level, lists([1.1, 1.15]), :item_added, 25.0) == 1.15
+  expect next_margin(level, lists([0.8, 1.15]), :item_added, 25.0) == 1.1
+  expect next_margin(level, lists([1.3, 1.3]), :item_added, 25.0) == 1.1
+}
+
+test "a lone item's level is trusted less than a crowd's" {
+  crowd = lists([1.5])
+  expect is_too_wide(level, crowd) and not is_too_wide(level, [Build { ..crowd[0], items: 1 }])
+}
