@@ -47,3 +47,14 @@ test "it finds the margin that lasts for items that only begin to swing during t
   var tuner = Tuner.new(Settings { ..usual, may_rebuild_early: each(false, true) })
   expect World { film: followed_by(before, 500, swings) }.run(edit tuner) <= 1.15 * best
 }
+
+// The first margin is 1.10.
+const starting_wide = Settings { ..usual, min_margin: 0.3 }
+
+test "a list that's far too wide for the swings is given up, but only if that's allowed" {
+  world = World { film: swinging(0.1, 40.0), settings: starting_wide }
+  expect world.overspend().1 <= 1.15
+  var plain = Tuner.new(starting_wide)
+  _ = world.run(edit plain)
+  expect plain.ledger.builds == 1
+}

@@ -83,7 +83,7 @@ pub fn in_hops(film: Film, interval: Int) -> Film {
 }
 
 // Times are in microseconds.
-pub data World { film: Film, build_fixed: F64 = 30_000.0 }
+pub data World { film: Film, build_fixed: F64 = 30_000.0, settings: Settings = usual }
 
 fn pairs(margin: F64) -> F64 { 10_000.0 * (1.0 + margin / usual.cutoff).powi(3) }
 fn step_time(margin: F64) -> F64 { 2000.0 + pairs(margin) }
@@ -128,14 +128,16 @@ fn World.run_fixed(self, margin: F64) -> F64 {
 }
 
 pub fn World.best_fixed_cost(self) -> F64 {
-  margins = List.filled_by(121, i => 0.02 * 200.0.pow(F64(i) / 120.0))
+  Settings { min_margin, max_margin, .. } = @settings
+  margins = List.filled_by(121, i => min_margin * (max_margin / min_margin).pow(F64(i) / 120.0))
   margins.map(margin => @run_fixed(margin)).min() else panic("there are 121")
 }
 
 // Returns the tuner's cost as a multiple of the best fixed margin's, by default and with
 // `may_rebuild_early`.
 pub fn World.overspend(self) -> (F64, F64) {
-  var plain = Tuner.new(usual), early = Tuner.new(Settings { ..usual, may_rebuild_early: true })
+  var plain = Tuner.new(@settings)
+  var early = Tuner.new(Settings { ..@settings, may_rebuild_early: true })
   best = @best_fixed_cost()
   (@run(edit plain) / best, @run(edit early) / best)
 }
