@@ -58,3 +58,23 @@ test "a list that's far too wide for the swings is given up, but only if that's 
   _ = world.run(edit plain)
   expect plain.ledger.builds == 1
 }
+
+test "with early rebuilds, it comes within 15% from any margin that's too wide for the swings" {
+  set_time_limit(120s)
+  (amplitude, cycle) = (each(0.03, 0.06, 0.1, 0.15), each(5.0, 20.0, 40.0, 200.0))
+  film = if each(true, false) { swinging(amplitude, cycle) } else { vibrating(amplitude, cycle) }
+  world = World { film, build_fixed: each(30_000.0, 300_000.0) }
+  best = world.best_fixed_cost()
+  var tuner = Tuner.new(Settings { ..usual, may_rebuild_early: true })
+  world.build(edit tuner, 0, each(1.1, 3.0))
+  expect world.run(edit tuner) <= 1.15 * best
+}
+
+// The yardstick is the later swings alone.
+test "with early rebuilds, it comes within 15% once wider movement has died down" {
+  swings = swinging(each(0.05, 0.1), each(10.0, 40.0))
+  before = each(flying(0.05), swinging(0.15, 10.0), swinging(0.3, 40.0))
+  best = World { film: swings }.best_fixed_cost()
+  var tuner = Tuner.new(Settings { ..usual, may_rebuild_early: true })
+  expect World { film: followed_by(before, 300, swings) }.run(edit tuner) <= 1.15 * best
+}

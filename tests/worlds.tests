@@ -90,13 +90,17 @@ fn step_time(margin: F64) -> F64 { 2000.0 + pairs(margin) }
 fn World.build_time(self, margin: F64) -> F64 { @build_fixed + 4.0 * pairs(margin) }
 fn whole(amount: F64) -> Int { amount.round().to_int() else panic("an amount is finite") }
 
+pub fn World.build(self, edit tuner: Tuner, step: Int, margin: F64) {
+  tuner.record_build(@film[step], margin, whole(pairs(margin)), 1us * whole(@build_time(margin)))
+}
+
 // Returns the cost of the steps that are counted.
 pub fn World.run(self, edit tuner: Tuner) -> F64 {
   var total = 0.0
   for step, positions in @film {
     if step == steps { total = 0.0 }
     if tuner.check(positions) is :rebuild(margin, _) {
-      tuner.record_build(positions, margin, whole(pairs(margin)), 1us * whole(@build_time(margin)))
+      @build(edit tuner, step, margin)
       total += @build_time(margin)
     }
 
