@@ -197,8 +197,11 @@ pub fn Forecast.rules_out(self, margin: F64, current: F64) -> Bool {
   margin > @settings.max_margin or @step_cost.at(@list_size(margin)) > @cost(current)
 }
 
-// Whether changing from one margin to another would save more in these steps than its build costs.
-pub fn Forecast.would_repay(self, from: F64, to: F64, steps: Int) -> Bool {
+// Returns the steps in which a change of margin would save what its build costs, if it ever would.
+pub fn Forecast.payback(self, from: F64, to: F64) -> F64 {
   saving = @step_cost.at(@list_size(from)) - @step_cost.at(@list_size(to))
-  saving * F64(steps) > @build_cost.at(@list_size(to))
+  if saving > 0.0 { @build_cost.at(@list_size(to)) / saving } else { F64.infinity() }
 }
+
+// Returns that for the largest step down from this margin.
+pub fn Forecast.soonest_payback(self, from: F64) -> F64 { @payback(from, from / largest_change) }

@@ -22,7 +22,7 @@ const cheap_share = 0.005
 const least_nudge = 1.02
 const most_nudge = 1.1
 
-// A list that's too wide is replaced by one this factor above the level.
+// A list that's too wide is replaced by one this factor below the level, or above it.
 const level_offset = 1.1
 
 // A margin that was felt for is right until the level has fallen by this factor.
@@ -30,6 +30,9 @@ const settled_ratio = 1.2
 
 // A lone item's level may be out by this share, and that of a crowd by much less.
 const lone_doubt = 0.8
+
+// About how many builds it takes to feel for a margin from just below the level.
+const builds_to_settle = 3.0
 
 // Returns the factor to nudge a margin by, when a build takes as long as this many steps. Dear
 // builds allow fewer tries.
@@ -45,11 +48,11 @@ pub fn nudge(build_steps: F64) -> F64 {
 pub fn next_margin(level: Roaming, builds: [Build], demand: Reason?, build_steps: F64) -> F64? {
   current = (try builds.last()).margin
   if demand != :moved {
-    return if is_too_wide(level, builds) {
-      min(level.farthest * level_offset, current)
-    } else {
-      current
-    }
+    if not is_too_wide(level, builds) { return current }
+
+    // Where something else keeps demanding rebuilds, each would have to feel its way up again.
+    offset = if demand is none { 1.0 / level_offset } else { level_offset }
+    return min(level.farthest * offset, current)
   }
 
   judged = builds.last_items(lists_judged)
@@ -62,12 +65,19 @@ pub fn next_margin(level: Roaming, builds: [Build], demand: Reason?, build_steps
 }
 
 // Whether the last of these lists is wider than the level by more than luck would explain.
-fn is_too_wide(level: Roaming, builds: [Build]) -> Bool {
+pub fn is_too_wide(level: Roaming, builds: [Build]) -> Bool {
   open = builds.last() else return false
 
   // It's still on its way down.
+  if open.reason == :too_wide { return open.margin > level.farthest }
+
   has_settled = builds.last_items(2) is [before, _]
     and before.margin / most_nudge <= open.margin <= before.margin * most_nudge
   allowed = (if has_settled { settled_ratio } else { 1.0 }) + lone_doubt / F64(open.items).powi(2)
   open.margin > level.farthest * allowed
+}
+
+// Returns how many builds to expect before a list lasts, when the first has this margin.
+pub fn builds_to_reach(level: Roaming, margin: F64) -> F64 {
+  if margin >= level.farthest * level_offset { 1.0 } else { builds_to_settle }
 }

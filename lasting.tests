@@ -41,3 +41,12 @@ test "a lone item's level is trusted less than a crowd's" {
   crowd = lists([1.5])
   expect is_too_wide(level, crowd) and not is_too_wide(level, [Build { ..crowd[0], items: 1 }])
 }
+
+test "an early rebuild goes below the level, to feel its way up from there" {
+  expect next_margin(level, lists([1.5]), none, 25.0) == 1.0 / 1.1
+  expect builds_to_reach(level, 1.0 / 1.1) == 3.0 and builds_to_reach(level, 1.1) == 1.0
+}
+
+test "a list that's on its way down goes on to the level, even for a lone item" {
+  expect is_too_wide(level, [Build { ..lists([1.05])[0], items: 1, reason: :too_wide }])
+}

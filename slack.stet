@@ -7,18 +7,17 @@
 pub module
 
 import ./forecast { Forecast, Motion }
-import ./lately { Lately }
+import ./lasting
 import ./ledger
 import ./movement
 import ./pace
 import ./settings
-import ./watch { Watch }
+import ./watch { Outlook, Watch, first_review }
 
 must only panic explicitly
 
-// A forecast costs more than a small check, so a list is only reviewed for an early rebuild at this
-// many steps, and then each time that its age doubles.
-const first_review = 16
+// A review may only have seen an item go from the middle of its swing to one end.
+const swing_allowance = 2.0
 
 pub type Position = movement.Position
 pub type Period = movement.Period
@@ -64,7 +63,6 @@ pub type Tuner {
 
   history: pace.History = pace.History.new(),
   watch: Watch = Watch.new(),
-  lately: Lately = Lately.since_build(),
   next_review: Int = first_review,
 
   // Why the list has to be rebuilt. Once this is set, only a build clears it.
@@ -72,7 +70,6 @@ pub type Tuner {
 }
   claim @settings.mistake() is none
   claim @settings.min_margin <= @margin <= @settings.max_margin
-  claim if @lately.reviewed_at is some(positions) { positions.size == @built_at.size }
   claim @watch.from.size <= @built_at.size
   claim @demand != :too_wide
   claim @demand == :no_list or @ledger.builds > 0
@@ -153,7 +150,6 @@ pub fn Tuner.check(edit self, positions: [Position]) -> Advice fails Problem {
     if moved > @margin { check_finite(positions) }
     @history.observe(@ledger.open_steps(), moved, @margin, @settings.max_margin)
     @watch.check(positions, @ledger.steps, @settings.period)
-    @lately.observe(moved)
     if moved > @margin { @demand = :moved }
   } else {
     check_finite(positions)
@@ -164,22 +160,22 @@ pub fn Tuner.check(edit self, positions: [Position]) -> Advice fails Problem {
   if @settings.may_rebuild_early and @ledger.open_steps() >= @next_review {
     @next_review = 2 * @ledger.open_steps()
     next = @next_margin()
-    is_too_wide = @would_gain_by(next, positions)
-    @lately = Lately.since_review(positions)
-    if is_too_wide { return :rebuild(next, :too_wide) }
+    if @would_gain_by(next) { return :rebuild(next, :too_wide) }
   }
 
   :keep
 }
 
 // A list that has lasted this long is expected to last as long again, so it's too wide if the next
-// margin would have paid for its build by now, and wouldn't soon need another.
-fn Tuner.would_gain_by(self, next: F64, positions: [Position]) -> Bool {
-  require @ledger.builds > 0, positions.size == @built_at.size
+// margin would have paid by now for its build, and for any others that it would soon need.
+fn Tuner.would_gain_by(self, next: F64) -> Bool {
+  require @ledger.builds > 0
 
   forecast = @forecast() else return false
-  forecast.would_repay(@margin, next, @ledger.open_steps())
-    and next >= @lately.margin_needed(@built_at, positions, @settings.period)
+  builds_saved = F64(@ledger.open_steps()) / forecast.payback(@margin, next)
+  if next >= @watch.farthest_lately() * swing_allowance { return builds_saved > 1.0 }
+  level = @watch.level() else return false
+  lasting.is_too_wide(level, @ledger.recent) and builds_saved > lasting.builds_to_reach(level, next)
 }
 
 // Returns the margin to use if you rebuild now. It's the one that `check` gives with a demand.
@@ -247,11 +243,9 @@ pub fn Tuner.record_build(
   if elapsed < 0s { fail :negative_time }
   check_finite(positions)
 
-  is_in_vain = @forecast()?.rules_out(@watch.current.lucky_margin(), margin) else false
-  @watch.start_list(positions, @ledger.steps, @settings.period, is_in_vain)
+  @watch.start_list(positions, @ledger.steps, @settings.period, @outlook(margin))
   @ledger.open(Build { reason, margin, items: positions.size, list_size, build_time: elapsed })
   @history.start_list()
-  @lately = Lately.since_build()
   @next_review = first_review
   @margin = margin
   @built_at.clear()
@@ -259,8 +253,16 @@ pub fn Tuner.record_build(
   @demand = none
 }
 
+fn Tuner.outlook(self, margin: F64) -> Outlook {
+  forecast = @forecast() else return Outlook {}
+  Outlook {
+    is_in_vain: forecast.rules_out(@watch.current.lucky_margin(), margin),
+    payback: forecast.soonest_payback(margin),
+  }
+}
+
 // Records one step that used the list, and charges it to the latest build. Leave the time of any
-// rebuild out of `elapsed`, and of work that doesn't use the list, such as writing output.
+// rebuild out of `elapsed`.
 pub fn Tuner.record_step(edit self, elapsed: Duration) fails Problem {
   claim fails == (elapsed < 0s or old @demand == :no_list)
   claim if succeeds { ledger.is_charged_once(old @ledger, @ledger, elapsed) }

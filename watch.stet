@@ -16,6 +16,19 @@ const lists_to_catch_up = 3
 // A movement that's measured twice is the same to within this share, even if it's been rounded.
 const rounding = 0.01
 
+// A forecast costs more than a small check, so a list is only reviewed for an early rebuild at this
+// many steps, and then each time that its age doubles.
+pub const first_review = 16
+
+// What the costs say at a build. The defaults are for when they aren't known yet.
+pub data Outlook {
+  // Whether the items have got so far that a list which covers them couldn't be the cheapest.
+  is_in_vain: Bool = false,
+
+  // The age at which a narrower list could first have paid for its build.
+  payback: F64 = 0.0,
+}
+
 pub type Watch {
   // Where the items were when the watch started. Items that were added later aren't followed.
   pub readonly from: List<Position> = [],
@@ -34,6 +47,10 @@ pub type Watch {
   // These are counts of the ledger's steps.
   started_at: F64 = 0.0,
   list_started_at: F64 = 0.0,
+
+  // The list's age at its next review, and the payback from its outlook.
+  next_review: F64 = F64(first_review),
+  payback: F64 = 0.0,
 }
 
 pub fn Watch.new() -> Watch { Watch {} }
@@ -59,16 +76,39 @@ pub fn Watch.needed_margin(self) -> F64 {
   max(@current.lucky_margin(), earlier)
 }
 
+// Returns how far the items have got lately, which in an old list is since its last review.
+pub fn Watch.farthest_lately(self) -> F64 {
+  if @current.steps > 0.0 { @current.farthest } else { @previous.farthest }
+}
+
 // Notes where the items are, after this many steps in all.
 pub fn Watch.check(edit self, positions: [Position], steps: Size, period: Period) {
   require @from.size <= positions.size
 
   claim @from.size <= positions.size
 
+  if F64(steps) > @last_seen() { @follow_review(positions, F64(steps)) }
   @observe(positions, F64(steps), period)
 }
 
 fn Watch.last_seen(self) -> F64 { @started_at + @current.steps }
+
+// From an old start, items that have stopped look like ones that vibrate widely. So the step after
+// a review gives the next one a new start, if it could find the list too wide. This doesn't depend
+// on `may_rebuild_early`, so that the setting changes no margin until it gives advice.
+fn Watch.follow_review(edit self, positions: [Position], step: F64) {
+  claim @from.size == old @from.size or @from.size == positions.size
+
+  age = @last_seen() - @list_started_at
+  if age < @next_review { return }
+  @next_review = 2.0 * age
+  if @next_review >= @payback and not @is_confirming() { @renew(positions, step) }
+}
+
+// Whether the level comes from before this start, which hasn't yet had the time to show it again.
+fn Watch.is_confirming(self) -> Bool {
+  @level() is some(level) and @current.steps < level.steps and not @current.is_level()
+}
 
 fn Watch.observe(edit self, positions: [Position], step: F64, period: Period) {
   require @from.size <= positions.size
@@ -84,19 +124,19 @@ fn Watch.observe(edit self, positions: [Position], step: F64, period: Period) {
   }
 }
 
-// Notes that a list was built from these positions, after this many steps in all. `is_in_vain` says
-// that the items have got so far that a list which covers them couldn't be the cheapest.
+// Notes that a list was built from these positions, after this many steps in all.
 pub fn Watch.start_list(
   edit self,
   positions: [Position],
   steps: Size,
   period: Period,
-  is_in_vain: Bool,
+  outlook: Outlook,
 ) {
   claim @from.size <= positions.size
 
   step = F64(steps)
   lasted = step - replace(edit @list_started_at, step)
+  (@next_review, @payback) = (F64(first_review), outlook.payback)
   if @from.is_empty() or positions.size < @from.size { return @renew(positions, step) }
 
   // Some programs sort or shift their items as they rebuild, and we can't follow them through that.
@@ -111,7 +151,7 @@ pub fn Watch.start_list(
   is_in_doubt = @current.is_level() and 2.0 * lasted > @current.steps
   @known_level = @level()
   @lists += 1
-  if is_in_vain or is_in_doubt or @lists >= most_lists { @renew(positions, step) }
+  if outlook.is_in_vain or is_in_doubt or @lists >= most_lists { @renew(positions, step) }
 }
 
 // A level is only handed on if it was seen again, so that a stale one can't last.

@@ -5,7 +5,7 @@ const open_space = movement.unbounded
 fn on_line(xs: [F64]) -> List<Position> { xs.map(x => vec3(x, 0.0, 0.0)) }
 
 fn Watch.build(edit self, xs: [F64], steps: Size) {
-  @start_list(on_line(xs), steps, open_space, false)
+  @start_list(on_line(xs), steps, open_space, Outlook { payback: F64.infinity() })
 }
 
 // Checks one item at each of these steps, and rebuilds at every fourth.
@@ -72,8 +72,26 @@ test "items that are sorted at a build aren't taken to have moved, or to need no
 test "items that are wrapped into the box at a build are still followed" {
   period = vec3(10.0, 10.0, 10.0)
   var watch = Watch.new()
-  watch.start_list(on_line([9.75]), 0, period, false)
+  watch.start_list(on_line([9.75]), 0, period, Outlook { payback: F64.infinity() })
   watch.check(on_line([10.25]), 1, period)
-  watch.start_list(on_line([0.25]), 1, period, false)
+  watch.start_list(on_line([0.25]), 1, period, Outlook { payback: F64.infinity() })
   expect watch.current.farthest == 0.5
+}
+
+// Rests an item after a move of 1, and returns how far it has lately got at each review.
+fn farthest_at_reviews(payback: F64) -> List<F64> {
+  var watch = Watch.new(), seen = List<F64>()
+  watch.start_list(on_line([0.0]), 0, open_space, Outlook { payback })
+  for step in 1..=128 {
+    watch.check(on_line([1.0]), step, open_space)
+    if step is 16 | 32 | 64 | 128 { seen.push(watch.farthest_lately()) }
+  }
+
+  seen
+}
+
+test "an old list is watched from its last review, once a narrower one could pay" {
+  expect farthest_at_reviews(0.0) == [1.0, 0.0, 0.0, 0.0]
+  expect farthest_at_reviews(64.0) == [1.0, 1.0, 0.0, 0.0]
+  expect farthest_at_reviews(F64.infinity()) == [1.0, 1.0, 1.0, 1.0]
 }

@@ -70,6 +70,23 @@ test "with early rebuilds, it comes within 15% from any margin that's too wide f
   expect world.run(edit tuner) <= 1.15 * best
 }
 
+test "advice to rebuild early that's ignored changes no demand" {
+  world = World { film: spliced(swinging(each(0.03, 0.15), 40.0), 1000, gliding(0.002)) }
+  var plain = Tuner.new(usual), early = Tuner.new(Settings { ..usual, may_rebuild_early: true })
+  for step, positions in world.film {
+    advice = plain.check(positions)
+    other = early.check(positions)
+    expect other == advice or (advice == :keep and other is :rebuild(_, :too_wide))
+    if advice is :rebuild(margin, _) {
+      world.build(edit plain, step, margin)
+      world.build(edit early, step, margin)
+    }
+
+    plain.record_step(20ms)
+    early.record_step(20ms)
+  }
+}
+
 // The yardstick is the later swings alone.
 test "with early rebuilds, it comes within 15% once wider movement has died down" {
   swings = swinging(each(0.05, 0.1), each(10.0, 40.0))
