@@ -82,16 +82,46 @@ pub fn in_hops(film: Film, interval: Int) -> Film {
   List.filled_by(film.size, step => copy film[step - step % interval])
 }
 
-// Times are in microseconds.
-pub data World { film: Film, build_fixed: F64 = 30_000.0, settings: Settings = usual }
+// How crowded the items are at each step, as a factor on the size of a list that's built then.
+pub type Density = steady | crowding | thinning | doubling_at(Int) | breathing
 
-fn pairs(margin: F64) -> F64 { 10_000.0 * (1.0 + margin / usual.cutoff).powi(3) }
-fn step_time(margin: F64) -> F64 { 2000.0 + pairs(margin) }
-fn World.build_time(self, margin: F64) -> F64 { @build_fixed + 4.0 * pairs(margin) }
+fn Density.at(self, step: Int) -> F64 {
+  match self {
+    :steady => 1.0
+    :crowding => 1.0 + F64(step) / 2000.0
+    :thinning => 3.0 / (1.0 + F64(step) / 500.0)
+    :doubling_at(start) => if step < start { 1.0 } else { 2.0 }
+    :breathing => 1.0 + 0.5 * (F64(step) / 50.0).sin()
+  }
+}
+
+// Times are in microseconds.
+pub data World {
+  film: Film,
+  build_fixed: F64 = 30_000.0,
+  settings: Settings = usual,
+  density: Density = :steady,
+
+  // A list grows by this power of its reach, but only with a margin over `flat_below`.
+  growth: Int = 3,
+  flat_below: F64 = 0.0,
+}
+
+fn World.pairs(self, step: Int, margin: F64) -> F64 {
+  10_000.0 * @density.at(step) * (1.0 + max(margin, @flat_below) / usual.cutoff).powi(@growth)
+}
+
+fn step_time(pairs: F64) -> F64 { 2000.0 + pairs }
+fn World.build_time(self, pairs: F64) -> F64 { @build_fixed + 4.0 * pairs }
 fn whole(amount: F64) -> Int { amount.round().to_int() else panic("an amount is finite") }
 
 pub fn World.build(self, edit tuner: Tuner, step: Int, margin: F64) {
-  tuner.record_build(@film[step], margin, whole(pairs(margin)), 1us * whole(@build_time(margin)))
+  pairs = @pairs(step, margin)
+  tuner.record_build(@film[step], margin, whole(pairs), 1us * whole(@build_time(pairs)))
+}
+
+fn pairs_in_use(tuner: Tuner) -> F64 {
+  F64(tuner.ledger.recent[tuner.ledger.recent.size - 1].list_size)
 }
 
 // Returns the cost of the steps that are counted.
@@ -101,11 +131,11 @@ pub fn World.run(self, edit tuner: Tuner) -> F64 {
     if step == steps { total = 0.0 }
     if tuner.check(positions) is :rebuild(margin, _) {
       @build(edit tuner, step, margin)
-      total += @build_time(margin)
+      total += @build_time(pairs_in_use(tuner))
     }
 
-    tuner.record_step(1us * whole(step_time(tuner.margin)))
-    total += step_time(tuner.margin)
+    tuner.record_step(1us * whole(step_time(pairs_in_use(tuner))))
+    total += step_time(pairs_in_use(tuner))
   }
 
   total
@@ -114,8 +144,9 @@ pub fn World.run(self, edit tuner: Tuner) -> F64 {
 // This applies the rule for rebuilding by itself, so that the yardstick owes nothing to the
 // package.
 fn World.run_fixed(self, margin: F64) -> F64 {
-  var built_at = 0, builds = 0
+  var built_at = 0, pairs = @pairs(0, margin), total = 0.0
   for step, positions in @film {
+    if step == steps { total = 0.0 }
     var largest = 0.0, second = 0.0
     for i, position in positions {
       moved = (position - @film[built_at][i]).length()
@@ -123,12 +154,14 @@ fn World.run_fixed(self, margin: F64) -> F64 {
     }
 
     if largest + second > margin {
-      built_at = step
-      builds += Int(step >= steps)
+      (built_at, pairs) = (step, @pairs(step, margin))
+      total += @build_time(pairs)
     }
+
+    total += step_time(pairs)
   }
 
-  F64(steps) * step_time(margin) + F64(builds) * @build_time(margin)
+  total
 }
 
 pub fn World.best_fixed_cost(self) -> F64 {
