@@ -1,6 +1,7 @@
 // Predicts what each margin would cost, and chooses the next one.
 
 import ./fit { Line, Timing }
+import ./growth { Growth }
 import ./lasting
 import ./ledger { Build, Ledger, Reason }
 import ./pace { Pace }
@@ -24,6 +25,10 @@ const probe_ratio = 1.1
 // made once in so many builds. That number is odd, so that these probes take turns too.
 const cheap_probe = 1.02
 const costly_probe_interval = 7
+
+// A list's growth is judged at this factor below and above its margin, which is about halfway to
+// the largest change.
+const typical_change = 1.25
 
 // A level was seen from one start, and a list from another may last this many times as long.
 const start_luck = 1.3
@@ -55,12 +60,19 @@ pub type Forecast {
   // The latest builds that had some items, oldest first.
   recent: List<Build>,
 
-  // The latest list, from which the size of any other is scaled.
+  // The latest list, from which the size of any other is scaled, by one of these exponents.
   known: Build,
+  growth_below: F64,
+  growth_above: F64,
 }
 
 // Returns none until a step has been recorded for a list with some items.
-pub fn Forecast.of(settings: Settings, ledger: Ledger, motion: Motion) -> Forecast? {
+pub fn Forecast.of(
+  settings: Settings,
+  ledger: Ledger,
+  motion: Motion,
+  growth: Growth,
+) -> Forecast? {
   builds = ledger.recent.filter(build => build.items > 0)
   used = builds.filter(build => build.steps > 0)
   known = try builds.last()
@@ -71,6 +83,8 @@ pub fn Forecast.of(settings: Settings, ledger: Ledger, motion: Motion) -> Foreca
     motion,
     stretches: Stretches.of(ledger.recent),
     known,
+    growth_below: growth.exponent(known.margin / typical_change, builds, settings),
+    growth_above: growth.exponent(known.margin * typical_change, builds, settings),
     recent: builds,
   }
 }
@@ -109,10 +123,9 @@ fn timing(build: Build, total: Duration, runs: Int) -> Timing {
 
 fn size_per_item(build: Build) -> F64 { F64(build.list_size) / F64(build.items) }
 
-// A list grows with the volume that's searched around each item.
 fn Forecast.list_size(self, margin: F64) -> F64 {
   reach = (@settings.cutoff + margin) / (@settings.cutoff + @known.margin)
-  size_per_item(@known) * reach.powi(@settings.dimensions)
+  size_per_item(@known) * reach.pow(if reach < 1.0 { @growth_below } else { @growth_above })
 }
 
 // The pace has movement go on growing, so near a level it says too little, and below it too much.

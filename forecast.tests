@@ -23,7 +23,7 @@ fn forecast_of(settings: Settings, builds: [Build], pace: Pace = steady) -> Fore
     for _ in 0..build.steps { ledger.charge_step(build.step_time / build.steps) }
   }
 
-  Forecast.of(settings, ledger, Motion { pace }) else panic("a step was recorded")
+  Forecast.of(settings, ledger, Motion { pace }, Growth.new()) else panic("a step was recorded")
 }
 
 test "a list's size is scaled from the latest one, by length, area or volume" {

@@ -7,6 +7,7 @@
 pub module
 
 import ./forecast { Forecast, Motion }
+import ./growth { Growth }
 import ./lasting
 import ./ledger
 import ./movement
@@ -63,6 +64,7 @@ pub type Tuner {
 
   history: pace.History = pace.History.new(),
   watch: Watch = Watch.new(),
+  growth: Growth = Growth.new(),
   next_review: Int = first_review,
 
   // Why the list has to be rebuilt. Once this is set, only a build clears it.
@@ -194,7 +196,7 @@ fn Tuner.forecast(self) -> Forecast? {
     needed_margin: @watch.needed_margin(),
   }
 
-  Forecast.of(@settings, @ledger, motion)
+  Forecast.of(@settings, @ledger, motion, @growth)
 }
 
 // Demands a rebuild for a new item. `check` notices by itself when there are more positions, so
@@ -246,6 +248,7 @@ pub fn Tuner.record_build(
   @watch.start_list(positions, @ledger.steps, @settings.period, @outlook(margin))
   @ledger.open(Build { reason, margin, items: positions.size, list_size, build_time: elapsed })
   @history.start_list()
+  @growth.observe(@ledger.recent, @settings.cutoff)
   @next_review = first_review
   @margin = margin
   @built_at.clear()

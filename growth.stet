@@ -1,0 +1,82 @@
+// Learns how a list grows with its margin.
+//
+// Its size is taken to be density * (cutoff + margin)^exponent. The density may drift, so a size is
+// compared with those of the lists before and after it: what a steady drift can't account for is
+// the margin's doing.
+
+import ./ledger { Build }
+import ./settings { Settings }
+
+must only panic explicitly
+
+// A jump in density spoils two estimates, so it takes more than that to show anything.
+const estimates_needed = 4
+const estimates_kept = 16
+
+// A margin has to stand out from its neighbors by this share for its size to tell anything.
+const least_difference = 0.02
+
+// A rebuild that changes the margin by more than this factor is a leap.
+const leap_ratio = 1.3
+
+// The latest estimates of the exponent, oldest first.
+pub type Growth { estimates: List<F64> = [] }
+
+pub fn Growth.new() -> Growth { Growth {} }
+
+// Learns from the newest of these builds.
+pub fn Growth.observe(edit self, builds: [Build], cutoff: F64) {
+  [before, middle, after] = builds.last_items(3) else return
+  elapsed = F64(before.steps) / (F64(before.steps) + F64(middle.steps))
+  reach = off_trend(
+    elapsed,
+    log_reach(before, cutoff),
+    log_reach(middle, cutoff),
+    log_reach(after, cutoff),
+  )
+  size = off_trend(elapsed, log_size(before), log_size(middle), log_size(after))
+  is_telling = reach.abs() >= least_difference * middle.margin / (cutoff + middle.margin)
+  if is_telling and (size / reach).is_finite() {
+    if @estimates.size == estimates_kept { _ = @estimates.remove(0) }
+    @estimates.push(size / reach)
+  }
+}
+
+// Returns how far `middle` is above the line from `before` to `after`, at this share of the way.
+fn off_trend(share: F64, before: F64, middle: F64, after: F64) -> F64 {
+  middle - before - (after - before) * share
+}
+
+fn log_reach(build: Build, cutoff: F64) -> F64 { (cutoff + build.margin).ln() }
+fn log_size(build: Build) -> F64 { (F64(build.list_size) / F64(build.items)).ln() }
+
+// Returns the exponent for margins near this one: of those that the sizes allow, it's the nearest
+// to `dimensions`.
+pub fn Growth.exponent(self, margin: F64, builds: [Build], settings: Settings) -> F64 {
+  dimensions = F64(settings.dimensions)
+  if @estimates.size < estimates_needed { return dimensions }
+
+  // The more estimates there are, the more at each end can be outvoted.
+  sorted = @estimates.sorted()
+  outvoted = (sorted.size - estimates_needed) / 3
+  (low, high) = (sorted[outvoted], sorted[sorted.size - 1 - outvoted])
+
+  // What held for other margins may not hold here, as when the reach takes in another cluster.
+  leap = nearest_leap(margin, builds, settings.cutoff) else low
+  max(min(max(dimensions, min(low, leap)), max(high, leap)), 0.0)
+}
+
+// Returns the exponent that would explain the latest leap across this margin, or else the nearest.
+fn nearest_leap(margin: F64, builds: [Build], cutoff: F64) -> F64? {
+  var nearest: F64? = none, least_distance = F64.infinity()
+  for i in 1..builds.size {
+    (from, to) = (builds[i - 1], builds[i])
+    (narrow, wide) = (min(from.margin, to.margin), max(from.margin, to.margin))
+    distance = max(max(narrow / margin, margin / wide), 1.0)
+    if wide <= narrow * leap_ratio or distance > least_distance { continue }
+    exponent = (log_size(to) - log_size(from)) / (log_reach(to, cutoff) - log_reach(from, cutoff))
+    if exponent.is_finite() { (nearest, least_distance) = (exponent, distance) }
+  }
+
+  nearest
+}

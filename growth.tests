@@ -1,0 +1,51 @@
+const usual = Settings { cutoff: 2.0, min_margin: 0.02, max_margin: 4.0 }
+const probes = [0.9, 1.1, 0.9, 1.1, 0.9, 1.1, 0.9, 1.1, 0.9, 1.1, 0.9, 1.1]
+
+// Builds lists with these margins, and returns the exponent that's learned for margins near one.
+// `size` is given a list's margin and its first step. A wider list lasts longer.
+fn learned(margins: [F64], near: F64, size: fn(F64, Int) -> F64) -> F64 {
+  var growth = Growth.new(), builds = List<Build>(), step = 0
+  for margin in margins {
+    steps = (margin * 20.0).to_int() else panic("a margin is finite")
+    list_size = (1e8 * size(margin, step)).to_int() else panic("a size is finite")
+    builds.push(Build { reason: :moved, margin, items: 8, list_size, build_time: 0s, steps })
+    growth.observe(builds, usual.cutoff)
+    step += steps
+  }
+
+  growth.exponent(near, builds, usual)
+}
+
+test "any exponent is learned, even while the density drifts" {
+  (exponent, drift) = (each(0.0, 1.0, 2.5, 5.0), each(-0.01, 0.0, 0.01))
+  found =
+    learned(probes, 1.0, (margin, step) => (2.0 + margin).pow(exponent) * (drift * F64(step)).exp())
+  expect found.is_near(exponent, 1e-4)
+}
+
+test "`dimensions` serves until six lists with different margins have shown otherwise" {
+  expect learned(probes[..5], 1.0, (_, _) => 1.0) == 3.0
+  expect learned(probes[..6], 1.0, (_, _) => 1.0) == 0.0
+  expect learned([1.0; 12], 1.0, (_, step) => 1.0 + F64(step)) == 3.0
+}
+
+test "a jump in density is never taken for growth, wherever it comes" {
+  (count, at, factor) = (each(3..=12), 20 * each(0..12), each(0.1, 0.9, 10.0))
+  found = learned(probes[..count], 1.0, (margin, step) => {
+    (2.0 + margin).powi(3) * (if step < at { 1.0 } else { factor })
+  })
+
+  expect found.is_near(3.0, 1e-4)
+}
+
+test "a leap that made the list grow counts for the margins that it crossed, and not for others" {
+  margins = [0.6, 1.0, 1.5, 1.0, 0.9, 1.0, 0.9, 1.0, 0.9, 1.0, 0.9, 1.0, 0.9, 1.0, 0.9]
+  (near, exponent) = each((0.8, 0.0), (1.25, 3.0))
+  expect learned(margins, near, (margin, _) => (2.0 + max(margin, 1.0)).powi(3))
+    .is_near(exponent, 1e-4)
+}
+
+test "empty lists teach nothing, and a wider list is never expected to be smaller" {
+  expect learned(probes, 1.0, (_, _) => 0.0) == 3.0
+  expect learned(probes, 1.0, (margin, _) => 1.0 / margin) == 0.0
+}
