@@ -8,8 +8,9 @@
 4. My margin changes only when I rebuild.
 5. My margin, and any margin that I'm advised to use, is within my bounds.
 6. Each step that I record is charged to exactly one build.
-7. The advised margin settles near the cheapest one, even if my timings are noisy. README.md
-   gives the known exceptions.
+7. The advised margin settles near the cheapest one, even if my timings are noisy, my items vibrate
+   or my list doesn't grow by volume. README.md gives the known exceptions.
+8. Whatever the tuning learns, it doesn't change the reasons for which I'm told to rebuild.
 
 ## Other rules
 - A movement is an item's distance from where it was at the build, and not the path that it took.
@@ -20,6 +21,9 @@
 - A rebuild is only advised for a list's cost if `may_rebuild_early` is on, and it's off by default.
 - The first margin that's advised is the geometric mean of the bounds. Later advice is the margin
   in use until a step has been recorded.
+- Advice never widens a margin by more than a nudge of 2 to 10% unless the items have been seen to
+  move farther than the new margin, or can't be followed across rebuilds.
+- Until I take advice to rebuild early, `may_rebuild_early` changes no demand and no advised margin.
 - A step that's recorded while a rebuild is overdue is charged to the old list, which it used.
 - A step counts as paused if it takes over ten times as long as its list's build and a usual step
   together, unless it's the list's first, or one in eight of the list's steps already does. It's

@@ -65,9 +65,9 @@ step with no list.
 |-|-|
 | `cutoff` | The distance within which a pair matters. |
 | `min_margin`, `max_margin` | The bounds. The lower one has to be above 0. |
-| `dimensions` | 3 by default. For a plane, say 2 and leave `z` at 0. |
+| `dimensions` | 3 by default. For a plane, say 2 and leave `z` at 0. It says how a list grows, until your list sizes show otherwise. |
 | `period` | The sides of a fixed box that wraps around, if you measure pairs by the nearest image. An infinite side doesn't wrap, which is the default. |
-| `may_rebuild_early` | Lets `check` also advise a rebuild, for the reason `:too_wide`, when a narrower list would pay for itself. Turn it on if your items may come to rest, or hardly move. |
+| `may_rebuild_early` | Lets `check` also advise a rebuild, for the reason `:too_wide`, when a narrower list would pay for itself. Turn it on if your items may come to rest, hardly move, or vibrate within a margin that's too wide. |
 
 demo/ runs 4,000 drones with seven fixed margins and a tuned one. Build it with
 `stet build demo/main.stet -o tmp/demo`, and run `tmp/demo`. In one run, the fixed margins took from
@@ -75,47 +75,60 @@ demo/ runs 4,000 drones with seven fixed margins and a tuned one. Build it with
 
 ## How it chooses
 The time of a step and of a build are each fitted as a line in the list's size, by medians, and
-steps that include a long pause are left out. A list's size is scaled by volume, and its lifetime
-comes from how movement has grown with the steps, whether items go straight, wander or move in hops.
-It aims for the margin with the lowest step time plus share of a build, and strays 10% to either
-side to keep the fits informed.
+steps that include a long pause are left out. A list's lifetime comes from how movement has grown
+with the steps, whether items go straight, wander or move in hops. It aims for the margin with the
+lowest step time plus share of a build, and strays 10% to either side to keep the fits informed.
 
-`check` takes one pass over the positions, at about 2 ns an item, and choosing a margin takes about
-20 µs. Times are counted in microseconds, so steps and builds much shorter than that can't be tuned.
+A list's size is scaled by `dimensions` until six lists or more have shown another growth. Each size
+is compared with those of the lists before and after it, so that items which crowd together or thin
+out aren't taken for an effect of the margin.
+
+Movement is also followed across rebuilds, which shows when it levels off, as it does for items that
+vibrate. If a margin that lasts is then the cheaper choice, the advice widens by a few percent at
+each rebuild until a list does last. It comes from below because a list that's never used up is kept.
+
+The tuner keeps two copies of the positions. `check` takes two passes over them, at about 3.5 ns an
+item in all, and choosing a margin takes about 20 µs. Times are counted in microseconds, so steps
+and builds much shorter than that can't be tuned.
 
 ## How well it tunes
 These figures come from made-up worlds with known costs. They're tested, and not proved.
 
-| The items | Cost over the best fixed margin's |
+| The case | Cost over the best fixed margin's |
 |-|-|
-| Go straight or wander | Within 3% |
-| Go straight, with timings that are 20% off and include long pauses | Within 5% |
-| Go straight or wander, but only move once in 2 to 10 steps | Within 20% |
-| Vibrate about fixed places, as in a warm solid | Often 10 to 30%, and over 100% if a swing takes only about 10 steps |
+| Items go straight or wander | Within 3% |
+| They go straight, with timings that are 20% off and include long pauses | Within 5% |
+| They go straight or wander, but only move once in 2 to 10 steps | Within 20% |
+| They vibrate about fixed places, with swings of 5 to 200 steps | Within 15% |
+| They vibrate, and then fly off | Within 5% |
+| They go straight, and the list grows by length, area, volume or not at all, while they may crowd together or thin out | Within 5% |
+| They go straight, and the list only begins to grow at some margin | Within 15% |
 
-Those are for a run that has settled, which takes several builds. Items that move so slowly that the
-first list outlasts the run keep the first margin, unless you set `may_rebuild_early`.
+Those are for a run that has settled, which takes several builds, and dozens if items vibrate.
 
-For items that vibrate, the best margin is usually one that's just wide enough never to be used up.
-The package takes movement to keep growing, so it doesn't aim for that margin.
-- From a narrower one, it may stop short, and go on rebuilding.
-- A wider one is kept for good, since nothing demands a rebuild. That can be the first margin, which
-  costs 31% over in one test, and more with a higher `max_margin`.
-- `may_rebuild_early` brings that test down to 4%, and adds at most 2% in the tests of other swings.
-  It only advises a margin of at least twice what the items have moved since the list's last review.
+**Without `may_rebuild_early`, a list that's never used up is kept for good,** however wide it is,
+since nothing demands a rebuild. That can be the first margin, if items hardly move or vibrate
+within it, or one that's left from wider movement. It can cost twice as much as the best, or more.
+With the setting on, vibrating items settle within 15% from there too, and it adds at most 2% in the
+tests of other swings.
 
-The tests' figures aren't upper limits. In a search of 60 such worlds, the worst was 120% over. So
-if you know how far your items swing, build your first list with a margin that just covers two of
-them going from one end of their swings to the other.
-
-It also does worse in these cases, which were measured once and aren't in the tests.
+It does worse in these cases, which were measured once over steps 2,000 to 4,000, and aren't in the
+tests.
 
 | The case | Cost over the best fixed margin's |
 |-|-|
-| The list doesn't grow with the margin, as in a cluster whose pairs are all listed already | 46 to 101% |
-| The items lie on a line, but `dimensions` is 3 | 6 to 12% |
-| An item jumps farther than `max_margin` every few steps | Up to 20% |
-| One step in ten includes a very long pause | Up to 300% |
+| Only one or two items vibrate, so a fixed margin gains more from a build at a lucky moment | Up to 30% |
+| Items jitter at random about their places, or drift slowly as they vibrate | Up to 30% |
+| Items vibrate, and a build takes as long as 100 steps, so that the run is slow to settle | Up to 60% |
+| Wide swings turn into a flight so slow that a list lasts hundreds of steps, and several have to pass | Up to 35% |
+| The list stops growing beyond a margin that's too far from the advice to be tried | Up to 65% |
+| The list grows in steps, as with the shells of a lattice | Up to 25% |
+| The list doesn't grow by volume, and the density changes by more from one list to the next than the margin accounts for | Up to 110% |
+| An item jumps farther than `max_margin` every few steps | Up to 35% |
+| One step in ten includes a very long pause, or other slow work | Up to 300% |
+
+If you sort, renumber or shift your items at every rebuild, they can't be followed across it. Their
+vibration then goes unseen, which can cost over twice the best. Wrapping them into the box is fine.
 
 ## What's proved
 - **A list that you may keep misses no nearby pair.** If two items are within the cutoff now, they
@@ -155,8 +168,9 @@ search for a margin has a finite number of steps, which is tested with the most 
   list has every nearby pair. Both are compared with a search of the images. Rounding grows with how
   far an item is reported to have gone, by about 1e-16 of that distance.
 - What a review decides: that early advice comes once a narrower list would have paid for its build,
-  and that its margin is narrower, but wide enough for the items' latest movement.
+  and that its margin is narrower, but either wide enough for the items' latest movement or a step
+  toward the cheapest one for their swings.
 - Which steps are counted as paused.
 - Which problem a refusal names.
-- The tuning: the first margin, the fitted costs, how they scale with `dimensions` and the number of
-  items, and the margin that's chosen from them.
+- The tuning: the first margin, the fitted costs, how they scale with the margin and the number of
+  items, whether movement levels off, and the margin that's chosen from all that.

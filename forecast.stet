@@ -45,7 +45,7 @@ pub data Motion {
   // What shows that the movement levels off, if it does.
   level: Roaming? = none,
 
-  // The widest margin that the items have been seen to need.
+  // The margin that the items have been seen to need, even from a lucky start.
   needed_margin: F64 = F64.infinity(),
 }
 

@@ -15,14 +15,15 @@ pub data Settings {
   min_margin: F64,
   max_margin: F64,
 
-  // How many directions the items are spread in. For a plane, say 2, and leave z at 0.
+  // How many directions the items are spread in. For a plane, say 2, and leave z at 0. This says
+  // how a list grows with its margin, until the reported sizes show otherwise.
   dimensions: Int = 3,
 
   // The sides of the box, if space wraps around. Leave a side infinite if that axis doesn't wrap.
   period: Period = movement.unbounded,
 
   // Whether a list that's still right may be given up for a narrower one, when that would pay.
-  // Without this, items that come to rest keep whatever margin they had.
+  // Without this, items that come to rest or only vibrate keep any margin that they don't use up.
   may_rebuild_early: Bool = false,
 }
 

@@ -1,5 +1,6 @@
 // Items that vibrate in place, for which a margin that's just wide enough may last for good.
 import slack { Settings, Tuner }
+import vectors { vec3 }
 import ./worlds { World, flying, followed_by, gliding, spliced, swinging, usual, vibrating }
 
 test "items that swing in place aren't rebuilt for ever" {
@@ -46,6 +47,13 @@ test "it finds the margin that lasts for items that only begin to swing during t
   best = World { film: swings }.best_fixed_cost()
   var tuner = Tuner.new(Settings { ..usual, may_rebuild_early: each(false, true) })
   expect World { film: followed_by(before, 500, swings) }.run(edit tuner) <= 1.15 * best
+}
+
+test "swings across the edge of a box that wraps cost what they do in open space" {
+  swings = swinging(0.15, 10.0)
+  wrapped = swings.map(positions => positions.map(position => position.map(x => x.floor_mod(20.0))))
+  var tuner = Tuner.new(Settings { ..usual, period: vec3(20.0, 20.0, 20.0) })
+  expect World { film: wrapped }.run(edit tuner) <= 1.15 * World { film: swings }.best_fixed_cost()
 }
 
 // The first margin is 1.10.
