@@ -1,28 +1,37 @@
 # Notes
 
 ## Rules that must always hold
-1. I'm told to rebuild once the two largest movements together exceed the margin, so a list that
-   I'm told to keep never misses a nearby pair.
+1. I'm told to rebuild once the two largest movements together exceed the room, which is the margin
+   less what a shrinking box has used up. So however my box moves, grows or shrinks, a list that I'm
+   told to keep never misses a nearby pair.
 2. I'm told to rebuild whenever an item is added.
-3. I'm never told to rebuild without a reason.
+3. I'm never told to rebuild without a reason. Items that are only carried along by a box that
+   hasn't shrunk never cause a demand, but for rounding.
 4. My margin changes only when I rebuild.
 5. My margin, and any margin that I'm advised to use, is within my bounds.
 6. Each step that I record is charged to exactly one build.
-7. The advised margin settles near the cheapest one, even if my timings are noisy, my items vibrate
-   or my list doesn't grow by volume. README.md gives the known exceptions.
+7. The advised margin settles near the cheapest one, even if my timings are noisy, my items vibrate,
+   my list doesn't grow by volume or my box changes. README.md gives the known exceptions.
 8. Whatever the tuning learns, it doesn't change the reasons for which I'm told to rebuild.
 
 ## Other rules
-- A movement is an item's distance from where it was at the build, and not the path that it took.
-- Movements that add up to exactly the margin keep the list, with no allowance for rounding. A lone
-  item may move the whole margin.
-- A demand stands until a build is recorded, even if the items move back.
+- A movement is an item's distance from where the box has carried it since the build, and not the
+  path that it took. Only the box at the build and the box at the check matter.
+- Movements that add up to exactly the room keep the list, with no allowance for rounding. A lone
+  item may move the whole room. A room below 0 demands a rebuild, even if there are no items.
+- The reason is that items moved if their movements exceed the margin itself, and otherwise that the
+  box shrank. Any other demand comes before both.
+- A demand stands, with its first reason, until a build is recorded, even if the items move back or
+  the box grows again.
+- A report of the box, by itself, raises no demand, clears none, and changes no margin or account.
+- A box with several faults is refused for the first of these: a corner that isn't finite, a side
+  that isn't positive, and a change in which axes wrap.
 - Removing an item demands a rebuild, as adding one does.
 - A rebuild is only advised for a list's cost if `may_rebuild_early` is on, and it's off by default.
 - The first margin that's advised is the geometric mean of the bounds. Later advice is the margin
   in use until a step has been recorded.
-- Advice never widens a margin by more than a nudge of 2 to 10% unless the items have been seen to
-  move farther than the new margin, or can't be followed across rebuilds.
+- Advice never widens a margin by more than a nudge of 2 to 10% unless movement and shrinking
+  have been seen to use up more than the new margin, or the items can't be followed across rebuilds.
 - Until I take advice to rebuild early, `may_rebuild_early` changes no demand and no advised margin.
 - A step that's recorded while a rebuild is overdue is charged to the old list, which it used.
 - A step counts as paused if it takes over ten times as long as its list's build and a usual step
