@@ -10,13 +10,14 @@ pub const builds_kept = 24
 const pause_ratio = 10
 const steps_per_pause = 8
 
-// Why to rebuild. The first four are demands, which stand until a build is recorded.
+// Why to rebuild. The first five are demands, which stand until a build is recorded.
 pub type Reason =
   | no_list  // No build has been recorded, or the last one was refused.
   | item_added
   | item_removed
-  | moved     // The two largest movements together exceeded the margin.
-  | too_wide  // The list is still right, but a narrower one would pay for its build.
+  | moved       // The two largest movements together exceeded the margin.
+  | box_shrank  // They fit in the margin, but not in what a smaller box has left of it.
+  | too_wide    // The list is still right, but a narrower one would pay for its build.
 
 // One list, with what it cost to build and to use.
 pub data Build {

@@ -1,6 +1,8 @@
 // Measures how far items have moved since a list was built.
 
+import hint
 import vectors { Vec3 }
+import ./region { Change }
 
 must only panic explicitly
 
@@ -12,15 +14,42 @@ pub type Period = Vec3<F64>
 pub const unbounded = Period { x: F64.infinity(), y: F64.infinity(), z: F64.infinity() }
 
 // Returns the sum of the two largest movements, which is the most that any two items can have
-// closed on each other. With only one item, it's that item's movement.
-pub fn two_largest(before: [Position], now: [Position], period: Period) -> F64 {
+// closed on each other. With only one item, it's that item's movement. Each is measured from where
+// the box has carried the item.
+pub inline fn two_largest(before: [Position], now: [Position], change: Change) -> F64 {
   require before.size == now.size
 
+  spec starts = region.carried(before, change)
   claim result >= 0.0
   claim every position in now { position.is_finite() or result == F64.infinity() }
   claim every margin: F64 {
-    if margin >= 0.0 { (result > margin) == exceeds(before, now, period, margin) }
+    if margin >= 0.0 {
+      (result > margin) == exceeds(starts, now, change.now.sides, margin)
+    }
   }
+
+  // Each case gets its own copy of the loop, so that a fixed box doesn't pay for carrying.
+  if change.is_none() {
+    measure(before, now, change, is_fixed: true)
+  } else {
+    measure(before, now, change, is_fixed: false)
+  }
+}
+
+inline fn measure(before: [Position], now: [Position], change: Change, is_fixed: Bool) -> F64 {
+  require before.size == now.size
+  proved require is_fixed == change.is_none()
+
+  spec starts = region.carried(before, change)
+  claim result >= 0.0
+  claim every position in now { position.is_finite() or result == F64.infinity() }
+  claim every margin: F64 {
+    if margin >= 0.0 {
+      (result > margin) == exceeds(starts, now, change.now.sides, margin)
+    }
+  }
+
+  period = change.now.sides
 
   // Both are squared, so that the loop takes no roots.
   var largest = 0.0, second = 0.0
@@ -31,14 +60,15 @@ pub fn two_largest(before: [Position], now: [Position], period: Period) -> F64 {
     invariant -1 <= largest_at < at and -1 <= second_at < at
     invariant second_at == -1 or (second_at != largest_at and largest_at != -1)
     invariant largest
-      == if largest_at < 0 { 0.0 } else { square(before[largest_at], now[largest_at], period) }
+      == if largest_at < 0 { 0.0 } else { square(starts[largest_at], now[largest_at], period) }
     invariant second
-      == if second_at < 0 { 0.0 } else { square(before[second_at], now[second_at], period) }
+      == if second_at < 0 { 0.0 } else { square(starts[second_at], now[second_at], period) }
     invariant every i in 0..at {
-      i == largest_at or square(before[i], now[i], period) <= second
+      i == largest_at or square(starts[i], now[i], period) <= second
     }
 
-    squared = distance_squared(before[at], now[at], period)
+    start = if is_fixed { before[at] } else { change.carry(before[at]) }
+    squared = distance_squared(start, now[at], period)
     if squared <= second { continue }
     if squared > largest {
       (largest, second) = (squared, largest)
@@ -51,21 +81,21 @@ pub fn two_largest(before: [Position], now: [Position], period: Period) -> F64 {
   }
 
   prove every i in 0..now.size {
-    distance(before[i], now[i], period) <= largest.sqrt() + second.sqrt()
+    distance(starts[i], now[i], period) <= largest.sqrt() + second.sqrt()
   } by {
-    roots_add_up(square(before[i], now[i], period), 0.0, largest, second)
+    roots_add_up(square(starts[i], now[i], period), 0.0, largest, second)
   }
 
   prove every i in 0..now.size {
     every j in 0..now.size {
       i == j
-        or distance(before[i], now[i], period) + distance(before[j], now[j], period)
+        or distance(starts[i], now[i], period) + distance(starts[j], now[j], period)
           <= largest.sqrt() + second.sqrt()
     }
   } by {
     roots_add_up(
-      square(before[i], now[i], period),
-      square(before[j], now[j], period),
+      square(starts[i], now[i], period),
+      square(starts[j], now[j], period),
       largest,
       second,
     )
@@ -75,7 +105,7 @@ pub fn two_largest(before: [Position], now: [Position], period: Period) -> F64 {
 }
 
 // A distance that can't be measured counts as infinite, so that it's never taken for a short one.
-fn distance_squared(a: Position, b: Position, period: Period) -> F64 {
+inline fn distance_squared(a: Position, b: Position, period: Period) -> F64 {
   claim result == square(a, b, period) and result >= 0.0
 
   (x, y, z) = (gap(a.x, b.x, period.x), gap(a.y, b.y, period.y), gap(a.z, b.z, period.z))
@@ -87,6 +117,7 @@ fn distance_squared(a: Position, b: Position, period: Period) -> F64 {
 fn gap(from: F64, to: F64, period: F64) -> F64 {
   direct = (to - from).abs()
   if direct <= period - direct { return direct }  // This is the usual case, and saves time.
+  hint.cold_path()
 
   // A proof can't follow floor_mod, and positions that are inside the box don't need it.
   ahead = if direct > period and direct.is_finite() { direct.floor_mod(period) } else { direct }

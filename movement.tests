@@ -1,7 +1,12 @@
 import vectors { vec3 }
 
+fn fixed(period: Period) -> Change {
+  box = region.Region.at_origin(period)
+  Change { then: box, now: box }
+}
+
 fn from_origin(now: [Position]) -> F64 {
-  two_largest(List.filled(now.size, Vec3.zero()), now, unbounded)
+  two_largest(List.filled(now.size, Vec3.zero()), now, fixed(unbounded))
 }
 
 test "the two largest movements are added, wherever they are in the list" {
@@ -32,7 +37,7 @@ test "it agrees with sorting all the movements" (moves: List<(GridPoint, GridPoi
   before = moves.map(move => position(move.0))
   now = moves.map(move => position(move.1))
   lengths = moves.map(move => (position(move.1) - position(move.0)).length()).sorted()
-  expect two_largest(before, now, unbounded) == lengths.last_items(2).sum()
+  expect two_largest(before, now, fixed(unbounded)) == lengths.last_items(2).sum()
 }
 
 test "where space wraps, a movement is to the nearest image" (from: GridPoint, to: GridPoint) {
@@ -45,5 +50,5 @@ test "where space wraps, a movement is to the nearest image" (from: GridPoint, t
     }
   }
 
-  expect two_largest([position(from)], [position(to)], period) == lengths.min()
+  expect two_largest([position(from)], [position(to)], fixed(period)) == lengths.min()
 }

@@ -1,13 +1,14 @@
 // Laws about several calls. This file is only here for its proofs, and users can't import it.
 
-import ./movement
 import ./pairs
-import ./slack { Position, Tuner }
+import ./region { Change }
+import ./slack { Period, Position, Tuner }
 
 pub type Call =
   | check(List<Position>)
   | step(Duration)
   | add_item
+  | box(Position, Period)
   | build(List<Position>, F64, Size, Duration)
 
 // Returns whether the call was accepted.
@@ -17,6 +18,7 @@ fn make(edit tuner: Tuner, call: Call) -> Bool {
       :check(positions) => _ = tuner.check(positions)
       :step(elapsed) => tuner.record_step(elapsed)
       :add_item => tuner.record_added_item()
+      :box(corner, sides) => tuner.record_box(corner, sides)
       :build(positions, margin, size, elapsed) =>
         tuner.record_build(positions, margin, size, elapsed)
     }
@@ -28,7 +30,7 @@ fn make(edit tuner: Tuner, call: Call) -> Bool {
 }
 
 // Whatever is called after a build, short of another one, the margin stays. And the list is only
-// kept if no item was added or removed, and the movements since that build fit in its margin.
+// kept if no item was added or removed, and the movements since that build fit in its room.
 // Advice to rebuild early counts as keeping the list, since it may be ignored.
 pub fn keeps_only_a_valid_list(
   edit tuner: Tuner,
@@ -42,24 +44,31 @@ pub fn keeps_only_a_valid_list(
   require calls.all(call => call is not :build(_, _, _, _))
 
   claim if succeeds { tuner.margin == margin }
+  claim if calls.all(call => call is not :box(_, _)) { identical(tuner.box, old tuner.box) }
   claim if succeeds and result {
     now.size == built_at.size
       and calls.all(call => call is not :add_item)
-      and not movement.exceeds(built_at, now, tuner.settings.period, margin)
+      and region.fits_in_room(
+        built_at,
+        now,
+        Change { then: old tuner.box, now: tuner.box },
+        tuner.settings.cutoff,
+        margin,
+      )
   }
 
   // This is the harm that the rule is there to prevent.
-  claim if succeeds and result {
-    not pairs.misses_a_pair(built_at, now, tuner.settings.cutoff, margin, tuner.settings.period)
+  claim if succeeds and result and identical(tuner.box, old tuner.box) {
+    not pairs.misses_a_pair(built_at, now, tuner.settings.cutoff, margin, tuner.box.sides)
   } by {
     pairs.small_movements_miss_no_pair(
-      built_at, now, tuner.settings.cutoff, margin, tuner.settings.period,
+      built_at, now, tuner.settings.cutoff, margin, tuner.box.sides,
     )
   }
 
   tuner.record_build(built_at, margin, list_size, elapsed)
   for at, call in calls {
-    invariant tuner.margin == margin and tuner.was_built_at(built_at)
+    invariant tuner.margin == margin and tuner.was_built_at(built_at, old tuner.box)
     invariant tuner.has_demand() or calls[..at].all(made => made is not :add_item)
 
     _ = make(edit tuner, call)

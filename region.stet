@@ -12,8 +12,15 @@ pub data Region {
   sides: Period,
 }
 
+// Returns the box with these sides whose corner is at 0.
+internal fn Region.at_origin(sides: Period) -> Region { Region { corner: Vec3.zero(), sides } }
+
 // The box at some earlier moment, such as a build, and the box that's in force.
 pub data Change { then: Region, now: Region }
+
+pub inline fn Change.is_none(self) -> Bool {
+  @now.corner == @then.corner and @now.sides == @then.sides
+}
 
 // Returns how many times as long each side has become.
 pub fn Change.ratios(self) -> Vec3<F64> {
@@ -42,12 +49,70 @@ fn carry_along(at: F64, from: F64, to: F64, ratio: F64) -> F64 {
 }
 
 // Returns the least share of its distance that a pair keeps, if it's only carried.
-fn Change.squeeze(self) -> F64 {
+inline fn Change.squeeze(self) -> F64 {
+  if @now.sides == @then.sides { return 1.0 }  // This is the usual case, and saves time.
   ratios = @ratios()
   min(min(ratios.x, ratios.y), min(ratios.z, 1.0))
 }
 
 // Returns what's left of a margin for the items to move in, which may be below 0.
-pub fn Change.room(self, cutoff: F64, margin: F64) -> F64 {
+pub inline fn Change.room(self, cutoff: F64, margin: F64) -> F64 {
   margin - (1.0 - @squeeze()) * (cutoff + margin)
+}
+
+// These say the same for claims. They're written apart from the code, so that a slip can't change
+// both.
+
+pub spec fn carried(positions: [Position], change: Change) -> [Position] {
+  positions.map(position => place(position, change))
+}
+
+pub spec fn place(at: Position, change: Change) -> Position {
+  Change { then, now } = change
+  if now == then { return at }
+  Position {
+    x: coordinate(at.x, then.corner.x, now.corner.x, scale(then.sides.x, now.sides.x)),
+    y: coordinate(at.y, then.corner.y, now.corner.y, scale(then.sides.y, now.sides.y)),
+    z: coordinate(at.z, then.corner.z, now.corner.z, scale(then.sides.z, now.sides.z)),
+  }
+}
+
+pub spec fn coordinate(at: F64, corner_then: F64, corner_now: F64, scale: F64) -> F64 {
+  if scale == 1.0 { return at + (corner_now - corner_then) }
+  corner_now + (at - corner_then) * scale
+}
+
+pub spec fn scale(side_then: F64, side_now: F64) -> F64 {
+  if side_now == side_then { 1.0 } else { side_now / side_then }
+}
+
+pub spec fn least_scale(change: Change) -> F64 {
+  (then, now) = (change.then.sides, change.now.sides)
+  min(min(scale(then.x, now.x), scale(then.y, now.y)), min(scale(then.z, now.z), 1.0))
+}
+
+pub spec fn room_left(change: Change, cutoff: F64, margin: F64) -> F64 {
+  margin - (1.0 - least_scale(change)) * (cutoff + margin)
+}
+
+// Whether the items have moved farther than this from where the box has carried them.
+pub spec fn moved_beyond(before: [Position], now: [Position], change: Change, limit: F64) -> Bool {
+  limit < 0.0 or movement.exceeds(carried(before, change), now, change.now.sides, limit)
+}
+
+pub spec fn fits_in_room(
+  before: [Position],
+  now: [Position],
+  change: Change,
+  cutoff: F64,
+  margin: F64,
+) -> Bool {
+  not moved_beyond(before, now, change, room_left(change, cutoff, margin))
+}
+
+// Whether the same axes wrap, of two sets of positive sides.
+pub spec fn wrap_alike(a: Period, b: Period) -> Bool {
+  (a.x == F64.infinity()) == (b.x == F64.infinity())
+    and (a.y == F64.infinity()) == (b.y == F64.infinity())
+    and (a.z == F64.infinity()) == (b.z == F64.infinity())
 }

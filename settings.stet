@@ -20,6 +20,7 @@ pub data Settings {
   dimensions: Int = 3,
 
   // The sides of the box, if space wraps around. Leave a side infinite if that axis doesn't wrap.
+  // They're in force until `record_box` reports others.
   period: Period = movement.unbounded,
 
   // Whether a list that's still right may be given up for a narrower one, when that would pay.

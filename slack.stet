@@ -2,7 +2,7 @@
 //
 // You keep the list, and search for its pairs. After each move, call `check`. If it says to
 // rebuild, list the pairs within cutoff + margin and call `record_build`. After each step,
-// call `record_step`.
+// call `record_step`. If your box moves or changes size, call `record_box` before you check.
 
 pub module
 
@@ -12,6 +12,7 @@ import ./lasting
 import ./ledger
 import ./movement
 import ./pace
+import ./region { Change }
 import ./settings
 import ./watch { Outlook, Watch, first_review }
 
@@ -22,6 +23,7 @@ const swing_allowance = 2.0
 
 pub type Position = movement.Position
 pub type Period = movement.Period
+pub type Region = region.Region
 pub type Settings = settings.Settings
 pub type BadSetting = settings.BadSetting
 pub type Ledger = ledger.Ledger
@@ -37,6 +39,9 @@ pub type Problem =
   | margin_out_of_bounds
   | negative_time
   | no_list  // There's no build to charge the step to.
+  | corner_not_finite
+  | side_not_positive
+  | wrapping_changed  // A side was finite and is now infinite, or the other way around.
 
 Problem is Shown {
   fn text(self) -> Text {
@@ -45,6 +50,9 @@ Problem is Shown {
       :margin_out_of_bounds => "the margin isn't between min_margin and max_margin"
       :negative_time => "the elapsed time is negative"
       :no_list => "a step was recorded before the build of its list"
+      :corner_not_finite => "the corner of the box isn't finite"
+      :side_not_positive => "each side of the box has to be positive"
+      :wrapping_changed => "the box has to wrap on the same axes as the period in the settings"
     }
   }
 }
@@ -59,8 +67,12 @@ pub type Tuner {
   // What each recent build has cost.
   pub readonly ledger: Ledger = Ledger.new(),
 
-  // Where the items were when the list in use was built.
+  // The box that's in force.
+  pub readonly box: Region,
+
+  // Where the items and the box were when the list in use was built.
   built_at: List<Position> = [],
+  built_in: Region,
 
   history: pace.History = pace.History.new(),
   watch: Watch = Watch.new(),
@@ -77,10 +89,12 @@ pub type Tuner {
   claim @demand == :no_list or @ledger.builds > 0
   claim every pub method except [record_build, record_step] { identical(@ledger, old @ledger) }
   claim every pub method except [record_build, check] { @next_review == old @next_review }
+  claim every pub method except [record_box] { identical(@box, old @box) }
   claim every pub method { identical(@settings, old @settings) }
   claim every pub method except [record_build] {
     @margin == old @margin
       and identical(@built_at, old @built_at)
+      and identical(@built_in, old @built_in)
       and (old @demand is none or @demand == old @demand)
   }
 
@@ -98,20 +112,55 @@ pub fn Tuner.new(take settings: Settings) -> Tuner fails BadSetting {
   }
 
   claim if succeeds { result.ledger.builds == 0 and result.ledger.steps == 0 }
+  claim if succeeds {
+    result.box == Region { corner: Position { x: 0.0, y: 0.0, z: 0.0 }, sides: old settings.period }
+  }
 
   if settings.mistake() is some(mistake) { fail mistake }
-  Tuner { margin: settings.first_margin(), settings }
+  box = Region.at_origin(settings.period)
+  Tuner { margin: settings.first_margin(), settings, box, built_in: box }
+}
+
+// Reports the box that's in force from now on, by its lowest corner and its sides. It's taken to
+// carry the items along, so one that you don't move with it has moved. On an axis that doesn't
+// wrap, the side stays infinite, and the corner is any point that travels with the items.
+pub fn Tuner.record_box(edit self, corner: Position, sides: Period) fails Problem {
+  claim if not corner.is_finite() {
+    fails :corner_not_finite
+  } else if not (sides.x > 0.0 and sides.y > 0.0 and sides.z > 0.0) {
+    fails :side_not_positive
+  } else if not region.wrap_alike(sides, @settings.period) {
+    fails :wrapping_changed
+  } else {
+    succeeds
+  }
+
+  claim if succeeds {
+    identical(self, Tuner { ..old self, box: Region { corner, sides } })
+  }
+
+  claim if fails { identical(self, old self) }
+
+  if not corner.is_finite() { fail :corner_not_finite }
+  if not (sides.x > 0.0 and sides.y > 0.0 and sides.z > 0.0) { fail :side_not_positive }
+  if wrapping_axes(sides) != wrapping_axes(@settings.period) { fail :wrapping_changed }
+  @box = Region { corner, sides }
+}
+
+fn wrapping_axes(sides: Period) -> (Bool, Bool, Bool) {
+  (sides.x.is_finite(), sides.y.is_finite(), sides.z.is_finite())
 }
 
 // Says whether the list can be used with the items where they are now. Call it after each move.
 pub fn Tuner.check(edit self, positions: [Position]) -> Advice fails Problem {
+  spec since_build = Change { then: old @built_in, now: old @box }
   claim fails == positions.any(position => not position.is_finite())
   claim if fails { identical(self, old self) }
   claim if succeeds {
     (@demand is none)
       == (old @demand is none
         and positions.size == @built_at.size
-        and not movement.exceeds(@built_at, positions, @settings.period, @margin))
+        and region.fits_in_room(@built_at, positions, since_build, @settings.cutoff, @margin))
   }
 
   claim if succeeds and old @demand is none {
@@ -119,8 +168,10 @@ pub fn Tuner.check(edit self, positions: [Position]) -> Advice fails Problem {
       @demand == :item_added
     } else if positions.size < @built_at.size {
       @demand == :item_removed
+    } else if region.moved_beyond(@built_at, positions, since_build, @margin) {
+      @demand == :moved
     } else {
-      @demand is none or @demand == :moved
+      @demand is none or @demand == :box_shrank
     }
   }
 
@@ -146,13 +197,18 @@ pub fn Tuner.check(edit self, positions: [Position]) -> Advice fails Problem {
   }
 
   if @demand is none and positions.size == @built_at.size {
-    moved = movement.two_largest(@built_at, positions, @settings.period)
+    change = Change { then: @built_in, now: @box }
+    moved = movement.two_largest(@built_at, positions, change)
 
     // A position that isn't finite counts as infinitely far, so other checks can skip this pass.
     if moved > @margin { check_finite(positions) }
     @history.observe(@ledger.open_steps(), moved, @margin, @settings.max_margin)
-    @watch.check(positions, @ledger.steps, @settings.period)
-    if moved > @margin { @demand = :moved }
+    @watch.check(positions, @ledger.steps, @box)
+    if moved > @margin {
+      @demand = :moved
+    } else if moved > change.room(@settings.cutoff, @margin) {
+      @demand = :box_shrank
+    }
   } else {
     check_finite(positions)
     @demand = @demand else if positions.size > @built_at.size { :item_added } else { :item_removed }
@@ -226,6 +282,8 @@ pub fn Tuner.record_build(
     @margin == margin and identical(@built_at, positions) and @demand is none and @next_review == 16
   }
 
+  claim if succeeds { identical(@built_in, @box) }
+
   // The new account holds what was reported, and the demand that this build met.
   claim if succeeds {
     ledger.is_opened(old @ledger, @ledger, Build {
@@ -245,7 +303,7 @@ pub fn Tuner.record_build(
   if elapsed < 0s { fail :negative_time }
   check_finite(positions)
 
-  @watch.start_list(positions, @ledger.steps, @settings.period, @outlook(margin))
+  @watch.start_list(positions, @ledger.steps, @box, @outlook(margin))
   @ledger.open(Build { reason, margin, items: positions.size, list_size, build_time: elapsed })
   @history.start_list()
   @growth.observe(@ledger.recent, @settings.cutoff)
@@ -253,6 +311,7 @@ pub fn Tuner.record_build(
   @margin = margin
   @built_at.clear()
   @built_at.extend(positions)
+  @built_in = @box
   @demand = none
 }
 
@@ -289,8 +348,8 @@ spec fn Tuner.age(self) -> Int { @ledger.recent.last()?.steps else 0 }
 
 // These let a proof in another module speak of a tuner's private state.
 
-pub spec fn Tuner.was_built_at(self, positions: [Position]) -> Bool {
-  identical(@built_at, positions)
+pub spec fn Tuner.was_built_at(self, positions: [Position], box: Region) -> Bool {
+  identical(@built_at, positions) and identical(@built_in, box)
 }
 
 pub spec fn Tuner.has_demand(self) -> Bool { @demand is not none }

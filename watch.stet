@@ -1,8 +1,9 @@
 // Follows the items across rebuilds. A list can't show what a wider one would do, since it's used
 // up first, so this measures from its own copy of the positions, which it renews when it's stale.
 
-import ./movement { Period, Position }
+import ./movement { Position }
 import ./pace { Sample }
+import ./region { Change, Region }
 import ./roaming { Roaming }
 
 must only panic explicitly
@@ -30,8 +31,9 @@ pub data Outlook {
 }
 
 pub type Watch {
-  // Where the items were when the watch started. Items that were added later aren't followed.
+  // Where the items and the box were when the watch started. Items added later aren't followed.
   pub readonly from: List<Position> = [],
+  from_box: Region = Region.at_origin(movement.unbounded),
 
   // What it has seen since, and what it saw before it was last renewed.
   pub readonly current: Roaming = Roaming {},
@@ -82,13 +84,13 @@ pub fn Watch.farthest_lately(self) -> F64 {
 }
 
 // Notes where the items are, after this many steps in all.
-pub fn Watch.check(edit self, positions: [Position], steps: Size, period: Period) {
+pub fn Watch.check(edit self, positions: [Position], steps: Size, box: Region) {
   require @from.size <= positions.size
 
   claim @from.size <= positions.size
 
-  if F64(steps) > @last_seen() { @follow_review(positions, F64(steps)) }
-  @observe(positions, F64(steps), period)
+  if F64(steps) > @last_seen() { @follow_review(positions, F64(steps), box) }
+  @observe(positions, F64(steps), box)
 }
 
 fn Watch.last_seen(self) -> F64 { @started_at + @current.steps }
@@ -96,13 +98,13 @@ fn Watch.last_seen(self) -> F64 { @started_at + @current.steps }
 // From an old start, items that have stopped look like ones that vibrate widely. So the step after
 // a review gives the next one a new start, if it could find the list too wide. This doesn't depend
 // on `may_rebuild_early`, so that the setting changes no margin until it gives advice.
-fn Watch.follow_review(edit self, positions: [Position], step: F64) {
+fn Watch.follow_review(edit self, positions: [Position], step: F64, box: Region) {
   claim @from.size == old @from.size or @from.size == positions.size
 
   age = @last_seen() - @list_started_at
   if age < @next_review { return }
   @next_review = 2.0 * age
-  if @next_review >= @payback and not @is_confirming() { @renew(positions, step) }
+  if @next_review >= @payback and not @is_confirming() { @renew(positions, step, box) }
 }
 
 // Whether the level comes from before this start, which hasn't yet had the time to show it again.
@@ -110,16 +112,17 @@ fn Watch.is_confirming(self) -> Bool {
   @level() is some(level) and @current.steps < level.steps and not @current.is_level()
 }
 
-fn Watch.observe(edit self, positions: [Position], step: F64, period: Period) {
+fn Watch.observe(edit self, positions: [Position], step: F64, box: Region) {
   require @from.size <= positions.size
 
   claim @from.size <= positions.size
 
   // Of several checks in the first step, the latest counts, as the others may precede the move.
   if step == @started_at {
-    @start_from(positions)
+    @start_from(positions, box)
   } else {
-    @latest = movement.two_largest(@from, positions[..@from.size], period)
+    change = Change { then: @from_box, now: box }
+    @latest = movement.two_largest(@from, positions[..@from.size], change)
     @current.observe(Sample { steps: step - @started_at, movement: @latest })
   }
 }
@@ -129,7 +132,7 @@ pub fn Watch.start_list(
   edit self,
   positions: [Position],
   steps: Size,
-  period: Period,
+  box: Region,
   outlook: Outlook,
 ) {
   claim @from.size <= positions.size
@@ -137,36 +140,37 @@ pub fn Watch.start_list(
   step = F64(steps)
   lasted = step - replace(edit @list_started_at, step)
   (@next_review, @payback) = (F64(first_review), outlook.payback)
-  if @from.is_empty() or positions.size < @from.size { return @renew(positions, step) }
+  if @from.is_empty() or positions.size < @from.size { return @renew(positions, step, box) }
 
   // Some programs sort or shift their items as they rebuild, and we can't follow them through that.
   checked = if step == @last_seen() { some(@latest) } else { none }
-  @observe(positions, step, period)
+  @observe(positions, step, box)
   if checked is some(moved) and (@latest - moved).abs() > moved * rounding {
     @current = Roaming { farthest: F64.infinity() }
-    return @renew(positions, step)
+    return @renew(positions, step, box)
   }
 
   // The end of a long list may be the end of the vibration, which a new start would show soonest.
   is_in_doubt = @current.is_level() and 2.0 * lasted > @current.steps
   @known_level = @level()
   @lists += 1
-  if outlook.is_in_vain or is_in_doubt or @lists >= most_lists { @renew(positions, step) }
+  if outlook.is_in_vain or is_in_doubt or @lists >= most_lists { @renew(positions, step, box) }
 }
 
 // A level is only handed on if it was seen again, so that a stale one can't last.
-fn Watch.renew(edit self, positions: [Position], step: F64) {
+fn Watch.renew(edit self, positions: [Position], step: F64, box: Region) {
   claim @from.size == positions.size
 
   @known_level = if @current.is_level() { @level() } else { none }
   @previous = replace(edit @current, Roaming {})
   (@started_at, @lists) = (step, 0)
-  @start_from(positions)
+  @start_from(positions, box)
 }
 
-fn Watch.start_from(edit self, positions: [Position]) {
+fn Watch.start_from(edit self, positions: [Position], box: Region) {
   claim @from.size == positions.size
 
   @from.clear()
   @from.extend(positions)
+  @from_box = box
 }

@@ -1,6 +1,6 @@
 import vectors { vec3 }
 
-const open_space = movement.unbounded
+const open_space = Region.at_origin(movement.unbounded)
 
 fn on_line(xs: [F64]) -> List<Position> { xs.map(x => vec3(x, 0.0, 0.0)) }
 
@@ -70,11 +70,11 @@ test "items that are sorted at a build aren't taken to have moved, or to need no
 }
 
 test "items that are wrapped into the box at a build are still followed" {
-  period = vec3(10.0, 10.0, 10.0)
+  box = Region.at_origin(vec3(10.0, 10.0, 10.0))
   var watch = Watch.new()
-  watch.start_list(on_line([9.75]), 0, period, Outlook { payback: F64.infinity() })
-  watch.check(on_line([10.25]), 1, period)
-  watch.start_list(on_line([0.25]), 1, period, Outlook { payback: F64.infinity() })
+  watch.start_list(on_line([9.75]), 0, box, Outlook { payback: F64.infinity() })
+  watch.check(on_line([10.25]), 1, box)
+  watch.start_list(on_line([0.25]), 1, box, Outlook { payback: F64.infinity() })
   expect watch.current.farthest == 0.5
 }
 
