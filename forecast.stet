@@ -89,14 +89,13 @@ pub fn Forecast.of(
   }
 }
 
-// Recent steps, divided at each interruption: a rebuild that movement didn't cause, and that a
-// wider margin wouldn't have prevented.
+// Recent steps, divided at each interruption: a rebuild that a wider margin wouldn't have put off.
 data Stretches { ended: List<F64> = [], open: F64 = 0.0 }
 
 fn Stretches.of(builds: [Build]) -> Stretches {
   var stretches = Stretches {}
   for build in builds {
-    if build.reason != :moved and stretches.open > 0.0 {
+    if not ledger.is_used_up(build.reason) and stretches.open > 0.0 {
       stretches.ended.push(replace(edit stretches.open, 0.0))
     }
 

@@ -47,7 +47,7 @@ pub fn nudge(build_steps: F64) -> F64 {
 // demand.
 pub fn next_margin(level: Roaming, builds: [Build], demand: Reason?, build_steps: F64) -> F64? {
   current = (try builds.last()).margin
-  if demand != :moved {
+  if not ledger.is_used_up(demand) {
     if not is_too_wide(level, builds) { return current }
 
     // Where something else keeps demanding rebuilds, each would have to feel its way up again.

@@ -19,6 +19,9 @@ pub type Reason =
   | box_shrank  // They fit in the margin, but not in what a smaller box has left of it.
   | too_wide    // The list is still right, but a narrower one would pay for its build.
 
+// Whether this demand came from using a margin up, so that a wider one would have put it off.
+pub fn is_used_up(demand: Reason?) -> Bool { demand == :moved or demand == :box_shrank }
+
 // One list, with what it cost to build and to use.
 pub data Build {
   reason: Reason?,  // This is none if the build wasn't demanded.

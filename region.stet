@@ -60,6 +60,13 @@ pub inline fn Change.room(self, cutoff: F64, margin: F64) -> F64 {
   margin - (1.0 - @squeeze()) * (cutoff + margin)
 }
 
+// Returns the narrowest margin that has room for this much movement. That's the movement itself,
+// unless the box has shrunk.
+pub inline fn Change.margin_for(self, cutoff: F64, moved: F64) -> F64 {
+  squeeze = @squeeze()
+  if squeeze == 1.0 { moved } else { (moved + (1.0 - squeeze) * cutoff) / squeeze }
+}
+
 // These say the same for claims. They're written apart from the code, so that a slip can't change
 // both.
 

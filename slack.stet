@@ -75,7 +75,7 @@ pub type Tuner {
   built_in: Region,
 
   history: pace.History = pace.History.new(),
-  watch: Watch = Watch.new(),
+  watch: Watch,
   growth: Growth = Growth.new(),
   next_review: Int = first_review,
 
@@ -118,7 +118,8 @@ pub fn Tuner.new(take settings: Settings) -> Tuner fails BadSetting {
 
   if settings.mistake() is some(mistake) { fail mistake }
   box = Region.at_origin(settings.period)
-  Tuner { margin: settings.first_margin(), settings, box, built_in: box }
+  watch = Watch.new(settings.cutoff)
+  Tuner { margin: settings.first_margin(), settings, box, built_in: box, watch }
 }
 
 // Reports the box that's in force from now on, by its lowest corner and its sides. It's taken to
@@ -202,7 +203,8 @@ pub fn Tuner.check(edit self, positions: [Position]) -> Advice fails Problem {
 
     // A position that isn't finite counts as infinitely far, so other checks can skip this pass.
     if moved > @margin { check_finite(positions) }
-    @history.observe(@ledger.open_steps(), moved, @margin, @settings.max_margin)
+    used = change.margin_for(@settings.cutoff, moved)
+    @history.observe(@ledger.open_steps(), used, @margin, @settings.max_margin)
     @watch.check(positions, @ledger.steps, @box)
     if moved > @margin {
       @demand = :moved

@@ -31,6 +31,8 @@ pub data Outlook {
 }
 
 pub type Watch {
+  cutoff: F64,
+
   // Where the items and the box were when the watch started. Items added later aren't followed.
   pub readonly from: List<Position> = [],
   from_box: Region = Region.at_origin(movement.unbounded),
@@ -55,7 +57,7 @@ pub type Watch {
   payback: F64 = 0.0,
 }
 
-pub fn Watch.new() -> Watch { Watch {} }
+pub fn Watch.new(cutoff: F64) -> Watch { Watch { cutoff } }
 
 // Returns what shows that the movement levels off, or none if it doesn't seem to.
 pub fn Watch.level(self) -> Roaming? {
@@ -122,7 +124,8 @@ fn Watch.observe(edit self, positions: [Position], step: F64, box: Region) {
     @start_from(positions, box)
   } else {
     change = Change { then: @from_box, now: box }
-    @latest = movement.two_largest(@from, positions[..@from.size], change)
+    moved = movement.two_largest(@from, positions[..@from.size], change)
+    @latest = change.margin_for(@cutoff, moved)
     @current.observe(Sample { steps: step - @started_at, movement: @latest })
   }
 }

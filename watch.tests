@@ -19,14 +19,14 @@ fn Watch.follow(edit self, first: Size, last: Size, place: fn(Int) -> F64) {
 fn swing(step: Int) -> F64 { F64(step % 2) }
 
 fn after_swings(steps: Size) -> Watch {
-  var watch = Watch.new()
+  var watch = Watch.new(2.0)
   watch.build([0.0], 0)
   watch.follow(1, steps, swing)
   watch
 }
 
 test "movement is followed across rebuilds" {
-  var watch = Watch.new()
+  var watch = Watch.new(2.0)
   watch.build([0.0], 0)
   watch.follow(1, 40, step => F64(step))
   expect watch.current.farthest == 40.0 and watch.needed_margin() == 30.0
@@ -62,7 +62,7 @@ test "an added item doesn't disturb the watch, and a removed one starts it again
 }
 
 test "items that are sorted at a build aren't taken to have moved, or to need no wider margin" {
-  var watch = Watch.new()
+  var watch = Watch.new(2.0)
   watch.build([0.0, 9.0], 0)
   watch.check(on_line([0.5, 9.0]), 1, open_space)
   watch.build([9.0, 0.5], 1)
@@ -71,7 +71,7 @@ test "items that are sorted at a build aren't taken to have moved, or to need no
 
 test "items that are wrapped into the box at a build are still followed" {
   box = Region.at_origin(vec3(10.0, 10.0, 10.0))
-  var watch = Watch.new()
+  var watch = Watch.new(2.0)
   watch.start_list(on_line([9.75]), 0, box, Outlook { payback: F64.infinity() })
   watch.check(on_line([10.25]), 1, box)
   watch.start_list(on_line([0.25]), 1, box, Outlook { payback: F64.infinity() })
@@ -80,7 +80,7 @@ test "items that are wrapped into the box at a build are still followed" {
 
 // Rests an item after a move of 1, and returns how far it has lately got at each review.
 fn farthest_at_reviews(payback: F64) -> List<F64> {
-  var watch = Watch.new(), seen = List<F64>()
+  var watch = Watch.new(2.0), seen = List<F64>()
   watch.start_list(on_line([0.0]), 0, open_space, Outlook { payback })
   for step in 1..=128 {
     watch.check(on_line([1.0]), step, open_space)

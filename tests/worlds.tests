@@ -1,7 +1,7 @@
 // Made-up worlds with known costs, whose items really move, and the best fixed margin for each.
 import math { tau }
 import random
-import slack { Position, Settings, Tuner }
+import slack { Position, Reason, Region, Settings, Tuner }
 import vectors { vec3 }
 
 pub const usual = Settings { cutoff: 2.0, min_margin: 0.02, max_margin: 4.0 }
@@ -82,6 +82,23 @@ pub fn in_hops(film: Film, interval: Int) -> Film {
   List.filled_by(film.size, step => copy film[step - step % interval])
 }
 
+pub fn resting() -> Film { gliding(0.0) }
+
+// The box at each step.
+pub type Boxes = List<Region>
+
+// A box with sides of 100 around the origin, which are scaled at each step by these factors.
+pub fn scaled_by(factors: fn(F64) -> Position) -> Boxes {
+  List.filled_by(2 * steps, step => {
+    scale = factors(F64(step))
+    Region { corner: scale.scale(-50.0), sides: scale.scale(100.0) }
+  })
+}
+
+pub fn swelling(share: F64, cycle: F64) -> Boxes {
+  scaled_by(step => vec3(1.0, 1.0, 1.0).scale(1.0 + share * (tau * step / cycle).sin()))
+}
+
 // How crowded the items are at each step, as a factor on the size of a list that's built then.
 pub type Density = steady | crowding | thinning | doubling_at(Int) | breathing
 
@@ -102,21 +119,55 @@ pub data World {
   settings: Settings = usual,
   density: Density = :steady,
 
+  // These are reported at each step, if there are any.
+  boxes: Boxes = [],
+
   // A list grows by this power of its reach, but only with a margin over `flat_below`.
   growth: Int = 3,
   flat_below: F64 = 0.0,
 }
 
+// Puts the items in a row inside these boxes, which scale both their places and their own motion.
+pub fn in_boxes(motion: Film, boxes: Boxes) -> World {
+  places = by_coordinate((_, k) => 4.0 * k - 46.0)[0]
+  film = List.filled_by(motion.size, step => List.filled_by(motion[step].size, i => {
+    (places[i] + motion[step][i]).times(boxes[step].sides.scale(0.01))
+  }))
+
+  World { film, boxes, settings: Settings { ..usual, period: vec3(100.0, 100.0, 100.0) } }
+}
+
+// A flow in open space takes the items and the corner along x.
+pub fn in_flow(motion: Film, speed: F64) -> World {
+  open = in_boxes(motion, scaled_by(_ => vec3(1.0, 1.0, 1.0)))
+  boxes = List.filled_by(motion.size, step => {
+    Region { corner: vec3(speed * F64(step), 0.0, 0.0), sides: usual.period }
+  })
+
+  film = List.filled_by(motion.size, step => open.film[step].map(at => at + boxes[step].corner))
+  World { film, boxes }
+}
+
+fn World.crowding(self, step: Int) -> F64 {
+  sides = @boxes.get(step)?.sides else usual.period
+  @density.at(step) * if sides.is_finite() { 1e6 / (sides.x * sides.y * sides.z) } else { 1.0 }
+}
+
 fn World.pairs(self, step: Int, margin: F64) -> F64 {
-  10_000.0 * @density.at(step) * (1.0 + max(margin, @flat_below) / usual.cutoff).powi(@growth)
+  10_000.0 * @crowding(step) * (1.0 + max(margin, @flat_below) / usual.cutoff).powi(@growth)
 }
 
 fn step_time(pairs: F64) -> F64 { 2000.0 + pairs }
 fn World.build_time(self, pairs: F64) -> F64 { @build_fixed + 4.0 * pairs }
 fn whole(amount: F64) -> Int { amount.round().to_int() else panic("an amount is finite") }
 
+fn World.report_box(self, edit tuner: Tuner, step: Int) {
+  if @boxes.get(step) is some(box) { tuner.record_box(box.corner, box.sides) }
+}
+
 pub fn World.build(self, edit tuner: Tuner, step: Int, margin: F64) {
   pairs = @pairs(step, margin)
+  @report_box(edit tuner, step)
   tuner.record_build(@film[step], margin, whole(pairs), 1us * whole(@build_time(pairs)))
 }
 
@@ -125,11 +176,18 @@ fn pairs_in_use(tuner: Tuner) -> F64 {
 }
 
 // Returns the cost of the steps that are counted.
-pub fn World.run(self, edit tuner: Tuner) -> F64 {
-  var total = 0.0
+pub fn World.run(self, edit tuner: Tuner) -> F64 { @follow_advice(edit tuner).0 }
+
+// Returns the reason for each rebuild in a run.
+pub fn World.reasons(self, edit tuner: Tuner) -> List<Reason> { @follow_advice(edit tuner).1 }
+
+fn World.follow_advice(self, edit tuner: Tuner) -> (F64, List<Reason>) {
+  var total = 0.0, reasons = List<Reason>()
   for step, positions in @film {
     if step == steps { total = 0.0 }
-    if tuner.check(positions) is :rebuild(margin, _) {
+    @report_box(edit tuner, step)
+    if tuner.check(positions) is :rebuild(margin, reason) {
+      reasons.push(reason)
       @build(edit tuner, step, margin)
       total += @build_time(pairs_in_use(tuner))
     }
@@ -138,22 +196,26 @@ pub fn World.run(self, edit tuner: Tuner) -> F64 {
     total += step_time(pairs_in_use(tuner))
   }
 
-  total
+  (total, reasons)
 }
 
 // This applies the rule for rebuilding by itself, so that the yardstick owes nothing to the
 // package.
 fn World.run_fixed(self, margin: F64) -> F64 {
+  still = Region { corner: vec3(0.0, 0.0, 0.0), sides: usual.period }
   var built_at = 0, pairs = @pairs(0, margin), total = 0.0
   for step, positions in @film {
     if step == steps { total = 0.0 }
+    (then, now) = (@boxes.get(built_at) else still, @boxes.get(step) else still)
+    ratios = if now.sides.is_finite() { now.sides.over(then.sides) } else { vec3(1.0, 1.0, 1.0) }
+    squeeze = min(min(ratios.x, ratios.y), min(ratios.z, 1.0))
     var largest = 0.0, second = 0.0
     for i, position in positions {
-      moved = (position - @film[built_at][i]).length()
+      moved = (position - (now.corner + (@film[built_at][i] - then.corner).times(ratios))).length()
       (largest, second) = (max(largest, moved), max(second, min(largest, moved)))
     }
 
-    if largest + second > margin {
+    if largest + second > margin - (1.0 - squeeze) * (usual.cutoff + margin) {
       (built_at, pairs) = (step, @pairs(step, margin))
       total += @build_time(pairs)
     }
