@@ -14,7 +14,8 @@ const lists_kept = 5
 // An exponent near 0 would predict that a list lasts forever, from a fluke in two samples.
 const lowest_exponent = 0.25
 
-// The two largest movements together, after a list had been used for some steps.
+// The two largest movements together, after a list had been used for some steps. In a box that has
+// shrunk, it's the margin that they'd need.
 pub data Sample { steps: F64, movement: F64 }
 
 data Trace {

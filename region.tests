@@ -24,3 +24,9 @@ test "the side that shrinks the most takes the room, and growing adds none" {
   expect resized(20.0, 20.0, each(16.0, 20.0)).room(2.0, 1.0) == 1.0
   expect resized(10.0, 10.0, 10.0).room(2.0, 1.0) == -0.125
 }
+
+test "the margin for a movement is the one whose room is just that much" {
+  (change, moved) = (resized(each(4.0, 14.0, 16.0, 20.0), 16.0, 20.0), each(0.0, 0.3, 5.0))
+  cutoff = each(0.0, 2.0)
+  expect change.room(cutoff, change.margin_for(cutoff, moved)).is_near(moved, 1e-12)
+}

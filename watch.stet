@@ -1,5 +1,6 @@
 // Follows the items across rebuilds. A list can't show what a wider one would do, since it's used
 // up first, so this measures from its own copy of the positions, which it renews when it's stale.
+// Its movements include what the box has used up by shrinking since that copy was taken.
 
 import ./movement { Position }
 import ./pace { Sample }
@@ -44,8 +45,11 @@ pub type Watch {
   // The level that was known at the last build or renewal.
   known_level: Roaming? = none,
 
-  // The movement that was measured last, and how many lists have ended since the start.
+  // The movement that was measured last, and the box that it was measured in.
   latest: F64 = 0.0,
+  latest_box: Region = Region.at_origin(movement.unbounded),
+
+  // How many lists have ended since the start.
   lists: Size = 0,
 
   // These are counts of the ledger's steps.
@@ -125,7 +129,7 @@ fn Watch.observe(edit self, positions: [Position], step: F64, box: Region) {
   } else {
     change = Change { then: @from_box, now: box }
     moved = movement.two_largest(@from, positions[..@from.size], change)
-    @latest = change.margin_for(@cutoff, moved)
+    (@latest, @latest_box) = (change.margin_for(@cutoff, moved), box)
     @current.observe(Sample { steps: step - @started_at, movement: @latest })
   }
 }
@@ -146,7 +150,7 @@ pub fn Watch.start_list(
   if @from.is_empty() or positions.size < @from.size { return @renew(positions, step, box) }
 
   // Some programs sort or shift their items as they rebuild, and we can't follow them through that.
-  checked = if step == @last_seen() { some(@latest) } else { none }
+  checked = if step == @last_seen() and box == @latest_box { some(@latest) } else { none }
   @observe(positions, step, box)
   if checked is some(moved) and (@latest - moved).abs() > moved * rounding {
     @current = Roaming { farthest: F64.infinity() }

@@ -95,3 +95,21 @@ test "an old list is watched from its last review, once a narrower one could pay
   expect farthest_at_reviews(64.0) == [1.0, 1.0, 0.0, 0.0]
   expect farthest_at_reviews(F64.infinity()) == [1.0, 1.0, 1.0, 1.0]
 }
+
+fn cube(side: F64) -> Region { Region.at_origin(vec3(side, side, side)) }
+
+test "being carried isn't movement, but what a smaller box uses up is" {
+  (side, needed) = each((32.0, 0.0), (8.0, 2.0))
+  var watch = Watch.new(2.0)
+  watch.start_list(on_line([4.0]), 0, cube(16.0), Outlook { payback: F64.infinity() })
+  watch.check(on_line([side / 4.0]), 1, cube(side))
+  expect watch.current.farthest == needed
+}
+
+test "items that are scaled with the box between a check and its build are still followed" {
+  var watch = Watch.new(2.0)
+  watch.start_list(on_line([4.0]), 0, cube(16.0), Outlook { payback: F64.infinity() })
+  watch.check(on_line([4.5]), 1, cube(16.0))
+  watch.start_list(on_line([9.0]), 1, cube(32.0), Outlook { payback: F64.infinity() })
+  expect watch.current.farthest == 1.0
+}
