@@ -1,7 +1,10 @@
 // The advice in a box that moves and changes size.
 import slack { Settings, Tuner }
 import vectors { vec3 }
-import ./worlds { World, gliding, in_boxes, in_flow, resting, scaled_by, swelling, swinging }
+import ./worlds {
+  World, flying, gliding, in_boxes, in_flow, resting, scaled_by, swelling, swinging, usual,
+  wandering,
+}
 
 // Returns the dearer of a run's costs, with and without early rebuilds, over the best fixed
 // margin's. That has to be the one that was worked out by hand, in microseconds a step.
@@ -39,4 +42,63 @@ test "a flow that's reported comes within 5%, and costs three times as much if i
     3.06,
     0.005,
   )
+}
+
+test "in a box whose sides swing by 1%, items that fly or wander come within 5%" {
+  set_time_limit(120s)
+  size = each(0.002, 0.02)
+  motion = if each(true, false) { flying(size) } else { wandering(size) }
+  world = in_boxes(motion, swelling(0.01, each(20.0, 200.0, 2000.0)))
+  (plain, early) = World { ..world, build_fixed: each(30_000.0, 300_000.0) }.overspend()
+  expect plain <= 1.05 and early <= 1.05
+}
+
+test "in a box whose sides swing by 1%, items that vibrate get a margin that lasts" {
+  set_time_limit(120s)
+  motion = swinging(each(0.06, 0.15, 0.3), each(10.0, 40.0))
+  world = in_boxes(motion, swelling(0.01, each(20.0, 200.0, 2000.0)))
+  (plain, early) = World { ..world, build_fixed: each(30_000.0, 300_000.0) }.overspend()
+  expect plain <= 1.15 and early <= 1.15
+}
+
+test "a list that's far too wide is given up in a swelling box or a flow, if that's allowed" {
+  motion = each(resting(), swinging(0.03, 10.0), swinging(0.1, 40.0))
+  world = each(in_boxes(motion, swelling(0.01, each(20.0, 200.0))), in_flow(motion, 0.1))
+  var plain = Tuner.new(world.settings)
+  var early = Tuner.new(Settings { ..world.settings, may_rebuild_early: true })
+  world.build(edit plain, 0, 3.0)
+  world.build(edit early, 0, 3.0)
+  expect world.reasons(edit plain) == []
+  expect world.run(edit early) <= 1.15 * world.best_fixed_cost()
+}
+
+test "items that are only carried, by a flow or a box that grows, never cause a demand" {
+  world = each(
+    in_flow(resting(), each(0.1, -1000.0)),
+    in_boxes(resting(), scaled_by(step => vec3(1.001.pow(step), 1.0, 1.0 + step / 7.0))),
+  )
+
+  var tuner = Tuner.new(world.settings)
+  world.build(edit tuner, 0, 0.02)
+  expect world.reasons(edit tuner) == []
+}
+
+test "a box that's the same at every report changes no advice, wherever its corner is" {
+  world = World { film: each(flying(0.02), swinging(0.15, 10.0), swinging(0.01, 40.0)) }
+  (corner, sides) = (vec3(0.1, -7.3, 1e17), vec3(5.3, 70.0, F64.infinity()))
+  settings = Settings { ..usual, may_rebuild_early: each(false, true) }
+  var silent = Tuner.new(Settings { ..settings, period: sides })
+  var reporting = Tuner.new(Settings { ..settings, period: sides.scale(2.0) })
+  for step, positions in world.film {
+    reporting.record_box(corner, sides)
+    advice = silent.check(positions)
+    expect reporting.check(positions) == advice
+    if advice is :rebuild(margin, _) {
+      world.build(edit silent, step, margin)
+      world.build(edit reporting, step, margin)
+    }
+
+    silent.record_step(20ms)
+    reporting.record_step(20ms)
+  }
 }
