@@ -1,10 +1,14 @@
 // Makes generated calls in any order, beside a plain model of what the spec says.
-import slack { Position, Settings, Tuner }
+import slack { Position, Reason, Region, Settings, Tuner }
 import vectors { vec3 }
 
 // Items are on a small grid, so that ties are common.
 type Offset = Int where -3 <= it <= 3
 type Move { item: u8, x: Offset, y: Offset }
+
+// A box has a corner on the grid. Its side on x is a power of two, so that nothing is rounded.
+type Doublings = Int where 0 <= it <= 2
+type Report { x: Offset, y: Offset, doublings: Doublings, carries_items: Bool }
 
 type Call =
   | move(Move)
@@ -13,6 +17,7 @@ type Call =
   | replace(u8)
   | step(u32)
   | rest(u32)  // Enough steps for the list to be reviewed for an early rebuild.
+  | box(Report)
   | check
   | build(u16, u32)
 
@@ -20,7 +25,9 @@ type Model {
   positions: List<Position> = [],
   built_at: List<Position> = [],
   margin: F64,
-  is_due: Bool = true,
+  box: Region,
+  built_in: Region,
+  demand: Reason? = :no_list,
   pairs: List<(Int, Int)> = [],
 
   // The time of each step, under the build that it belongs to.
@@ -32,21 +39,58 @@ const usual = Settings { cutoff, min_margin: 0.5, max_margin: 4.0, dimensions: 2
 
 fn offset(x: Offset, y: Offset) -> Position { vec3(F64(x) / 2.0, F64(y) / 2.0, 0.0) }
 
-fn pairs_within(positions: [Position], reach: F64) -> List<(Int, Int)> {
+// Only x ever wraps.
+fn distance(a: Position, b: Position, box: Region) -> F64 {
+  var gap = (a - b).abs()
+  while (gap.x - box.sides.x).abs() < gap.x { gap.x = (gap.x - box.sides.x).abs() }
+  gap.length()
+}
+
+fn ratio(then: Region, now: Region) -> F64 {
+  if now.sides.x.is_finite() { now.sides.x / then.sides.x } else { 1.0 }
+}
+
+fn carried(position: Position, then: Region, now: Region) -> Position {
+  now.corner + (position - then.corner).times(vec3(ratio(then, now), 1.0, 1.0))
+}
+
+fn pairs_within(positions: [Position], reach: F64, box: Region) -> List<(Int, Int)> {
   var pairs = List<(Int, Int)>()
   for i in 0..positions.size {
     for j in 0..i {
-      if (positions[i] - positions[j]).length() <= reach { pairs.push((i, j)) }
+      if distance(positions[i], positions[j], box) <= reach { pairs.push((i, j)) }
     }
   }
 
   pairs
 }
 
-fn Model.has_outgrown_list(self) -> Bool {
-  if @positions.size != @built_at.size { return true }
-  movements = List.filled_by(@positions.size, i => (@positions[i] - @built_at[i]).length())
-  movements.sorted().last_items(2).sum() > @margin
+fn Model.of(settings: Settings, margin: F64) -> Model {
+  box = Region { corner: offset(0, 0), sides: settings.period }
+  Model { margin, box, built_in: box }
+}
+
+fn Model.new_demand(self) -> Reason? {
+  if @positions.size > @built_at.size { return :item_added }
+  if @positions.size < @built_at.size { return :item_removed }
+  movements = List.filled_by(
+    @positions.size,
+    i => distance(carried(@built_at[i], @built_in, @box), @positions[i], @box),
+  )
+  moved = movements.sorted().last_items(2).sum()
+  room = @margin - (1.0 - min(ratio(@built_in, @box), 1.0)) * (cutoff + @margin)
+  if moved <= room { none } else if moved > @margin { :moved } else { :box_shrank }
+}
+
+fn Model.report(edit self, edit tuner: Tuner, report: Report) {
+  var box = Region { corner: offset(report.x, report.y), sides: @box.sides }
+  if box.sides.x.is_finite() { box.sides.x = F64(4 << report.doublings) }
+  if report.carries_items {
+    @positions = @positions.map(position => carried(position, @box, box))
+  }
+
+  tuner.record_box(box.corner, box.sides)
+  @box = box
 }
 
 fn Model.call(edit self, edit tuner: Tuner, call: Call) {
@@ -59,7 +103,7 @@ fn Model.call(edit self, edit tuner: Tuner, call: Call) {
     :replace(item) => if @positions.size > 0 {
       @positions[Int(item) % @positions.size] = offset(0, 0)
       tuner.record_added_item()
-      @is_due = true
+      @demand = @demand else :item_added
     }
     :step(micros) => if edit @accounts.last() is some(account) {
       tuner.record_step(Int(micros) * 1us)
@@ -68,22 +112,25 @@ fn Model.call(edit self, edit tuner: Tuner, call: Call) {
       expect tuner.record_step(Int(micros) * 1us) fails :no_list
     }
     :rest(micros) => for _ in 0..16 { @call(edit tuner, :step(micros)) }
+    :box(report) => @report(edit tuner, report)
     :check => @check(edit tuner)
     :build(size, micros) => {
       @margin = tuner.next_margin()
       tuner.record_build(@positions, @margin, size, Int(micros) * 1us)
-      @built_at = @positions
-      @pairs = pairs_within(@positions, cutoff + @margin)
+      (@built_at, @built_in) = (@positions, @box)
+      @pairs = pairs_within(@positions, cutoff + @margin, @box)
       @accounts.push([])
-      @is_due = false
+      expect tuner.ledger.recent.last()?.reason == @demand
+      @demand = none
     }
   }
 }
 
 fn Model.check(edit self, edit tuner: Tuner) {
-  @is_due = @is_due or @has_outgrown_list()
+  @demand = @demand else @new_demand()
   advice = tuner.check(@positions)
-  expect @is_due == (advice is :rebuild(_, reason) and reason != :too_wide)
+  expect @demand
+    == if advice is :rebuild(_, reason) and reason != :too_wide { some(reason) } else { none }
   if advice is :rebuild(margin, _) {
     expect 0.5 <= margin <= 4.0 and margin == tuner.next_margin()
   }
@@ -93,18 +140,19 @@ fn Model.check(edit self, edit tuner: Tuner) {
   }
 
   // This is the harm that the rule is there to prevent.
-  if not @is_due {
-    expect pairs_within(@positions, cutoff).all(pair => @pairs.has(pair))
+  if @demand is none {
+    expect pairs_within(@positions, cutoff, @box).all(pair => @pairs.has(pair))
   }
 }
 
 test "the tuner agrees with the model, and a kept list has every nearby pair" (calls: List<Call>) {
-  var tuner = Tuner.new(Settings { ..usual, may_rebuild_early: each(false, true) })
-  var model = Model { margin: tuner.margin }
+  period = Position { ..usual.period, x: each(F64.infinity(), 8.0) }
+  var tuner = Tuner.new(Settings { ..usual, period, may_rebuild_early: each(false, true) })
+  var model = Model.of(tuner.settings, tuner.margin)
   opening: List<Call> = [:step(1), :add(0, 0), :add(3, 0), :add(-2, 1), :build(1, 100)]
   for call in opening + calls {
     model.call(edit tuner, call)
-    expect tuner.margin == model.margin
+    expect tuner.margin == model.margin and tuner.box == model.box
     expect tuner.ledger.steps == model.accounts.sum(account => account.size)
   }
 
@@ -116,7 +164,7 @@ test "the tuner agrees with the model, and a kept list has every nearby pair" (c
 }
 
 test "two items that close head-on are never missed, whatever their gap and speeds" {
-  var model = Model { margin: 0.0 }, tuner = Tuner.new(usual)
+  var model = Model.of(usual, 0.0), tuner = Tuner.new(usual)
   model.positions = [offset(0, 0), vec3(F64(each(8..40)) / 8.0, 0.0, 0.0)]
   model.call(edit tuner, :build(0, 100))
   (left, right) = (F64(each(0..4)) / 16.0, F64(each(1..4)) / 16.0)
@@ -138,6 +186,28 @@ test "extreme settings and reports give a margin within the bounds" {
     for _ in 0..16 { tuner.record_step(time) }
     if tuner.check([vec3(far, 0.0, 0.0)]) is :rebuild(margin, _) {
       expect min_margin <= margin <= max_margin
+    }
+  }
+}
+
+test "extreme boxes give a margin within the bounds" {
+  sides: List<F64> = [5e-324, 1e-150, 1.0, 1e308]
+  (first, second, corner) = (sides[each(0..4)], sides[each(0..4)], each(0.0, 1e308))
+  settings = Settings {
+    ..usual,
+    cutoff: each(0.0, 1e150),
+    period: vec3(first, 1.0, 1.0),
+    may_rebuild_early: true,
+  }
+
+  var tuner = Tuner.new(settings)
+  for round in 0..4 {
+    tuner.record_box(vec3(-corner, 0.0, 0.0), settings.period)
+    tuner.record_build([offset(0, 0)], tuner.next_margin(), 100 + round, 1ms)
+    tuner.record_box(vec3(corner, 0.0, 0.0), vec3(second, 1.0, 1.0))
+    for _ in 0..2 {
+      for _ in 0..16 { tuner.record_step(1ms) }
+      if tuner.check([offset(0, 0)]) is :rebuild(margin, _) { expect 0.5 <= margin <= 4.0 }
     }
   }
 }

@@ -93,6 +93,57 @@ test "a crowd's kept list has every nearby pair, in open space and in a box that
   expect reasons.has(:too_wide) == may_rebuild_early
 }
 
+// The box drifts and its sides swing, each at its own rate. It carries the crowd, which also flies.
+test "a crowd's kept list has every nearby pair, however the box moves, grows and shrinks" {
+  period = each(vec3(endless, endless, endless), vec3(3.0, 3.5, 4.0), vec3(endless, 3.0, 1.5))
+  (reporting, speed) = (each(Reporting.all), each(0.0, 0.02))
+  var rng = random.new(each(0..3)), tuner = Tuner.new(Settings { ..usual, period })
+  var places = List.filled_by(12, _ => random_vector(edit rng).scale(3.0))
+  velocities = List.filled_by(12, _ => random_vector(edit rng).map(x => (x - 0.5) * speed))
+  rates = vec3(0.05, 0.08, 0.11).times(period.map(side => if side == endless { 0.0 } else { 1.0 }))
+  var listed = List<(Int, Int)>(), found = 0
+  for step in 0..160 {
+    for i, velocity in velocities { places[i] += velocity }
+    scale = rates.map(rate => 1.0 + 0.4 * (rate * F64(step)).sin())
+    (corner, sides) = (vec3(0.3, -2.0, 0.01).scale(F64(step)), period.times(scale))
+    positions = places.map(place => corner + reporting.of(place.times(scale), sides, edit rng))
+    tuner.record_box(corner, sides)
+    if tuner.check(positions) is :rebuild(margin, _) {
+      listed = pairs_within(positions, cutoff + margin, sides)
+      tuner.record_build(positions, margin, listed.size + 10, 8ms * (listed.size + 10))
+    }
+
+    near = pairs_within(positions, cutoff, sides)
+    expect near.all(pair => listed.has(pair))
+    found += near.size
+    tuner.record_step(1ms * (listed.size + 10))
+  }
+
+  // Most checks kept the list, and shrinking ended some lists wherever there's a side to shrink.
+  expect found > 0 and tuner.ledger.builds <= 40
+  expect tuner.ledger.recent.any(build => build.reason == :box_shrank) == (period.y != endless)
+}
+
+test "two items that close across the edge of a shrinking box are never missed, on any axis" {
+  axis = each(vec3(1.0, 0.0, 0.0), vec3(0.0, 1.0, 0.0), vec3(0.0, 0.0, 1.0))
+  (gap, speed) = (F64(each(128..144)) / 64.0, each(0.0, 0.002, 0.02))
+  var tuner = Tuner.new(Settings { ..usual, period: vec3(8.0, 8.0, 8.0) }), is_listed = false
+  for step in 0..200 {
+    scale = 0.995.powi(step)
+    sides = vec3(8.0, 8.0, 8.0) + axis.scale(8.0 * scale - 8.0)
+    positions = [7.5, gap - 0.5 - speed * F64(step)].map(x => axis.scale(x * scale))
+    tuner.record_box(vec3(0.0, 0.0, 0.0), sides)
+    if tuner.check(positions) is :rebuild(_, _) {
+      is_listed = separation(positions[0], positions[1], sides) <= cutoff + 1.0
+      tuner.record_build(positions, 1.0, Int(is_listed), 1ms)
+    }
+
+    expect is_listed or separation(positions[0], positions[1], sides) > cutoff
+  }
+
+  expect 2 <= tuner.ledger.builds <= 6
+}
+
 test "two items that close head-on across the edge of the box are never missed, on any axis" {
   period = vec3(6.0, 7.0, 8.0)
   axis = each(vec3(1.0, 0.0, 0.0), vec3(0.0, 1.0, 0.0), vec3(0.0, 0.0, 1.0))
