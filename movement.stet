@@ -154,6 +154,16 @@ pub spec fn shorter_way(length: F64, period: F64) -> F64 {
   if period - within < within { period - within } else { within }
 }
 
+pub proof fn staying_is_no_movement(at: Position, period: Period) {
+  require at.is_finite(), period.x > 0.0, period.y > 0.0, period.z > 0.0
+
+  claim distance(at, at, period) == 0.0
+
+  prove shorter_way((at.x - at.x).abs(), period.x) == 0.0
+  prove shorter_way((at.y - at.y).abs(), period.y) == 0.0
+  prove shorter_way((at.z - at.z).abs(), period.z) == 0.0
+}
+
 // Rounding never puts two sums of roots in the wrong order.
 proof fn roots_add_up(a: F64, b: F64, largest: F64, second: F64) {
   require a >= 0.0, b >= 0.0, 0.0 <= second <= largest
@@ -172,7 +182,7 @@ proof fn roots_add_up(a: F64, b: F64, largest: F64, second: F64) {
   }
 }
 
-proof fn sums_in_order(a: F64, b: F64, c: F64, d: F64) {
+pub proof fn sums_in_order(a: F64, b: F64, c: F64, d: F64) {
   require 0.0 <= a <= c, 0.0 <= b <= d
 
   claim a + b <= c + d and b + a <= c + d

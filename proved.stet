@@ -61,6 +61,13 @@ pub fn keeps_only_a_valid_list(
   claim if succeeds and result and identical(tuner.box, old tuner.box) {
     not pairs.misses_a_pair(built_at, now, tuner.settings.cutoff, margin, tuner.box.sides)
   } by {
+    region.fixed_box_leaves_the_margin(
+      built_at,
+      now,
+      Change { then: old tuner.box, now: tuner.box },
+      tuner.settings.cutoff,
+      margin,
+    )
     pairs.small_movements_miss_no_pair(
       built_at, now, tuner.settings.cutoff, margin, tuner.box.sides,
     )

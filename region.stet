@@ -1,5 +1,7 @@
 // The box that the items are in, and what a change of it does to them and to a margin.
 
+part proofs/region
+
 import vectors { Vec3, vec3 }
 import ./movement { Period, Position }
 
@@ -57,6 +59,11 @@ inline fn Change.squeeze(self) -> F64 {
 
 // Returns what's left of a margin for the items to move in, which may be below 0.
 pub inline fn Change.room(self, cutoff: F64, margin: F64) -> F64 {
+  claim identical(result, room_left(self, cutoff, margin))
+  claim if is_sensible(self, cutoff, margin) { result <= margin } by {
+    room_is_within_margin(self, cutoff, margin)
+  }
+
   margin - (1.0 - @squeeze()) * (cutoff + margin)
 }
 
@@ -122,4 +129,55 @@ pub spec fn wrap_alike(a: Period, b: Period) -> Bool {
   (a.x == F64.infinity()) == (b.x == F64.infinity())
     and (a.y == F64.infinity()) == (b.y == F64.infinity())
     and (a.z == F64.infinity()) == (b.z == F64.infinity())
+}
+
+pub spec fn Region.has_positive_sides(self) -> Bool {
+  @sides.x > 0.0 and @sides.y > 0.0 and @sides.z > 0.0
+}
+
+pub spec fn Region.is_valid_for(self, period: Period) -> Bool {
+  @corner.is_finite() and @has_positive_sides() and wrap_alike(@sides, period)
+}
+
+pub spec fn is_sensible(change: Change, cutoff: F64, margin: F64) -> Bool {
+  change.then.has_positive_sides()
+    and change.now.has_positive_sides()
+    and 0.0 <= cutoff <= 1e150
+    and 0.0 <= margin <= 1e150
+}
+
+pub spec fn has_shrunk(change: Change) -> Bool {
+  (then, now) = (change.then.sides, change.now.sides)
+  now.x < then.x or now.y < then.y or now.z < then.z
+}
+
+// In a box that hasn't changed, the rule is that the movements since the build fit in the margin.
+pub proof fn fixed_box_leaves_the_margin(
+  before: [Position],
+  now: [Position],
+  change: Change,
+  cutoff: F64,
+  margin: F64,
+) {
+  require is_sensible(change, cutoff, margin), change.now == change.then
+
+  claim fits_in_room(before, now, change, cutoff, margin)
+    == not movement.exceeds(before, now, change.now.sides, margin)
+
+  room_is_within_margin(change, cutoff, margin)
+  prove identical(carried(before, change), before)
+}
+
+// Items that are only carried along, by a box that hasn't shrunk, never use a margin up.
+pub proof fn being_carried_is_free(before: [Position], change: Change, cutoff: F64, margin: F64) {
+  require is_sensible(change, cutoff, margin), not has_shrunk(change)
+  require every position in carried(before, change) { position.is_finite() }
+
+  claim fits_in_room(before, carried(before, change), change, cutoff, margin)
+
+  room_is_within_margin(change, cutoff, margin)
+  now = carried(before, change)
+  prove every i in 0..now.size { movement.distance(now[i], now[i], change.now.sides) == 0.0 } by {
+    movement.staying_is_no_movement(now[i], change.now.sides)
+  }
 }

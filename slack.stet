@@ -84,6 +84,7 @@ pub type Tuner {
 }
   claim @settings.mistake() is none
   claim @settings.min_margin <= @margin <= @settings.max_margin
+  claim @box.is_valid_for(@settings.period) and @built_in.is_valid_for(@settings.period)
   claim @watch.from.size <= @built_at.size
   claim @demand != :too_wide
   claim @demand == :no_list or @ledger.builds > 0

@@ -1,0 +1,34 @@
+// Why the room is never more than the margin, and is all of it unless the box has shrunk.
+
+part of region
+
+proof fn room_is_within_margin(change: Change, cutoff: F64, margin: F64) {
+  require is_sensible(change, cutoff, margin)
+
+  claim room_left(change, cutoff, margin) <= margin
+  claim if not has_shrunk(change) { room_left(change, cutoff, margin) == margin }
+
+  (then, now) = (change.then.sides, change.now.sides)
+  scale_is_ordered(then.x, now.x)
+  scale_is_ordered(then.y, now.y)
+  scale_is_ordered(then.z, now.z)
+  movement.sums_in_order(cutoff, margin, 1e150, 1e150)
+  share_is_taken(least_scale(change), cutoff + margin, margin)
+}
+
+proof fn scale_is_ordered(then: F64, now: F64) {
+  require then > 0.0, now > 0.0
+
+  claim scale(then, now) >= 0.0
+  claim if now >= then { scale(then, now) >= 1.0 }
+}
+
+proof fn share_is_taken(squeeze: F64, reach: F64, margin: F64) {
+  require 0.0 <= squeeze <= 1.0, 0.0 <= reach <= 1e151, 0.0 <= margin <= 1e150
+
+  claim margin - (1.0 - squeeze) * reach <= margin
+  claim if squeeze == 1.0 { margin - (1.0 - squeeze) * reach == margin }
+
+  prove 0.0 <= 1.0 - squeeze <= 1.0
+  prove (1.0 - squeeze) * reach >= 0.0
+}
