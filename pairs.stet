@@ -1,9 +1,10 @@
-// Says what it means for a list to miss a pair, and proves that movements which fit in the margin
+// Says what it means for a list to miss a pair, and proves that movements which fit in the room
 // can't cause that. Nothing here is run.
 
-part proofs/pairs
+part proofs/pairs, proofs/carrying
 
 import ./movement { Period, Position }
+import ./region { Change }
 import ./triangle { Gaps }
 
 // Whether two items are within the cutoff now, but were too far apart to be listed at the build.
@@ -125,4 +126,139 @@ pub proof fn a_pair_can_be_missed() {
   spec then = Position { x: 8.25, y: 0.0, z: 0.0 }
   spec now = Position { x: 9.5, y: 0.0, z: 0.0 }
   claim misses_a_pair([still, then], [still, now], 1.0, 1.0, period)
+}
+
+// The same as `misses_a_pair`, in a box that may have changed since the build. Carrying rounds by a
+// part of the coordinates, so this takes an `extent` that none of them exceeds in size.
+pub spec fn loses_a_pair(
+  built_at: [Position],
+  now: [Position],
+  cutoff: F64,
+  margin: F64,
+  change: Change,
+  extent: F64,
+) -> Bool {
+  built_at.size == now.size and any i in 0..now.size {
+    any j in 0..now.size {
+      i != j and is_lost(built_at[i], built_at[j], now[i], now[j], cutoff, margin, change, extent)
+    }
+  }
+}
+
+spec fn is_lost(
+  a_then: Position,
+  b_then: Position,
+  a_now: Position,
+  b_now: Position,
+  cutoff: F64,
+  margin: F64,
+  change: Change,
+  extent: F64,
+) -> Bool {
+  opaque
+
+  (a_carried, b_carried) = (region.place(a_then, change), region.place(b_then, change))
+  sides = change.now.sides
+  is_carried_within(a_then, b_then, change, extent)
+    and is_covered(a_now, b_now, sides)
+    and is_covered(b_carried, a_now, sides)
+    and is_covered(a_carried, a_now, sides)
+    and is_covered(b_carried, b_now, sides)
+    and 0.0 <= cutoff <= 1e20
+    and 0.0 <= margin <= 1e20
+    and separation(a_now, b_now, sides) <= cutoff
+    and separation(a_then, b_then, change.then.sides)
+      > cutoff + margin + rounding_after(cutoff + margin + extent, region.least_scale(change))
+}
+
+// Whether the proof covers two positions at the build, and the places that they're carried to.
+spec fn is_carried_within(a: Position, b: Position, change: Change, extent: F64) -> Bool {
+  (a_carried, b_carried) = (region.place(a, change), region.place(b, change))
+  is_moderate(change, extent)
+    and is_covered(a, b, change.then.sides)
+    and is_covered(a_carried, b_carried, change.now.sides)
+    and is_within(a, extent)
+    and is_within(b, extent)
+    and is_within(a_carried, extent)
+    and is_within(b_carried, extent)
+}
+
+spec fn is_within(at: Position, extent: F64) -> Bool {
+  at.x.abs() <= extent and at.y.abs() <= extent and at.z.abs() <= extent
+}
+
+// Whether the proof covers a change of box: no length and no ratio is extreme.
+spec fn is_moderate(change: Change, extent: F64) -> Bool {
+  Change { then, now } = change
+  1e-20 <= extent <= 1e20
+    and is_moderate_along(then.corner.x, now.corner.x, then.sides.x, now.sides.x, extent)
+    and is_moderate_along(then.corner.y, now.corner.y, then.sides.y, now.sides.y, extent)
+    and is_moderate_along(then.corner.z, now.corner.z, then.sides.z, now.sides.z, extent)
+}
+
+spec fn is_moderate_along(
+  corner_then: F64,
+  corner_now: F64,
+  side_then: F64,
+  side_now: F64,
+  extent: F64,
+) -> Bool {
+  corner_then.abs() <= extent
+    and corner_now.abs() <= extent
+    and 1e-9 <= region.scale(side_then, side_now) <= 1e9
+    and ((side_then == F64.infinity() and side_now == F64.infinity())
+      or (1e-20 <= side_then <= extent and 1e-20 <= side_now <= extent))
+}
+
+// The most that rounding can add to a pair's distance at the build, after a change of box.
+spec fn rounding_after(lengths: F64, squeeze: F64) -> F64 { (1e-10 * lengths + 1e-19) / squeeze }
+
+pub proof fn movements_in_the_room_lose_no_pair(
+  built_at: [Position],
+  now: [Position],
+  cutoff: F64,
+  margin: F64,
+  change: Change,
+  extent: F64,
+) {
+  require region.is_sensible(change, cutoff, margin)
+
+  claim if region.fits_in_room(built_at, now, change, cutoff, margin) {
+    not loses_a_pair(built_at, now, cutoff, margin, change, extent)
+  }
+
+  (starts, room) = (region.carried(built_at, change), region.room_left(change, cutoff, margin))
+  region.room_is_within_margin(change, cutoff, margin)
+  if built_at.size == now.size and room >= 0.0 {
+    prove every i in 0..now.size {
+      every j in 0..now.size {
+        if is_lost(built_at[i], built_at[j], now[i], now[j], cutoff, margin, change, extent) {
+          movement.distance(starts[i], now[i], change.now.sides)
+              + movement.distance(starts[j], now[j], change.now.sides)
+            > room
+        }
+      }
+    } by {
+      lost_pair_has_moved(built_at[i], built_at[j], now[i], now[j], cutoff, margin, change, extent)
+    }
+  }
+}
+
+// These limits don't leave out everything either: here a box that shrinks brings a pair together.
+pub proof fn a_pair_can_be_lost() {
+  spec then = region.Region {
+    corner: Position { x: 0.0, y: 0.0, z: 0.0 },
+    sides: Period { x: 16.0, y: 16.0, z: F64.infinity() },
+  }
+
+  spec now = region.Region {
+    corner: Position { x: 1.0, y: 0.0, z: 0.0 },
+    sides: Period { x: 4.0, y: 16.0, z: F64.infinity() },
+  }
+
+  spec a = Position { x: 2.0, y: 0.0, z: 0.0 }
+  spec b = Position { x: 15.0, y: 0.0, z: 0.0 }
+  spec a_now = Position { x: 1.5, y: 0.0, z: 0.0 }
+  spec b_now = Position { x: 4.75, y: 0.0, z: 0.0 }
+  claim loses_a_pair([a, b], [a_now, b_now], 1.0, 1.0, Change { then, now }, 16.0)
 }

@@ -73,6 +73,29 @@ pub fn keeps_only_a_valid_list(
     )
   }
 
+  // And this is that harm, however the box has moved, grown or shrunk.
+  claim every extent: F64 {
+    if succeeds and result {
+      not pairs.loses_a_pair(
+        built_at,
+        now,
+        tuner.settings.cutoff,
+        margin,
+        Change { then: old tuner.box, now: tuner.box },
+        extent,
+      )
+    }
+  } by {
+    pairs.movements_in_the_room_lose_no_pair(
+      built_at,
+      now,
+      tuner.settings.cutoff,
+      margin,
+      Change { then: old tuner.box, now: tuner.box },
+      extent,
+    )
+  }
+
   tuner.record_build(built_at, margin, list_size, elapsed)
   for at, call in calls {
     invariant tuner.margin == margin and tuner.was_built_at(built_at, old tuner.box)

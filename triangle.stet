@@ -37,6 +37,56 @@ pub proof fn diagonal(side: F64) {
   claim length(Gaps { x: side, y: side, z: side }) <= 3.0 * side
 }
 
+pub spec fn scaled(gaps: Gaps, share: F64) -> Gaps {
+  Gaps { x: share * gaps.x, y: share * gaps.y, z: share * gaps.z }
+}
+
+pub proof fn length_scales(gaps: Gaps, share: F64) {
+  require in_range(gaps), 1e-9 <= share <= 1.0
+
+  claim share * length(gaps) <= length(scaled(gaps, share)) * (1.0 + 1e-13) + 1e-24
+
+  (whole, less) = (dot(gaps, gaps), dot(scaled(gaps, share), scaled(gaps, share)))
+  square_scales(gaps.x, share)
+  square_scales(gaps.y, share)
+  square_scales(gaps.z, share)
+  small = scaled(gaps, share)
+  squares_add_up(
+    Gaps { x: gaps.x * gaps.x, y: gaps.y * gaps.y, z: gaps.z * gaps.z },
+    Gaps { x: small.x * small.x, y: small.y * small.y, z: small.z * small.z },
+    share * share,
+  )
+  root_scales(whole, less, share)
+}
+
+proof fn square_scales(a: F64, share: F64) {
+  require 0.0 <= a <= 1e25, 1e-9 <= share <= 1.0
+
+  claim share * share * (a * a) <= (share * a) * (share * a) * (1.0 + 4e-15) + 1e-70
+}
+
+proof fn squares_add_up(whole: Gaps, less: Gaps, share: F64) {
+  require 1e-19 <= share <= 1.0
+  require 0.0 <= whole.x <= 1e51,
+    0.0 <= less.x <= 1e51,
+    share * whole.x <= less.x * (1.0 + 4e-15) + 1e-70
+  require 0.0 <= whole.y <= 1e51,
+    0.0 <= less.y <= 1e51,
+    share * whole.y <= less.y * (1.0 + 4e-15) + 1e-70
+  require 0.0 <= whole.z <= 1e51,
+    0.0 <= less.z <= 1e51,
+    share * whole.z <= less.z * (1.0 + 4e-15) + 1e-70
+
+  claim share * (whole.x + whole.y + whole.z) <= (less.x + less.y + less.z) * (1.0 + 1e-14) + 1e-60
+}
+
+proof fn root_scales(whole: F64, less: F64, share: F64) {
+  require 0.0 <= whole <= 1e52, 0.0 <= less <= 1e52, 1e-9 <= share <= 1.0
+  require share * share * whole <= less * (1.0 + 1e-14) + 1e-60
+
+  claim share * whole.sqrt() <= less.sqrt() * (1.0 + 1e-13) + 1e-24
+}
+
 // If `a` is no longer than `r`, and `b` than `s`, then the two together are no longer than r + s.
 proof fn lengths_add_up(a: Gaps, r: F64, b: Gaps, s: F64, both: Gaps) {
   require in_range(a), 1e-25 <= r <= 1e25, length(a) <= r

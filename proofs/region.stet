@@ -2,7 +2,7 @@
 
 part of region
 
-proof fn room_is_within_margin(change: Change, cutoff: F64, margin: F64) {
+pub proof fn room_is_within_margin(change: Change, cutoff: F64, margin: F64) {
   require is_sensible(change, cutoff, margin)
 
   claim room_left(change, cutoff, margin) <= margin
