@@ -159,6 +159,7 @@ pub proof fn staying_is_no_movement(at: Position, period: Period) {
 
   claim distance(at, at, period) == 0.0
 
+  // It's 0 along each axis.
   prove shorter_way((at.x - at.x).abs(), period.x) == 0.0
   prove shorter_way((at.y - at.y).abs(), period.y) == 0.0
   prove shorter_way((at.z - at.z).abs(), period.z) == 0.0

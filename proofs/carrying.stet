@@ -39,6 +39,7 @@ proof fn lost_pair_has_moved(
     extent,
   )
 
+  // From here on, it's the argument for a fixed box.
   prove is_missed(a, b, a_now, b_now, cutoff, room, sides)
   missed_pair_has_moved(a, b, a_now, b_now, cutoff, room, sides)
 }
@@ -198,8 +199,6 @@ proof fn stretch_scales_gap(a: F64, b: F64, from: F64, to: F64, ratio: F64, exte
   spec to_b = to + (b - from) * ratio
   claim is_scaled((b - a).abs(), (to_b - to_a).abs(), ratio, extent)
 
-  prove ((a - from) * ratio).abs() <= 2.1 * extent
-  prove ((b - from) * ratio).abs() <= 2.1 * extent
   (a_off, b_off) = ((a - from) * ratio, (b - from) * ratio)
   corner_drops_out(a_off, b_off, to, extent)
   offsets_scale(a, b, from, ratio, extent)
@@ -221,10 +220,6 @@ proof fn errors_add_up(a: F64, b: F64, c: F64, extent: F64) {
   require (a - b).abs() <= extent * 5e-15, (b - c).abs() <= extent * 7e-15
 
   claim (a - c).abs() <= extent * 1.5e-14
-
-  cases a - b >= 0.0
-  cases b - c >= 0.0
-  cases a - c >= 0.0
 }
 
 proof fn offsets_scale(a: F64, b: F64, from: F64, ratio: F64, extent: F64) {
@@ -280,10 +275,7 @@ proof fn wrapped_gap_scales(
 
   claim keeps_gap(min(direct, then - direct), min(carried, now - carried), squeeze, extent)
 
-  shorter = min(direct, then - direct)
-  prove ratio * direct <= carried + extent * 3e-14
   prove ratio * (then - direct) <= (now - carried) + extent * 6e-14
-  prove squeeze * shorter <= ratio * shorter
 }
 
 proof fn carried_length(then: Gaps, carried: Gaps, squeeze: F64, extent: F64) {
@@ -345,9 +337,4 @@ proof fn beyond_the_room(
   spec room = margin - (1.0 - squeeze) * (cutoff + margin)
   claim room <= 1e20
   claim carried > cutoff + room + rounding(cutoff + room + sides)
-
-  reach = cutoff + margin
-  prove squeeze * then >= squeeze * reach + (reach + extent) * 9e-11 + 9e-20
-  prove cutoff + room <= squeeze * reach + reach * 1e-14 + 1e-30
-  prove squeeze * reach <= reach
 }

@@ -30,5 +30,4 @@ proof fn share_is_taken(squeeze: F64, reach: F64, margin: F64) {
   claim if squeeze == 1.0 { margin - (1.0 - squeeze) * reach == margin }
 
   prove 0.0 <= 1.0 - squeeze <= 1.0
-  prove (1.0 - squeeze) * reach >= 0.0
 }
