@@ -54,30 +54,79 @@ fn main() {
 | `check(positions)` | Returns `:keep` or `:rebuild(margin, reason)`. Call it after the items move, and before you use the list. |
 | `record_build(positions, margin, list_size, elapsed)` | Starts a new list. You may rebuild whenever you like, with any margin within the bounds. |
 | `record_step(elapsed)` | Charges a step to the latest build. Record every step. Leave out the time of a rebuild, and of work that doesn't use the list, such as writing output. |
+| `record_box(corner, sides)` | Reports a box that has moved or changed size. See below. |
 | `record_added_item()` | Demands a rebuild. `check` notices a change in the number of items, so you only need this when a new item takes an old one's index. |
 | `next_margin()` | Returns the margin to use for a rebuild of your own. |
-| `margin`, `ledger` | The margin in use, and the counts of builds and steps, with the accounts of the last 24 builds. |
+| `margin`, `box`, `ledger` | The margin in use, the box in force, and the counts of builds and steps, with the accounts of the last 24 builds. |
 
 A call fails for a position that isn't finite, a negative time, a margin outside the bounds, or a
-step with no list.
+step with no list. A box is refused if its corner isn't finite, a side isn't positive, or it changes
+which axes wrap.
 
 | Setting | What it is |
 |-|-|
 | `cutoff` | The distance within which a pair matters. |
 | `min_margin`, `max_margin` | The bounds. The lower one has to be above 0. |
 | `dimensions` | 3 by default. For a plane, say 2 and leave `z` at 0. It says how a list grows, until your list sizes show otherwise. |
-| `period` | The sides of a fixed box that wraps around, if you measure pairs by the nearest image. An infinite side doesn't wrap, which is the default. |
+| `period` | The sides of a box that wraps around, if you measure pairs by the nearest image. An infinite side doesn't wrap, which is the default. Until you report a box, it has these sides and its corner is at 0. |
 | `may_rebuild_early` | Lets `check` also advise a rebuild, for the reason `:too_wide`, when a narrower list would pay for itself. Turn it on if your items may come to rest, hardly move, or vibrate within a margin that's too wide. |
 
 demo/ runs 4,000 drones with seven fixed margins and a tuned one. Build it with
 `stet build demo/main.stet -o tmp/demo`, and run `tmp/demo`. In one run, the fixed margins took from
 470 to 2,556 ms, and the tuned one took 466.
 
+## A box that moves or changes size
+Report the box's lowest corner and its sides whenever they change, before the next check or build.
+At constant pressure, you scale the items with the box:
+
+```stet
+var side = 100.0
+var tuner = Tuner.new(Settings { cutoff, min_margin, max_margin, period: vec3(side, side, side) })
+for _ in 0..steps {
+  factor = barostat()  // This is your own, as is `advance`.
+  side *= factor
+  for edit position in positions { position = position.scale(factor) }
+  advance(edit positions)
+
+  tuner.record_box(vec3(0.0, 0.0, 0.0), vec3(side, side, side))
+  // Check, rebuild if you're told to, and record the step, as above.
+}
+```
+
+An axis that doesn't wrap keeps its infinite side, and there the corner is any point that travels
+with your items. So a flow in open space uses up no margin:
+
+```stet
+var corner = vec3(0.0, 0.0, 0.0)
+var tuner = Tuner.new(Settings { cutoff, min_margin, max_margin })
+for _ in 0..steps {
+  corner += flow
+  for edit position in positions { position += flow }
+  advance(edit positions)
+
+  tuner.record_box(corner, tuner.box.sides)
+  // Check, rebuild if you're told to, and record the step, as above.
+}
+```
+
+An axis's ratio is its side now over its side at the build, or 1 if it doesn't wrap. The squeeze is
+the smallest ratio, but at most 1.
+
+    carried to = corner now + (position at the build - corner at the build) * ratio
+    room       = margin - (1 - squeeze) * (cutoff + margin)
+
+An item's movement is its distance from where it's carried to, so one that you leave behind has
+moved. A rebuild is demanded once the two largest movements together exceed the room, or the room is
+below 0. The reason is `:moved` if they exceed the margin itself, and otherwise `:box_shrank`.
+
 ## How it chooses
 The time of a step and of a build are each fitted as a line in the list's size, by medians, and
 steps that include a long pause are left out. A list's lifetime comes from how movement has grown
 with the steps, whether items go straight, wander or move in hops. It aims for the margin with the
 lowest step time plus share of a build, and strays 10% to either side to keep the fits informed.
+
+In a box that has shrunk, the movement that it learns from is the margin that would have had just
+enough room. So shrinking counts as movement does, and being carried doesn't count.
 
 A list's size is scaled by `dimensions` until six lists or more have shown another growth. Each size
 is compared with those of the lists before and after it, so that items which crowd together or thin
@@ -88,8 +137,8 @@ vibrate. If a margin that lasts is then the cheaper choice, the advice widens by
 each rebuild until a list does last. It comes from below because a list that's never used up is kept.
 
 The tuner keeps two copies of the positions. `check` takes two passes over them, at about 3.5 ns an
-item in all, and choosing a margin takes about 20 µs. Times are counted in microseconds, so steps
-and builds much shorter than that can't be tuned.
+item in all, or up to 1.5 times that in a box that has changed. Choosing a margin takes about 20 µs.
+Times are counted in microseconds, so steps and builds much shorter than that can't be tuned.
 
 ## How well it tunes
 These figures come from made-up worlds with known costs. They're tested, and not proved.
@@ -103,6 +152,9 @@ These figures come from made-up worlds with known costs. They're tested, and not
 | They vibrate, and then fly off | Within 5% |
 | They go straight, and the list grows by length, area, volume or not at all, while they may crowd together or thin out | Within 5% |
 | They go straight, and the list only begins to grow at some margin | Within 15% |
+| They go straight or wander, in a box whose sides swing by 1% every 20 to 2,000 steps | Within 5% |
+| They vibrate in such a box | Within 15% |
+| They're only carried by a box that's steadily stretched, or go straight within a flow | Within 5% |
 
 Those are for a run that has settled, which takes several builds, and dozens if items vibrate.
 
@@ -110,7 +162,8 @@ Those are for a run that has settled, which takes several builds, and dozens if 
 since nothing demands a rebuild. That can be the first margin, if items hardly move or vibrate
 within it, or one that's left from wider movement. It can cost twice as much as the best, or more.
 With the setting on, vibrating items settle within 15% from there too, and it adds at most 2% in the
-tests of other swings.
+tests of other swings in a fixed box. A list that's too wide is given up in the same way in a flow,
+and in a box whose sides swing by 1%.
 
 It does worse in these cases, which were measured once over steps 2,000 to 4,000, and aren't in the
 tests.
@@ -126,6 +179,14 @@ tests.
 | The list doesn't grow by volume, and the density changes by more from one list to the next than the margin accounts for | Up to 110% |
 | An item jumps farther than `max_margin` every few steps | Up to 35% |
 | One step in ten includes a very long pause, or other slow work | Up to 300% |
+| Items vibrate in a box whose sides swing by 1%, in about one world in 200 | Up to 20% |
+| The sides swing by 3%, or jitter at random by 1% | Up to 15% in flight, and 25% for vibration |
+| The sides swing by 10%, so that much depends on when a list is built | Up to 35% in flight, and 75% for vibration |
+| The sides swing, and the list doesn't grow by volume | Up to 20% for swings of 1%, and 80% for 3% |
+| Items vibrate in a box that shrinks for good, and their swings shrink with it | Up to 65%, or 30% with `may_rebuild_early` |
+
+An early rebuild doesn't allow for a smaller box making a longer list. So `may_rebuild_early` can add
+up to 10% in a box that shrinks for good, 15% if the sides swing by 3%, and 45% if they swing by 10%.
 
 If you sort, renumber or shift your items at every rebuild, they can't be followed across it. Their
 vibration then goes unseen, which can cost over twice the best. Wrapping them into the box is fine.
@@ -133,7 +194,7 @@ vibration then goes unseen, which can cost over twice the best. Wrapping them in
 ## What's proved
 - **A list that you may keep misses no nearby pair.** If two items are within the cutoff now, they
   were within `cutoff + margin` at the build, but for rounding. That holds in open space and in a
-  box that wraps, and if you ignore advice to rebuild early. The proof stops here:
+  fixed box that wraps, and if you ignore advice to rebuild early. The proof stops here:
   - Rounding can add up to `1e-11 * (cutoff + margin + the sides that wrap) + 1e-20`. If a pair at
     the very edge of the cutoff matters to you, search that much farther.
   - On an axis that wraps, the two items' positions, then and now, have to be within one side's
@@ -141,10 +202,23 @@ vibration then goes unseen, which can cost over twice the best. Wrapping them in
   - No coordinate, cutoff, margin or side that wraps is over 1e20 in size.
   - It's up to you to list every pair within that reach, and to record an item that takes another's
     index.
-- A rebuild is demanded exactly when the two largest movements together exceed the margin, the
-  number of items has changed, you recorded an added item, there's no list, or an earlier demand
-  hasn't been met. Movements are worked out in F64, so a sum within rounding of the margin may fall
-  on either side. Within the limits above, a movement is the distance to the nearest image.
+- **That also holds however the box moves, grows or shrinks,** with each distance measured in the
+  box of its time. There the proof stops at these limits too:
+  - Rounding can add up to `(1e-10 * (cutoff + margin + extent) + 1e-19) / squeeze`. The extent is
+    the largest size of any coordinate, corner or side that wraps, and is at most 1e20.
+  - On an axis that wraps, the two items have to be within one side's length of each other at the
+    build. So do their positions now and the places that they're carried to.
+  - Each ratio is from 1e-9 to 1e9, and no side is under 1e-20.
+- A rebuild is demanded exactly when the two largest movements together exceed the room, the room is
+  below 0, the number of items has changed, you recorded an added item, there's no list, or an
+  earlier demand hasn't been met. A new demand has the reason that's given above. Movements and the
+  room are worked out in F64, so a sum within rounding of the room may fall on either side. Within
+  the limits above, a movement is the distance to the nearest image. In a box that's as it was at the
+  build, it's measured from the item's position then, and the room is exactly the margin.
+- If no side has shrunk, items that are exactly where the package works out that they're carried to
+  cause no demand, so long as those places are finite.
+- `record_box` changes the box in force and nothing else, and no other call changes that box. It
+  refuses just the boxes above, says which fault it found, and then changes nothing.
 - `check` says to rebuild whenever there's a demand, and otherwise says to keep the list, unless you
   set `may_rebuild_early`. Advice to rebuild early only comes with a review, which is at the first
   check once a list is 16 steps old, and then once it's twice as old as at its last review.
@@ -167,10 +241,14 @@ search for a margin has a finite number of steps, which is tested with the most 
 - Positions that have left a box that wraps: that movement is to the nearest image, and that a kept
   list has every nearby pair. Both are compared with a search of the images. Rounding grows with how
   far an item is reported to have gone, by about 1e-16 of that distance.
+  That's tested in a box that changes too.
+- That items which you carry along by your own arithmetic cause no demand in a box that hasn't shrunk.
+- That reporting the same box throughout changes no advised margin.
 - What a review decides: that early advice comes once a narrower list would have paid for its build,
   and that its margin is narrower, but either wide enough for the items' latest movement or a step
   toward the cheapest one for their swings.
 - Which steps are counted as paused.
-- Which problem a refusal names.
+- Which problem a refusal names, other than a box's.
 - The tuning: the first margin, the fitted costs, how they scale with the margin and the number of
-  items, whether movement levels off, and the margin that's chosen from all that.
+  items, whether movement levels off, what a shrinking box uses up, and the margin that's chosen from
+  all that.
