@@ -136,8 +136,8 @@ Movement is also followed across rebuilds, which shows when it levels off, as it
 vibrate. If a margin that lasts is then the cheaper choice, the advice widens by a few percent at
 each rebuild until a list does last. It comes from below because a list that's never used up is kept.
 
-The tuner keeps two copies of the positions. `check` takes two passes over them, at about 3.5 ns an
-item in all, or up to 1.5 times that in a box that has changed. Choosing a margin takes about 20 µs.
+The tuner keeps two copies of the positions. `check` takes two passes over them, at about 2.5 ns an
+item in all, or 4 ns in a box that has changed. Choosing a margin takes about 20 µs.
 Times are counted in microseconds, so steps and builds much shorter than that can't be tuned.
 
 ## How well it tunes

@@ -1,6 +1,5 @@
 // Measures how far items have moved since a list was built.
 
-import hint
 import vectors { Vec3 }
 import ./region { Change }
 
@@ -68,6 +67,8 @@ inline fn measure(before: [Position], now: [Position], change: Change, is_fixed:
     }
 
     start = if is_fixed { before[at] } else { change.carry(before[at]) }
+    proof wrapping_only_shortens(start, now[at], period)
+    if direct_squared(start, now[at]) <= second { continue }
     squared = distance_squared(start, now[at], period)
     if squared <= second { continue }
     if squared > largest {
@@ -104,6 +105,12 @@ inline fn measure(before: [Position], now: [Position], change: Change, is_fixed:
   largest.sqrt() + second.sqrt()
 }
 
+// Wrapping never makes a movement longer, so this is enough to pass over nearly every item.
+inline fn direct_squared(a: Position, b: Position) -> F64 {
+  (x, y, z) = ((b.x - a.x).abs(), (b.y - a.y).abs(), (b.z - a.z).abs())
+  x * x + y * y + z * z
+}
+
 // A distance that can't be measured counts as infinite, so that it's never taken for a short one.
 inline fn distance_squared(a: Position, b: Position, period: Period) -> F64 {
   claim result == square(a, b, period) and result >= 0.0
@@ -117,11 +124,13 @@ inline fn distance_squared(a: Position, b: Position, period: Period) -> F64 {
 fn gap(from: F64, to: F64, period: F64) -> F64 {
   direct = (to - from).abs()
   if direct <= period - direct { return direct }  // This is the usual case, and saves time.
-  hint.cold_path()
 
   // A proof can't follow floor_mod, and positions that are inside the box don't need it.
   ahead = if direct > period and direct.is_finite() { direct.floor_mod(period) } else { direct }
-  if period - ahead < ahead { period - ahead } else { ahead }
+  around = (if period - ahead < ahead { period - ahead } else { ahead }).abs()
+
+  // The way around is never the longer here, and this shows that without following floor_mod.
+  if around < direct { around } else { direct }
 }
 
 // Whether some item, or some two items together, have moved farther than the margin.
@@ -151,7 +160,8 @@ spec fn square(a: Position, b: Position, period: Period) -> F64 {
 
 pub spec fn shorter_way(length: F64, period: F64) -> F64 {
   within = if length.is_finite() and length > period { length.floor_mod(period) } else { length }
-  if period - within < within { period - within } else { within }
+  around = (if period - within < within { period - within } else { within }).abs()
+  if around < length { around } else { length }
 }
 
 pub proof fn staying_is_no_movement(at: Position, period: Period) {
@@ -163,6 +173,32 @@ pub proof fn staying_is_no_movement(at: Position, period: Period) {
   prove shorter_way((at.x - at.x).abs(), period.x) == 0.0
   prove shorter_way((at.y - at.y).abs(), period.y) == 0.0
   prove shorter_way((at.z - at.z).abs(), period.z) == 0.0
+}
+
+proof fn wrapping_only_shortens(a: Position, b: Position, period: Period) {
+  claim direct_squared(a, b).is_nan() or square(a, b, period) <= direct_squared(a, b)
+
+  (x, y, z) = ((b.x - a.x).abs(), (b.y - a.y).abs(), (b.z - a.z).abs())
+  if x >= 0.0 and y >= 0.0 and z >= 0.0 {
+    (u, v, w) = (shorter_way(x, period.x), shorter_way(y, period.y), shorter_way(z, period.z))
+    way_is_shorter(x, period.x)
+    way_is_shorter(y, period.y)
+    way_is_shorter(z, period.z)
+    sums_in_order(u * u, v * v, x * x, y * y)
+    sums_in_order(u * u + v * v, w * w, x * x + y * y, z * z)
+  }
+}
+
+proof fn way_is_shorter(length: F64, period: F64) {
+  require length >= 0.0
+
+  spec way = shorter_way(length, period)
+  claim 0.0 <= way * way <= length * length
+
+  if length.is_finite() {
+    prove 0.0 <= way <= length
+    prove way * way <= way * length
+  }
 }
 
 // Rounding never puts two sums of roots in the wrong order.
