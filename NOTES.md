@@ -1,33 +1,47 @@
 # Notes
 
+## Open question
+**May a higher cutoff end a list?** The ticket on changing the cutoff says that I go on with the list
+that I have. But a list that was built with cutoff 2 and margin 1 has no pair that was 3.5 apart, so
+keeping it at a cutoff of 4 would break rule 1. That rule wins: a rise since the build comes out of
+the margin, and a check demands a rebuild once what's left doesn't cover the movements. The reason
+is a new one, `:cutoff_raised`. Is that what you want?
+
 ## Rules that must always hold
 1. I'm told to rebuild once the two largest movements together exceed the room, which is the margin
-   less what a shrinking box has used up. So however my box moves, grows or shrinks, a list that I'm
-   told to keep never misses a nearby pair.
+   less what a shrinking box and a higher cutoff have used up. So however my box and my cutoff
+   change, a list that I'm told to keep never misses a pair that's within the cutoff in force.
 2. I'm told to rebuild whenever an item is added.
 3. I'm never told to rebuild without a reason. Items that are only carried along by a box that
-   hasn't shrunk never cause a demand, but for rounding.
+   hasn't shrunk never cause a demand, but for rounding, unless the cutoff is above the list's.
 4. My margin changes only when I rebuild.
 5. My margin, and any margin that I'm advised to use, is within my bounds.
 6. Each step that I record is charged to exactly one build.
-7. The advised margin settles near the cheapest one, even if my timings are noisy, my items vibrate,
-   my list doesn't grow by volume or my box changes. README.md gives the known exceptions.
+7. The advised margin settles near the cheapest one for the cutoff in force, even if my timings are
+   noisy, my items vibrate, my list doesn't grow by volume or my box changes. README.md gives the
+   known exceptions.
 8. Whatever the tuning learns, it doesn't change the reasons for which I'm told to rebuild.
+9. Setting the cutoff changes no margin and no account. Setting the one in force changes nothing.
 
 ## Other rules
 - A movement is an item's distance from where the box has carried it since the build, and not the
   path that it took. Only the box at the build and the box at the check matter.
 - Movements that add up to exactly the room keep the list, with no allowance for rounding. A lone
   item may move the whole room. A room below 0 demands a rebuild, even if there are no items.
-- The reason is that items moved if their movements exceed the margin itself, and otherwise that the
-  box shrank. Any other demand comes before both.
+- Only the cutoff at the build and the cutoff at the check matter. A lower one adds nothing to the
+  margin, though a shrinking box then uses up less of it.
+- The reason is that items moved if their movements exceed the margin itself. It's that the box
+  shrank if they exceed what it leaves of the whole margin, at the cutoff in force, and otherwise
+  that the cutoff was raised. Any other demand comes before all three.
 - A demand stands, with its first reason, until a build is recorded, even if the items move back or
-  the box grows again.
+  the box grows again, or the cutoff is lowered.
 - A report of the box, by itself, raises no demand, clears none, and changes no margin or account.
+  The same goes for setting the cutoff.
 - A box with several faults is refused for the first of these: a corner that isn't finite, a side
   that isn't positive, and a change in which axes wrap.
 - Removing an item demands a rebuild, as adding one does.
 - A rebuild is only advised for a list's cost if `may_rebuild_early` is on, and it's off by default.
+  A lower cutoff isn't a reason for that advice.
 - The first margin that's advised is the geometric mean of the bounds. Later advice is the margin
   in use until a step has been recorded.
 - Advice never widens a margin by more than a nudge of 2 to 10% unless movement and shrinking
