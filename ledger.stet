@@ -10,17 +10,20 @@ pub const builds_kept = 24
 const pause_ratio = 10
 const steps_per_pause = 8
 
-// Why to rebuild. The first five are demands, which stand until a build is recorded.
+// Why to rebuild. The first six are demands, which stand until a build is recorded.
 pub type Reason =
   | no_list  // No build has been recorded, or the last one was refused.
   | item_added
   | item_removed
-  | moved       // The two largest movements together exceeded the margin.
-  | box_shrank  // They fit in the margin, but not in what a smaller box has left of it.
-  | too_wide    // The list is still right, but a narrower one would pay for its build.
+  | moved          // The two largest movements together exceeded the margin.
+  | box_shrank     // They fit in the margin, but not in what a smaller box has left of it.
+  | cutoff_raised  // They fit in that too, but not in what a higher cutoff has left.
+  | too_wide       // The list is still right, but a narrower one would pay for its build.
 
 // Whether this demand came from using a margin up, so that a wider one would have put it off.
-pub fn is_used_up(demand: Reason?) -> Bool { demand == :moved or demand == :box_shrank }
+pub fn is_used_up(demand: Reason?) -> Bool {
+  demand == :moved or demand == :box_shrank or demand == :cutoff_raised
+}
 
 // One list, with what it cost to build and to use.
 pub data Build {

@@ -109,6 +109,12 @@ pub spec fn room_left(change: Change, cutoff: F64, margin: F64) -> F64 {
   margin - (1.0 - least_scale(change)) * (cutoff + margin)
 }
 
+// A list reaches as far as the cutoff at its build plus its margin. This is how much of that margin
+// is still beyond the cutoff in force, which may be below 0.
+pub spec fn margin_left(margin: F64, cutoff_then: F64, cutoff_now: F64) -> F64 {
+  if cutoff_now <= cutoff_then { margin } else { margin - (cutoff_now - cutoff_then) }
+}
+
 // Whether the items have moved farther than this from where the box has carried them.
 pub spec fn moved_beyond(before: [Position], now: [Position], change: Change, limit: F64) -> Bool {
   limit < 0.0 or movement.exceeds(carried(before, change), now, change.now.sides, limit)

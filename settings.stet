@@ -11,6 +11,7 @@ const longest = 1e150
 // All lengths are in the same unit as the positions.
 pub data Settings {
   // The distance within which a pair matters. A list holds the pairs within cutoff + margin.
+  // It's in force until `set_cutoff` gives another.
   cutoff: F64,
   min_margin: F64,
   max_margin: F64,
@@ -41,8 +42,10 @@ BadSetting is Shown {
   }
 }
 
+internal fn is_valid_cutoff(cutoff: F64) -> Bool { 0.0 <= cutoff <= longest }
+
 internal fn Settings.mistake(self) -> BadSetting? {
-  if not (0.0 <= @cutoff <= longest) { return :cutoff }
+  if not is_valid_cutoff(@cutoff) { return :cutoff }
   if not (shortest <= @min_margin <= @max_margin <= longest) { return :margins }
   if not (1 <= @dimensions <= 3) { return :dimensions }
   if not (@period.x > 0.0 and @period.y > 0.0 and @period.z > 0.0) { return :period }

@@ -2,7 +2,8 @@
 //
 // You keep the list, and search for its pairs. After each move, call `check`. If it says to
 // rebuild, list the pairs within cutoff + margin and call `record_build`. After each step,
-// call `record_step`. If your box moves or changes size, call `record_box` before you check.
+// call `record_step`. If your box moves or changes size, call `record_box` before you check. If
+// your cutoff changes, call `set_cutoff`.
 
 pub module
 
@@ -64,15 +65,19 @@ pub type Tuner {
   // The margin of the list that's in use. Before the first build, it's the one that's advised.
   pub readonly margin: F64,
 
+  // The cutoff that's in force.
+  pub readonly cutoff: F64,
+
   // What each recent build has cost.
   pub readonly ledger: Ledger = Ledger.new(),
 
   // The box that's in force.
   pub readonly box: Region,
 
-  // Where the items and the box were when the list in use was built.
+  // Where the items and the box were when the list in use was built, and the cutoff then.
   built_at: List<Position> = [],
   built_in: Region,
+  built_for: F64,
 
   history: pace.History = pace.History.new(),
   watch: Watch,
@@ -84,6 +89,7 @@ pub type Tuner {
 }
   claim @settings.mistake() is none
   claim @settings.min_margin <= @margin <= @settings.max_margin
+  claim 0.0 <= @cutoff <= 1e150 and 0.0 <= @built_for <= 1e150
   claim @box.is_valid_for(@settings.period) and @built_in.is_valid_for(@settings.period)
   claim @watch.from.size <= @built_at.size
   claim @demand != :too_wide
@@ -91,11 +97,13 @@ pub type Tuner {
   claim every pub method except [record_build, record_step] { identical(@ledger, old @ledger) }
   claim every pub method except [record_build, check] { @next_review == old @next_review }
   claim every pub method except [record_box] { identical(@box, old @box) }
+  claim every pub method except [set_cutoff] { identical(@cutoff, old @cutoff) }
   claim every pub method { identical(@settings, old @settings) }
   claim every pub method except [record_build] {
     @margin == old @margin
       and identical(@built_at, old @built_at)
       and identical(@built_in, old @built_in)
+      and identical(@built_for, old @built_for)
       and (old @demand is none or @demand == old @demand)
   }
 
@@ -113,14 +121,27 @@ pub fn Tuner.new(take settings: Settings) -> Tuner fails BadSetting {
   }
 
   claim if succeeds { result.ledger.builds == 0 and result.ledger.steps == 0 }
+  claim if succeeds { result.cutoff == old settings.cutoff }
   claim if succeeds {
     result.box == Region { corner: Position { x: 0.0, y: 0.0, z: 0.0 }, sides: old settings.period }
   }
 
   if settings.mistake() is some(mistake) { fail mistake }
   box = Region.at_origin(settings.period)
-  watch = Watch.new(settings.cutoff)
-  Tuner { margin: settings.first_margin(), settings, box, built_in: box, watch }
+  (cutoff, margin) = (settings.cutoff, settings.first_margin())
+  watch = Watch.new(cutoff)
+  Tuner { settings, margin, cutoff, box, built_in: box, built_for: cutoff, watch }
+}
+
+// Sets the cutoff that's in force from now on. The list in use reaches no farther than it did, so a
+// rise comes out of its margin. Call `check` before you use it again.
+pub fn Tuner.set_cutoff(edit self, cutoff: F64) fails BadSetting {
+  claim if 0.0 <= cutoff <= 1e150 { succeeds } else { fails :cutoff }
+  claim if succeeds { identical(self, Tuner { ..old self, cutoff }) }
+  claim if fails { identical(self, old self) }
+
+  if not settings.is_valid_cutoff(cutoff) { fail :cutoff }
+  @cutoff = cutoff
 }
 
 // Reports the box that's in force from now on, by its lowest corner and its sides. It's taken to
@@ -156,13 +177,15 @@ fn wrapping_axes(sides: Period) -> (Bool, Bool, Bool) {
 // Says whether the list can be used with the items where they are now. Call it after each move.
 pub fn Tuner.check(edit self, positions: [Position]) -> Advice fails Problem {
   spec since_build = Change { then: old @built_in, now: old @box }
+  spec left = region.margin_left(old @margin, old @built_for, old @cutoff)
   claim fails == positions.any(position => not position.is_finite())
   claim if fails { identical(self, old self) }
   claim if succeeds {
     (@demand is none)
       == (old @demand is none
         and positions.size == @built_at.size
-        and region.fits_in_room(@built_at, positions, since_build, @settings.cutoff, @margin))
+        and region.fits_in_room(@built_at, positions, since_build, @cutoff, @margin)
+        and region.fits_in_room(@built_at, positions, since_build, @cutoff, left))
   }
 
   claim if succeeds and old @demand is none {
@@ -172,8 +195,10 @@ pub fn Tuner.check(edit self, positions: [Position]) -> Advice fails Problem {
       @demand == :item_removed
     } else if region.moved_beyond(@built_at, positions, since_build, @margin) {
       @demand == :moved
+    } else if not region.fits_in_room(@built_at, positions, since_build, @cutoff, @margin) {
+      @demand == :box_shrank
     } else {
-      @demand is none or @demand == :box_shrank
+      @demand is none or (@demand == :cutoff_raised and @cutoff > @built_for)
     }
   }
 
@@ -204,13 +229,16 @@ pub fn Tuner.check(edit self, positions: [Position]) -> Advice fails Problem {
 
     // A position that isn't finite counts as infinitely far, so other checks can skip this pass.
     if moved > @margin { check_finite(positions) }
-    used = change.margin_for(@settings.cutoff, moved)
+    rise = @cutoff_rise()
+    used = change.margin_for(@cutoff, moved)
     @history.observe(@ledger.open_steps(), used, @margin, @settings.max_margin)
     @watch.check(positions, @ledger.steps, @box)
     if moved > @margin {
       @demand = :moved
-    } else if moved > change.room(@settings.cutoff, @margin) {
+    } else if moved > change.room(@cutoff, @margin) {
       @demand = :box_shrank
+    } else if rise > 0.0 and moved > change.room(@cutoff, @margin - rise) {
+      @demand = :cutoff_raised
     }
   } else {
     check_finite(positions)
@@ -225,6 +253,11 @@ pub fn Tuner.check(edit self, positions: [Position]) -> Advice fails Problem {
   }
 
   :keep
+}
+
+// Returns how much of the list's margin has gone to a higher cutoff. A lower one gives none back.
+inline fn Tuner.cutoff_rise(self) -> F64 {
+  if @cutoff > @built_for { @cutoff - @built_for } else { 0.0 }
 }
 
 // A list that has lasted this long is expected to last as long again, so it's too wide if the next
@@ -266,9 +299,9 @@ pub fn Tuner.record_added_item(edit self) {
   @demand = @demand else :item_added
 }
 
-// Records that a list was built from these positions, with this margin. You may rebuild when it
-// wasn't demanded, and use any margin that's within the bounds. `list_size` is how many pairs the
-// list has, and `elapsed` is how long it took to build.
+// Records that a list was built from these positions, with the cutoff in force and this margin. You
+// may rebuild when it wasn't demanded, and use any margin that's within the bounds. `list_size` is
+// how many pairs the list has, and `elapsed` is how long it took to build.
 pub fn Tuner.record_build(
   edit self,
   positions: [Position],
@@ -285,7 +318,9 @@ pub fn Tuner.record_build(
     @margin == margin and identical(@built_at, positions) and @demand is none and @next_review == 16
   }
 
-  claim if succeeds { identical(@built_in, @box) }
+  claim if succeeds {
+    identical(@built_in, @box) and identical(@built_for, @cutoff)
+  }
 
   // The new account holds what was reported, and the demand that this build met.
   claim if succeeds {
@@ -315,6 +350,7 @@ pub fn Tuner.record_build(
   @built_at.clear()
   @built_at.extend(positions)
   @built_in = @box
+  @built_for = @cutoff
   @demand = none
 }
 
