@@ -10,6 +10,9 @@ type Move { item: u8, x: Offset, y: Offset }
 type Doublings = Int where 0 <= it <= 2
 type Report { x: Offset, y: Offset, doublings: Doublings, carries_items: Bool }
 
+// A cutoff is in quarters. One below 0 is refused.
+type Quarters = Int where -1 <= it <= 16
+
 type Call =
   | move(Move)
   | add(Offset, Offset)
@@ -18,6 +21,7 @@ type Call =
   | step(u32)
   | rest(u32)  // Enough steps for the list to be reviewed for an early rebuild.
   | box(Report)
+  | cutoff(Quarters)
   | check
   | build(u16, u32)
 
@@ -27,6 +31,8 @@ type Model {
   margin: F64,
   box: Region,
   built_in: Region,
+  cutoff: F64,
+  built_for: F64,
   demand: Reason? = :no_list,
   pairs: List<(Int, Int)> = [],
 
@@ -34,8 +40,7 @@ type Model {
   accounts: List<List<Duration>> = [],
 }
 
-const cutoff = 1.0
-const usual = Settings { cutoff, min_margin: 0.5, max_margin: 4.0, dimensions: 2 }
+const usual = Settings { cutoff: 1.0, min_margin: 0.5, max_margin: 4.0, dimensions: 2 }
 
 fn offset(x: Offset, y: Offset) -> Position { vec3(F64(x) / 2.0, F64(y) / 2.0, 0.0) }
 
@@ -67,7 +72,7 @@ fn pairs_within(positions: [Position], reach: F64, box: Region) -> List<(Int, In
 
 fn Model.of(settings: Settings, margin: F64) -> Model {
   box = Region { corner: offset(0, 0), sides: settings.period }
-  Model { margin, box, built_in: box }
+  Model { margin, box, built_in: box, cutoff: settings.cutoff, built_for: settings.cutoff }
 }
 
 fn Model.new_demand(self) -> Reason? {
@@ -78,8 +83,14 @@ fn Model.new_demand(self) -> Reason? {
     i => distance(carried(@built_at[i], @built_in, @box), @positions[i], @box),
   )
   moved = movements.sorted().last_items(2).sum()
-  room = @margin - (1.0 - min(ratio(@built_in, @box), 1.0)) * (cutoff + @margin)
-  if moved <= room { none } else if moved > @margin { :moved } else { :box_shrank }
+  squeeze = min(ratio(@built_in, @box), 1.0)
+  if moved > @margin { return :moved }
+  if moved > @margin - (1.0 - squeeze) * (@cutoff + @margin) { return :box_shrank }
+
+  // The box has carried a pair that was just too far apart to be listed to this far past the
+  // cutoff.
+  beyond = (squeeze * @built_for - @cutoff) + squeeze * @margin
+  if @cutoff > @built_for and moved > beyond { :cutoff_raised } else { none }
 }
 
 fn Model.report(edit self, edit tuner: Tuner, report: Report) {
@@ -113,12 +124,18 @@ fn Model.call(edit self, edit tuner: Tuner, call: Call) {
     }
     :rest(micros) => for _ in 0..16 { @call(edit tuner, :step(micros)) }
     :box(report) => @report(edit tuner, report)
+    :cutoff(quarters) => if quarters >= 0 {
+      @cutoff = F64(quarters) / 4.0
+      tuner.set_cutoff(@cutoff)
+    } else {
+      expect tuner.set_cutoff(F64(quarters) / 4.0) fails :cutoff
+    }
     :check => @check(edit tuner)
     :build(size, micros) => {
       @margin = tuner.next_margin()
       tuner.record_build(@positions, @margin, size, Int(micros) * 1us)
-      (@built_at, @built_in) = (@positions, @box)
-      @pairs = pairs_within(@positions, cutoff + @margin, @box)
+      (@built_at, @built_in, @built_for) = (@positions, @box, @cutoff)
+      @pairs = pairs_within(@positions, @cutoff + @margin, @box)
       @accounts.push([])
       expect tuner.ledger.recent.last()?.reason == @demand
       @demand = none
@@ -141,7 +158,7 @@ fn Model.check(edit self, edit tuner: Tuner) {
 
   // This is the harm that the rule is there to prevent.
   if @demand is none {
-    expect pairs_within(@positions, cutoff, @box).all(pair => @pairs.has(pair))
+    expect pairs_within(@positions, @cutoff, @box).all(pair => @pairs.has(pair))
   }
 }
 
@@ -152,7 +169,7 @@ test "the tuner agrees with the model, and a kept list has every nearby pair" (c
   opening: List<Call> = [:step(1), :add(0, 0), :add(3, 0), :add(-2, 1), :build(1, 100)]
   for call in opening + calls {
     model.call(edit tuner, call)
-    expect tuner.margin == model.margin and tuner.box == model.box
+    expect tuner.margin == model.margin and tuner.box == model.box and tuner.cutoff == model.cutoff
     expect tuner.ledger.steps == model.accounts.sum(account => account.size)
   }
 

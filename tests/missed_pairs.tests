@@ -124,6 +124,38 @@ test "a crowd's kept list has every nearby pair, however the box moves, grows an
   expect tuner.ledger.recent.any(build => build.reason == :box_shrank) == (period.y != endless)
 }
 
+// The cutoff swings, or jumps about at random, while the crowd flies in a box that may swell.
+test "a crowd's kept list has every pair within the cutoff in force, however that changes" {
+  (reporting, speed, swell) = (each(Reporting.all), each(0.0, 0.02), each(0.0, 0.2))
+  (period, is_jumpy) = (vec3(4.0, 4.5, 5.0), each(false, true))
+  var rng = random.new(each(0..3)), tuner = Tuner.new(Settings { ..usual, period })
+  var places = List.filled_by(12, _ => random_vector(edit rng).scale(4.0))
+  velocities = List.filled_by(12, _ => random_vector(edit rng).map(x => (x - 0.5) * speed))
+  var listed = List<(Int, Int)>(), found = 0
+  for step in 0..160 {
+    for i, velocity in velocities { places[i] += velocity }
+    scale = 1.0 + swell * (0.08 * F64(step)).sin()
+    sides = period.scale(scale)
+    positions = places.map(place => reporting.of(place.scale(scale), sides, edit rng))
+    alert = if is_jumpy and step > 0 { 2.0 * rng.float() } else { 1.0 + (0.05 * F64(step)).sin() }
+    tuner.record_box(vec3(0.0, 0.0, 0.0), sides)
+    tuner.set_cutoff(alert)
+    if tuner.check(positions) is :rebuild(margin, _) {
+      listed = pairs_within(positions, alert + margin, sides)
+      tuner.record_build(positions, margin, listed.size + 10, 8ms * (listed.size + 10))
+    }
+
+    near = pairs_within(positions, alert, sides)
+    expect near.all(pair => listed.has(pair))
+    found += near.size
+    tuner.record_step(1ms * (listed.size + 10))
+  }
+
+  // Most checks kept the list, and a higher cutoff ended some lists.
+  expect found > 0 and tuner.ledger.builds < 80
+  expect tuner.ledger.recent.any(build => build.reason == :cutoff_raised)
+}
+
 test "two items that close across the edge of a shrinking box are never missed, on any axis" {
   axis = each(vec3(1.0, 0.0, 0.0), vec3(0.0, 1.0, 0.0), vec3(0.0, 0.0, 1.0))
   (gap, speed) = (F64(each(128..144)) / 64.0, each(0.0, 0.002, 0.02))
