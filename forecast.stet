@@ -51,7 +51,7 @@ pub data Motion {
 
 // Sizes and times are for one item, so that they still apply when the number of items changes.
 pub type Forecast {
-  settings: Settings,
+  settings: Settings,  // These have the cutoff that's in force.
   step_cost: Line,
   build_cost: Line,
   motion: Motion,
@@ -123,7 +123,7 @@ fn timing(build: Build, total: Duration, runs: Int) -> Timing {
 fn size_per_item(build: Build) -> F64 { F64(build.list_size) / F64(build.items) }
 
 fn Forecast.list_size(self, margin: F64) -> F64 {
-  reach = (@settings.cutoff + margin) / (@settings.cutoff + @known.margin)
+  reach = (@settings.cutoff + margin) / (@known.cutoff + @known.margin)
   size_per_item(@known) * reach.pow(if reach < 1.0 { @growth_below } else { @growth_above })
 }
 
@@ -199,9 +199,10 @@ fn Forecast.probe(self, best: F64, builds: Int) -> F64 {
   if is_probing { probe } else { best }
 }
 
-// Returns how many steps take as long as a build, with the latest list.
+// Returns how many steps take as long as a build, with the latest margin.
 fn Forecast.build_steps(self) -> F64 {
-  @build_cost.at(size_per_item(@known)) / @step_cost.at(size_per_item(@known))
+  size = @list_size(@known.margin)
+  @build_cost.at(size) / @step_cost.at(size)
 }
 
 // Whether a list with this margin is no match for one with `current`, even if it lasts for good.

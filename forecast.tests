@@ -7,6 +7,7 @@ const steady = Pace { speed: 0.25, exponent: 1.0 }
 fn made_up_build(items: Size, margin: F64, pairs_per_item: Size) -> Build {
   Build {
     reason: :moved,
+    cutoff: usual.cutoff,
     margin,
     items,
     list_size: items * pairs_per_item,
@@ -31,6 +32,11 @@ test "a list's size is scaled from the latest one, by length, area or volume" {
   builds = [made_up_build(1, 2.0, 99), made_up_build(1, 1.0, 20)]
   forecast = forecast_of(Settings { ..usual, dimensions }, builds)
   expect forecast.list_size(1.0) == 20.0 and forecast.list_size(4.0) == 20.0 * growth
+}
+
+test "a list's size is scaled from the latest one's cutoff to the one in force" {
+  forecast = forecast_of(Settings { ..usual, cutoff: 0.5 }, [made_up_build(1, 1.0, 80)])
+  expect forecast.list_size(1.0) == 10.0 and forecast.list_size(2.5) == 80.0
 }
 
 test "costs are fitted for one item, however many each build had" {

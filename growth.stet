@@ -2,7 +2,7 @@
 //
 // Its size is taken to be density * (cutoff + margin)^exponent. The density may drift, so a size is
 // compared with those of the lists before and after it: what a steady drift can't account for is
-// the margin's doing.
+// the doing of the margin and the cutoff.
 
 import ./ledger { Build }
 import ./settings { Settings }
@@ -25,17 +25,12 @@ pub type Growth { estimates: List<F64> = [] }
 pub fn Growth.new() -> Growth { Growth {} }
 
 // Learns from the newest of these builds.
-pub fn Growth.observe(edit self, builds: [Build], cutoff: F64) {
+pub fn Growth.observe(edit self, builds: [Build]) {
   [before, middle, after] = builds.last_items(3) else return
   elapsed = F64(before.steps) / (F64(before.steps) + F64(middle.steps))
-  reach = off_trend(
-    elapsed,
-    log_reach(before, cutoff),
-    log_reach(middle, cutoff),
-    log_reach(after, cutoff),
-  )
+  reach = off_trend(elapsed, log_reach(before), log_reach(middle), log_reach(after))
   size = off_trend(elapsed, log_size(before), log_size(middle), log_size(after))
-  is_telling = reach.abs() >= least_difference * middle.margin / (cutoff + middle.margin)
+  is_telling = reach.abs() >= least_difference * middle.margin / (middle.cutoff + middle.margin)
   if is_telling and (size / reach).is_finite() {
     if @estimates.size == estimates_kept { _ = @estimates.remove(0) }
     @estimates.push(size / reach)
@@ -47,7 +42,7 @@ fn off_trend(share: F64, before: F64, middle: F64, after: F64) -> F64 {
   middle - before - (after - before) * share
 }
 
-fn log_reach(build: Build, cutoff: F64) -> F64 { (cutoff + build.margin).ln() }
+fn log_reach(build: Build) -> F64 { (build.cutoff + build.margin).ln() }
 fn log_size(build: Build) -> F64 { (F64(build.list_size) / F64(build.items)).ln() }
 
 // Returns the exponent for margins near this one: of those that the sizes allow, it's the nearest
@@ -71,10 +66,13 @@ fn nearest_leap(margin: F64, builds: [Build], cutoff: F64) -> F64? {
   var nearest: F64? = none, least_distance = F64.infinity()
   for i in 1..builds.size {
     (from, to) = (builds[i - 1], builds[i])
-    (narrow, wide) = (min(from.margin, to.margin), max(from.margin, to.margin))
-    distance = max(max(narrow / margin, margin / wide), 1.0)
-    if wide <= narrow * leap_ratio or distance > least_distance { continue }
-    exponent = (log_size(to) - log_size(from)) / (log_reach(to, cutoff) - log_reach(from, cutoff))
+
+    // These are the margins that would reach as far with the cutoff of `to`.
+    (start, near) = (from.margin + (from.cutoff - to.cutoff), margin + (cutoff - to.cutoff))
+    (narrow, wide) = (min(start, to.margin), max(start, to.margin))
+    distance = max(max(narrow / near, near / wide), 1.0)
+    if near <= 0.0 or wide <= narrow * leap_ratio or distance > least_distance { continue }
+    exponent = (log_size(to) - log_size(from)) / (log_reach(to) - log_reach(from))
     if exponent.is_finite() { (nearest, least_distance) = (exponent, distance) }
   }
 

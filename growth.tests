@@ -8,8 +8,17 @@ fn learned(margins: [F64], near: F64, size: fn(F64, Int) -> F64) -> F64 {
   for margin in margins {
     steps = (margin * 20.0).to_int() else panic("a margin is finite")
     list_size = (1e8 * size(margin, step)).to_int() else panic("a size is finite")
-    builds.push(Build { reason: :moved, margin, items: 8, list_size, build_time: 0s, steps })
-    growth.observe(builds, usual.cutoff)
+    builds.push(Build {
+      reason: :moved,
+      cutoff: usual.cutoff,
+      margin,
+      items: 8,
+      list_size,
+      build_time: 0s,
+      steps,
+    })
+
+    growth.observe(builds)
     step += steps
   }
 
@@ -48,4 +57,39 @@ test "a leap that made the list grow counts for the margins that it crossed, and
 test "empty lists teach nothing, and a wider list is never expected to be smaller" {
   expect learned(probes, 1.0, (_, _) => 0.0) == 3.0
   expect learned(probes, 1.0, (margin, _) => 1.0 / margin) == 0.0
+}
+
+// Builds lists with these cutoffs and margins, whose size is `size` of their reach, and returns the
+// exponent that's learned for a margin of 1 at this cutoff.
+fn learned_at(cutoff: F64, lists: [(F64, F64)], size: fn(F64) -> F64) -> F64 {
+  var growth = Growth.new(), builds = List<Build>()
+  for (built_for, margin) in lists {
+    list_size = (1e8 * size(built_for + margin)).to_int() else panic("a size is finite")
+    builds.push(Build {
+      reason: :moved,
+      cutoff: built_for,
+      margin,
+      items: 8,
+      list_size,
+      build_time: 0s,
+      steps: 20,
+    })
+
+    growth.observe(builds)
+  }
+
+  growth.exponent(1.0, builds, Settings { ..usual, cutoff })
+}
+
+test "each list's size is put down to its own cutoff" {
+  (exponent, other) = (each(0.0, 1.0, 2.5), each(0.0, 1.9, 8.0))
+  lists = List.filled_by(12, i => (if i % 3 == 0 { other } else { 2.0 }, probes[i]))
+  expect learned_at(2.0, lists, reach => reach.pow(exponent)).is_near(exponent, 1e-4)
+}
+
+test "a leap counts for the reach that it crossed, whatever the cutoff is by now" {
+  margins = [0.6, 1.0, 1.5, 1.0, 0.9, 1.0, 0.9, 1.0, 0.9, 1.0, 0.9, 1.0, 0.9, 1.0, 0.9]
+  (cutoff, exponent) = each((0.5, 0.0), (1.8, 0.0), (2.25, 3.0))
+  found = learned_at(cutoff, margins.map(margin => (2.0, margin)), reach => max(reach, 3.0).powi(3))
+  expect found.is_near(exponent, 1e-4)
 }

@@ -4,6 +4,7 @@ const level = Roaming { steps: 100.0, farthest: 1.0 }
 fn lists(margins: [F64], steps: Size = 10) -> List<Build> {
   margins.map(margin => Build {
     reason: :moved,
+    cutoff: 2.0,
     margin,
     items: 100,
     list_size: 0,

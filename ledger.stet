@@ -28,6 +28,7 @@ pub fn is_used_up(demand: Reason?) -> Bool {
 // One list, with what it cost to build and to use.
 pub data Build {
   reason: Reason?,  // This is none if the build wasn't demanded.
+  cutoff: F64,
   margin: F64,
   items: Size,
   list_size: Size,

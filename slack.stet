@@ -266,7 +266,7 @@ fn Tuner.would_gain_by(self, next: F64) -> Bool {
   require @ledger.builds > 0
 
   forecast = @forecast() else return false
-  builds_saved = F64(@ledger.open_steps()) / forecast.payback(@margin, next)
+  builds_saved = F64(@ledger.open_steps()) / forecast.payback(@margin - @cutoff_rise(), next)
   if next >= @watch.farthest_lately() * swing_allowance { return builds_saved > 1.0 }
   level = @watch.level() else return false
   lasting.is_too_wide(level, @ledger.recent) and builds_saved > lasting.builds_to_reach(level, next)
@@ -288,7 +288,7 @@ fn Tuner.forecast(self) -> Forecast? {
     needed_margin: @watch.needed_margin(),
   }
 
-  Forecast.of(@settings, @ledger, motion, @growth)
+  Forecast.of(Settings { ..@settings, cutoff: @cutoff }, @ledger, motion, @growth)
 }
 
 // Demands a rebuild for a new item. `check` notices by itself when there are more positions, so
@@ -326,6 +326,7 @@ pub fn Tuner.record_build(
   claim if succeeds {
     ledger.is_opened(old @ledger, @ledger, Build {
       reason: old @demand,
+      cutoff: @cutoff,
       margin,
       items: positions.size,
       list_size,
@@ -342,9 +343,17 @@ pub fn Tuner.record_build(
   check_finite(positions)
 
   @watch.start_list(positions, @ledger.steps, @box, @outlook(margin))
-  @ledger.open(Build { reason, margin, items: positions.size, list_size, build_time: elapsed })
+  @ledger.open(Build {
+    reason,
+    cutoff: @cutoff,
+    margin,
+    items: positions.size,
+    list_size,
+    build_time: elapsed,
+  })
+
   @history.start_list()
-  @growth.observe(@ledger.recent, @settings.cutoff)
+  @growth.observe(@ledger.recent)
   @next_review = first_review
   @margin = margin
   @built_at.clear()

@@ -17,6 +17,7 @@ test "a step is charged to the latest build, even while a rebuild is overdue" {
   expect tuner.ledger.recent == [
     Build {
       reason: :no_list,
+      cutoff: 2.0,
       margin: 1.0,
       items: 1,
       list_size: 40,
@@ -26,6 +27,7 @@ test "a step is charged to the latest build, even while a rebuild is overdue" {
     },
     Build {
       reason: :moved,
+      cutoff: 2.0,
       margin: 2.0,
       items: 1,
       list_size: 70,

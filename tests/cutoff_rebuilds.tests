@@ -64,6 +64,7 @@ test "a list that's built after a rise has its whole margin" {
   tuner.set_cutoff(5.0)
   tuner.record_build(at_build, 1.0, 1, 1ms)
   expect tuner.ledger.builds == 2 and tuner.steps_by_build() == [3, 0]
+  expect tuner.ledger.recent.map(build => build.cutoff) == [2.0, 5.0]
   tuner.record_box(all(0.0), all(14.0))
   expect tuner.check([vec3(2.0, 1.75, 1.75), all(10.5)]) == :keep
   expect tuner.demand_at([vec3(2.125, 1.75, 1.75), all(10.5)]) == :box_shrank

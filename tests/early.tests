@@ -43,6 +43,26 @@ test "there's no advice if a narrower list would save nothing" {
   expect ages_at_advice(edit narrowest, each(0s, 1ms)) == []
 }
 
+test "a lower cutoff isn't a reason for advice" {
+  var tuner = Tuner.new(Settings { ..usual, min_margin: 3.0 })
+  tuner.record_build(at_rest, 3.0, 1000, 1ms)
+  tuner.set_cutoff(0.0)
+  for _ in 0..200 {
+    tuner.record_step(1ms)
+    expect tuner.check(at_rest) == :keep
+  }
+}
+
+test "there's no advice for a narrower margin whose list a higher cutoff would make longer" {
+  // The list reaches 5. The next would have a margin of 2, and so would reach 4.5 or 5.5.
+  (cutoff, expected) = each((2.5, slack.Advice.rebuild(2.0, :too_wide)), (3.5, :keep))
+  var tuner = Tuner.new(usual)
+  tuner.record_build(at_rest, 3.0, 1000, 1ms)
+  tuner.set_cutoff(cutoff)
+  for _ in 0..16 { tuner.record_step(1ms) }
+  expect tuner.check(at_rest) == expected
+}
+
 test "there's no advice to give up a list for one that the items' swings would soon use up" {
   // The list's margin of 3 holds for good, and the next one, of 2, wouldn't last one swing.
   var tuner = Tuner.new(usual)

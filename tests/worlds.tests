@@ -99,6 +99,11 @@ pub fn swelling(share: F64, cycle: F64) -> Boxes {
   scaled_by(step => vec3(1.0, 1.0, 1.0).scale(1.0 + share * (tau * step / cycle).sin()))
 }
 
+// Returns the cutoff at each step.
+pub fn cutoffs_by(cutoff: fn(F64) -> F64) -> List<F64> {
+  List.filled_by(2 * steps, step => cutoff(F64(step)))
+}
+
 // How crowded the items are at each step, as a factor on the size of a list that's built then.
 pub type Density = steady | crowding | thinning | doubling_at(Int) | breathing
 
@@ -121,6 +126,9 @@ pub data World {
 
   // These are reported at each step, if there are any.
   boxes: Boxes = [],
+
+  // These are set at each step, if there are any.
+  cutoffs: List<F64> = [],
 
   // A list grows by this power of its reach, but only with a margin over `flat_below`.
   growth: Int = 3,
@@ -153,21 +161,25 @@ fn World.crowding(self, step: Int) -> F64 {
   @density.at(step) * if sides.is_finite() { 1e6 / (sides.x * sides.y * sides.z) } else { 1.0 }
 }
 
+fn World.cutoff(self, step: Int) -> F64 { @cutoffs.get(step) else usual.cutoff }
+
 fn World.pairs(self, step: Int, margin: F64) -> F64 {
-  10_000.0 * @crowding(step) * (1.0 + max(margin, @flat_below) / usual.cutoff).powi(@growth)
+  reach = @cutoff(step) + max(margin, @flat_below)
+  10_000.0 * @crowding(step) * (reach / usual.cutoff).powi(@growth)
 }
 
 fn step_time(pairs: F64) -> F64 { 2000.0 + pairs }
 fn World.build_time(self, pairs: F64) -> F64 { @build_fixed + 4.0 * pairs }
 fn whole(amount: F64) -> Int { amount.round().to_int() else panic("an amount is finite") }
 
-fn World.report_box(self, edit tuner: Tuner, step: Int) {
+fn World.report(self, edit tuner: Tuner, step: Int) {
   if @boxes.get(step) is some(box) { tuner.record_box(box.corner, box.sides) }
+  if @cutoffs.get(step) is some(cutoff) { tuner.set_cutoff(cutoff) }
 }
 
 pub fn World.build(self, edit tuner: Tuner, step: Int, margin: F64) {
   pairs = @pairs(step, margin)
-  @report_box(edit tuner, step)
+  @report(edit tuner, step)
   tuner.record_build(@film[step], margin, whole(pairs), 1us * whole(@build_time(pairs)))
 }
 
@@ -185,7 +197,7 @@ fn World.follow_advice(self, edit tuner: Tuner) -> (F64, List<Reason>) {
   var total = 0.0, reasons = List<Reason>()
   for step, positions in @film {
     if step == steps { total = 0.0 }
-    @report_box(edit tuner, step)
+    @report(edit tuner, step)
     if tuner.check(positions) is :rebuild(margin, reason) {
       reasons.push(reason)
       @build(edit tuner, step, margin)
@@ -215,7 +227,8 @@ fn World.run_fixed(self, margin: F64) -> F64 {
       (largest, second) = (max(largest, moved), max(second, min(largest, moved)))
     }
 
-    if largest + second > margin - (1.0 - squeeze) * (usual.cutoff + margin) {
+    left = margin - max(@cutoff(step) - @cutoff(built_at), 0.0)
+    if largest + second > left - (1.0 - squeeze) * (@cutoff(step) + left) {
       (built_at, pairs) = (step, @pairs(step, margin))
       total += @build_time(pairs)
     }
