@@ -80,7 +80,7 @@ pub type Tuner {
   built_for: F64,
 
   history: pace.History = pace.History.new(),
-  watch: Watch,
+  watch: Watch = Watch.new(),
   growth: Growth = Growth.new(),
   next_review: Int = first_review,
 
@@ -129,8 +129,7 @@ pub fn Tuner.new(take settings: Settings) -> Tuner fails BadSetting {
   if settings.mistake() is some(mistake) { fail mistake }
   box = Region.at_origin(settings.period)
   (cutoff, margin) = (settings.cutoff, settings.first_margin())
-  watch = Watch.new(cutoff)
-  Tuner { settings, margin, cutoff, box, built_in: box, built_for: cutoff, watch }
+  Tuner { settings, margin, cutoff, box, built_in: box, built_for: cutoff }
 }
 
 // Sets the cutoff that's in force from now on. The list in use reaches no farther than it did, so a
@@ -232,7 +231,7 @@ pub fn Tuner.check(edit self, positions: [Position]) -> Advice fails Problem {
     rise = @cutoff_rise()
     used = change.margin_for(@cutoff, moved)
     @history.observe(@ledger.open_steps(), used, @margin, @settings.max_margin)
-    @watch.check(positions, @ledger.steps, @box)
+    @watch.check(positions, @ledger.steps, @box, @cutoff)
     if moved > @margin {
       @demand = :moved
     } else if moved > change.room(@cutoff, @margin) {
@@ -342,7 +341,7 @@ pub fn Tuner.record_build(
   if elapsed < 0s { fail :negative_time }
   check_finite(positions)
 
-  @watch.start_list(positions, @ledger.steps, @box, @outlook(margin))
+  @watch.start_list(positions, @ledger.steps, @box, @cutoff, @outlook(margin))
   @ledger.open(Build {
     reason,
     cutoff: @cutoff,

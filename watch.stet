@@ -32,8 +32,6 @@ pub data Outlook {
 }
 
 pub type Watch {
-  cutoff: F64,
-
   // Where the items and the box were when the watch started. Items added later aren't followed.
   pub readonly from: List<Position> = [],
   from_box: Region = Region.at_origin(movement.unbounded),
@@ -45,9 +43,10 @@ pub type Watch {
   // The level that was known at the last build or renewal.
   known_level: Roaming? = none,
 
-  // The movement that was measured last, and the box that it was measured in.
+  // The movement that was measured last, and the box and the cutoff that it was measured with.
   latest: F64 = 0.0,
   latest_box: Region = Region.at_origin(movement.unbounded),
+  cutoff: F64 = 0.0,
 
   // How many lists have ended since the start.
   lists: Size = 0,
@@ -61,7 +60,7 @@ pub type Watch {
   payback: F64 = 0.0,
 }
 
-pub fn Watch.new(cutoff: F64) -> Watch { Watch { cutoff } }
+pub fn Watch.new() -> Watch { Watch {} }
 
 // Returns what shows that the movement levels off, or none if it doesn't seem to.
 pub fn Watch.level(self) -> Roaming? {
@@ -90,11 +89,12 @@ pub fn Watch.farthest_lately(self) -> F64 {
 }
 
 // Notes where the items are, after this many steps in all.
-pub fn Watch.check(edit self, positions: [Position], steps: Size, box: Region) {
+pub fn Watch.check(edit self, positions: [Position], steps: Size, box: Region, cutoff: F64) {
   require @from.size <= positions.size
 
   claim @from.size <= positions.size
 
+  @cutoff = cutoff
   if F64(steps) > @last_seen() { @follow_review(positions, F64(steps), box) }
   @observe(positions, F64(steps), box)
 }
@@ -140,6 +140,7 @@ pub fn Watch.start_list(
   positions: [Position],
   steps: Size,
   box: Region,
+  cutoff: F64,
   outlook: Outlook,
 ) {
   claim @from.size <= positions.size
@@ -151,6 +152,7 @@ pub fn Watch.start_list(
 
   // Some programs sort or shift their items as they rebuild, and we can't follow them through that.
   checked = if step == @last_seen() and box == @latest_box { some(@latest) } else { none }
+  if checked is none { @cutoff = cutoff }  // A check can only be compared at its own cutoff.
   @observe(positions, step, box)
   if checked is some(moved) and (@latest - moved).abs() > moved * rounding {
     @current = Roaming { farthest: F64.infinity() }

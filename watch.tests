@@ -5,13 +5,13 @@ const open_space = Region.at_origin(movement.unbounded)
 fn on_line(xs: [F64]) -> List<Position> { xs.map(x => vec3(x, 0.0, 0.0)) }
 
 fn Watch.build(edit self, xs: [F64], steps: Size) {
-  @start_list(on_line(xs), steps, open_space, Outlook { payback: F64.infinity() })
+  @start_list(on_line(xs), steps, open_space, 2.0, Outlook { payback: F64.infinity() })
 }
 
 // Checks one item at each of these steps, and rebuilds at every fourth.
 fn Watch.follow(edit self, first: Size, last: Size, place: fn(Int) -> F64) {
   for step in first..=last {
-    @check(on_line([place(step)]), step, open_space)
+    @check(on_line([place(step)]), step, open_space, 2.0)
     if step % 4 == 0 { @build([place(step)], step) }
   }
 }
@@ -19,14 +19,14 @@ fn Watch.follow(edit self, first: Size, last: Size, place: fn(Int) -> F64) {
 fn swing(step: Int) -> F64 { F64(step % 2) }
 
 fn after_swings(steps: Size) -> Watch {
-  var watch = Watch.new(2.0)
+  var watch = Watch.new()
   watch.build([0.0], 0)
   watch.follow(1, steps, swing)
   watch
 }
 
 test "movement is followed across rebuilds" {
-  var watch = Watch.new(2.0)
+  var watch = Watch.new()
   watch.build([0.0], 0)
   watch.follow(1, 40, step => F64(step))
   expect watch.current.farthest == 40.0 and watch.needed_margin() == 30.0
@@ -62,28 +62,28 @@ test "an added item doesn't disturb the watch, and a removed one starts it again
 }
 
 test "items that are sorted at a build aren't taken to have moved, or to need no wider margin" {
-  var watch = Watch.new(2.0)
+  var watch = Watch.new()
   watch.build([0.0, 9.0], 0)
-  watch.check(on_line([0.5, 9.0]), 1, open_space)
+  watch.check(on_line([0.5, 9.0]), 1, open_space, 2.0)
   watch.build([9.0, 0.5], 1)
   expect watch.current == Roaming {} and watch.needed_margin() == F64.infinity()
 }
 
 test "items that are wrapped into the box at a build are still followed" {
   box = Region.at_origin(vec3(10.0, 10.0, 10.0))
-  var watch = Watch.new(2.0)
-  watch.start_list(on_line([9.75]), 0, box, Outlook { payback: F64.infinity() })
-  watch.check(on_line([10.25]), 1, box)
-  watch.start_list(on_line([0.25]), 1, box, Outlook { payback: F64.infinity() })
+  var watch = Watch.new()
+  watch.start_list(on_line([9.75]), 0, box, 2.0, Outlook { payback: F64.infinity() })
+  watch.check(on_line([10.25]), 1, box, 2.0)
+  watch.start_list(on_line([0.25]), 1, box, 2.0, Outlook { payback: F64.infinity() })
   expect watch.current.farthest == 0.5
 }
 
 // Rests an item after a move of 1, and returns how far it has lately got at each review.
 fn farthest_at_reviews(payback: F64) -> List<F64> {
-  var watch = Watch.new(2.0), seen = List<F64>()
-  watch.start_list(on_line([0.0]), 0, open_space, Outlook { payback })
+  var watch = Watch.new(), seen = List<F64>()
+  watch.start_list(on_line([0.0]), 0, open_space, 2.0, Outlook { payback })
   for step in 1..=128 {
-    watch.check(on_line([1.0]), step, open_space)
+    watch.check(on_line([1.0]), step, open_space, 2.0)
     if step is 16 | 32 | 64 | 128 { seen.push(watch.farthest_lately()) }
   }
 
@@ -100,16 +100,37 @@ fn cube(side: F64) -> Region { Region.at_origin(vec3(side, side, side)) }
 
 test "being carried isn't movement, but what a smaller box uses up is" {
   (side, needed) = each((32.0, 0.0), (8.0, 2.0))
-  var watch = Watch.new(2.0)
-  watch.start_list(on_line([4.0]), 0, cube(16.0), Outlook { payback: F64.infinity() })
-  watch.check(on_line([side / 4.0]), 1, cube(side))
+  var watch = Watch.new()
+  watch.start_list(on_line([4.0]), 0, cube(16.0), 2.0, Outlook { payback: F64.infinity() })
+  watch.check(on_line([side / 4.0]), 1, cube(side), 2.0)
   expect watch.current.farthest == needed
 }
 
 test "items that are scaled with the box between a check and its build are still followed" {
-  var watch = Watch.new(2.0)
-  watch.start_list(on_line([4.0]), 0, cube(16.0), Outlook { payback: F64.infinity() })
-  watch.check(on_line([4.5]), 1, cube(16.0))
-  watch.start_list(on_line([9.0]), 1, cube(32.0), Outlook { payback: F64.infinity() })
+  var watch = Watch.new()
+  watch.start_list(on_line([4.0]), 0, cube(16.0), 2.0, Outlook { payback: F64.infinity() })
+  watch.check(on_line([4.5]), 1, cube(16.0), 2.0)
+  watch.start_list(on_line([9.0]), 1, cube(32.0), 2.0, Outlook { payback: F64.infinity() })
   expect watch.current.farthest == 1.0
+}
+
+test "what a smaller box uses up goes by the cutoff in force, at a check or at a build" {
+  var watch = Watch.new()
+  watch.start_list(on_line([4.0]), 0, cube(16.0), 2.0, Outlook {})
+  if each(true, false) {
+    watch.check(on_line([2.0]), 1, cube(8.0), 3.0)
+  } else {
+    watch.start_list(on_line([2.0]), 1, cube(8.0), 3.0, Outlook {})
+  }
+
+  expect watch.current.farthest == 3.0
+}
+
+test "a cutoff that's set between a check and its build isn't taken for sorting, and hides none" {
+  (xs, needed) = each(([2.0, 6.0], 1.5), ([6.0, 2.0], F64.infinity()))
+  var watch = Watch.new()
+  watch.start_list(on_line([4.0, 12.0]), 0, cube(16.0), 2.0, Outlook {})
+  watch.check(on_line([2.0, 6.0]), 1, cube(8.0), 2.0)
+  watch.start_list(on_line(xs), 1, cube(8.0), 1.0, Outlook {})
+  expect watch.needed_margin() == needed
 }
