@@ -46,6 +46,8 @@ is a new one, `:cutoff_raised`. Is that what you want?
   in use until a step has been recorded.
 - Advice never widens a margin by more than a nudge of 2 to 10% unless movement and shrinking
   have been seen to use up more than the new margin, or the items can't be followed across rebuilds.
+- A cutoff that keeps rising counts as movement does when a margin is chosen, so the advice leaves
+  room for it.
 - Until I take advice to rebuild early, `may_rebuild_early` changes no demand and no advised margin.
 - A step that's recorded while a rebuild is overdue is charged to the old list, which it used.
 - A step counts as paused if it takes over ten times as long as its list's build and a usual step

@@ -15,7 +15,7 @@ const lists_kept = 5
 const lowest_exponent = 0.25
 
 // The two largest movements together, after a list had been used for some steps. In a box that has
-// shrunk, it's the margin that they'd need.
+// shrunk, or with a cutoff that has risen, it's the margin that they'd need.
 pub data Sample { steps: F64, movement: F64 }
 
 data Trace {

@@ -229,7 +229,7 @@ pub fn Tuner.check(edit self, positions: [Position]) -> Advice fails Problem {
     // A position that isn't finite counts as infinitely far, so other checks can skip this pass.
     if moved > @margin { check_finite(positions) }
     rise = @cutoff_rise()
-    used = change.margin_for(@cutoff, moved)
+    used = change.margin_for(@cutoff, moved) + rise
     @history.observe(@ledger.open_steps(), used, @margin, @settings.max_margin)
     @watch.check(positions, @ledger.steps, @box, @cutoff)
     if moved > @margin {

@@ -1,6 +1,7 @@
 // Follows the items across rebuilds. A list can't show what a wider one would do, since it's used
 // up first, so this measures from its own copy of the positions, which it renews when it's stale.
-// Its movements include what the box has used up by shrinking since that copy was taken.
+// Its movements include what the box has used up by shrinking since that copy was taken. They
+// leave out a rise of the cutoff, which a list that's built after it doesn't have to cover.
 
 import ./movement { Position }
 import ./pace { Sample }

@@ -228,3 +228,18 @@ test "extreme boxes give a margin within the bounds" {
     }
   }
 }
+
+test "extreme changes of cutoff give a margin within the bounds" {
+  (min_margin, max_margin) = each((1e-150, 1e-150), (1e-150, 1e150), (0.5, 4.0))
+  cutoffs = [each(0.0, 1.0, 1e150), each(0.0, 5e-324, 1e150)]
+  size = each(0, 1 << 56)
+  var tuner = Tuner.new(Settings { ..usual, min_margin, max_margin, may_rebuild_early: true })
+  for round in 0..7 {
+    tuner.record_build([offset(0, 0)], tuner.next_margin(), size >> round, 1ms)
+    tuner.set_cutoff(cutoffs[round % 2])
+    for _ in 0..16 { tuner.record_step(1ms) }
+    if tuner.check([offset(0, 0)]) is :rebuild(margin, _) {
+      expect min_margin <= margin <= max_margin
+    }
+  }
+}

@@ -11,6 +11,9 @@ const usual = Settings { cutoff: 2.0, min_margin: 0.02, max_margin: 4.0 }
 data World {
   settings: Settings = usual,
 
+  // The cutoff that has been set, if any.
+  cutoff: F64? = none,
+
   // Each build has the next of these numbers of items, as if a rebuild let some come and go.
   crowds: List<Size> = [1],
 
@@ -28,7 +31,8 @@ data World {
 }
 
 fn World.pairs(self, margin: F64) -> F64 {
-  10_000.0 * (1.0 + margin / @settings.cutoff).powi(@settings.dimensions)
+  reach = (@cutoff else @settings.cutoff) + margin
+  10_000.0 * (reach / @settings.cutoff).powi(@settings.dimensions)
 }
 
 fn World.step_time(self, margin: F64) -> F64 { @step_fixed + @step_per_pair * @pairs(margin) }
@@ -129,6 +133,15 @@ test "it follows a change of speed or of cost" {
   _ = World {}.run(edit tuner, 0)
   changed = each(World { speed: 0.1 }, World { speed: 0.004 }, World { step_per_pair: 10.0 })
   expect changed.overspend(edit tuner) <= 1.03
+}
+
+test "it follows a change of cutoff, although timings are 20% off and some include a long pause" {
+  world = World { speed: each(0.01, 0.05), noise: 0.2, pause_chance: 0.002 }
+  (cutoff, seed) = (each(0.5, 6.0), each(0..5))
+  var tuner = Tuner.new(usual)
+  _ = world.run(edit tuner, seed + 2)
+  tuner.set_cutoff(cutoff)
+  expect World { ..world, cutoff }.overspend(edit tuner, seed) <= 1.05
 }
 
 test "it finds a wide margin from one so narrow that each list lasts a step" {
