@@ -7,18 +7,21 @@ import ./movement { Period, Position }
 import ./region { Change }
 import ./triangle { Gaps }
 
-// Whether two items are within the cutoff now, but were too far apart to be listed at the build.
-// It leaves out a pair that was within rounding of being listed, and one that isn't `is_covered`.
+// Whether two items are within the cutoff now, but were too far apart to be listed at the build,
+// when the cutoff was `built_for`. It leaves out a pair that was within rounding of being listed,
+// and one that isn't `is_covered`.
 pub spec fn misses_a_pair(
   built_at: [Position],
   now: [Position],
+  built_for: F64,
   cutoff: F64,
   margin: F64,
   period: Period,
 ) -> Bool {
   built_at.size == now.size and any i in 0..now.size {
     any j in 0..now.size {
-      i != j and is_missed(built_at[i], built_at[j], now[i], now[j], cutoff, margin, period)
+      i != j
+        and is_missed(built_at[i], built_at[j], now[i], now[j], built_for, cutoff, margin, period)
     }
   }
 }
@@ -29,6 +32,7 @@ spec fn is_missed(
   b_then: Position,
   a_now: Position,
   b_now: Position,
+  built_for: F64,
   cutoff: F64,
   margin: F64,
   period: Period,
@@ -40,11 +44,12 @@ spec fn is_missed(
     and is_covered(b_then, a_now, period)
     and is_covered(a_then, a_now, period)
     and is_covered(b_then, b_now, period)
+    and 0.0 <= built_for <= 1e20
     and 0.0 <= cutoff <= 1e20
     and 0.0 <= margin <= 1e20
     and separation(a_now, b_now, period) <= cutoff
     and separation(a_then, b_then, period)
-      > cutoff + margin + rounding(cutoff + margin + wrapped_sides(period))
+      > built_for + margin + rounding(built_for + margin + wrapped_sides(period))
 }
 
 // The distance to the nearest image, as a user's search would measure it. This is written apart
@@ -84,25 +89,36 @@ spec fn wrapped(side: F64) -> F64 {
 pub proof fn small_movements_miss_no_pair(
   built_at: [Position],
   now: [Position],
+  built_for: F64,
   cutoff: F64,
   margin: F64,
   period: Period,
 ) {
-  claim if not movement.exceeds(built_at, now, period, margin) {
-    not misses_a_pair(built_at, now, cutoff, margin, period)
+  spec left = region.margin_left(margin, built_for, cutoff)
+  claim if not movement.exceeds(built_at, now, period, left) {
+    not misses_a_pair(built_at, now, built_for, cutoff, margin, period)
   }
 
   if built_at.size == now.size {
     prove every i in 0..now.size {
       every j in 0..now.size {
-        if is_missed(built_at[i], built_at[j], now[i], now[j], cutoff, margin, period) {
+        if is_missed(built_at[i], built_at[j], now[i], now[j], built_for, cutoff, margin, period) {
           movement.distance(built_at[i], now[i], period)
               + movement.distance(built_at[j], now[j], period)
-            > margin
+            > left
         }
       }
     } by {
-      missed_pair_has_moved(built_at[i], built_at[j], now[i], now[j], cutoff, margin, period)
+      missed_pair_has_moved(
+        built_at[i],
+        built_at[j],
+        now[i],
+        now[j],
+        built_for,
+        cutoff,
+        margin,
+        period,
+      )
     }
   }
 }
@@ -125,7 +141,14 @@ pub proof fn a_pair_can_be_missed() {
   spec still = Position { x: 0.5, y: 0.0, z: 0.0 }
   spec then = Position { x: 8.25, y: 0.0, z: 0.0 }
   spec now = Position { x: 9.5, y: 0.0, z: 0.0 }
-  claim misses_a_pair([still, then], [still, now], 1.0, 1.0, period)
+  claim misses_a_pair([still, then], [still, now], 1.0, 1.0, 1.0, period)
+}
+
+// And here nothing moves, but the cutoff has risen from 1 to 3, past the list's reach.
+pub proof fn a_rise_can_miss_a_pair() {
+  spec a = Position { x: 0.0, y: 0.0, z: 0.0 }
+  spec b = Position { x: 2.5, y: 0.0, z: 0.0 }
+  claim misses_a_pair([a, b], [a, b], 1.0, 3.0, 1.0, movement.unbounded)
 }
 
 // The same as `misses_a_pair`, in a box that may have changed since the build. Carrying rounds by a
@@ -133,6 +156,7 @@ pub proof fn a_pair_can_be_missed() {
 pub spec fn loses_a_pair(
   built_at: [Position],
   now: [Position],
+  built_for: F64,
   cutoff: F64,
   margin: F64,
   change: Change,
@@ -140,7 +164,18 @@ pub spec fn loses_a_pair(
 ) -> Bool {
   built_at.size == now.size and any i in 0..now.size {
     any j in 0..now.size {
-      i != j and is_lost(built_at[i], built_at[j], now[i], now[j], cutoff, margin, change, extent)
+      i != j
+        and is_lost(
+          built_at[i],
+          built_at[j],
+          now[i],
+          now[j],
+          built_for,
+          cutoff,
+          margin,
+          change,
+          extent,
+        )
     }
   }
 }
@@ -150,6 +185,7 @@ spec fn is_lost(
   b_then: Position,
   a_now: Position,
   b_now: Position,
+  built_for: F64,
   cutoff: F64,
   margin: F64,
   change: Change,
@@ -164,11 +200,12 @@ spec fn is_lost(
     and is_covered(b_carried, a_now, sides)
     and is_covered(a_carried, a_now, sides)
     and is_covered(b_carried, b_now, sides)
+    and 0.0 <= built_for <= 1e20
     and 0.0 <= cutoff <= 1e20
     and 0.0 <= margin <= 1e20
     and separation(a_now, b_now, sides) <= cutoff
     and separation(a_then, b_then, change.then.sides)
-      > cutoff + margin + rounding_after(cutoff + margin + extent, region.least_scale(change))
+      > built_for + margin + rounding_after(built_for + margin + extent, region.least_scale(change))
 }
 
 // Whether the proof covers two positions at the build, and the places that they're carried to.
@@ -216,30 +253,52 @@ spec fn rounding_after(lengths: F64, squeeze: F64) -> F64 { (1e-10 * lengths + 1
 pub proof fn movements_in_the_room_lose_no_pair(
   built_at: [Position],
   now: [Position],
+  built_for: F64,
   cutoff: F64,
   margin: F64,
   change: Change,
   extent: F64,
 ) {
-  require region.is_sensible(change, cutoff, margin)
+  require region.is_sensible(change, cutoff, region.margin_left(margin, built_for, cutoff))
 
-  claim if region.fits_in_room(built_at, now, change, cutoff, margin) {
-    not loses_a_pair(built_at, now, cutoff, margin, change, extent)
+  spec left = region.margin_left(margin, built_for, cutoff)
+  claim if region.fits_in_room(built_at, now, change, cutoff, left) {
+    not loses_a_pair(built_at, now, built_for, cutoff, margin, change, extent)
   }
 
-  (starts, room) = (region.carried(built_at, change), region.room_left(change, cutoff, margin))
-  region.room_is_within_margin(change, cutoff, margin)
+  (starts, room) = (region.carried(built_at, change), region.room_left(change, cutoff, left))
+  region.room_is_within_margin(change, cutoff, left)
   if built_at.size == now.size and room >= 0.0 {
     prove every i in 0..now.size {
       every j in 0..now.size {
-        if is_lost(built_at[i], built_at[j], now[i], now[j], cutoff, margin, change, extent) {
+        if is_lost(
+          built_at[i],
+          built_at[j],
+          now[i],
+          now[j],
+          built_for,
+          cutoff,
+          margin,
+          change,
+          extent,
+        ) {
           movement.distance(starts[i], now[i], change.now.sides)
               + movement.distance(starts[j], now[j], change.now.sides)
             > room
         }
       }
     } by {
-      lost_pair_has_moved(built_at[i], built_at[j], now[i], now[j], cutoff, margin, change, extent)
+      lost_pair_has_moved(
+        built_at[i],
+        built_at[j],
+        now[i],
+        now[j],
+        built_for,
+        cutoff,
+        margin,
+        change,
+        extent,
+      )
     }
   }
 }
@@ -260,5 +319,5 @@ pub proof fn a_pair_can_be_lost() {
   spec b = Position { x: 15.0, y: 0.0, z: 0.0 }
   spec a_now = Position { x: 1.5, y: 0.0, z: 0.0 }
   spec b_now = Position { x: 4.75, y: 0.0, z: 0.0 }
-  claim loses_a_pair([a, b], [a_now, b_now], 1.0, 1.0, Change { then, now }, 16.0)
+  claim loses_a_pair([a, b], [a_now, b_now], 1.0, 1.0, 1.0, Change { then, now }, 16.0)
 }

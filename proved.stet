@@ -9,6 +9,7 @@ pub type Call =
   | step(Duration)
   | add_item
   | box(Position, Period)
+  | cutoff(F64)
   | build(List<Position>, F64, Size, Duration)
 
 // Returns whether the call was accepted.
@@ -19,6 +20,7 @@ fn make(edit tuner: Tuner, call: Call) -> Bool {
       :step(elapsed) => tuner.record_step(elapsed)
       :add_item => tuner.record_added_item()
       :box(corner, sides) => tuner.record_box(corner, sides)
+      :cutoff(cutoff) => tuner.set_cutoff(cutoff)
       :build(positions, margin, size, elapsed) =>
         tuner.record_build(positions, margin, size, elapsed)
     }
@@ -43,7 +45,9 @@ pub fn keeps_only_a_valid_list(
 ) -> Bool {
   require calls.all(call => call is not :build(_, _, _, _))
 
+  spec built_for = old tuner.cutoff
   claim if succeeds { tuner.margin == margin }
+  claim if calls.all(call => call is not :cutoff(_)) { identical(tuner.cutoff, built_for) }
   claim if calls.all(call => call is not :box(_, _)) { identical(tuner.box, old tuner.box) }
   claim if succeeds and result {
     now.size == built_at.size
@@ -52,24 +56,24 @@ pub fn keeps_only_a_valid_list(
         built_at,
         now,
         Change { then: old tuner.box, now: tuner.box },
-        tuner.settings.cutoff,
-        margin,
+        tuner.cutoff,
+        region.margin_left(margin, built_for, tuner.cutoff),
       )
   }
 
-  // This is the harm that the rule is there to prevent.
+  // This is the harm that the rule is there to prevent, however the cutoff has changed.
   claim if succeeds and result and identical(tuner.box, old tuner.box) {
-    not pairs.misses_a_pair(built_at, now, tuner.settings.cutoff, margin, tuner.box.sides)
+    not pairs.misses_a_pair(built_at, now, built_for, tuner.cutoff, margin, tuner.box.sides)
   } by {
     region.fixed_box_leaves_the_margin(
       built_at,
       now,
       Change { then: old tuner.box, now: tuner.box },
-      tuner.settings.cutoff,
-      margin,
+      tuner.cutoff,
+      region.margin_left(margin, built_for, tuner.cutoff),
     )
     pairs.small_movements_miss_no_pair(
-      built_at, now, tuner.settings.cutoff, margin, tuner.box.sides,
+      built_at, now, built_for, tuner.cutoff, margin, tuner.box.sides,
     )
   }
 
@@ -79,7 +83,8 @@ pub fn keeps_only_a_valid_list(
       not pairs.loses_a_pair(
         built_at,
         now,
-        tuner.settings.cutoff,
+        built_for,
+        tuner.cutoff,
         margin,
         Change { then: old tuner.box, now: tuner.box },
         extent,
@@ -89,7 +94,8 @@ pub fn keeps_only_a_valid_list(
     pairs.movements_in_the_room_lose_no_pair(
       built_at,
       now,
-      tuner.settings.cutoff,
+      built_for,
+      tuner.cutoff,
       margin,
       Change { then: old tuner.box, now: tuner.box },
       extent,
@@ -98,7 +104,8 @@ pub fn keeps_only_a_valid_list(
 
   tuner.record_build(built_at, margin, list_size, elapsed)
   for at, call in calls {
-    invariant tuner.margin == margin and tuner.was_built_at(built_at, old tuner.box)
+    invariant tuner.margin == margin
+      and tuner.was_built_at(built_at, old tuner.box, old tuner.cutoff)
     invariant tuner.has_demand() or calls[..at].all(made => made is not :add_item)
 
     _ = make(edit tuner, call)

@@ -149,7 +149,7 @@ pub spec fn is_sensible(change: Change, cutoff: F64, margin: F64) -> Bool {
   change.then.has_positive_sides()
     and change.now.has_positive_sides()
     and 0.0 <= cutoff <= 1e150
-    and 0.0 <= margin <= 1e150
+    and -cutoff <= margin <= 1e150  // A higher cutoff may leave a margin below 0.
 }
 
 pub spec fn has_shrunk(change: Change) -> Bool {
@@ -168,7 +168,7 @@ pub proof fn fixed_box_leaves_the_margin(
   require is_sensible(change, cutoff, margin), change.now == change.then
 
   claim fits_in_room(before, now, change, cutoff, margin)
-    == not movement.exceeds(before, now, change.now.sides, margin)
+    == (margin >= 0.0 and not movement.exceeds(before, now, change.now.sides, margin))
 
   room_is_within_margin(change, cutoff, margin)
   prove identical(carried(before, change), before)
@@ -176,7 +176,7 @@ pub proof fn fixed_box_leaves_the_margin(
 
 // Items that are only carried along, by a box that hasn't shrunk, never use a margin up.
 pub proof fn being_carried_is_free(before: [Position], change: Change, cutoff: F64, margin: F64) {
-  require is_sensible(change, cutoff, margin), not has_shrunk(change)
+  require is_sensible(change, cutoff, margin), margin >= 0.0, not has_shrunk(change)
   require every position in carried(before, change) { position.is_finite() }
 
   claim fits_in_room(before, carried(before, change), change, cutoff, margin)

@@ -395,8 +395,8 @@ spec fn Tuner.age(self) -> Int { @ledger.recent.last()?.steps else 0 }
 
 // These let a proof in another module speak of a tuner's private state.
 
-pub spec fn Tuner.was_built_at(self, positions: [Position], box: Region) -> Bool {
-  identical(@built_at, positions) and identical(@built_in, box)
+pub spec fn Tuner.was_built_at(self, positions: [Position], box: Region, cutoff: F64) -> Bool {
+  identical(@built_at, positions) and identical(@built_in, box) and identical(@built_for, cutoff)
 }
 
 pub spec fn Tuner.has_demand(self) -> Bool { @demand is not none }

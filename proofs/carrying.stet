@@ -9,39 +9,44 @@ proof fn lost_pair_has_moved(
   b_then: Position,
   a_now: Position,
   b_now: Position,
+  built_for: F64,
   cutoff: F64,
   margin: F64,
   change: Change,
   extent: F64,
 ) {
-  require is_lost(a_then, b_then, a_now, b_now, cutoff, margin, change, extent)
-  require region.room_left(change, cutoff, margin) >= 0.0
+  require is_lost(a_then, b_then, a_now, b_now, built_for, cutoff, margin, change, extent)
+  require region.margin_left(margin, built_for, cutoff) >= 0.0
+  require region.room_left(change, cutoff, region.margin_left(margin, built_for, cutoff)) >= 0.0
 
+  spec left = region.margin_left(margin, built_for, cutoff)
   claim movement.distance(region.place(a_then, change), a_now, change.now.sides)
       + movement.distance(region.place(b_then, change), b_now, change.now.sides)
-    > region.room_left(change, cutoff, margin)
+    > region.room_left(change, cutoff, left)
 
   (a, b) = (region.place(a_then, change), region.place(b_then, change))
-  (squeeze, room) = (region.least_scale(change), region.room_left(change, cutoff, margin))
+  (squeeze, room) = (region.least_scale(change), region.room_left(change, cutoff, left))
   sides = change.now.sides
   squeeze_is_least(change, extent)
   carrying_keeps_distance(a_then, b_then, change, extent)
   gaps_are_small(a_then, b_then, change.then.sides)
   gaps_are_small(a, b, sides)
   sides_are_bounded(wrapped(sides.x), wrapped(sides.y), wrapped(sides.z), extent)
+  rise_adds_no_reach(built_for, cutoff, margin)
   beyond_the_room(
     separation(a_then, b_then, change.then.sides),
     separation(a, b, sides),
     squeeze,
     cutoff,
-    margin,
+    left,
+    built_for + margin,
     wrapped_sides(sides),
     extent,
   )
 
   // From here on, it's the argument for a fixed box.
-  prove is_missed(a, b, a_now, b_now, cutoff, room, sides)
-  missed_pair_has_moved(a, b, a_now, b_now, cutoff, room, sides)
+  prove is_missed(a, b, a_now, b_now, cutoff, cutoff, room, sides)
+  missed_pair_has_moved(a, b, a_now, b_now, cutoff, cutoff, room, sides)
 }
 
 proof fn squeeze_is_least(change: Change, extent: F64) {
@@ -323,16 +328,14 @@ proof fn beyond_the_room(
   squeeze: F64,
   cutoff: F64,
   margin: F64,
+  reach: F64,
   sides: F64,
   extent: F64,
 ) {
   require 0.0 <= then <= 1e21, 0.0 <= carried <= 1e21, 1e-9 <= squeeze <= 1.0
-  require 0.0 <= cutoff <= 1e20,
-    0.0 <= margin <= 1e20,
-    1e-20 <= extent <= 1e20,
-    0.0 <= sides <= 4.0 * extent
+  require stays_within(cutoff, margin, reach), 1e-20 <= extent <= 1e20, 0.0 <= sides <= 4.0 * extent
   require keeps_share(then, carried, squeeze, extent)
-  require then > cutoff + margin + rounding_after(cutoff + margin + extent, squeeze)
+  require then > reach + rounding_after(reach + extent, squeeze)
 
   spec room = margin - (1.0 - squeeze) * (cutoff + margin)
   claim room <= 1e20

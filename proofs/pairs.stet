@@ -1,5 +1,6 @@
-// Why a missed pair has moved more than the margin. Its distance at the build is at most its two
-// movements plus its distance now. That's shown for each axis, and then for all three together.
+// Why a missed pair has moved more than what the cutoff has left of the margin. Its distance at the
+// build is at most its two movements plus its distance now. That's shown for each axis, and then
+// for all three together.
 
 part of pairs
 
@@ -8,13 +9,15 @@ proof fn missed_pair_has_moved(
   b_then: Position,
   a_now: Position,
   b_now: Position,
+  built_for: F64,
   cutoff: F64,
   margin: F64,
   period: Period,
 ) {
-  require is_missed(a_then, b_then, a_now, b_now, cutoff, margin, period)
+  require is_missed(a_then, b_then, a_now, b_now, built_for, cutoff, margin, period)
 
-  claim movement.distance(a_then, a_now, period) + movement.distance(b_then, b_now, period) > margin
+  spec left = region.margin_left(margin, built_for, cutoff)
+  claim movement.distance(a_then, a_now, period) + movement.distance(b_then, b_now, period) > left
 
   movement_is_separation(a_then, a_now, period)
   movement_is_separation(b_then, b_now, period)
@@ -29,9 +32,26 @@ proof fn missed_pair_has_moved(
   along_one_axis(a_then.z, b_then.z, a_now.z, b_now.z, period.z, sides)
   (then, now) = (gaps(a_then, b_then, period), gaps(a_now, b_now, period))
   (a_moved, b_moved) = (gaps(a_then, a_now, period), gaps(b_then, b_now, period))
-  if triangle.length(a_moved) + triangle.length(b_moved) <= margin {
-    across_all_axes(then, a_moved, b_moved, now, cutoff, margin, sides)
+  if triangle.length(a_moved) + triangle.length(b_moved) <= left {
+    movement.sums_in_order(0.0, 0.0, triangle.length(a_moved), triangle.length(b_moved))
+    rise_adds_no_reach(built_for, cutoff, margin)
+    across_all_axes(then, a_moved, b_moved, now, cutoff, left, built_for + margin, sides)
   }
+}
+
+// Whether a cutoff and a margin reach no farther than this, but for rounding.
+spec fn stays_within(cutoff: F64, margin: F64, reach: F64) -> Bool {
+  0.0 <= cutoff <= 1e20
+    and 0.0 <= margin <= 1e20
+    and 0.0 <= reach <= 1e21
+    and cutoff + margin <= reach * (1.0 + 1e-14) + 1e-30
+}
+
+proof fn rise_adds_no_reach(built_for: F64, cutoff: F64, margin: F64) {
+  require 0.0 <= built_for <= 1e20, 0.0 <= cutoff <= 1e20, 0.0 <= margin <= 1e20
+  require region.margin_left(margin, built_for, cutoff) >= 0.0
+
+  claim stays_within(cutoff, region.margin_left(margin, built_for, cutoff), built_for + margin)
 }
 
 proof fn same_gap(a: F64, b: F64, side: F64) {
@@ -148,16 +168,17 @@ proof fn across_all_axes(
   now: Gaps,
   cutoff: F64,
   margin: F64,
+  reach: F64,
   sides: F64,
 ) {
   require is_small(then), is_small(a_moved), is_small(b_moved), is_small(now), 0.0 <= sides <= 1e21
   require is_no_longer(then.x, a_moved.x, b_moved.x, now.x, sides)
   require is_no_longer(then.y, a_moved.y, b_moved.y, now.y, sides)
   require is_no_longer(then.z, a_moved.z, b_moved.z, now.z, sides)
-  require 0.0 <= cutoff <= 1e20, triangle.length(now) <= cutoff
-  require 0.0 <= margin <= 1e20, triangle.length(a_moved) + triangle.length(b_moved) <= margin
+  require stays_within(cutoff, margin, reach), triangle.length(now) <= cutoff
+  require triangle.length(a_moved) + triangle.length(b_moved) <= margin
 
-  claim triangle.length(then) <= cutoff + margin + rounding(cutoff + margin + sides)
+  claim triangle.length(then) <= reach + rounding(reach + sides)
 
   moved = triangle.sum(a_moved, b_moved)
   path = triangle.sum(moved, now)
@@ -168,17 +189,18 @@ proof fn across_all_axes(
   triangle.diagonal(slip(sides))
   prove triangle.length(moved) <= margin * (1.0 + 3.1e-12) + 2e-24
   prove triangle.length(path) <= (cutoff + margin) * (1.0 + 6.2e-12) + 4e-24
+  prove triangle.length(path) <= reach * (1.0 + 6.3e-12) + 5e-24
   roundings_add_up(
     triangle.length(then),
     triangle.length(path),
     triangle.length(slips),
-    cutoff + margin,
+    reach,
     sides,
   )
 }
 
 proof fn roundings_add_up(then: F64, path: F64, slips: F64, reach: F64, sides: F64) {
-  require 0.0 <= reach <= 1e21, 0.0 <= path <= reach * (1.0 + 6.2e-12) + 4e-24
+  require 0.0 <= reach <= 1e21, 0.0 <= path <= reach * (1.0 + 6.3e-12) + 5e-24
   require 0.0 <= sides <= 1e21, 0.0 <= slips <= 3.0 * slip(sides)
   require 0.0 <= then <= (path + slips) * (1.0 + 3e-12) + 1e-24
 

@@ -12,8 +12,20 @@ pub proof fn room_is_within_margin(change: Change, cutoff: F64, margin: F64) {
   scale_is_ordered(then.x, now.x)
   scale_is_ordered(then.y, now.y)
   scale_is_ordered(then.z, now.z)
-  movement.sums_in_order(cutoff, margin, 1e150, 1e150)
+  reach_is_bounded(cutoff, margin)
   share_is_taken(least_scale(change), cutoff + margin, margin)
+}
+
+proof fn reach_is_bounded(cutoff: F64, margin: F64) {
+  require 0.0 <= cutoff <= 1e150, -cutoff <= margin <= 1e150
+
+  claim 0.0 <= cutoff + margin <= 1e151
+
+  if margin >= 0.0 {
+    movement.sums_in_order(cutoff, margin, 1e150, 1e150)
+  } else {
+    prove cutoff + -cutoff <= cutoff + margin <= cutoff
+  }
 }
 
 proof fn scale_is_ordered(then: F64, now: F64) {
@@ -24,7 +36,7 @@ proof fn scale_is_ordered(then: F64, now: F64) {
 }
 
 proof fn share_is_taken(squeeze: F64, reach: F64, margin: F64) {
-  require 0.0 <= squeeze <= 1.0, 0.0 <= reach <= 1e151, 0.0 <= margin <= 1e150
+  require 0.0 <= squeeze <= 1.0, 0.0 <= reach <= 1e151, -1e150 <= margin <= 1e150
 
   claim margin - (1.0 - squeeze) * reach <= margin
   claim if squeeze == 1.0 { margin - (1.0 - squeeze) * reach == margin }
