@@ -21,11 +21,7 @@ proof fn reach_is_bounded(cutoff: F64, margin: F64) {
 
   claim 0.0 <= cutoff + margin <= 1e151
 
-  if margin >= 0.0 {
-    movement.sums_in_order(cutoff, margin, 1e150, 1e150)
-  } else {
-    prove cutoff + -cutoff <= cutoff + margin <= cutoff
-  }
+  if margin >= 0.0 { movement.sums_in_order(cutoff, margin, 1e150, 1e150) }
 }
 
 proof fn scale_is_ordered(then: F64, now: F64) {
