@@ -55,17 +55,19 @@ fn main() {
 | `record_build(positions, margin, list_size, elapsed)` | Starts a new list. You may rebuild whenever you like, with any margin within the bounds. |
 | `record_step(elapsed)` | Charges a step to the latest build. Record every step. Leave out the time of a rebuild, and of work that doesn't use the list, such as writing output. |
 | `record_box(corner, sides)` | Reports a box that has moved or changed size. See below. |
+| `set_cutoff(cutoff)` | Changes the cutoff, at once. See below. |
 | `record_added_item()` | Demands a rebuild. `check` notices a change in the number of items, so you only need this when a new item takes an old one's index. |
 | `next_margin()` | Returns the margin to use for a rebuild of your own. |
-| `margin`, `box`, `ledger` | The margin in use, the box in force, and the counts of builds and steps, with the accounts of the last 24 builds. |
+| `margin`, `cutoff`, `box`, `ledger` | The margin in use, the cutoff and the box in force, and the counts of builds and steps, with the accounts of the last 24 builds. |
 
 A call fails for a position that isn't finite, a negative time, a margin outside the bounds, or a
 step with no list. A box is refused if its corner isn't finite, a side isn't positive, or it changes
-which axes wrap.
+which axes wrap. A cutoff that isn't from 0 to 1e150 is refused with `BadSetting.cutoff`, as it is
+in the settings.
 
 | Setting | What it is |
 |-|-|
-| `cutoff` | The distance within which a pair matters. |
+| `cutoff` | The distance within which a pair matters, until you set another. |
 | `min_margin`, `max_margin` | The bounds. The lower one has to be above 0. |
 | `dimensions` | 3 by default. For a plane, say 2 and leave `z` at 0. It says how a list grows, until your list sizes show otherwise. |
 | `period` | The sides of a box that wraps around, if you measure pairs by the nearest image. An infinite side doesn't wrap, which is the default. Until you report a box, it has these sides and its corner is at 0. |
@@ -119,6 +121,40 @@ An item's movement is its distance from where it's carried to, so one that you l
 moved. A rebuild is demanded once the two largest movements together exceed the room, or the room is
 below 0. The reason is `:moved` if they exceed the margin itself, and otherwise `:box_shrank`.
 
+## A cutoff that changes
+Call `set_cutoff` at any time, and check before you use the list again. Build each list with
+`tuner.cutoff`, which is the one in force. `tuner.settings.cutoff` stays the one you started with.
+
+```stet
+for _ in 0..steps {
+  advance(edit positions)
+  tuner.set_cutoff(alert_distance())  // This is your own.
+
+  if tuner.check(positions) is :rebuild(margin, _) {
+    start = Clock.monotonic()
+    pairs = pairs_within(positions, tuner.cutoff + margin)
+    tuner.record_build(positions, margin, pairs.size, Clock.monotonic() - start)
+  }
+
+  // Use the pairs that are within tuner.cutoff, and record the step, as above.
+}
+```
+
+The call raises no demand, clears none, and changes no margin and no account. The tuning goes on from
+what it has learned.
+
+**A higher cutoff uses up margin,** since your list reaches no farther than when it was built. You
+keep the list while what's left has room for the movements:
+
+    left = margin - (cutoff now - cutoff at the build), or the margin if the cutoff is no higher
+    room = left - (1 - squeeze) * (cutoff now + left)
+
+If only the rise makes the room too small, `check` demands a rebuild for the reason `:cutoff_raised`.
+
+**A lower cutoff saves nothing until the next build,** and adds nothing to the margin. If your list is
+never used up, it's up to you to rebuild it to gain from a lower cutoff, even with
+`may_rebuild_early`. Use `tuner.next_margin()` for that build.
+
 ## How it chooses
 The time of a step and of a build are each fitted as a line in the list's size, by medians, and
 steps that include a long pause are left out. A list's lifetime comes from how movement has grown
@@ -126,11 +162,13 @@ with the steps, whether items go straight, wander or move in hops. It aims for t
 lowest step time plus share of a build, and strays 10% to either side to keep the fits informed.
 
 In a box that has shrunk, the movement that it learns from is the margin that would have had just
-enough room. So shrinking counts as movement does, and being carried doesn't count.
+enough room. So shrinking counts as movement does, and being carried doesn't count. A rise of the
+cutoff counts too, for the list that was in use, so a cutoff that keeps rising is given room.
 
 A list's size is scaled by `dimensions` until six lists or more have shown another growth. Each size
 is compared with those of the lists before and after it, so that items which crowd together or thin
-out aren't taken for an effect of the margin.
+out aren't taken for an effect of the margin. Each is put down to the cutoff that it was built with,
+and scaled from there to the one in force.
 
 Movement is also followed across rebuilds, which shows when it levels off, as it does for items that
 vibrate. If a margin that lasts is then the cheaper choice, the advice widens by a few percent at
@@ -155,6 +193,10 @@ These figures come from made-up worlds with known costs. They're tested, and not
 | They go straight or wander, in a box whose sides swing by 1% every 20 to 2,000 steps | Within 5% |
 | They vibrate in such a box | Within 15% |
 | They're only carried by a box that's steadily stretched, or go straight within a flow | Within 5% |
+| They go straight or wander, and the cutoff has risen or fallen once | Within 5% |
+| They vibrate, and it has risen once | Within 15% |
+| They rest, go straight or wander, and it rises steadily | Within 5% |
+| They go straight, and it swings by 1% every 20 to 2,000 steps | Within 5% |
 
 Those are for a run that has settled, which takes several builds, and dozens if items vibrate.
 
@@ -184,6 +226,11 @@ tests.
 | The sides swing by 10%, so that much depends on when a list is built | Up to 35% in flight, and 75% for vibration |
 | The sides swing, and the list doesn't grow by volume | Up to 20% for swings of 1%, and 80% for 3% |
 | Items vibrate in a box that shrinks for good, and their swings shrink with it | Up to 65%, or 30% with `may_rebuild_early` |
+| The cutoff has fallen to 0 and lists last long, or it has changed once and items vibrate, with a rebuild of your own after a fall | Up to 15% in flight, and 20% for vibration |
+| The cutoff swings or jitters by 5 to 10% | Up to 25% |
+| It goes back and forth between 2 and 3, so that much depends on when a list is built | Up to 45% |
+| It climbs from 1 to 4 and drops back, again and again | Up to 40% in flight, and 165% for vibration |
+| It falls steadily from 5 to 1, and you make no rebuild of your own | Up to 20% in flight, and ten times the cost for vibration |
 
 An early rebuild doesn't allow for a smaller box making a longer list. So `may_rebuild_early` can add
 up to 10% in a box that shrinks for good, 15% if the sides swing by 3%, and 45% if they swing by 10%.
@@ -192,9 +239,11 @@ If you sort, renumber or shift your items at every rebuild, they can't be follow
 vibration then goes unseen, which can cost over twice the best. Wrapping them into the box is fine.
 
 ## What's proved
-- **A list that you may keep misses no nearby pair.** If two items are within the cutoff now, they
-  were within `cutoff + margin` at the build, but for rounding. That holds in open space and in a
-  fixed box that wraps, and if you ignore advice to rebuild early. The proof stops here:
+- **A list that you may keep misses no nearby pair.** If two items are within the cutoff in force,
+  they were within `cutoff + margin` at the build, but for rounding. There, and in the bounds on
+  rounding, `cutoff` is the one at the build. That holds however you've set the cutoff since, in open
+  space and in a fixed box that wraps, and if you ignore advice to rebuild early. The proof stops
+  here:
   - Rounding can add up to `1e-11 * (cutoff + margin + the sides that wrap) + 1e-20`. If a pair at
     the very edge of the cutoff matters to you, search that much farther.
   - On an axis that wraps, the two items' positions, then and now, have to be within one side's
@@ -214,9 +263,13 @@ vibration then goes unseen, which can cost over twice the best. Wrapping them in
   earlier demand hasn't been met. A new demand has the reason that's given above. Movements and the
   room are worked out in F64, so a sum within rounding of the room may fall on either side. Within
   the limits above, a movement is the distance to the nearest image. In a box that's as it was at the
-  build, it's measured from the item's position then, and the room is exactly the margin.
-- If no side has shrunk, items that are exactly where the package works out that they're carried to
-  cause no demand, so long as those places are finite.
+  build, it's measured from the item's position then, and the room is exactly what the cutoff has
+  left of the margin.
+- If no side has shrunk and the cutoff is no higher than at the build, items that are exactly where
+  the package works out that they're carried to cause no demand, so long as those places are finite.
+- `set_cutoff` changes the cutoff in force and nothing else, and no other call changes that cutoff.
+  It refuses just those that aren't from 0 to 1e150, says that the cutoff was at fault, and then
+  changes nothing.
 - `record_box` changes the box in force and nothing else, and no other call changes that box. It
   refuses just the boxes above, says which fault it found, and then changes nothing.
 - `check` says to rebuild whenever there's a demand, and otherwise says to keep the list, unless you
@@ -225,8 +278,8 @@ vibration then goes unseen, which can cost over twice the best. Wrapping them in
 - Only a recorded build changes the margin. That margin, and any that's advised, is within the bounds.
 - The margin that `check` advises is the one that `next_margin` then gives, and is within a factor
   of 1.5 of the margin in use.
-- A build's account holds the margin, number of items, list size and time that you reported, and the
-  demand that it met, if any.
+- A build's account holds the margin, number of items, list size and time that you reported, the
+  cutoff that was in force, and the demand that it met, if any.
 - Each accepted step adds one step and its time to the latest build, and may count them as paused
   too. It changes nothing else in any account. The steps of all builds, with those that have left
   the ledger, add up to the steps that were accepted.
@@ -248,7 +301,7 @@ search for a margin has a finite number of steps, which is tested with the most 
   and that its margin is narrower, but either wide enough for the items' latest movement or a step
   toward the cheapest one for their swings.
 - Which steps are counted as paused.
-- Which problem a refusal names, other than a box's.
-- The tuning: the first margin, the fitted costs, how they scale with the margin and the number of
-  items, whether movement levels off, what a shrinking box uses up, and the margin that's chosen from
-  all that.
+- Which problem a refusal names, other than a box's or `set_cutoff`'s.
+- The tuning: the first margin, the fitted costs, how they scale with the margin, the cutoff and the
+  number of items, whether movement levels off, what a shrinking box or a rising cutoff uses up, and
+  the margin that's chosen from all that.
