@@ -239,39 +239,45 @@ If you sort, renumber or shift your items at every rebuild, they can't be follow
 vibration then goes unseen, which can cost over twice the best. Wrapping them into the box is fine.
 
 ## What's proved
-- **A list that you may keep misses no nearby pair.** If two items are within the cutoff in force,
-  they were within `cutoff + margin` at the build, but for rounding. There, and in the bounds on
-  rounding, `cutoff` is the one at the build. That holds however you've set the cutoff since, in open
-  space and in a fixed box that wraps, and if you ignore advice to rebuild early. The proof stops
-  here:
-  - Rounding can add up to `1e-11 * (cutoff + margin + the sides that wrap) + 1e-20`. If a pair at
-    the very edge of the cutoff matters to you, search that much farther.
-  - On an axis that wraps, the two items' positions, then and now, have to be within one side's
-    length of each other, as they are if you keep them inside the box.
-  - No coordinate, cutoff, margin or side that wraps is over 1e20 in size.
-  - It's up to you to list every pair within that reach, and to record an item that takes another's
-    index.
-- **That also holds however the box moves, grows or shrinks,** with each distance measured in the
-  box of its time. There the proof stops at these limits too:
-  - Rounding can add up to `(1e-10 * (cutoff + margin + extent) + 1e-19) / squeeze`. The extent is
-    the largest size of any coordinate, corner or side that wraps, and is at most 1e20.
-  - On an axis that wraps, the two items have to be within one side's length of each other at the
-    build. So do their positions now and the places that they're carried to.
-  - Each ratio is from 1e-9 to 1e9, and no side is under 1e-20.
+**A list that `check` lets you keep misses no nearby pair.** If two items are within the cutoff in
+force, they were within the list's reach at its build, but for rounding. The reach is the cutoff that
+was in force at `record_build`, plus the margin. That holds however the cutoff and the box have
+changed between the build and the check, and if you ignore advice to rebuild early. Each distance is
+measured in the box of its time.
+
+The package never sees your list, so these are up to you:
+- List every pair within the reach. **Don't raise the cutoff between your search and its
+  `record_build`,** or the list is taken to reach farther than it does. Likewise, the positions that
+  you record and the box in force have to be the ones that you searched with.
+- Call `check` again after any change of the positions, the box or the cutoff.
+- Call `record_added_item` when an item takes another's index.
+
+The proof has these limits:
+- Rounding can hide a pair at the very edge of the cutoff. If that matters to you, search farther by:
+  - `1e-11 * (reach + the sides that wrap) + 1e-20`, in a box that's as it was at the build.
+  - `(1e-10 * (reach + extent) + 1e-19) / squeeze`, in one that has changed. The extent is the largest
+    size of any coordinate, corner or side that wraps.
+- On an axis that wraps, it's for items that you keep inside the box. More exactly, the two items have
+  to be within one side's length of each other at the build. So do their positions now and the places
+  that they're carried to.
+- No coordinate, corner, cutoff, margin or side that wraps is over 1e20 in size. In a box that has
+  changed, each ratio is from 1e-9 to 1e9, and no side is under 1e-20.
+
+These are proved too:
 - A rebuild is demanded exactly when the two largest movements together exceed the room, the room is
   below 0, the number of items has changed, you recorded an added item, there's no list, or an
   earlier demand hasn't been met. A new demand has the reason that's given above. Movements and the
-  room are worked out in F64, so a sum within rounding of the room may fall on either side. Within
-  the limits above, a movement is the distance to the nearest image. In a box that's as it was at the
-  build, it's measured from the item's position then, and the room is exactly what the cutoff has
-  left of the margin.
+  room are worked out in F64, so a sum within rounding of the room may fall on either side.
+- Within the limits above, a movement is the distance to the nearest image. In a box that's as it was
+  at the build, it's measured from the item's position then, and the room is the margin less any rise
+  of the cutoff.
 - If no side has shrunk and the cutoff is no higher than at the build, items that are exactly where
   the package works out that they're carried to cause no demand, so long as those places are finite.
 - `set_cutoff` changes the cutoff in force and nothing else, and no other call changes that cutoff.
   It refuses just those that aren't from 0 to 1e150, says that the cutoff was at fault, and then
   changes nothing.
 - `record_box` changes the box in force and nothing else, and no other call changes that box. It
-  refuses just the boxes above, says which fault it found, and then changes nothing.
+  refuses just the boxes under "Using it", says which fault it found, and then changes nothing.
 - `check` says to rebuild whenever there's a demand, and otherwise says to keep the list, unless you
   set `may_rebuild_early`. Advice to rebuild early only comes with a review, which is at the first
   check once a list is 16 steps old, and then once it's twice as old as at its last review.
@@ -283,12 +289,12 @@ vibration then goes unseen, which can cost over twice the best. Wrapping them in
 - Each accepted step adds one step and its time to the latest build, and may count them as paused
   too. It changes nothing else in any account. The steps of all builds, with those that have left
   the ledger, add up to the steps that were accepted.
-- `check`, `record_build` and `record_step` fail only for the reasons above. `Tuner.new` accepts
-  just the settings with a cutoff from 0 to 1e150, bounds in order from 1e-150 to 1e150, 1 to 3
-  dimensions and positive sides.
+- `check`, `record_build` and `record_step` fail only for the reasons under "Using it".
+- `Tuner.new` accepts just the settings with a cutoff from 0 to 1e150, bounds in order from 1e-150 to
+  1e150, 1 to 3 dimensions and positive sides.
 
-These are about calls that return. Overflow of a count is checked at run time, and so is that the
-search for a margin has a finite number of steps, which is tested with the most extreme settings.
+These are about calls that return. That no call panics is only tested, with the most extreme settings
+among others.
 
 ## What's only tested
 - Positions that have left a box that wraps: that movement is to the nearest image, and that a kept
