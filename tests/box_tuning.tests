@@ -6,14 +6,6 @@ import ./worlds {
   wandering,
 }
 
-// Returns the dearer of a run's costs, with and without early rebuilds, over the best fixed
-// margin's. That has to be the one that was worked out by hand, in microseconds a step.
-fn World.overspend_on(self, best: F64) -> F64 {
-  expect (@best_fixed_cost() / 2000.0).is_near(best, 1.0)
-  (plain, early) = @overspend()
-  max(plain, early)
-}
-
 test "items that fly in a box that swells and shrinks come within 5%" {
   expect in_boxes(gliding(0.002), swelling(0.01, 200.0)).overspend_on(17_667.0) <= 1.05
 }

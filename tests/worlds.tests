@@ -35,6 +35,21 @@ pub fn wandering(stride: F64) -> Film {
   film
 }
 
+// This is like `wandering`, but is given by a formula, from a start that's above 0.
+pub fn walking(start: Int) -> Film {
+  var x = start, places = List.filled(3 * items, 0.0), film: Film = []
+  for _ in 0..2 * steps {
+    for edit place in places {
+      x = 16_807 * x % 2_147_483_647
+      place += 0.07 * (F64(x) / 2_147_483_647.0 - 0.5)
+    }
+
+    film.push(List.filled_by(items, i => vec3(places[3 * i], places[3 * i + 1], places[3 * i + 2])))
+  }
+
+  film
+}
+
 // Each item swings about a fixed place, as in a warm solid, with its own rate and phase on each
 // axis. A swing takes about `cycle` steps.
 pub fn vibrating(amplitude: F64, cycle: F64) -> Film {
@@ -117,6 +132,14 @@ fn Density.at(self, step: Int) -> F64 {
   }
 }
 
+// Some steps in which the machine is slower by this factor, which may fade over them to 1.
+pub data Spell { from: Int = 0, to: Int = 0, factor: F64 = 1.0, fades: Bool = false }
+
+fn Spell.at(self, step: Int) -> F64 {
+  if not (@from <= step < @to) { return 1.0 }
+  if @fades { @factor.pow(F64(@to - step) / F64(@to - @from)) } else { @factor }
+}
+
 // Times are in microseconds.
 pub data World {
   film: Film,
@@ -133,6 +156,10 @@ pub data World {
   // A list grows by this power of its reach, but only with a margin over `flat_below`.
   growth: Int = 3,
   flat_below: F64 = 0.0,
+
+  // These are over before the steps that are counted.
+  slow_steps: Spell = Spell {},
+  slow_builds: Spell = Spell {},
 }
 
 // Puts the items in a row inside these boxes, which scale both their places and their own motion.
@@ -180,7 +207,8 @@ fn World.report(self, edit tuner: Tuner, step: Int) {
 pub fn World.build(self, edit tuner: Tuner, step: Int, margin: F64) {
   pairs = @pairs(step, margin)
   @report(edit tuner, step)
-  tuner.record_build(@film[step], margin, whole(pairs), 1us * whole(@build_time(pairs)))
+  time = @build_time(pairs) * @slow_builds.at(step)
+  tuner.record_build(@film[step], margin, whole(pairs), 1us * whole(time))
 }
 
 fn pairs_in_use(tuner: Tuner) -> F64 {
@@ -204,7 +232,7 @@ fn World.follow_advice(self, edit tuner: Tuner) -> (F64, List<Reason>) {
       total += @build_time(pairs_in_use(tuner))
     }
 
-    tuner.record_step(1us * whole(step_time(pairs_in_use(tuner))))
+    tuner.record_step(1us * whole(step_time(pairs_in_use(tuner)) * @slow_steps.at(step)))
     total += step_time(pairs_in_use(tuner))
   }
 
@@ -252,4 +280,16 @@ pub fn World.overspend(self) -> (F64, F64) {
   var early = Tuner.new(Settings { ..@settings, may_rebuild_early: true })
   best = @best_fixed_cost()
   (@run(edit plain) / best, @run(edit early) / best)
+}
+
+// Returns the dearer of those two.
+pub fn World.worst_overspend(self) -> F64 {
+  (plain, early) = @overspend()
+  max(plain, early)
+}
+
+// The same, where the best cost has to be one that was worked out by hand, in microseconds a step.
+pub fn World.overspend_on(self, best: F64) -> F64 {
+  expect (@best_fixed_cost() / F64(steps)).is_near(best, 1.0)
+  @worst_overspend()
 }
