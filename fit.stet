@@ -2,6 +2,15 @@
 
 must only panic explicitly
 
+// Timings that are within this factor of each other may always be from a machine of one speed.
+const least_noise = 1.05
+
+// The worst noise is taken to be this power of the noise that one timing in four shows.
+const noise_power = 4
+
+// It takes this many faster timings to show up a slow one, so that a single wild one can't.
+const witnesses = 2
+
 pub data Vote { value: F64, weight: F64 }
 
 // Returns the lowest value that has half of the weight at or below it, or none if there are no
@@ -20,6 +29,29 @@ pub fn median(take votes: List<Vote>) -> F64? {
 
 // How long something took with a list of some size.
 pub data Timing { size: F64, time: F64 }
+
+// Returns how many times as long this took as the other, beyond what a larger list could explain.
+fn Timing.excess_over(self, other: Timing) -> F64 {
+  explained = if @size > other.size { other.time * (@size / other.size) } else { other.time }
+  if @time > explained { @time / explained } else { 1.0 }
+}
+
+// Leaves out the timings that later ones show to be from a slow spell. A median can't outvote
+// those, since they may be most of all, and they make a list that has grown since seem free.
+pub fn without_slow_spells(timings: [Timing]) -> List<Timing> {
+  // The end of a spell only makes timings fall, so it's their rises that show the noise.
+  var rises: List<F64> = []
+  for i in 1..timings.size { rises.push(timings[i].excess_over(timings[i - 1])) }
+  noise = least_noise * (rises.sorted().get(rises.size * 3 / 4) else 1.0).powi(noise_power)
+
+  var kept = List<Timing>()
+  for i, timing in timings {
+    faster = timings[i + 1..].count(later => timing.excess_over(later) > noise)
+    if faster < witnesses { kept.push(timing) }
+  }
+
+  kept
+}
 
 // A cost that has a fixed part, and a part for each entry in the list. Neither is negative.
 pub data Line { fixed: F64, slope: F64 }

@@ -45,3 +45,28 @@ test "a line is never so steep that a typical list would cost more than it did" 
   points = [(10.0, 10.0), (11.0, 22.0), (12.0, 36.0)]
   expect line(timings(points)) == Line { fixed: 0.0, slope: 2.0 }
 }
+
+// These lie on one line, and go to either side of a size in turn.
+fn probes(count: Int) -> List<Timing> {
+  timings(List.filled_by(count, i => if i % 2 == 0 { (10.0, 120.0) } else { (12.0, 124.0) }))
+}
+
+fn slowed(all: [Timing], factor: F64) -> List<Timing> {
+  all.map(timing => Timing { ..timing, time: timing.time * factor })
+}
+
+test "a slow spell is left out once two faster timings have followed it" {
+  (before, spell) = (probes(each(0, 6)), slowed(probes(each(1, 3, 16)), each(1.3, 10.0)))
+  expect without_slow_spells(before + spell + probes(2)) == before + probes(2)
+  expect without_slow_spells(before + spell + probes(1)) == before + spell + probes(1)
+}
+
+test "no timing of a steady machine is left out" (sizes: List<u8>, fixed: u16, slope: u8) {
+  steady = timings(sizes.map(size => (F64(size), F64(fixed) + F64(slope) * F64(size))))
+  expect without_slow_spells(steady) == steady
+}
+
+test "timings that rise as much as they fall are noisy, and are all kept" {
+  noisy = timings(List.filled_by(24, i => (10.0, [100.0, 140.0, 80.0][i % 3])))
+  expect without_slow_spells(noisy) == noisy
+}

@@ -75,11 +75,12 @@ pub fn Forecast.of(
 ) -> Forecast? {
   builds = ledger.recent.filter(build => build.items > 0)
   used = builds.filter(build => build.steps > 0)
+  build_timings = builds.map(build => timing(build, build.build_time, 1))
   known = try builds.last()
   Forecast {
     settings,
-    step_cost: try fit.line(used.map(step_timing)),
-    build_cost: try fit.line(builds.map(build => timing(build, build.build_time, 1))),
+    step_cost: try fit.line(fit.without_slow_spells(used.map(step_timing))),
+    build_cost: try fit.line(fit.without_slow_spells(build_timings)),
     motion,
     stretches: Stretches.of(ledger.recent),
     known,
