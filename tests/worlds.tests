@@ -132,6 +132,19 @@ fn Density.at(self, step: Int) -> F64 {
   }
 }
 
+// The frames of a film at which something happens, which may be at random.
+pub type Schedule = once_in(Int) | about_once_in(Int)
+
+fn Schedule.has(self, frame: Int) -> Bool {
+  match self {
+    :once_in(interval) => frame % interval == 0
+    :about_once_in(interval) => {
+      var rng = random.new(frame)
+      rng.below(interval) == 0
+    }
+  }
+}
+
 // Some steps in which the machine is slower by this factor, which may fade over them to 1.
 pub data Spell { from: Int = 0, to: Int = 0, factor: F64 = 1.0, fades: Bool = false }
 
@@ -160,6 +173,9 @@ pub data World {
   // These are over before the steps that are counted.
   slow_steps: Spell = Spell {},
   slow_builds: Spell = Spell {},
+
+  // The list is used at each frame. The uses before each of these frames are recorded as one step.
+  recorded_steps: Schedule = :once_in(1),
 }
 
 // Puts the items in a row inside these boxes, which scale both their places and their own motion.
@@ -222,7 +238,7 @@ pub fn World.run(self, edit tuner: Tuner) -> F64 { @follow_advice(edit tuner).0 
 pub fn World.reasons(self, edit tuner: Tuner) -> List<Reason> { @follow_advice(edit tuner).1 }
 
 fn World.follow_advice(self, edit tuner: Tuner) -> (F64, List<Reason>) {
-  var total = 0.0, reasons = List<Reason>()
+  var total = 0.0, unrecorded = 0.0, reasons = List<Reason>()
   for step, positions in @film {
     if step == steps { total = 0.0 }
     @report(edit tuner, step)
@@ -232,8 +248,11 @@ fn World.follow_advice(self, edit tuner: Tuner) -> (F64, List<Reason>) {
       total += @build_time(pairs_in_use(tuner))
     }
 
-    tuner.record_step(1us * whole(step_time(pairs_in_use(tuner)) * @slow_steps.at(step)))
     total += step_time(pairs_in_use(tuner))
+    unrecorded += step_time(pairs_in_use(tuner)) * @slow_steps.at(step)
+    if @recorded_steps.has(step + 1) {
+      tuner.record_step(1us * whole(replace(edit unrecorded, 0.0)))
+    }
   }
 
   (total, reasons)
