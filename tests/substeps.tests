@@ -1,5 +1,6 @@
 // The advice when a recorded step holds several moves, each with its own check.
-import ./worlds { World, gliding, swinging }
+import slack { Tuner }
+import ./worlds { Schedule, Spell, World, gliding, swinging, usual, vibrating, walking }
 
 test "items that vibrate, with ten moves to a step, come within 25%" {
   world = World { film: swinging(0.15, 10.0), recorded_steps: :once_in(10) }
@@ -8,4 +9,42 @@ test "items that vibrate, with ten moves to a step, come within 25%" {
 
 test "items that fly, with four moves to a step, come within 15%" {
   expect World { film: gliding(0.05), recorded_steps: :once_in(4) }.overspend_on(46_704.0) <= 1.15
+}
+
+fn any_grouping() -> Schedule { each(:once_in(each(2, 10, 50)), :about_once_in(each(3, 20))) }
+
+test "items that fly or wander come within 5%, however their moves are grouped into steps" {
+  set_time_limit(120s)
+  world = World {
+    film: each(gliding(0.005), gliding(0.05), walking(1)),
+    build_fixed: each(30_000.0, 300_000.0),
+    recorded_steps: any_grouping(),
+  }
+
+  expect world.worst_overspend() <= 1.05
+}
+
+test "items that vibrate come within 15%, however their moves are grouped into steps" {
+  set_time_limit(120s)
+  world = World {
+    film: each(swinging(0.15, 10.0), swinging(0.1, 40.0), vibrating(0.3, 20.0)),
+    build_fixed: each(30_000.0, 300_000.0),
+    recorded_steps: any_grouping(),
+  }
+
+  expect world.worst_overspend() <= 1.15
+}
+
+test "a slow start doesn't mislead it when steps hold several moves" {
+  spell = Spell { to: 200, factor: 10.0 }
+  world = World { film: walking(each(1..=3)), slow_steps: spell, slow_builds: spell }
+  expect World { ..world, recorded_steps: :once_in(10) }.worst_overspend() <= 1.1
+}
+
+test "the accounts count recorded steps, and not moves" {
+  var tuner = Tuner.new(usual)
+  _ = World { film: gliding(0.05), recorded_steps: :once_in(10) }.run(edit tuner)
+  ledger = tuner.ledger
+  expect ledger.steps == 400 and ledger.builds > 400
+  expect ledger.earlier_steps + ledger.recent.sum(build => build.steps) == 400
 }
