@@ -49,6 +49,7 @@ is a new one, `:cutoff_raised`. Is that what you want?
 - A cutoff that keeps rising counts as movement does when a margin is chosen, so the advice leaves
   room for it.
 - Until I take advice to rebuild early, `may_rebuild_early` changes no demand and no advised margin.
+- A review for an early rebuild goes by recorded steps, however many moves they hold.
 - A step that's recorded while a rebuild is overdue is charged to the old list, which it used.
 - A step counts as paused if it takes over ten times as long as its list's build and a usual step
   together, unless it's the list's first, or one in eight of the list's steps already does. It's

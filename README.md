@@ -77,6 +77,19 @@ demo/ runs 4,000 drones with seven fixed margins and a tuned one. Build it with
 `stet build demo/main.stet -o tmp/demo`, and run `tmp/demo`. In one run, the fixed margins took from
 470 to 2,556 ms, and the tuned one took 466.
 
+## Mixing checks and steps
+Check after every move, even if you mean to rebuild anyway, and record the time of every use of the
+list. Beyond that, the two calls needn't come in turn.
+
+- **A step may hold several moves,** as with substeps, and their number may vary. Check after each,
+  and record the step with the time of all its uses, less any rebuilds. It's charged to the latest
+  build alone, so other builds may have no steps in `ledger`. But the tuning takes the list to be
+  used once for each move, and shares the time out among the lists that the step used.
+- **Extra checks change no advice,** if nothing has moved since the last.
+
+A check sees a move if the two largest movements, or what a shrinking box uses up, have changed. So
+in a step with several moves, it overlooks one in which only other items moved.
+
 ## A box that moves or changes size
 Report the box's lowest corner and its sides whenever they change, before the next check or build.
 At constant pressure, you scale the items with the box:

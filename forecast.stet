@@ -3,10 +3,11 @@
 import ./fit { Line, Timing }
 import ./growth { Growth }
 import ./lasting
-import ./ledger { Build, Ledger, Reason }
+import ./ledger { Build, Reason }
 import ./pace { Pace }
 import ./roaming { Roaming }
 import ./settings { Settings }
+import ./usage { Usage }
 
 must only panic explicitly
 
@@ -67,22 +68,15 @@ pub type Forecast {
 }
 
 // Returns none until a step has been recorded for a list with some items.
-pub fn Forecast.of(
-  settings: Settings,
-  ledger: Ledger,
-  motion: Motion,
-  growth: Growth,
-) -> Forecast? {
-  builds = ledger.recent.filter(build => build.items > 0)
-  used = builds.filter(build => build.steps > 0)
-  build_timings = builds.map(build => timing(build, build.build_time, 1))
+pub fn Forecast.of(settings: Settings, usage: Usage, motion: Motion, growth: Growth) -> Forecast? {
+  builds = usage.recent.filter(build => build.items > 0)
   known = try builds.last()
   Forecast {
     settings,
-    step_cost: try fit.line(fit.without_slow_spells(used.map(step_timing))),
-    build_cost: try fit.line(fit.without_slow_spells(build_timings)),
+    step_cost: try fit.line(fit.without_slow_spells(usage.timings())),
+    build_cost: try fit.line(fit.without_slow_spells(builds.map(build_timing))),
     motion,
-    stretches: Stretches.of(ledger.recent),
+    stretches: Stretches.of(usage.recent),
     known,
     growth_below: growth.exponent(known.margin / typical_change, builds, settings),
     growth_above: growth.exponent(known.margin * typical_change, builds, settings),
@@ -112,13 +106,8 @@ fn Stretches.build_rate(self, lifetime: F64) -> F64 {
   builds / (@ended.sum() + @open)
 }
 
-// The medians can't be left to outvote a pause, since lists may last so long that most include one.
-fn step_timing(build: Build) -> Timing {
-  timing(build, build.step_time - build.paused_time, build.steps - build.paused_steps)
-}
-
-fn timing(build: Build, total: Duration, runs: Int) -> Timing {
-  Timing { size: size_per_item(build), time: F64(total.micros()) / F64(runs) / F64(build.items) }
+fn build_timing(build: Build) -> Timing {
+  Timing { size: size_per_item(build), time: F64(build.build_time.micros()) / F64(build.items) }
 }
 
 fn size_per_item(build: Build) -> F64 { F64(build.list_size) / F64(build.items) }
@@ -163,7 +152,7 @@ fn Forecast.cheapest_margin(self, current: F64) -> F64 {
 }
 
 // Returns the margin to use after `current`, at a rebuild that meets this demand.
-pub fn Forecast.next_margin(self, current: F64, builds: Int, demand: Reason?) -> F64 {
+pub fn Forecast.next_margin(self, current: F64, timed_lists: Int, demand: Reason?) -> F64 {
   require 0.0 < @settings.min_margin <= current <= @settings.max_margin
 
   claim @settings.min_margin <= result <= @settings.max_margin
@@ -175,7 +164,7 @@ pub fn Forecast.next_margin(self, current: F64, builds: Int, demand: Reason?) ->
   wanted = if @motion.level is some(level) and @favors_lasting(level, best, current) {
     lasting.next_margin(level, @recent, demand, @build_steps()) else current
   } else {
-    @probe(best, builds)
+    @probe(best, timed_lists)
   }
 
   // A list that's never used up is kept for good, so a margin mustn't leap past what's needed.
@@ -193,10 +182,11 @@ fn Forecast.favors_lasting(self, level: Roaming, best: F64, current: F64) -> Boo
     or (level.farthest <= @settings.max_margin and @cost(level.farthest) <= @cost(best) * excess)
 }
 
-// Returns the margin to try in place of the best, when there have been this many builds.
-fn Forecast.probe(self, best: F64, builds: Int) -> F64 {
-  probe = if builds % 2 == 0 { best * probe_ratio } else { best / probe_ratio }
-  is_probing = @cost(probe) <= @cost(best) * cheap_probe or builds % costly_probe_interval == 0
+// Returns the margin to try in place of the best, when this many lists have been timed. The lists
+// within one step all stray the same way, or its time wouldn't show what they cost.
+fn Forecast.probe(self, best: F64, timed_lists: Int) -> F64 {
+  probe = if timed_lists % 2 == 0 { best * probe_ratio } else { best / probe_ratio }
+  is_probing = @cost(probe) <= @cost(best) * cheap_probe or timed_lists % costly_probe_interval == 0
   if is_probing { probe } else { best }
 }
 

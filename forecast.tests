@@ -18,13 +18,15 @@ fn made_up_build(items: Size, margin: F64, pairs_per_item: Size) -> Build {
 }
 
 fn forecast_of(settings: Settings, builds: [Build], pace: Pace = steady) -> Forecast {
-  var ledger = Ledger.new()
+  var usage = Usage.new()
   for build in builds {
-    ledger.open(Build { ..build, steps: 0, step_time: 0s })
-    for _ in 0..build.steps { ledger.charge_step(build.step_time / build.steps) }
+    usage.start_list(Build { ..build, steps: 0, step_time: 0s })
+    for _ in 0..build.steps {
+      usage.end_step(build.step_time / build.steps, is_pause: false)
+    }
   }
 
-  Forecast.of(settings, ledger, Motion { pace }, Growth.new()) else panic("a step was recorded")
+  Forecast.of(settings, usage, Motion { pace }, Growth.new()) else panic("a step was recorded")
 }
 
 test "a list's size is scaled from the latest one, by length, area or volume" {

@@ -86,13 +86,15 @@ internal fn Ledger.open(edit self, build: Build) {
   @builds += 1
 }
 
-internal fn Ledger.charge_step(edit self, elapsed: Duration) {
+// Returns whether the step was counted as paused.
+internal fn Ledger.charge_step(edit self, elapsed: Duration) -> Bool {
   require @builds > 0
 
   claim is_charged_once(old self, self, elapsed)
 
   edit open = @recent[@recent.size - 1]
-  if open.is_pause(elapsed) {
+  is_pause = open.is_pause(elapsed)
+  if is_pause {
     open.paused_steps += 1
     open.paused_time += elapsed
   }
@@ -100,6 +102,7 @@ internal fn Ledger.charge_step(edit self, elapsed: Duration) {
   open.steps += 1
   open.step_time += elapsed
   @steps += 1
+  is_pause
 }
 
 // Whether there's one new account, which is this build's with nothing charged to it, and those

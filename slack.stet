@@ -2,8 +2,8 @@
 //
 // You keep the list, and search for its pairs. After each move, call `check`. If it says to
 // rebuild, list the pairs within cutoff + margin and call `record_build`. After each step,
-// call `record_step`. If your box moves or changes size, call `record_box` before you check. If
-// your cutoff changes, call `set_cutoff`.
+// which may hold any number of moves, call `record_step`. If your box moves or changes size, call
+// `record_box` before you check. If your cutoff changes, call `set_cutoff`.
 
 pub module
 
@@ -15,6 +15,7 @@ import ./movement
 import ./pace
 import ./region { Change }
 import ./settings
+import ./usage { Usage }
 import ./watch { Outlook, Watch, first_review }
 
 must only panic explicitly
@@ -79,6 +80,7 @@ pub type Tuner {
   built_in: Region,
   built_for: F64,
 
+  usage: Usage = Usage.new(),
   history: pace.History = pace.History.new(),
   watch: Watch = Watch.new(),
   growth: Growth = Growth.new(),
@@ -230,8 +232,9 @@ pub fn Tuner.check(edit self, positions: [Position]) -> Advice fails Problem {
     if moved > @margin { check_finite(positions) }
     rise = @cutoff_rise()
     used = change.margin_for(@cutoff, moved) + rise
-    @history.observe(@ledger.open_steps(), used, @margin, @settings.max_margin)
-    @watch.check(positions, @ledger.steps, @box, @cutoff)
+    @usage.check(change.margin_for(@built_for, moved))  // A new cutoff isn't a move.
+    @history.observe(@usage.open_uses(), used, @margin, @settings.max_margin)
+    @watch.check(positions, @usage.uses, @box, @cutoff)
     if moved > @margin {
       @demand = :moved
     } else if moved > change.room(@cutoff, @margin) {
@@ -241,6 +244,7 @@ pub fn Tuner.check(edit self, positions: [Position]) -> Advice fails Problem {
     }
   } else {
     check_finite(positions)
+    if not ledger.is_used_up(@demand) { @usage.check(none) }  // Otherwise that move was counted.
     @demand = @demand else if positions.size > @built_at.size { :item_added } else { :item_removed }
   }
 
@@ -262,13 +266,11 @@ inline fn Tuner.cutoff_rise(self) -> F64 {
 // A list that has lasted this long is expected to last as long again, so it's too wide if the next
 // margin would have paid by now for its build, and for any others that it would soon need.
 fn Tuner.would_gain_by(self, next: F64) -> Bool {
-  require @ledger.builds > 0
-
   forecast = @forecast() else return false
-  builds_saved = F64(@ledger.open_steps()) / forecast.payback(@margin - @cutoff_rise(), next)
+  builds_saved = F64(@usage.open_uses()) / forecast.payback(@margin - @cutoff_rise(), next)
   if next >= @watch.farthest_lately() * swing_allowance { return builds_saved > 1.0 }
   level = @watch.level() else return false
-  lasting.is_too_wide(level, @ledger.recent) and builds_saved > lasting.builds_to_reach(level, next)
+  lasting.is_too_wide(level, @usage.recent) and builds_saved > lasting.builds_to_reach(level, next)
 }
 
 // Returns the margin to use if you rebuild now. It's the one that `check` gives with a demand.
@@ -277,7 +279,7 @@ pub fn Tuner.next_margin(self) -> F64 {
   claim @margin / 1.5 <= result <= @margin * 1.5
 
   forecast = @forecast() else return @margin
-  forecast.next_margin(@margin, @ledger.builds, @demand)
+  forecast.next_margin(@margin, @usage.timed_lists, @demand)
 }
 
 fn Tuner.forecast(self) -> Forecast? {
@@ -287,7 +289,7 @@ fn Tuner.forecast(self) -> Forecast? {
     needed_margin: @watch.needed_margin(),
   }
 
-  Forecast.of(Settings { ..@settings, cutoff: @cutoff }, @ledger, motion, @growth)
+  Forecast.of(Settings { ..@settings, cutoff: @cutoff }, @usage, motion, @growth)
 }
 
 // Demands a rebuild for a new item. `check` notices by itself when there are more positions, so
@@ -341,18 +343,20 @@ pub fn Tuner.record_build(
   if elapsed < 0s { fail :negative_time }
   check_finite(positions)
 
-  @watch.start_list(positions, @ledger.steps, @box, @cutoff, @outlook(margin))
-  @ledger.open(Build {
+  @watch.start_list(positions, @usage.uses, @box, @cutoff, @outlook(margin))
+  build = Build {
     reason,
     cutoff: @cutoff,
     margin,
     items: positions.size,
     list_size,
     build_time: elapsed,
-  })
+  }
 
+  @ledger.open(build)
+  @usage.start_list(build)
   @history.start_list()
-  @growth.observe(@ledger.recent)
+  @growth.observe(@usage.recent)
   @next_review = first_review
   @margin = margin
   @built_at.clear()
@@ -380,7 +384,8 @@ pub fn Tuner.record_step(edit self, elapsed: Duration) fails Problem {
 
   if elapsed < 0s { fail :negative_time }
   if @demand == :no_list { fail :no_list }
-  @ledger.charge_step(elapsed)
+  is_pause = @ledger.charge_step(elapsed)
+  @usage.end_step(elapsed, is_pause)
 }
 
 fn check_finite(positions: [Position]) fails Problem {

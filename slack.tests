@@ -45,3 +45,21 @@ test "a check that comes before the items have moved doesn't make them seem slow
 
   expect tuner.history.pace().speed == 0.25
 }
+
+test "each move in a step is a use of the list, and a new cutoff isn't" {
+  var tuner = Tuner.new(usual)
+  tuner.record_build([vec3(0.0, 0.0, 0.0)], 1.0, 1000, 10ms)
+  for x in [0.25, 0.5, 0.75] {
+    _ = tuner.check([vec3(x, 0.0, 0.0)])
+    tuner.set_cutoff(2.0 + x / 8.0)
+    _ = tuner.check([vec3(x, 0.0, 0.0)])
+  }
+
+  // This one uses the list up, and is checked twice.
+  for _ in 0..2 {
+    expect tuner.check([vec3(1.5, 0.0, 0.0)]) is :rebuild(_, :moved)
+  }
+
+  tuner.record_step(4ms)
+  expect tuner.usage.uses == 4 and tuner.ledger.steps == 1
+}

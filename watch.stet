@@ -52,7 +52,7 @@ pub type Watch {
   // How many lists have ended since the start.
   lists: Size = 0,
 
-  // These are counts of the ledger's steps.
+  // These are counts of steps, as the tuning sees them: one for each use of a list.
   started_at: F64 = 0.0,
   list_started_at: F64 = 0.0,
 
