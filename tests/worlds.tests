@@ -97,6 +97,14 @@ pub fn in_hops(film: Film, interval: Int) -> Film {
   List.filled_by(film.size, step => copy film[step - step % interval])
 }
 
+// This is like `gliding` in turns, for any number of items.
+pub fn hopping_in_turns(count: Int, hop: F64, interval: Int) -> Film {
+  ways = List.filled_by(count, i => vec3(0.0, 1.0, 2.0).map(axis => (F64(3 * i) + axis).powi(2).sin()))
+  List.filled_by(2 * steps, step => {
+    List.filled_by(count, i => ways[i].scale(hop * F64((step + i) / interval)))
+  })
+}
+
 pub fn resting() -> Film { gliding(0.0) }
 
 // The box at each step.
@@ -176,6 +184,9 @@ pub data World {
 
   // The list is used at each frame. The uses before each of these frames are recorded as one step.
   recorded_steps: Schedule = :once_in(1),
+
+  // The items mustn't move at other frames than these.
+  checks: Schedule = :once_in(1),
 }
 
 // Puts the items in a row inside these boxes, which scale both their places and their own motion.
@@ -242,7 +253,7 @@ fn World.follow_advice(self, edit tuner: Tuner) -> (F64, List<Reason>) {
   for step, positions in @film {
     if step == steps { total = 0.0 }
     @report(edit tuner, step)
-    if tuner.check(positions) is :rebuild(margin, reason) {
+    if @checks.has(step) and tuner.check(positions) is :rebuild(margin, reason) {
       reasons.push(reason)
       @build(edit tuner, step, margin)
       total += @build_time(pairs_in_use(tuner))
