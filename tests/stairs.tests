@@ -1,5 +1,7 @@
 // The advice when movement grows by stairs: items move in turns, or are only checked now and then.
-import ./worlds { World, gliding, hopping_in_turns, in_hops }
+import ./worlds {
+  Schedule, World, gliding, hopping_in_turns, in_hops, in_hops_at, in_turns, swinging, walking,
+}
 
 test "100 items that move in turns of ten come within 20%" {
   expect World { film: hopping_in_turns(100, 0.2, 10) }.overspend_on(36_619.0) <= 1.2
@@ -14,4 +16,41 @@ test "items that are only checked after a hop come within 20%" {
   film = in_hops(gliding(0.05), interval)
   expect World { film, build_fixed: 300_000.0, checks: :once_in(interval) }.overspend_on(best)
     <= 1.2
+}
+
+test "items that go straight in turns come within 20%, so long as each step moves some" {
+  set_time_limit(120s)
+  (count, interval) = each((8, 2), (8, 5), (20, 3), (20, 10), (20, 20))
+  film = hopping_in_turns(count, each(0.05, 0.1, 0.2, 0.3, 0.5), interval)
+  expect World { film, build_fixed: each(30_000.0, 300_000.0) }.worst_overspend() <= 1.2
+}
+
+test "items that wander or vibrate in turns come within 20%" {
+  film = in_turns(each(walking(1), swinging(0.15, 10.0), swinging(0.1, 40.0)), each(2, 5, 8))
+  expect World { film, build_fixed: each(30_000.0, 300_000.0) }.worst_overspend() <= 1.2
+}
+
+test "it comes within 20% however many steps there are to a check" {
+  set_time_limit(120s)
+  checks: Schedule = each(:once_in(each(2, 5, 20, 50)), :about_once_in(each(3, 10)))
+  film = in_hops_at(each(gliding(0.005), gliding(0.05), walking(1), swinging(0.1, 40.0)), checks)
+  expect World { film, build_fixed: each(30_000.0, 300_000.0), checks }.worst_overspend() <= 1.2
+}
+
+test "it comes within 20% when neither checks nor steps come at every frame" {
+  interval = each(3, 7, 25)
+  world = World {
+    film: in_hops(each(gliding(0.02), walking(1)), interval),
+    build_fixed: each(30_000.0, 300_000.0),
+    checks: :once_in(interval),
+    recorded_steps: :once_in(10),
+  }
+
+  expect world.worst_overspend() <= 1.2
+}
+
+test "items that move in turns come within 20% when steps hold several moves" {
+  film = hopping_in_turns(20, 0.2, each(5, 10))
+  world = World { film, build_fixed: each(30_000.0, 300_000.0), recorded_steps: :once_in(10) }
+  expect world.worst_overspend() <= 1.2
 }

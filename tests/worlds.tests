@@ -97,6 +97,22 @@ pub fn in_hops(film: Film, interval: Int) -> Film {
   List.filled_by(film.size, step => copy film[step - step % interval])
 }
 
+// The same, at these frames.
+pub fn in_hops_at(film: Film, hops: Schedule) -> Film {
+  var latest = 0
+  List.filled_by(film.size, step => {
+    if hops.has(step) { latest = step }
+    copy film[latest]
+  })
+}
+
+// Each item's position is brought up to date once in so many steps, and they take turns.
+pub fn in_turns(film: Film, interval: Int) -> Film {
+  List.filled_by(film.size, step => {
+    List.filled_by(film[step].size, i => film[max(step - (step + i) % interval, 0)][i])
+  })
+}
+
 // This is like `gliding` in turns, for any number of items.
 pub fn hopping_in_turns(count: Int, hop: F64, interval: Int) -> Film {
   ways = List.filled_by(count, i => vec3(0.0, 1.0, 2.0).map(axis => (F64(3 * i) + axis).powi(2).sin()))
