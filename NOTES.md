@@ -55,7 +55,7 @@ is a new one, `:cutoff_raised`. Is that what you want?
   together, unless it's the list's first, or one in eight of the list's steps already does. It's
   charged like any other, but isn't used to choose a margin.
 - A list's timings are put down to a slow spell, and aren't used to choose a margin, once two later
-  lists have been faster by more than their sizes and the noise explain.
+  lists, or the only later one, have been faster by more than their sizes and the noise explain.
 - A refused build leaves no list: a rebuild is demanded, and steps are refused until there's one.
   Any other refused call changes nothing.
 - Advice to rebuild early isn't a demand, so the next check may say to keep the list.

@@ -85,6 +85,7 @@ list. Beyond that, the two calls needn't come in turn.
   and record the step with the time of all its uses, less any rebuilds. It's charged to the latest
   build alone, so other builds may have no steps in `ledger`. But the tuning takes the list to be
   used once for each move, and shares the time out among the lists that the step used.
+- **Several steps may pass between checks,** if the items don't move in them. Record each.
 - **Extra checks change no advice,** if nothing has moved since the last.
 
 A check sees a move if the two largest movements, or what a shrinking box uses up, have changed. So

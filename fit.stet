@@ -8,7 +8,8 @@ const least_noise = 1.05
 // The worst noise is taken to be this power of the noise that one timing in four shows.
 const noise_power = 4
 
-// It takes this many faster timings to show up a slow one, so that a single wild one can't.
+// It takes this many faster timings to show up a slow one, or all that there are since. So a single
+// wild one can only hide the one before it.
 const witnesses = 2
 
 pub data Vote { value: F64, weight: F64 }
@@ -46,8 +47,9 @@ pub fn without_slow_spells(timings: [Timing]) -> List<Timing> {
 
   var kept = List<Timing>()
   for i, timing in timings {
-    faster = timings[i + 1..].count(later => timing.excess_over(later) > noise)
-    if faster < witnesses { kept.push(timing) }
+    later = timings[i + 1..]
+    faster = later.count(other => timing.excess_over(other) > noise)
+    if faster < later.size.clamp(1, witnesses) { kept.push(timing) }
   }
 
   kept

@@ -58,7 +58,16 @@ fn slowed(all: [Timing], factor: F64) -> List<Timing> {
 test "a slow spell is left out once two faster timings have followed it" {
   (before, spell) = (probes(each(0, 6)), slowed(probes(each(1, 3, 16)), each(1.3, 10.0)))
   expect without_slow_spells(before + spell + probes(2)) == before + probes(2)
-  expect without_slow_spells(before + spell + probes(1)) == before + spell + probes(1)
+}
+
+test "one fast timing only hides the one before it" {
+  wild = slowed(probes(1), 0.1)
+  expect without_slow_spells(probes(6) + wild) == probes(5) + wild
+}
+
+test "of a spell that's still fading, only the latest timing is kept" {
+  fading = timings([(10.0, 400.0), (11.0, 300.0), (13.0, 200.0), (16.0, 150.0)])
+  expect without_slow_spells(fading) == fading[3..]
 }
 
 test "no timing of a steady machine is left out" (sizes: List<u8>, fixed: u16, slope: u8) {

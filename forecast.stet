@@ -4,10 +4,12 @@ import ./fit { Line, Timing }
 import ./growth { Growth }
 import ./lasting
 import ./ledger { Build, Reason }
-import ./pace { Pace }
+import ./pace { History, Pace }
 import ./roaming { Roaming }
 import ./settings { Settings }
+import ./trails { Lifetimes }
 import ./usage { Usage }
+import ./watch { Watch }
 
 must only panic explicitly
 
@@ -42,12 +44,24 @@ const excess_to_stay = 1.15
 // What's known of how the items move.
 pub data Motion {
   pace: Pace,
+  seen: Lifetimes = Lifetimes.of([]),
 
   // What shows that the movement levels off, if it does.
   level: Roaming? = none,
 
   // The margin that the items have been seen to need, even from a lucky start.
   needed_margin: F64 = F64.infinity(),
+}
+
+// The lists show how long narrower margins last, and the watch how long wider ones would have.
+pub fn Motion.of(history: History, watch: Watch) -> Motion {
+  lists = history.latest_trails()
+  Motion {
+    pace: history.pace(),
+    seen: Lifetimes.of(lists + watch.latest_trails(lists.sum(list => list.steps))),
+    level: watch.level(),
+    needed_margin: watch.needed_margin(),
+  }
 }
 
 // Sizes and times are for one item, so that they still apply when the number of items changes.
@@ -119,10 +133,12 @@ fn Forecast.list_size(self, margin: F64) -> F64 {
 
 // The pace has movement go on growing, so near a level it says too little, and below it too much.
 fn Motion.lifetime(self, margin: F64) -> F64 {
-  level = @level else return @pace.lifetime(margin)
+  level = @level else return @paced_lifetime(margin)
   if margin >= level.lucky_margin() { return level.lifetime(margin) }
-  min(@pace.lifetime(margin), (level.lifetime(margin) * start_luck).floor())
+  min(@paced_lifetime(margin), (level.lifetime(margin) * start_luck).floor())
 }
+
+fn Motion.paced_lifetime(self, margin: F64) -> F64 { @seen.correct(@pace.lifetime(margin), margin) }
 
 // Returns the time of one step, with its share of a build.
 fn Forecast.cost(self, margin: F64) -> F64 {

@@ -5,6 +5,7 @@
 // with little to see in between, so the movements that used lists up limit a lifetime too.
 
 import ./fit { Vote }
+import ./trails { Trail, Trails }
 
 must only panic explicitly
 
@@ -37,11 +38,19 @@ pub type History {
 
   // Whether the last trace belongs to the list that's in use.
   is_tracing: Bool = false,
+
+  // The trail from each build.
+  trails: Trails = Trails.new(),
 }
 
 pub fn History.new() -> History { History {} }
 
-pub fn History.start_list(edit self) { @is_tracing = false }
+pub fn History.start_list(edit self) {
+  @is_tracing = false
+  @trails.restart()
+}
+
+pub fn History.latest_trails(self) -> List<read Trail> { @trails.latest(lists_kept) }
 
 // Of several checks in one step, only the latest counts, since the others may have come before the
 // items moved.
@@ -49,6 +58,7 @@ pub fn History.observe(edit self, steps: Int, movement: F64, margin: F64, max_ma
   if steps == 0 { return }  // The items moved, but not in any step that we know of.
 
   sample = Sample { steps: F64(steps), movement }
+  @trails.observe(sample)
   if not @is_tracing {
     if @traces.size == lists_kept { _ = @traces.remove(0) }
     @traces.push(Trace.new(sample))

@@ -283,12 +283,7 @@ pub fn Tuner.next_margin(self) -> F64 {
 }
 
 fn Tuner.forecast(self) -> Forecast? {
-  motion = Motion {
-    pace: @history.pace(),
-    level: @watch.level(),
-    needed_margin: @watch.needed_margin(),
-  }
-
+  motion = Motion.of(@history, @watch)
   Forecast.of(Settings { ..@settings, cutoff: @cutoff }, @usage, motion, @growth)
 }
 

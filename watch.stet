@@ -7,6 +7,7 @@ import ./movement { Position }
 import ./pace { Sample }
 import ./region { Change, Region }
 import ./roaming { Roaming }
+import ./trails { Trail, Trails }
 
 must only panic explicitly
 
@@ -40,6 +41,11 @@ pub type Watch {
   // What it has seen since, and what it saw before it was last renewed.
   pub readonly current: Roaming = Roaming {},
   previous: Roaming = Roaming {},
+
+  // The trail from each start, and the cutoff at this one. A trail stands for a list that was built
+  // at its start, so it does count a rise of the cutoff.
+  trails: Trails = Trails.new(),
+  from_cutoff: F64 = 0.0,
 
   // The level that was known at the last build or renewal.
   known_level: Roaming? = none,
@@ -89,6 +95,10 @@ pub fn Watch.farthest_lately(self) -> F64 {
   if @current.steps > 0.0 { @current.farthest } else { @previous.farthest }
 }
 
+// Returns the trails that span these steps. This start may be too new to show much, so they always
+// include the one before.
+pub fn Watch.latest_trails(self, span: F64) -> List<read Trail> { @trails.latest(2, span) }
+
 // Notes where the items are, after this many steps in all.
 pub fn Watch.check(edit self, positions: [Position], steps: Size, box: Region, cutoff: F64) {
   require @from.size <= positions.size
@@ -131,7 +141,10 @@ fn Watch.observe(edit self, positions: [Position], step: F64, box: Region) {
     change = Change { then: @from_box, now: box }
     moved = movement.two_largest(@from, positions[..@from.size], change)
     (@latest, @latest_box) = (change.margin_for(@cutoff, moved), box)
-    @current.observe(Sample { steps: step - @started_at, movement: @latest })
+    steps = step - @started_at
+    @current.observe(Sample { steps, movement: @latest })
+    rise = if @cutoff > @from_cutoff { @cutoff - @from_cutoff } else { 0.0 }
+    @trails.observe(Sample { steps, movement: @latest + rise })
   }
 }
 
@@ -149,7 +162,10 @@ pub fn Watch.start_list(
   step = F64(steps)
   lasted = step - replace(edit @list_started_at, step)
   (@next_review, @payback) = (F64(first_review), outlook.payback)
-  if @from.is_empty() or positions.size < @from.size { return @renew(positions, step, box) }
+  if @from.is_empty() or positions.size < @from.size {
+    @cutoff = cutoff
+    return @renew(positions, step, box)
+  }
 
   // Some programs sort or shift their items as they rebuild, and we can't follow them through that.
   checked = if step == @last_seen() and box == @latest_box { some(@latest) } else { none }
@@ -157,6 +173,7 @@ pub fn Watch.start_list(
   @observe(positions, step, box)
   if checked is some(moved) and (@latest - moved).abs() > moved * rounding {
     @current = Roaming { farthest: F64.infinity() }
+    @trails.abandon()
     return @renew(positions, step, box)
   }
 
@@ -174,6 +191,7 @@ fn Watch.renew(edit self, positions: [Position], step: F64, box: Region) {
   @known_level = if @current.is_level() { @level() } else { none }
   @previous = replace(edit @current, Roaming {})
   (@started_at, @lists) = (step, 0)
+  @trails.restart()
   @start_from(positions, box)
 }
 
@@ -182,5 +200,5 @@ fn Watch.start_from(edit self, positions: [Position], box: Region) {
 
   @from.clear()
   @from.extend(positions)
-  @from_box = box
+  (@from_box, @from_cutoff) = (box, @cutoff)
 }

@@ -134,3 +134,12 @@ test "a cutoff that's set between a check and its build isn't taken for sorting,
   watch.start_list(on_line(xs), 1, cube(8.0), 1.0, Outlook {})
   expect watch.needed_margin() == needed
 }
+
+test "a trail counts a rise of the cutoff since its start, and leaves out items that were sorted" {
+  var watch = Watch.new()
+  watch.build([0.0, 9.0], 0)
+  watch.check(on_line([0.5, 9.0]), 1, open_space, 3.0)
+  expect watch.latest_trails(0.0).map(trail => trail.farthest) == [1.5]
+  watch.build([9.0, 0.5], 1)
+  expect watch.latest_trails(0.0).is_empty()
+}

@@ -115,7 +115,8 @@ pub fn in_turns(film: Film, interval: Int) -> Film {
 
 // This is like `gliding` in turns, for any number of items.
 pub fn hopping_in_turns(count: Int, hop: F64, interval: Int) -> Film {
-  ways = List.filled_by(count, i => vec3(0.0, 1.0, 2.0).map(axis => (F64(3 * i) + axis).powi(2).sin()))
+  ways =
+    List.filled_by(count, i => vec3(0.0, 1.0, 2.0).map(axis => (F64(3 * i) + axis).powi(2).sin()))
   List.filled_by(2 * steps, step => {
     List.filled_by(count, i => ways[i].scale(hop * F64((step + i) / interval)))
   })
@@ -156,7 +157,7 @@ fn Density.at(self, step: Int) -> F64 {
   }
 }
 
-// The frames of a film at which something happens, which may be at random.
+// The frames of a film at which something happens, which may be at random. The first is always one.
 pub type Schedule = once_in(Int) | about_once_in(Int)
 
 fn Schedule.has(self, frame: Int) -> Bool {
@@ -164,7 +165,7 @@ fn Schedule.has(self, frame: Int) -> Bool {
     :once_in(interval) => frame % interval == 0
     :about_once_in(interval) => {
       var rng = random.new(frame)
-      rng.below(interval) == 0
+      frame == 0 or rng.below(interval) == 0
     }
   }
 }
