@@ -16,6 +16,9 @@ must only panic explicitly
 // Each margin that's tried is this many times the last. Speeds aren't known more closely than this.
 const search_ratio = 1.03
 
+// The search judges this many margins at once, to see whether any of them is worth trying.
+const search_block = 6
+
 // A forecast is only trusted near the margins that were measured, so a rebuild changes the margin
 // by at most this factor.
 const largest_change = 1.5
@@ -141,10 +144,13 @@ fn Motion.lifetime(self, margin: F64) -> F64 {
 fn Motion.paced_lifetime(self, margin: F64) -> F64 { @seen.correct(@pace.lifetime(margin), margin) }
 
 // Returns the time of one step, with its share of a build.
-fn Forecast.cost(self, margin: F64) -> F64 {
-  size = @list_size(margin)
-  @step_cost.at(size) + @build_cost.at(size) * @stretches.build_rate(@motion.lifetime(margin))
+fn Forecast.cost(self, margin: F64) -> F64 { @cost_at(@list_size(margin), @build_rate(margin)) }
+
+fn Forecast.cost_at(self, size: F64, build_rate: F64) -> F64 {
+  @step_cost.at(size) + @build_cost.at(size) * build_rate
 }
+
+fn Forecast.build_rate(self, margin: F64) -> F64 { @stretches.build_rate(@motion.lifetime(margin)) }
 
 // This searches between the bounds, and not just nearby. While a list lasts only one step, a
 // slightly wider margin is worse, even if a much wider one is best. A tie goes to `current`.
@@ -156,11 +162,23 @@ fn Forecast.cheapest_margin(self, current: F64) -> F64 {
   span = (@settings.max_margin / @settings.min_margin).ln() / search_ratio.ln()
   count = span.ceil().to_int() else panic("the bounds were checked by Tuner.new")
   var best = current, lowest_cost = @cost(current), margin = @settings.min_margin
-  for _ in 0..=count {
+  var is_worth_trying = true
+  for tried in 0..=count {
     invariant best > 0.0 and margin > 0.0
 
-    cost = @cost(margin)
-    if cost < lowest_cost { (best, lowest_cost) = (margin, cost) }
+    // No margin in a block has a shorter list than its first, or fewer builds than the next block.
+    if tried % search_block == 0 {
+      size = @list_size(margin)
+      if @step_cost.at(size) >= lowest_cost { break }
+      next_block = margin * search_ratio.powi(search_block)
+      is_worth_trying = @cost_at(size, @build_rate(next_block)) < lowest_cost
+    }
+
+    if is_worth_trying {
+      cost = @cost(margin)
+      if cost < lowest_cost { (best, lowest_cost) = (margin, cost) }
+    }
+
     margin = min(margin * search_ratio, @settings.max_margin)
   }
 

@@ -79,3 +79,14 @@ test "a probe that's costly is made once in seven builds, to each side in turn" 
   margins = List.filled_by(30, builds => forecast.next_margin(1.0, builds, :moved))
   expect margins == List.filled_by(30, builds => if builds % 14 == 0 { 1.1 } else { 1.0 })
 }
+
+test "the search passes over no margin that's cheaper than its answer" (speed: u8, start: u8) {
+  pace = Pace { speed: F64(speed) / 64.0, exponent: each(0.5, 1.0) }
+  forecast = forecast_of(usual, [made_up_build(1, 2.0, 50), made_up_build(1, 1.0, 20)], pace)
+  lowest_cost = forecast.cost(forecast.cheapest_margin(0.02 + F64(start) / 32.0))
+  var margin = usual.min_margin
+  while margin < usual.max_margin {
+    expect forecast.cost(margin) >= lowest_cost
+    margin *= search_ratio
+  }
+}
