@@ -54,3 +54,7 @@ test "items that move in turns come within 20% when steps hold several moves" {
   world = World { film, build_fixed: each(30_000.0, 300_000.0), recorded_steps: :once_in(10) }
   expect world.worst_overspend() <= 1.2
 }
+
+test "100 items that wait 20 steps for their turn aren't taken to vibrate" {
+  expect World { film: hopping_in_turns(100, 0.5, 20) }.worst_overspend() <= 1.2
+}
