@@ -58,3 +58,9 @@ test "items that move in turns come within 20% when steps hold several moves" {
 test "100 items that wait 20 steps for their turn aren't taken to vibrate" {
   expect World { film: hopping_in_turns(100, 0.5, 20) }.worst_overspend() <= 1.2
 }
+
+test "a crowd comes within 20% however long its items wait for their turn" {
+  set_time_limit(120s)
+  film = hopping_in_turns(100, each(0.3, 0.4), each(17, 19, 20, 40))
+  expect World { film, build_fixed: each(30_000.0, 300_000.0) }.worst_overspend() <= 1.2
+}
