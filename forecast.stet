@@ -57,12 +57,16 @@ pub data Motion {
 }
 
 // The lists show how long narrower margins last, and the watch how long wider ones would have.
-pub fn Motion.of(history: History, watch: Watch) -> Motion {
+pub fn Motion.of(history: History, watch: Watch, demand: Reason?) -> Motion {
   lists = history.latest_trails()
+
+  // Items that wait for their turn look level to a watch that's newer than the list they used up.
+  moved = if demand == :moved { lists.first()?.farthest else 0.0 } else { 0.0 }
+  level = watch.level()
   Motion {
     pace: history.pace(),
     seen: Lifetimes.of(lists + watch.latest_trails(lists.sum(list => list.steps))),
-    level: watch.level(),
+    level: if level is some(seen) and seen.is_escaped_by(moved) { none } else { level },
     needed_margin: watch.needed_margin(),
   }
 }

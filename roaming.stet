@@ -54,9 +54,12 @@ pub fn Roaming.is_level(self) -> Bool {
 // Returns the narrowest margin that has a chance of lasting, if the items get no farther.
 pub fn Roaming.lucky_margin(self) -> F64 { @farthest * lucky_share }
 
+// Whether this movement is too far to be more of the same vibration.
+pub fn Roaming.is_escaped_by(self, movement: F64) -> Bool { movement > @farthest * escape_ratio }
+
 // Whether what was seen later could be more of the same vibration.
 pub fn Roaming.explains(self, later: Roaming) -> Bool {
   halfway = @farthest / 2.0
-  later.farthest <= @farthest * escape_ratio
+  not @is_escaped_by(later.farthest)
     and min(later.lifetime(halfway), later.steps) <= @lifetime(halfway) * slowdown_ratio
 }

@@ -283,7 +283,7 @@ pub fn Tuner.next_margin(self) -> F64 {
 }
 
 fn Tuner.forecast(self) -> Forecast? {
-  motion = Motion.of(@history, @watch)
+  motion = Motion.of(@history, @watch, @demand)
   Forecast.of(Settings { ..@settings, cutoff: @cutoff }, @usage, motion, @growth)
 }
 
