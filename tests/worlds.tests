@@ -204,6 +204,9 @@ pub data World {
 
   // The items mustn't move at other frames than these.
   checks: Schedule = :once_in(1),
+
+  // At these frames, a new item takes an old one's index and its place.
+  arrivals: Schedule? = none,
 }
 
 // Puts the items in a row inside these boxes, which scale both their places and their own motion.
@@ -231,6 +234,8 @@ fn World.crowding(self, step: Int) -> F64 {
   sides = @boxes.get(step)?.sides else usual.period
   @density.at(step) * if sides.is_finite() { 1e6 / (sides.x * sides.y * sides.z) } else { 1.0 }
 }
+
+fn World.has_arrival(self, step: Int) -> Bool { @arrivals is some(frames) and frames.has(step) }
 
 fn World.cutoff(self, step: Int) -> F64 { @cutoffs.get(step) else usual.cutoff }
 
@@ -270,6 +275,7 @@ fn World.follow_advice(self, edit tuner: Tuner) -> (F64, List<Reason>) {
   for step, positions in @film {
     if step == steps { total = 0.0 }
     @report(edit tuner, step)
+    if @has_arrival(step) { tuner.record_added_item() }
     if @checks.has(step) and tuner.check(positions) is :rebuild(margin, reason) {
       reasons.push(reason)
       @build(edit tuner, step, margin)
@@ -303,7 +309,7 @@ fn World.run_fixed(self, margin: F64) -> F64 {
     }
 
     left = margin - max(@cutoff(step) - @cutoff(built_at), 0.0)
-    if largest + second > left - (1.0 - squeeze) * (@cutoff(step) + left) {
+    if @has_arrival(step) or largest + second > left - (1.0 - squeeze) * (@cutoff(step) + left) {
       (built_at, pairs) = (step, @pairs(step, margin))
       total += @build_time(pairs)
     }
