@@ -46,6 +46,8 @@ is a new one, `:cutoff_raised`. Is that what you want?
   in use until a step has been recorded.
 - Advice never widens a margin by more than a nudge of 2 to 10% unless movement and shrinking
   have been seen to use up more than the new margin, or the items can't be followed across rebuilds.
+- Where arrivals or my own rebuilds keep ending lists, the advice allows for the fastest of the
+  recent lists, and not just for a typical one. A rare jump isn't allowed for.
 - A cutoff that keeps rising counts as movement does when a margin is chosen, so the advice leaves
   room for it.
 - Until I take advice to rebuild early, `may_rebuild_early` changes no demand and no advised margin.

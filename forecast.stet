@@ -49,6 +49,9 @@ pub data Motion {
   pace: Pace,
   seen: Lifetimes = Lifetimes.of([]),
 
+  // How many times as far as usual the items may get in an unlucky list.
+  bad_luck: F64 = 1.0,
+
   // What shows that the movement levels off, if it does.
   level: Roaming? = none,
 
@@ -58,14 +61,15 @@ pub data Motion {
 
 // The lists show how long narrower margins last, and the watch how long wider ones would have.
 pub fn Motion.of(history: History, watch: Watch, demand: Reason?) -> Motion {
-  lists = history.latest_trails()
+  (pace, lists) = (history.pace(), history.latest_trails())
 
   // Items that wait for their turn look level to a watch that's newer than the list they used up.
   moved = if demand == :moved { lists.first()?.farthest else 0.0 } else { 0.0 }
   level = watch.level()
   Motion {
-    pace: history.pace(),
+    pace,
     seen: Lifetimes.of(lists + watch.latest_trails(lists.sum(list => list.steps))),
+    bad_luck: pace.bad_luck(lists),
     level: if level is some(seen) and seen.is_escaped_by(moved) { none } else { level },
     needed_margin: watch.needed_margin(),
   }
@@ -121,10 +125,16 @@ fn Stretches.of(builds: [Build]) -> Stretches {
   stretches
 }
 
-// Returns the builds for each step that these would have needed, with lists of this lifetime.
-fn Stretches.build_rate(self, lifetime: F64) -> F64 {
-  builds = @ended.sum(steps => max((steps / lifetime).ceil(), 1.0)) + @open / lifetime
-  builds / (@ended.sum() + @open)
+// Returns the builds for each step that these would have needed, with lists of this lifetime. A
+// list that just falls short of an interruption costs a whole build, and one that could have gone
+// on saves none. So one list in each stretch is taken to be unlucky.
+fn Stretches.build_rate(self, lifetime: F64, unlucky_lifetime: F64) -> F64 {
+  builds = @ended.sum(steps => {
+    left = steps - unlucky_lifetime
+    if left > 0.0 { 1.0 + max((left / lifetime).ceil(), 1.0) } else { 1.0 }
+  })
+
+  (builds + @open / lifetime) / (@ended.sum() + @open)
 }
 
 fn build_timing(build: Build) -> Timing {
@@ -145,6 +155,12 @@ fn Motion.lifetime(self, margin: F64) -> F64 {
   min(@paced_lifetime(margin), (level.lifetime(margin) * start_luck).floor())
 }
 
+// A level is already the farthest that the items get, so luck doesn't come into it.
+fn Motion.unlucky_lifetime(self, margin: F64) -> F64 {
+  is_near_level = @level is some(level) and margin >= level.lucky_margin()
+  @lifetime(if is_near_level { margin } else { margin / @bad_luck })
+}
+
 fn Motion.paced_lifetime(self, margin: F64) -> F64 { @seen.correct(@pace.lifetime(margin), margin) }
 
 // Returns the time of one step, with its share of a build.
@@ -154,7 +170,14 @@ fn Forecast.cost_at(self, size: F64, build_rate: F64) -> F64 {
   @step_cost.at(size) + @build_cost.at(size) * build_rate
 }
 
-fn Forecast.build_rate(self, margin: F64) -> F64 { @stretches.build_rate(@motion.lifetime(margin)) }
+fn Forecast.build_rate(self, margin: F64) -> F64 {
+  lifetime = @motion.lifetime(margin)
+  may_matter = not @stretches.ended.is_empty() and @motion.bad_luck > 1.0  // This saves time.
+  @stretches.build_rate(
+    lifetime,
+    if may_matter { @motion.unlucky_lifetime(margin) } else { lifetime },
+  )
+}
 
 // This searches between the bounds, and not just nearby. While a list lasts only one step, a
 // slightly wider margin is worse, even if a much wider one is best. A tie goes to `current`.

@@ -15,6 +15,9 @@ const lists_kept = 5
 // An exponent near 0 would predict that a list lasts forever, from a fluke in two samples.
 const lowest_exponent = 0.25
 
+// A list that's this many times as fast as three in four are has met a jump, and not just bad luck.
+const jump_ratio = 1.5
+
 // The two largest movements together, after a list had been used for some steps. In a box that has
 // shrunk, or with a cutoff that has risen, it's the margin that they'd need.
 pub data Sample { steps: F64, movement: F64 }
@@ -112,6 +115,14 @@ pub fn Pace.lifetime(self, margin: F64) -> F64 {
   steady = @moves_to_use_up(margin, @speed)
   ending = @ending else return steady
   min(steady, ending.steps * @moves_to_use_up(margin, ending.movement))
+}
+
+// Returns how many times the typical speed the unluckiest of these lists had, which is at least 1.
+pub fn Pace.bad_luck(self, lists: [read Trail]) -> F64 {
+  speeds = lists.map(list => list.farthest / list.steps.pow(@exponent)).sorted()
+  fast = speeds.get(speeds.size * 3 / 4) else return 1.0
+  ratio = (speeds.last_where(speed => speed < fast * jump_ratio) else 0.0) / @speed
+  if 1.0 < ratio < F64.infinity() { ratio } else { 1.0 }
 }
 
 // Returns how many moves of this length fit in the margin, and one more that doesn't.

@@ -74,3 +74,10 @@ test "a hop is forgotten once the items have rested for longer" {
   history.watch(6, 0.0, 1.0)
   expect history.pace().lifetime(1.0) == F64.infinity()
 }
+
+test "bad luck is that of the fastest list, unless it met a jump" {
+  (odd_speed, bad_luck) = each((0.125, 1.0), (0.3125, 1.25), (0.5, 1.0))
+  var history = History.new()
+  for speed in [0.25, 0.25, odd_speed, 0.25, 0.25] { history.watch(8, speed, 1.0) }
+  expect history.pace().bad_luck(history.latest_trails()) == bad_luck
+}
