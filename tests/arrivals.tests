@@ -1,5 +1,7 @@
 // The advice when new items keep demanding rebuilds.
-import ./worlds { Schedule, World, gliding, hopping_in_turns, swinging, walking, wandering }
+import ./worlds {
+  Schedule, World, coming_and_going, gliding, hopping_in_turns, swinging, walking, wandering,
+}
 
 test "items that wander, with regular arrivals, come within 10%" {
   (interval, best) = each((5, 88_768.0), (2, 187_322.0), (10, 57_012.0))
@@ -36,4 +38,8 @@ test "items that vibrate or move in turns come within 20%, however often others 
 test "items that wander come within 10% when others arrive within a step of several moves" {
   world = World { film: walking(1), build_fixed: 300_000.0, recorded_steps: :once_in(10) }
   expect World { ..world, arrivals: Schedule.once_in(each(2, 5, 25)) }.worst_overspend() <= 1.1
+}
+
+test "an item that comes and goes at each build isn't taken for an effect of the margin" {
+  expect World { film: coming_and_going(gliding(0.005), 5) }.worst_overspend() <= 1.1
 }

@@ -92,6 +92,11 @@ pub fn followed_by(first: Film, at: Int, second: Film) -> Film {
 
 pub fn first_few(film: Film, count: Int) -> Film { film.map(positions => copy positions[..count]) }
 
+// The last item is there for so many steps, then away for as many, and so on.
+pub fn coming_and_going(film: Film, stay: Int) -> Film {
+  List.filled_by(film.size, step => copy film[step][..film[step].size - step / stay % 2])
+}
+
 // The positions are only brought up to date once in so many steps.
 pub fn in_hops(film: Film, interval: Int) -> Film {
   List.filled_by(film.size, step => copy film[step - step % interval])
@@ -302,14 +307,15 @@ fn World.run_fixed(self, margin: F64) -> F64 {
     (then, now) = (@boxes.get(built_at) else still, @boxes.get(step) else still)
     ratios = if now.sides.is_finite() { now.sides.over(then.sides) } else { vec3(1.0, 1.0, 1.0) }
     squeeze = min(min(ratios.x, ratios.y), min(ratios.z, 1.0))
+    is_interrupted = @has_arrival(step) or positions.size != @film[built_at].size
     var largest = 0.0, second = 0.0
-    for i, position in positions {
+    for i, position in positions.first_items(@film[built_at].size) {
       moved = (position - (now.corner + (@film[built_at][i] - then.corner).times(ratios))).length()
       (largest, second) = (max(largest, moved), max(second, min(largest, moved)))
     }
 
     left = margin - max(@cutoff(step) - @cutoff(built_at), 0.0)
-    if @has_arrival(step) or largest + second > left - (1.0 - squeeze) * (@cutoff(step) + left) {
+    if is_interrupted or largest + second > left - (1.0 - squeeze) * (@cutoff(step) + left) {
       (built_at, pairs) = (step, @pairs(step, margin))
       total += @build_time(pairs)
     }
