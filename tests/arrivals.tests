@@ -43,3 +43,10 @@ test "items that wander come within 10% when others arrive within a step of seve
 test "an item that comes and goes at each build isn't taken for an effect of the margin" {
   expect World { film: coming_and_going(gliding(0.005), 5) }.worst_overspend() <= 1.1
 }
+
+test "items that fly or wander come within 15%, however often one comes and goes" {
+  set_time_limit(120s)
+  motion = each(gliding(0.005), gliding(0.02), walking(3), wandering(0.02))
+  film = coming_and_going(motion, each(1, 2, 5, 20))
+  expect World { film, build_fixed: each(30_000.0, 300_000.0) }.worst_overspend() <= 1.15
+}
