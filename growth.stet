@@ -31,7 +31,11 @@ pub fn Growth.observe(edit self, builds: [Build]) {
   reach = off_trend(elapsed, log_reach(before), log_reach(middle), log_reach(after))
   size = off_trend(elapsed, log_size(before), log_size(middle), log_size(after))
   is_telling = reach.abs() >= least_difference * middle.margin / (middle.cutoff + middle.margin)
-  if is_telling and (size / reach).is_finite() {
+
+  // A crowd that goes to and fro as the margin does would spoil every estimate in the same way.
+  crowd = (F64(middle.items) / F64(before.items)).ln()
+  is_mirrored = after.items == before.items and crowd.abs() > reach.abs()
+  if is_telling and not is_mirrored and (size / reach).is_finite() {
     if @estimates.size == estimates_kept { _ = @estimates.remove(0) }
     @estimates.push(size / reach)
   }
