@@ -70,7 +70,7 @@ data Change { margin: F64, from: F64 = 0.0, to: F64 = 0.0, outlasted: F64 = 0.0 
 // The lifetimes that the trails show, for the margins from this one up to the next tally's.
 data Tally {
   margin: F64 = 0.0,
-  count: Int = 0,
+  count: F64 = 0.0,
   sum: F64 = 0.0,
   squares: F64 = 0.0,
   outlasted: F64 = 0.0,
@@ -79,7 +79,8 @@ data Tally {
 fn Tally.apply(edit self, change: Change) {
   Change { margin, from, to, outlasted } = change
   @margin = margin
-  @count += Int(to > 0.0) - Int(from > 0.0)
+  if to > 0.0 { @count += 1.0 }
+  if from > 0.0 { @count -= 1.0 }
   @sum += to - from
   @squares += to * to - from * from
   @outlasted = max(@outlasted, outlasted)
@@ -125,11 +126,10 @@ fn Trail.add_changes(self, edit changes: List<Change>) {
 // seen. It isn't cut short of any trail that the margin outlasted.
 pub fn Lifetimes.correct(self, guess: F64, margin: F64) -> F64 {
   at = @tallies.partition_point(tally => tally.margin <= margin) - 1
-  tally = @tallies.get(at) else return guess
-  if tally.count == 0 { return guess }
-  count = F64(tally.count)
-  mean = tally.sum / count
-  error = (max(tally.squares / count - mean * mean, 0.0) / count).sqrt()
+  Tally { count, sum, squares, outlasted, .. } = @tallies.get(at) else return guess
+  if count == 0.0 { return guess }
+  mean = sum / count
+  error = (max(squares / count - mean * mean, 0.0) / count).sqrt()
   doubt = 1.0 + error / mean + lone_doubt / count.sqrt()
-  min(max(guess, mean / doubt), max(mean * doubt, tally.outlasted + 1.0))
+  min(max(guess, mean / doubt), max(mean * doubt, outlasted + 1.0))
 }

@@ -45,7 +45,7 @@ test "the tallies agree with a search of each trail" (
   ends = kept.filter_map(path => path.find_where(x => x > F64(margin)).map(at => F64(at + 1)))
   tally = lifetimes(kept).tallies.last_where(tally => tally.margin <= F64(margin))
     else panic("the first is for 0")
-  expect tally.count == ends.size and tally.sum == ends.sum()
+  expect tally.count == F64(ends.size) and tally.sum == ends.sum()
   expect tally.squares == ends.sum(steps => steps * steps)
   outlasted = kept.filter(path => path.all(x => x <= F64(margin))).map(path => F64(path.size))
   expect tally.outlasted == (outlasted.max() else 0.0)
