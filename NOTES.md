@@ -1,11 +1,10 @@
 # Notes
 
 ## Open question
-**May a higher cutoff end a list?** The ticket on changing the cutoff says that I go on with the list
-that I have. But a list that was built with cutoff 2 and margin 1 has no pair that was 3.5 apart, so
-keeping it at a cutoff of 4 would break rule 1. That rule wins: a rise since the build comes out of
-the margin, and a check demands a rebuild once what's left doesn't cover the movements. The reason
-is a new one, `:cutoff_raised`. Is that what you want?
+**Are the two tuning bugs that the ticket on five costly runs left out to be fixed, or are they
+limits?** REVIEWS.md has both: a cutoff that rises slowly takes dozens of builds to be given its
+room, and vibrating items get too narrow a margin if one comes and goes. For now README.md lists them
+among the exceptions to rule 7.
 
 ## Rules that must always hold
 1. I'm told to rebuild once the two largest movements together exceed the room, which is the margin
@@ -18,8 +17,9 @@ is a new one, `:cutoff_raised`. Is that what you want?
 5. My margin, and any margin that I'm advised to use, is within my bounds.
 6. Each step that I record is charged to exactly one build.
 7. The advised margin settles near the cheapest one for the cutoff in force, even if my timings are
-   noisy, my items vibrate, my list doesn't grow by volume or my box changes. README.md gives the
-   known exceptions.
+   noisy, my machine has been slow for a while, my items vibrate, move in turns or keep arriving, my
+   list doesn't grow by volume or my box changes. That holds with several moves to a step, and with
+   several steps to a check. README.md gives the known exceptions.
 8. Whatever the tuning learns, it doesn't change the reasons for which I'm told to rebuild.
 9. Setting the cutoff changes no margin and no account. Setting the one in force changes nothing.
 

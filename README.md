@@ -53,7 +53,7 @@ fn main() {
 |-|-|
 | `check(positions)` | Returns `:keep` or `:rebuild(margin, reason)`. Call it after the items move, and before you use the list. |
 | `record_build(positions, margin, list_size, elapsed)` | Starts a new list. You may rebuild whenever you like, with any margin within the bounds. |
-| `record_step(elapsed)` | Charges a step to the latest build. Record every step. Leave out the time of a rebuild, and of work that doesn't use the list, such as writing output. |
+| `record_step(elapsed)` | Charges a step to the latest build. Record every step, which may hold several moves (see below). Leave out the time of a rebuild, and of work that doesn't use the list, such as writing output. |
 | `record_box(corner, sides)` | Reports a box that has moved or changed size. See below. |
 | `set_cutoff(cutoff)` | Changes the cutoff, at once. See below. |
 | `record_added_item()` | Demands a rebuild. `check` notices a change in the number of items, so you only need this when a new item takes an old one's index. |
@@ -86,10 +86,13 @@ list. Beyond that, the two calls needn't come in turn.
   build alone, so other builds may have no steps in `ledger`. But the tuning takes the list to be
   used once for each move, and shares the time out among the lists that the step used.
 - **Several steps may pass between checks,** if the items don't move in them. Record each.
-- **Extra checks change no advice,** if nothing has moved since the last.
+- **Another check in the same step changes no advice,** if nothing has moved since the last.
 
-A check sees a move if the two largest movements, or what a shrinking box uses up, have changed. So
-in a step with several moves, it overlooks one in which only other items moved.
+Your reports don't say how often you used the list, so the rule is one use for each move that a check
+sees, and at least one for each step. A check sees a move if the sum of the two largest movements, or
+what a shrinking box uses up, has changed. So it overlooks a substep in which only other items moved,
+and it counts too many uses if you check after moving only some items, without using the list. The
+tables below give what that costs.
 
 ## A box that moves or changes size
 Report the box's lowest corner and its sides whenever they change, before the next check or build.
@@ -136,8 +139,11 @@ moved. A rebuild is demanded once the two largest movements together exceed the 
 below 0. The reason is `:moved` if they exceed the margin itself, and otherwise `:box_shrank`.
 
 ## A cutoff that changes
-Call `set_cutoff` at any time, and check before you use the list again. Build each list with
-`tuner.cutoff`, which is the one in force. `tuner.settings.cutoff` stays the one you started with.
+Call `set_cutoff`, and check before you use the list again. Build each list with `tuner.cutoff`,
+which is the one in force. `tuner.settings.cutoff` stays the one you started with.
+
+**Don't raise the cutoff between a search and its `record_build`.** The list would be taken to reach
+farther than it does, and could miss pairs without warning. Any other time is fine.
 
 ```stet
 for _ in 0..steps {
@@ -171,9 +177,16 @@ never used up, it's up to you to rebuild it to gain from a lower cutoff, even wi
 
 ## How it chooses
 The time of a step and of a build are each fitted as a line in the list's size, by medians, and
-steps that include a long pause are left out. A list's lifetime comes from how movement has grown
-with the steps, whether items go straight, wander or move in hops. It aims for the margin with the
-lowest step time plus share of a build, and strays 10% to either side to keep the fits informed.
+steps that include a long pause are left out. So are the timings of a slow spell, once later lists
+have been faster by more than their sizes and the noise explain. A list's lifetime comes from how
+movement has grown with the steps, whether items go straight, wander or move in hops. It aims for the
+margin with the lowest step time plus share of a build, and strays 10% to either side to keep the
+fits informed.
+
+Movement grows by stairs if items take turns, or if you only check now and then. For a margin that
+eight stairs or fewer use up, the lifetime is kept close to the mean of those seen from recent
+starts. Where arrivals keep ending lists, the margin allows for the fastest of the recent lists, so
+that few are used up just before an arrival.
 
 In a box that has shrunk, the movement that it learns from is the margin that would have had just
 enough room. So shrinking counts as movement does, and being carried doesn't count. A rise of the
@@ -199,8 +212,16 @@ These figures come from made-up worlds with known costs. They're tested, and not
 |-|-|
 | Items go straight or wander | Within 3% |
 | They go straight, with timings that are 20% off and include long pauses | Within 5% |
+| They go straight or wander, after a spell in which the machine was 2 to 100 times as slow | Within 10% |
 | They go straight or wander, but only move once in 2 to 10 steps | Within 20% |
+| They go straight or wander, with 2 to 50 moves to a step | Within 5% |
+| They go straight, wander or vibrate, and move and are checked once in 2 to 50 steps | Within 20% |
+| They move in turns of 2 to 40 steps, and each step moves some. A step may hold ten such moves | Within 20% |
+| They go straight or wander, and another arrives once in 1 to 50 steps, regularly or at random | Within 10% |
+| They go straight or wander, and one comes and goes | Within 15% |
 | They vibrate about fixed places, with swings of 5 to 200 steps | Within 15% |
+| They vibrate, after a slow start or with 2 to 50 moves to a step | Within 15% |
+| They vibrate or move in turns, and others keep arriving | Within 20% |
 | They vibrate, and then fly off | Within 5% |
 | They go straight, and the list grows by length, area, volume or not at all, while they may crowd together or thin out | Within 5% |
 | They go straight, and the list only begins to grow at some margin | Within 15% |
@@ -221,6 +242,10 @@ With the setting on, vibrating items settle within 15% from there too, and it ad
 tests of other swings in a fixed box. A list that's too wide is given up in the same way in a flow,
 and in a box whose sides swing by 1%.
 
+**A list is also kept after the crowd has thinned out,** even with `may_rebuild_early`, since only a
+build shows that a new one would be shorter. With a fifth as many pairs, that cost four times as much.
+If your list is never used up, it's up to you to rebuild it, with `tuner.next_margin()`.
+
 It does worse in these cases, which were measured once over steps 2,000 to 4,000, and aren't in the
 tests.
 
@@ -233,10 +258,17 @@ tests.
 | The list stops growing beyond a margin that's too far from the advice to be tried | Up to 65% |
 | The list grows in steps, as with the shells of a lattice | Up to 25% |
 | The list doesn't grow by volume, and the density changes by more from one list to the next than the margin accounts for | Up to 110% |
+| Items move in bursts, so that a wide list is paid for through each rest | Up to 35% |
+| They move in turns, but are so few that many steps move none, which is like bursts | Up to 35% |
+| They move in bursts, or in hops that are far apart, and others keep arriving | Up to 50% |
+| Items vibrate, and one comes and goes, or new ones keep taking old ones' indexes at other places | Up to 45% |
+| You check after each of several partial moves, and only then use the list | Up to 15% |
+| A slow spell took 700 steps to fade, and ended only 300 steps before, in about one world in 100 | Up to 35% |
 | An item jumps farther than `max_margin` every few steps | Up to 35% |
 | One step in ten includes a very long pause, or other slow work | Up to 300% |
+| Items wander slowly in a box whose sides swing by 1%, in about one world in 200 | Up to 6% |
 | Items vibrate in a box whose sides swing by 1%, in about one world in 200 | Up to 20% |
-| The sides swing by 3%, or jitter at random by 1% | Up to 15% in flight, and 25% for vibration |
+| The sides swing by 3%, or jitter at random by 1% | Up to 20% in flight, and 25% for vibration |
 | The sides swing by 10%, so that much depends on when a list is built | Up to 35% in flight, and 75% for vibration |
 | The sides swing, and the list doesn't grow by volume | Up to 20% for swings of 1%, and 80% for 3% |
 | Items vibrate in a box that shrinks for good, and their swings shrink with it | Up to 65%, or 30% with `may_rebuild_early` |
@@ -244,10 +276,11 @@ tests.
 | The cutoff swings or jitters by 5 to 10% | Up to 25% |
 | It goes back and forth between 2 and 3, so that much depends on when a list is built | Up to 45% |
 | It climbs from 1 to 4 and drops back, again and again | Up to 40% in flight, and 165% for vibration |
+| It rises so slowly that a list lasts hundreds of steps, and dozens of builds pass before it has its room | Up to 50% |
 | It falls steadily from 5 to 1, and you make no rebuild of your own | Up to 20% in flight, and ten times the cost for vibration |
 
 An early rebuild doesn't allow for a smaller box making a longer list. So `may_rebuild_early` can add
-up to 10% in a box that shrinks for good, 15% if the sides swing by 3%, and 45% if they swing by 10%.
+up to 10% in a box that shrinks for good, 20% if the sides swing by 3%, and 45% if they swing by 10%.
 
 If you sort, renumber or shift your items at every rebuild, they can't be followed across it. Their
 vibration then goes unseen, which can cost over twice the best. Wrapping them into the box is fine.
@@ -294,7 +327,7 @@ These are proved too:
   refuses just the boxes under "Using it", says which fault it found, and then changes nothing.
 - `check` says to rebuild whenever there's a demand, and otherwise says to keep the list, unless you
   set `may_rebuild_early`. Advice to rebuild early only comes with a review, which is at the first
-  check once a list is 16 steps old, and then once it's twice as old as at its last review.
+  check once a list is 16 recorded steps old, and then once it's twice as old as at its last review.
 - Only a recorded build changes the margin. That margin, and any that's advised, is within the bounds.
 - The margin that `check` advises is the one that `next_margin` then gives, and is within a factor
   of 1.5 of the margin in use.
@@ -320,8 +353,9 @@ among others.
 - What a review decides: that early advice comes once a narrower list would have paid for its build,
   and that its margin is narrower, but either wide enough for the items' latest movement or a step
   toward the cheapest one for their swings.
-- Which steps are counted as paused.
+- Which steps are counted as paused, how many uses a step is taken to hold, and which timings are put
+  down to a slow spell.
 - Which problem a refusal names, other than a box's or `set_cutoff`'s.
 - The tuning: the first margin, the fitted costs, how they scale with the margin, the cutoff and the
-  number of items, whether movement levels off, what a shrinking box or a rising cutoff uses up, and
-  the margin that's chosen from all that.
+  number of items, how long a list will last, whether movement levels off, what a shrinking box or a
+  rising cutoff uses up, and the margin that's chosen from all that.

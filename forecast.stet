@@ -47,6 +47,8 @@ const excess_to_stay = 1.15
 // What's known of how the items move.
 pub data Motion {
   pace: Pace,
+
+  // The lifetimes that were really seen, which the pace is held to.
   seen: Lifetimes = Lifetimes.of([]),
 
   // How many times as far as usual the items may get in an unlucky list.
@@ -70,7 +72,7 @@ pub fn Motion.of(history: History, watch: Watch, demand: Reason?) -> Motion {
     pace,
     seen: Lifetimes.of(lists + watch.latest_trails(lists.sum(list => list.steps))),
     bad_luck: pace.bad_luck(lists),
-    level: if level is some(seen) and seen.is_escaped_by(moved) { none } else { level },
+    level: if level is some(found) and found.is_escaped_by(moved) { none } else { level },
     needed_margin: watch.needed_margin(),
   }
 }
