@@ -1,4 +1,5 @@
-const usual = Settings { cutoff: 2.0, min_margin: 0.02, max_margin: 4.0 }
+import ./tests/helpers { usual }
+
 const probes = [0.9, 1.1, 0.9, 1.1, 0.9, 1.1, 0.9, 1.1, 0.9, 1.1, 0.9, 1.1]
 
 // Builds lists with these margins, and returns the exponent that's learned for margins near one.

@@ -1,4 +1,5 @@
-const endless = F64.infinity()
+import ./tests/helpers { endless }
+
 const cube = Region { corner: vec3(0.0, 0.0, 0.0), sides: vec3(16.0, 16.0, 16.0) }
 
 fn resized(x: F64, y: F64, z: F64) -> Change {

@@ -1,7 +1,6 @@
 // What a tuner passes on to the parts that choose its margin.
 import vectors { vec3 }
-
-const usual = Settings { cutoff: 2.0, min_margin: 0.02, max_margin: 4.0 }
+import ./tests/helpers { usual }
 
 // Builds a list, and moves its one item to each of these places in turn, a step apart.
 fn Tuner.use_list(edit self, margin: F64, xs: [F64]) {

@@ -1,8 +1,7 @@
 import vectors { vec3 }
+import ./tests/helpers { on_line }
 
 const open_space = Region.at_origin(movement.unbounded)
-
-fn on_line(xs: [F64]) -> List<Position> { xs.map(x => vec3(x, 0.0, 0.0)) }
 
 fn Watch.build(edit self, xs: [F64], steps: Size) {
   @start_list(on_line(xs), steps, open_space, 2.0, Outlook { payback: F64.infinity() })

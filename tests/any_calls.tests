@@ -40,7 +40,7 @@ type Model {
   accounts: List<List<Duration>> = [],
 }
 
-const usual = Settings { cutoff: 1.0, min_margin: 0.5, max_margin: 4.0, dimensions: 2 }
+const on_grid = Settings { cutoff: 1.0, min_margin: 0.5, max_margin: 4.0, dimensions: 2 }
 
 fn offset(x: Offset, y: Offset) -> Position { vec3(F64(x) / 2.0, F64(y) / 2.0, 0.0) }
 
@@ -163,8 +163,8 @@ fn Model.check(edit self, edit tuner: Tuner) {
 }
 
 test "the tuner agrees with the model, and a kept list has every nearby pair" (calls: List<Call>) {
-  period = Position { ..usual.period, x: each(F64.infinity(), 8.0) }
-  var tuner = Tuner.new(Settings { ..usual, period, may_rebuild_early: each(false, true) })
+  period = Position { ..on_grid.period, x: each(F64.infinity(), 8.0) }
+  var tuner = Tuner.new(Settings { ..on_grid, period, may_rebuild_early: each(false, true) })
   var model = Model.of(tuner.settings, tuner.margin)
   opening: List<Call> = [:step(1), :add(0, 0), :add(3, 0), :add(-2, 1), :build(1, 100)]
   for call in opening + calls {
@@ -181,7 +181,7 @@ test "the tuner agrees with the model, and a kept list has every nearby pair" (c
 }
 
 test "two items that close head-on are never missed, whatever their gap and speeds" {
-  var model = Model.of(usual, 0.0), tuner = Tuner.new(usual)
+  var model = Model.of(on_grid, 0.0), tuner = Tuner.new(on_grid)
   model.positions = [offset(0, 0), vec3(F64(each(8..40)) / 8.0, 0.0, 0.0)]
   model.call(edit tuner, :build(0, 100))
   (left, right) = (F64(each(0..4)) / 16.0, F64(each(1..4)) / 16.0)
@@ -211,7 +211,7 @@ test "extreme boxes give a margin within the bounds" {
   sides: List<F64> = [5e-324, 1e-150, 1.0, 1e308]
   (first, second, corner) = (sides[each(0..4)], sides[each(0..4)], each(0.0, 1e308))
   settings = Settings {
-    ..usual,
+    ..on_grid,
     cutoff: each(0.0, 1e150),
     period: vec3(first, 1.0, 1.0),
     may_rebuild_early: true,
@@ -233,7 +233,7 @@ test "extreme changes of cutoff give a margin within the bounds" {
   (min_margin, max_margin) = each((1e-150, 1e-150), (1e-150, 1e150), (0.5, 4.0))
   cutoffs = [each(0.0, 1.0, 1e150), each(0.0, 5e-324, 1e150)]
   size = each(0, 1 << 56)
-  var tuner = Tuner.new(Settings { ..usual, min_margin, max_margin, may_rebuild_early: true })
+  var tuner = Tuner.new(Settings { ..on_grid, min_margin, max_margin, may_rebuild_early: true })
   for round in 0..7 {
     tuner.record_build([offset(0, 0)], tuner.next_margin(), size >> round, 1ms)
     tuner.set_cutoff(cutoffs[round % 2])

@@ -1,9 +1,9 @@
 // The advice in a box that moves and changes size.
 import slack { Settings, Tuner }
 import vectors { vec3 }
+import ./helpers { usual }
 import ./worlds {
-  World, flying, gliding, in_boxes, in_flow, resting, scaled_by, swelling, swinging, usual,
-  wandering,
+  World, flying, gliding, in_boxes, in_flow, resting, scaled_by, swelling, swinging, wandering,
 }
 
 test "items that fly in a box that swells and shrinks come within 5%" {

@@ -1,8 +1,8 @@
 // Which build each step is charged to.
-import slack { Build, Position, Settings, Tuner }
+import slack { Build, Position, Tuner }
 import vectors { vec3 }
+import ./helpers { usual }
 
-const usual = Settings { cutoff: 2.0, min_margin: 0.25, max_margin: 4.0 }
 const here: List<Position> = [vec3(0.0, 0.0, 0.0)]
 const far: List<Position> = [vec3(9.0, 0.0, 0.0)]
 

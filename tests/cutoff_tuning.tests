@@ -1,8 +1,9 @@
 // The advice when the cutoff changes during a run.
 import math { tau }
 import slack { Settings, Tuner }
+import ./helpers { usual }
 import ./worlds {
-  World, cutoffs_by, flying, gliding, in_boxes, resting, swelling, swinging, usual, wandering,
+  World, cutoffs_by, flying, gliding, in_boxes, resting, swelling, swinging, wandering,
 }
 
 // The cutoff changes once, at the start of step 1,000.

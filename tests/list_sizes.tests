@@ -1,6 +1,7 @@
 // Lists that don't grow by volume, and ones whose size changes for other reasons than the margin.
 import slack { Settings }
-import ./worlds { Density, World, flying, gliding, swinging, usual }
+import ./helpers { usual }
+import ./worlds { Density, World, flying, gliding, swinging }
 
 test "the advice goes by how the list really grows" {
   (growth, limit) = each((0, 1.1), (1, 1.05))

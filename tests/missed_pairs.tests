@@ -4,10 +4,10 @@
 import random
 import slack { Period, Position, Reason, Settings, Tuner }
 import vectors { vec3 }
+import ./helpers { endless }
 
 const cutoff = 1.0
-const usual = Settings { cutoff, min_margin: 0.05, max_margin: 1.0 }
-const endless = F64.infinity()
+const for_crowds = Settings { cutoff, min_margin: 0.05, max_margin: 1.0 }
 
 // Tries each image on each axis, and shares no formula with the package.
 fn separation(a: Position, b: Position, period: Period) -> F64 {
@@ -85,7 +85,7 @@ fn run_crowd(
 test "a crowd's kept list has every nearby pair, in open space and in a box that wraps" {
   period = each(vec3(endless, endless, endless), vec3(3.0, 3.5, 4.0), vec3(endless, 3.0, 1.5))
   (may_rebuild_early, obeys_early) = each((false, false), (true, false), (true, true))
-  settings = Settings { ..usual, period, may_rebuild_early }
+  settings = Settings { ..for_crowds, period, may_rebuild_early }
   reasons = run_crowd(settings, each(Reporting.all), obeys_early, each(0..3))
 
   // Lists were both kept and used up, and there was early advice to take or ignore.
@@ -97,7 +97,7 @@ test "a crowd's kept list has every nearby pair, in open space and in a box that
 test "a crowd's kept list has every nearby pair, however the box moves, grows and shrinks" {
   period = each(vec3(endless, endless, endless), vec3(3.0, 3.5, 4.0), vec3(endless, 3.0, 1.5))
   (reporting, speed) = (each(Reporting.all), each(0.0, 0.02))
-  var rng = random.new(each(0..3)), tuner = Tuner.new(Settings { ..usual, period })
+  var rng = random.new(each(0..3)), tuner = Tuner.new(Settings { ..for_crowds, period })
   var places = List.filled_by(12, _ => random_vector(edit rng).scale(3.0))
   velocities = List.filled_by(12, _ => random_vector(edit rng).map(x => (x - 0.5) * speed))
   rates = vec3(0.05, 0.08, 0.11).times(period.map(side => if side == endless { 0.0 } else { 1.0 }))
@@ -128,7 +128,7 @@ test "a crowd's kept list has every nearby pair, however the box moves, grows an
 test "a crowd's kept list has every pair within the cutoff in force, however that changes" {
   (reporting, speed, swell) = (each(Reporting.all), each(0.0, 0.02), each(0.0, 0.2))
   (period, is_jumpy) = (vec3(4.0, 4.5, 5.0), each(false, true))
-  var rng = random.new(each(0..3)), tuner = Tuner.new(Settings { ..usual, period })
+  var rng = random.new(each(0..3)), tuner = Tuner.new(Settings { ..for_crowds, period })
   var places = List.filled_by(12, _ => random_vector(edit rng).scale(4.0))
   velocities = List.filled_by(12, _ => random_vector(edit rng).map(x => (x - 0.5) * speed))
   var listed = List<(Int, Int)>(), found = 0
@@ -159,7 +159,7 @@ test "a crowd's kept list has every pair within the cutoff in force, however tha
 test "two items that close across the edge of a shrinking box are never missed, on any axis" {
   axis = each(vec3(1.0, 0.0, 0.0), vec3(0.0, 1.0, 0.0), vec3(0.0, 0.0, 1.0))
   (gap, speed) = (F64(each(128..144)) / 64.0, each(0.0, 0.002, 0.02))
-  var tuner = Tuner.new(Settings { ..usual, period: vec3(8.0, 8.0, 8.0) }), is_listed = false
+  var tuner = Tuner.new(Settings { ..for_crowds, period: vec3(8.0, 8.0, 8.0) }), is_listed = false
   for step in 0..200 {
     scale = 0.995.powi(step)
     sides = vec3(8.0, 8.0, 8.0) + axis.scale(8.0 * scale - 8.0)
@@ -180,7 +180,7 @@ test "two items that close head-on across the edge of the box are never missed, 
   period = vec3(6.0, 7.0, 8.0)
   axis = each(vec3(1.0, 0.0, 0.0), vec3(0.0, 1.0, 0.0), vec3(0.0, 0.0, 1.0))
   (reporting, gap) = (each(Reporting.all), F64(each(16..24)) / 8.0)
-  var rng = random.new(0), tuner = Tuner.new(Settings { ..usual, period })
+  var rng = random.new(0), tuner = Tuner.new(Settings { ..for_crowds, period })
   var is_listed = false
   for step in 0..40 {
     along = [F64(step) / 16.0 - 0.25, gap - 0.25 - F64(step) / 32.0]
@@ -201,11 +201,11 @@ test "two items that close head-on across the edge of the box are never missed, 
 test "a pair that's within rounding of the list's reach needs the allowance that README.md gives" {
   built_at: List<Position> = [vec3(0.6, 0.0, 0.0), vec3(1.8, 0.0, 0.0)]
   now: List<Position> = [vec3(0.6, 0.0, 0.0), vec3(1.6, 0.0, 0.0)]
-  var tuner = Tuner.new(usual)
+  var tuner = Tuner.new(for_crowds)
   tuner.record_build(built_at, 0.2, 0, 1ms)
-  expect tuner.check(now) == :keep and pairs_within(now, cutoff, usual.period) == [(1, 0)]
+  expect tuner.check(now) == :keep and pairs_within(now, cutoff, for_crowds.period) == [(1, 0)]
 
   reach = cutoff + 0.2
-  expect pairs_within(built_at, reach, usual.period) == []
-  expect pairs_within(built_at, reach + (1e-11 * reach + 1e-20), usual.period) == [(1, 0)]
+  expect pairs_within(built_at, reach, for_crowds.period) == []
+  expect pairs_within(built_at, reach + (1e-11 * reach + 1e-20), for_crowds.period) == [(1, 0)]
 }

@@ -1,7 +1,8 @@
 // Runs the tuner on items that really fly, wander or vibrate. In tuning.tests they move by the
 // formula that the package fits, so it's these tests that show the limits which README.md gives.
 import slack { Settings, Tuner }
-import ./worlds { World, first_few, flying, in_hops, items, usual, vibrating, wandering }
+import ./helpers { usual, usual_with_early_rebuilds }
+import ./worlds { World, first_few, flying, in_hops, items, vibrating, wandering }
 
 test "with items that fly or wander, it comes within 3% of the best fixed margin" {
   size = each(0.002, 0.02)
@@ -46,6 +47,6 @@ test "with items that move in hops, it comes within 20% of the best fixed margin
 test "allowing early rebuilds adds no more than 2% to the cost, however the items vibrate" {
   film = vibrating(each(0.01, 0.03, 0.05, 0.1, 0.15, 0.3), each(10.0, 25.0, 40.0, 200.0))
   world = World { film: first_few(film, each(1, items)), build_fixed: each(30_000.0, 300_000.0) }
-  var plain = Tuner.new(usual), early = Tuner.new(Settings { ..usual, may_rebuild_early: true })
+  var plain = Tuner.new(usual), early = Tuner.new(usual_with_early_rebuilds)
   expect world.run(edit early) <= 1.02 * world.run(edit plain)
 }

@@ -1,20 +1,20 @@
 // When a rebuild is demanded, as a user of the package sees it.
 import slack { Position, Reason, Settings, Tuner }
 import vectors { vec3 }
+import ./helpers { on_line, usual }
 
-const usual = Settings { cutoff: 2.0, min_margin: 0.25, max_margin: 4.0 }
-
-fn on_line(xs: [F64]) -> List<Position> { xs.map(x => vec3(x, 0.0, 0.0)) }
+// The bounds are a factor of 4 to each side of 1, which is the first margin.
+const around_one = Settings { ..usual, min_margin: 0.25 }
 
 // Returns a tuner whose list was built with a margin of 1.
 fn built_at(xs: [F64]) -> Tuner {
-  var tuner = Tuner.new(usual)
+  var tuner = Tuner.new(around_one)
   tuner.record_build(on_line(xs), 1.0, 0, 1ms)
   tuner
 }
 
 test "the first check demands a build, with a margin between the bounds" {
-  var tuner = Tuner.new(usual)
+  var tuner = Tuner.new(around_one)
   expect tuner.check(on_line([0.0; 2][..each(0..=2)])) == :rebuild(1.0, :no_list)
 }
 
@@ -36,7 +36,7 @@ test "movement is measured from the build, and not along the path" {
 }
 
 test "an item that wraps around the box has only moved a little" {
-  var tuner = Tuner.new(Settings { ..usual, period: vec3(10.0, 10.0, 10.0) })
+  var tuner = Tuner.new(Settings { ..around_one, period: vec3(10.0, 10.0, 10.0) })
   tuner.record_build(on_line([9.75, 5.0]), 1.0, 0, 1ms)
   expect tuner.check(on_line([0.25, 5.5])) == :keep
   expect tuner.check(on_line([0.5, 5.5])) is :rebuild(_, :moved)
@@ -81,17 +81,20 @@ test "a build outside the bounds is refused, and leaves no list to keep" {
 
 test "settings that make no sense are refused" {
   bad = each(-1.0, 1e200, F64.nan(), F64.infinity())
-  expect Tuner.new(Settings { ..usual, cutoff: bad }) fails :cutoff
-  expect Tuner.new(Settings { ..usual, min_margin: bad }) fails :margins
-  expect Tuner.new(Settings { ..usual, max_margin: bad }) fails :margins
-  expect Tuner.new(Settings { ..usual, min_margin: each(0.0, 4.5) }) fails :margins
-  expect Tuner.new(Settings { ..usual, dimensions: each(0, 4) }) fails :dimensions
-  expect Tuner.new(Settings { ..usual, period: vec3(1.0, each(0.0, F64.nan()), 1.0) }) fails :period
+  expect Tuner.new(Settings { ..around_one, cutoff: bad }) fails :cutoff
+  expect Tuner.new(Settings { ..around_one, min_margin: bad }) fails :margins
+  expect Tuner.new(Settings { ..around_one, max_margin: bad }) fails :margins
+  expect Tuner.new(Settings { ..around_one, min_margin: each(0.0, 4.5) }) fails :margins
+  expect Tuner.new(Settings { ..around_one, dimensions: each(0, 4) }) fails :dimensions
+  expect Tuner.new(Settings {
+    ..around_one,
+    period: vec3(1.0, each(0.0, F64.nan()), 1.0),
+  }) fails :period
 }
 
 test "every kind of demand advises the margin that next_margin gives" {
   // This list is so wide that the margin narrows as fast as it may.
-  var tuner = Tuner.new(usual)
+  var tuner = Tuner.new(around_one)
   tuner.record_build(on_line([0.0, 10.0]), 3.0, 100, 1ms)
   tuner.record_step(1ms)
   expect tuner.check(on_line([0.25, 10.0])) == :keep and tuner.next_margin() == 2.0

@@ -1,6 +1,7 @@
 // The advice when a recorded step holds several moves, each with its own check.
 import slack { Tuner }
-import ./worlds { Schedule, Spell, World, gliding, swinging, usual, vibrating, walking }
+import ./helpers { usual }
+import ./worlds { Schedule, Spell, World, gliding, swinging, vibrating, walking }
 
 test "items that vibrate, with ten moves to a step, come within 25%" {
   world = World { film: swinging(0.15, 10.0), recorded_steps: :once_in(10) }

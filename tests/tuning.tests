@@ -3,8 +3,7 @@
 import random
 import slack { Position, Settings, Tuner }
 import vectors { vec3 }
-
-const usual = Settings { cutoff: 2.0, min_margin: 0.02, max_margin: 4.0 }
+import ./helpers { usual, usual_with_early_rebuilds }
 
 // One item does all the moving. Times are in microseconds, and they and the pairs are for each
 // item.
@@ -186,13 +185,13 @@ test "items that come to rest keep their wide list, unless an early rebuild is a
 }
 
 test "steady movement never calls for an early rebuild" {
-  var tuner = Tuner.new(Settings { ..usual, may_rebuild_early: true })
+  var tuner = Tuner.new(usual_with_early_rebuilds)
   expect World { speed: 0.002, noise: 0.2 }.overspend(edit tuner, each(0..3)) <= 1.03
   expect tuner.ledger.recent.all(build => build.reason == :moved)
 }
 
 test "advice to rebuild early may be ignored, and doesn't hide a later demand" {
-  var tuner = Tuner.new(Settings { ..usual, may_rebuild_early: true })
+  var tuner = Tuner.new(usual_with_early_rebuilds)
   origin: List<Position> = [vec3(0.0, 0.0, 0.0)]
   tuner.record_build(origin, 3.0, 1000, 1ms)
   for _ in 0..16 { tuner.record_step(1ms) }

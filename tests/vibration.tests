@@ -1,7 +1,8 @@
 // Items that vibrate in place, for which a margin that's just wide enough may last for good.
 import slack { Settings, Tuner }
 import vectors { vec3 }
-import ./worlds { World, flying, followed_by, gliding, spliced, swinging, usual, vibrating }
+import ./helpers { usual, usual_with_early_rebuilds }
+import ./worlds { World, flying, followed_by, gliding, spliced, swinging, vibrating }
 
 test "items that swing in place aren't rebuilt for ever" {
   (amplitude, cycle, build_fixed) = each(
@@ -73,14 +74,14 @@ test "with early rebuilds, it comes within 15% from any margin that's too wide f
   film = if each(true, false) { swinging(amplitude, cycle) } else { vibrating(amplitude, cycle) }
   world = World { film, build_fixed: each(30_000.0, 300_000.0) }
   best = world.best_fixed_cost()
-  var tuner = Tuner.new(Settings { ..usual, may_rebuild_early: true })
+  var tuner = Tuner.new(usual_with_early_rebuilds)
   world.build(edit tuner, 0, each(1.1, 3.0))
   expect world.run(edit tuner) <= 1.15 * best
 }
 
 test "advice to rebuild early that's ignored changes no demand" {
   world = World { film: spliced(swinging(each(0.03, 0.15), 40.0), 1000, gliding(0.002)) }
-  var plain = Tuner.new(usual), early = Tuner.new(Settings { ..usual, may_rebuild_early: true })
+  var plain = Tuner.new(usual), early = Tuner.new(usual_with_early_rebuilds)
   for step, positions in world.film {
     advice = plain.check(positions)
     other = early.check(positions)
@@ -100,6 +101,6 @@ test "with early rebuilds, it comes within 15% once wider movement has died down
   swings = swinging(each(0.05, 0.1), each(10.0, 40.0))
   before = each(flying(0.05), swinging(0.15, 10.0), swinging(0.3, 40.0))
   best = World { film: swings }.best_fixed_cost()
-  var tuner = Tuner.new(Settings { ..usual, may_rebuild_early: true })
+  var tuner = Tuner.new(usual_with_early_rebuilds)
   expect World { film: followed_by(before, 300, swings) }.run(edit tuner) <= 1.15 * best
 }

@@ -3,8 +3,8 @@ import math { tau }
 import random
 import slack { Position, Reason, Region, Settings, Tuner }
 import vectors { vec3 }
+import ./helpers { usual }
 
-pub const usual = Settings { cutoff: 2.0, min_margin: 0.02, max_margin: 4.0 }
 pub const items = 8
 
 // A run has this many steps to settle in, and as many again that are counted.

@@ -1,0 +1,20 @@
+// Settings and small helpers that many tests share.
+import slack { Position, Reason, Settings, Tuner }
+import vectors { vec3 }
+
+// A test that needs other settings names them for how they differ from these.
+pub const usual = Settings { cutoff: 2.0, min_margin: 0.02, max_margin: 4.0 }
+pub const usual_with_early_rebuilds = Settings { ..usual, may_rebuild_early: true }
+pub const usual_in_cube = Settings { ..usual, period: on_each_axis(16.0) }
+
+// The side of a box on an axis that doesn't wrap.
+pub const endless = F64.infinity()
+
+pub fn on_each_axis(x: F64) -> Position { vec3(x, x, x) }
+
+pub fn on_line(xs: [F64]) -> List<Position> { xs.map(x => vec3(x, 0.0, 0.0)) }
+
+// Checks these positions, and returns the reason if the advice is to rebuild.
+pub fn demand_at(edit tuner: Tuner, positions: [Position]) -> Reason? {
+  if tuner.check(positions) is :rebuild(_, reason) { reason } else { none }
+}
