@@ -1,7 +1,7 @@
 // Which build each step is charged to.
 import slack { Build, Position, Tuner }
 import vectors { vec3 }
-import ./helpers { usual }
+import ./helpers { on_line, usual }
 
 const here: List<Position> = [vec3(0.0, 0.0, 0.0)]
 const far: List<Position> = [vec3(9.0, 0.0, 0.0)]
@@ -36,6 +36,20 @@ test "a step is charged to the latest build, even while a rebuild is overdue" {
       step_time: 4ms,
     },
   ]
+}
+
+test "a step that held two rebuilds is charged to the last one alone" {
+  var tuner = Tuner.new(usual)
+  tuner.record_build(here, 1.0, 100, 1ms)
+  for x in [1.5, 3.0] {
+    expect tuner.check(on_line([x])) == :rebuild(1.0, :moved)
+    tuner.record_build(on_line([x]), 1.0, 100, 1ms)
+  }
+
+  expect tuner.check(on_line([3.5])) == :keep
+  tuner.record_step(3ms)
+  expect tuner.ledger.recent.map(build => build.steps) == [0, 0, 1]
+  expect tuner.ledger.recent.map(build => build.step_time) == [0s, 0s, 3ms]
 }
 
 test "a step without a list is refused, and isn't charged" {

@@ -1,7 +1,7 @@
 // When a list that's still right is given up for a narrower one.
 import slack { Position, Settings, Tuner }
 import vectors { vec3 }
-import ./helpers { usual_with_early_rebuilds }
+import ./helpers { on_line, usual_with_early_rebuilds }
 
 const at_rest: List<Position> = [vec3(0.0, 0.0, 0.0)]
 
@@ -23,6 +23,21 @@ fn ages_at_advice(edit tuner: Tuner, build_time: Duration, steps_per_check: Int 
 test "each list is reviewed when it's 16 steps old, and each time that its age doubles" {
   var tuner = Tuner.new(usual_with_early_rebuilds)
   for _ in 0..3 { expect ages_at_advice(edit tuner, 1ms) == [16, 32, 64, 128] }
+}
+
+test "a review goes by recorded steps, and not by moves" {
+  var tuner = Tuner.new(usual_with_early_rebuilds), x = 0.0
+  tuner.record_build(at_rest, 3.0, 1000, 1ms)
+  for steps in 0..70 {
+    for move in 0..4 {
+      x += 1.0 / 4096.0
+      is_review = move == 0 and steps is 16 | 32 | 64
+      expected: slack.Advice = if is_review { :rebuild(2.0, :too_wide) } else { :keep }
+      expect tuner.check(on_line([x])) == expected
+    }
+
+    tuner.record_step(4ms)
+  }
 }
 
 test "a review that's missed comes at the next check" {

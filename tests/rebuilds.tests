@@ -120,3 +120,14 @@ test "a refusal names the first position that isn't finite" {
   expect tuner.check(on_line(xs)) fails :position_not_finite(at)
   expect tuner.record_build(on_line(xs), 1.0, 0, 1ms) fails :position_not_finite(at)
 }
+
+test "a demand keeps its first reason, which goes into the next account" {
+  var tuner = Tuner.new(usual)
+  tuner.record_build(on_line([0.0]), 1.0, 100, 1ms)
+  expect tuner.check(on_line([1.5])) == :rebuild(1.0, :moved)
+  tuner.record_added_item()
+  tuner.set_cutoff(5.0)
+  expect tuner.check(on_line([0.0, 9.0])) == :rebuild(1.0, :moved)
+  tuner.record_build(on_line([0.0, 9.0]), 1.0, 100, 1ms)
+  expect tuner.ledger.recent[1].reason == :moved
+}
