@@ -3,12 +3,12 @@
 import ./fit { Line, Timing }
 import ./growth { Growth }
 import ./lasting
-import ./ledger { Build, Reason }
+import ./ledger { Reason }
 import ./pace { History, Pace }
 import ./roaming { Roaming }
 import ./settings { Settings }
 import ./trails { Lifetimes }
-import ./usage { Usage }
+import ./usage { Usage, UsedList }
 import ./watch { Watch }
 
 must only panic explicitly
@@ -70,7 +70,7 @@ pub fn Motion.of(history: History, watch: Watch, demand: Reason?) -> Motion {
   level = watch.level()
   Motion {
     pace,
-    seen: Lifetimes.of(lists + watch.latest_trails(lists.sum(list => list.steps))),
+    seen: Lifetimes.of(lists + watch.latest_trails(lists.sum(list => list.uses))),
     bad_luck: pace.bad_luck(lists),
     level: if level is some(found) and found.is_escaped_by(moved) { none } else { level },
     needed_margin: watch.needed_margin(),
@@ -80,70 +80,70 @@ pub fn Motion.of(history: History, watch: Watch, demand: Reason?) -> Motion {
 // Sizes and times are for one item, so that they still apply when the number of items changes.
 pub type Forecast {
   settings: Settings,  // These have the cutoff that's in force.
-  step_cost: Line,
+  use_cost: Line,
   build_cost: Line,
   motion: Motion,
   stretches: Stretches,
 
-  // The latest builds that had some items, oldest first.
-  recent: List<Build>,
+  // The latest lists that had some items, oldest first.
+  recent: List<UsedList>,
 
   // The latest list, from which the size of any other is scaled, by one of these exponents.
-  known: Build,
+  known: UsedList,
   growth_below: F64,
   growth_above: F64,
 }
 
 // Returns none until a step has been recorded for a list with some items.
 pub fn Forecast.of(settings: Settings, usage: Usage, motion: Motion, growth: Growth) -> Forecast? {
-  builds = usage.recent.filter(build => build.items > 0)
-  known = try builds.last()
+  lists = usage.recent.filter(list => list.items > 0)
+  known = try lists.last()
   Forecast {
     settings,
-    step_cost: try fit.line(fit.without_slow_spells(usage.timings())),
-    build_cost: try fit.line(fit.without_slow_spells(builds.map(build_timing))),
+    use_cost: try fit.line(fit.without_slow_spells(usage.timings())),
+    build_cost: try fit.line(fit.without_slow_spells(lists.map(build_timing))),
     motion,
     stretches: Stretches.of(usage.recent),
     known,
-    growth_below: growth.exponent(known.margin / typical_change, builds, settings),
-    growth_above: growth.exponent(known.margin * typical_change, builds, settings),
-    recent: builds,
+    growth_below: growth.exponent(known.margin / typical_change, lists, settings),
+    growth_above: growth.exponent(known.margin * typical_change, lists, settings),
+    recent: lists,
   }
 }
 
-// Recent steps, divided at each interruption: a rebuild that a wider margin wouldn't have put off.
+// Recent uses, divided at each interruption: a rebuild that a wider margin wouldn't have put off.
 data Stretches { ended: List<F64> = [], open: F64 = 0.0 }
 
-fn Stretches.of(builds: [Build]) -> Stretches {
+fn Stretches.of(lists: [UsedList]) -> Stretches {
   var stretches = Stretches {}
-  for build in builds {
-    if not ledger.is_used_up(build.reason) and stretches.open > 0.0 {
+  for list in lists {
+    if not ledger.is_used_up(list.reason) and stretches.open > 0.0 {
       stretches.ended.push(replace(edit stretches.open, 0.0))
     }
 
-    stretches.open += F64(build.steps)
+    stretches.open += F64(list.uses)
   }
 
   stretches
 }
 
-// Returns the builds for each step that these would have needed, with lists of this lifetime. A
+// Returns the builds for each use that these would have needed, with lists of this lifetime. A
 // list that just falls short of an interruption costs a whole build, and one that could have gone
 // on saves none. So one list in each stretch is taken to be unlucky.
 fn Stretches.build_rate(self, lifetime: F64, unlucky_lifetime: F64) -> F64 {
-  builds = @ended.sum(steps => {
-    left = steps - unlucky_lifetime
+  builds = @ended.sum(uses => {
+    left = uses - unlucky_lifetime
     if left > 0.0 { 1.0 + max((left / lifetime).ceil(), 1.0) } else { 1.0 }
   })
 
   (builds + @open / lifetime) / (@ended.sum() + @open)
 }
 
-fn build_timing(build: Build) -> Timing {
-  Timing { size: size_per_item(build), time: F64(build.build_time.micros()) / F64(build.items) }
+fn build_timing(list: UsedList) -> Timing {
+  Timing { size: size_per_item(list), time: F64(list.build_time.micros()) / F64(list.items) }
 }
 
-fn size_per_item(build: Build) -> F64 { F64(build.list_size) / F64(build.items) }
+fn size_per_item(list: UsedList) -> F64 { F64(list.list_size) / F64(list.items) }
 
 fn Forecast.list_size(self, margin: F64) -> F64 {
   reach = (@settings.cutoff + margin) / (@known.cutoff + @known.margin)
@@ -165,11 +165,11 @@ fn Motion.unlucky_lifetime(self, margin: F64) -> F64 {
 
 fn Motion.paced_lifetime(self, margin: F64) -> F64 { @seen.correct(@pace.lifetime(margin), margin) }
 
-// Returns the time of one step, with its share of a build.
+// Returns the time of one use, with its share of a build.
 fn Forecast.cost(self, margin: F64) -> F64 { @cost_at(@list_size(margin), @build_rate(margin)) }
 
 fn Forecast.cost_at(self, size: F64, build_rate: F64) -> F64 {
-  @step_cost.at(size) + @build_cost.at(size) * build_rate
+  @use_cost.at(size) + @build_cost.at(size) * build_rate
 }
 
 fn Forecast.build_rate(self, margin: F64) -> F64 {
@@ -181,7 +181,7 @@ fn Forecast.build_rate(self, margin: F64) -> F64 {
   )
 }
 
-// This searches between the bounds, and not just nearby. While a list lasts only one step, a
+// This searches between the bounds, and not just nearby. While a list lasts only one use, a
 // slightly wider margin is worse, even if a much wider one is best. A tie goes to `current`.
 fn Forecast.cheapest_margin(self, current: F64) -> F64 {
   require 0.0 < @settings.min_margin <= current <= @settings.max_margin
@@ -198,7 +198,7 @@ fn Forecast.cheapest_margin(self, current: F64) -> F64 {
     // No margin in a block has a shorter list than its first, or fewer builds than the next block.
     if tried % search_block == 0 {
       size = @list_size(margin)
-      if @step_cost.at(size) >= lowest_cost { break }
+      if @use_cost.at(size) >= lowest_cost { break }
       next_block = margin * search_ratio.powi(search_block)
       is_worth_trying = @cost_at(size, @build_rate(next_block)) < lowest_cost
     }
@@ -225,13 +225,13 @@ pub fn Forecast.next_margin(self, current: F64, timed_lists: Int, demand: Reason
 
   best = @cheapest_margin(current)
   wanted = if @motion.level is some(level) and @favors_lasting(level, best, current) {
-    lasting.next_margin(level, @recent, demand, @build_steps()) else current
+    lasting.next_margin(level, @recent, demand, @uses_per_build()) else current
   } else {
     @probe(best, timed_lists)
   }
 
   // A list that's never used up is kept for good, so a margin mustn't leap past what's needed.
-  nudged = current * lasting.nudge(@build_steps())
+  nudged = current * lasting.nudge(@uses_per_build())
   widest = if @motion.needed_margin > nudged { @motion.needed_margin } else { nudged }
   (if wanted <= widest { wanted } else { widest })
     .clamp(current / largest_change, current * largest_change)
@@ -253,22 +253,22 @@ fn Forecast.probe(self, best: F64, timed_lists: Int) -> F64 {
   if is_probing { probe } else { best }
 }
 
-// Returns how many steps take as long as a build, with the latest margin.
-fn Forecast.build_steps(self) -> F64 {
+// Returns how many uses take as long as a build, with the latest margin.
+fn Forecast.uses_per_build(self) -> F64 {
   size = @list_size(@known.margin)
-  @build_cost.at(size) / @step_cost.at(size)
+  @build_cost.at(size) / @use_cost.at(size)
 }
 
 // Whether a list with this margin is no match for one with `current`, even if it lasts for good.
 pub fn Forecast.rules_out(self, margin: F64, current: F64) -> Bool {
-  margin > @settings.max_margin or @step_cost.at(@list_size(margin)) > @cost(current)
+  margin > @settings.max_margin or @use_cost.at(@list_size(margin)) > @cost(current)
 }
 
-// Returns the steps in which a change of margin would save what its build costs, if it ever would.
+// Returns the uses in which a change of margin would save what its build costs, if it ever would.
 pub fn Forecast.payback(self, from: F64, to: F64) -> F64 {
-  saving = @step_cost.at(@list_size(from)) - @step_cost.at(@list_size(to))
+  saving = @use_cost.at(@list_size(from)) - @use_cost.at(@list_size(to))
   if saving > 0.0 { @build_cost.at(@list_size(to)) / saving } else { F64.infinity() }
 }
 
-// Returns that for the largest step down from this margin.
+// Returns that for the largest change down from this margin.
 pub fn Forecast.soonest_payback(self, from: F64) -> F64 { @payback(from, from / largest_change) }

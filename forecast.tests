@@ -1,11 +1,12 @@
+import ./ledger { Build }
 import ./tests/helpers { usual }
 
 const roomy = Settings { ..usual, max_margin: 8.0 }
 
-// A list with a margin of 1 serves 5 steps, and one with a margin of 4 serves 17.
+// A list with a margin of 1 serves 5 uses, and one with a margin of 4 serves 17.
 const steady = Pace { speed: 0.25, exponent: 1.0 }
 
-// For each item, a step takes 10 µs and 1 for each pair, and a build 100 µs and 4 for each pair.
+// For each item, a use takes 10 µs and 1 for each pair, and a build 100 µs and 4 for each pair.
 fn made_up_build(items: Size, margin: F64, pairs_per_item: Size) -> Build {
   Build {
     reason: :moved,
@@ -46,7 +47,7 @@ test "a list's size is scaled from the latest one's cutoff to the one in force" 
 test "costs are fitted for one item, however many each build had" {
   builds = [made_up_build(each(1, 7, 1000), 2.0, 50), made_up_build(each(1, 30), 1.0, 20)]
   forecast = forecast_of(roomy, builds)
-  expect forecast.step_cost == Line { fixed: 10.0, slope: 1.0 }
+  expect forecast.use_cost == Line { fixed: 10.0, slope: 1.0 }
   expect forecast.build_cost == Line { fixed: 100.0, slope: 4.0 }
   expect forecast.cost(1.0).is_near(30.0 + 180.0 / 5.0, 1e-9)
   expect forecast.cost(4.0).is_near(170.0 + 740.0 / 17.0, 1e-9)
@@ -55,15 +56,24 @@ test "costs are fitted for one item, however many each build had" {
 test "a list with no items teaches nothing, and one with no steps only what a build costs" {
   unused = Build { ..made_up_build(3, 2.0, 50), steps: 0, step_time: 0s }
   forecast = forecast_of(roomy, [unused, made_up_build(3, 1.0, 20), made_up_build(0, 4.0, 0)])
-  expect forecast.step_cost == Line { fixed: 0.0, slope: 1.5 }
+  expect forecast.use_cost == Line { fixed: 0.0, slope: 1.5 }
   expect forecast.build_cost == Line { fixed: 100.0, slope: 4.0 }
   expect forecast.list_size(1.0) == 20.0
 }
 
 test "a rebuild that movement didn't cause is expected whatever the margin" {
-  usual_build = made_up_build(1, 1.0, 20)
+  list = UsedList {
+    reason: :moved,
+    cutoff: 2.0,
+    margin: 1.0,
+    items: 1,
+    list_size: 20,
+    build_time: 0s,
+    uses: 5,
+  }
+
   reason = each(none, ledger.Reason.item_added, :item_removed, :no_list)
-  stretches = Stretches.of([usual_build, usual_build, Build { ..usual_build, reason }])
+  stretches = Stretches.of([list, list, UsedList { ..list, reason }])
   expect stretches == Stretches { ended: [10.0], open: 5.0 }
   expect stretches.build_rate(F64.infinity(), F64.infinity()) == 1.0 / 15.0
   expect stretches.build_rate(4.0, 4.0) == (3.0 + 1.25) / 15.0

@@ -4,8 +4,8 @@
 // compared with those of the lists before and after it: what a steady drift can't account for is
 // the doing of the margin and the cutoff.
 
-import ./ledger { Build }
 import ./settings { Settings }
+import ./usage { UsedList }
 
 must only panic explicitly
 
@@ -24,10 +24,10 @@ pub type Growth { estimates: List<F64> = [] }
 
 pub fn Growth.new() -> Growth { Growth {} }
 
-// Learns from the newest of these builds.
-pub fn Growth.observe(edit self, builds: [Build]) {
-  [before, middle, after] = builds.last_items(3) else return
-  elapsed = F64(before.steps) / (F64(before.steps) + F64(middle.steps))
+// Learns from the newest of these lists.
+pub fn Growth.observe(edit self, lists: [UsedList]) {
+  [before, middle, after] = lists.last_items(3) else return
+  elapsed = F64(before.uses) / (F64(before.uses) + F64(middle.uses))
   reach = off_trend(elapsed, log_reach(before), log_reach(middle), log_reach(after))
   size = off_trend(elapsed, log_size(before), log_size(middle), log_size(after))
   is_telling = reach.abs() >= least_difference * middle.margin / (middle.cutoff + middle.margin)
@@ -46,12 +46,12 @@ fn off_trend(share: F64, before: F64, middle: F64, after: F64) -> F64 {
   middle - before - (after - before) * share
 }
 
-fn log_reach(build: Build) -> F64 { (build.cutoff + build.margin).ln() }
-fn log_size(build: Build) -> F64 { (F64(build.list_size) / F64(build.items)).ln() }
+fn log_reach(list: UsedList) -> F64 { (list.cutoff + list.margin).ln() }
+fn log_size(list: UsedList) -> F64 { (F64(list.list_size) / F64(list.items)).ln() }
 
 // Returns the exponent for margins near this one: of those that the sizes allow, it's the nearest
 // to `dimensions`.
-pub fn Growth.exponent(self, margin: F64, builds: [Build], settings: Settings) -> F64 {
+pub fn Growth.exponent(self, margin: F64, lists: [UsedList], settings: Settings) -> F64 {
   dimensions = F64(settings.dimensions)
   if @estimates.size < estimates_needed { return dimensions }
 
@@ -61,15 +61,15 @@ pub fn Growth.exponent(self, margin: F64, builds: [Build], settings: Settings) -
   (low, high) = (sorted[outvoted], sorted[sorted.size - 1 - outvoted])
 
   // What held for other margins may not hold here, as when the reach takes in another cluster.
-  leap = nearest_leap(margin, builds, settings.cutoff) else low
+  leap = nearest_leap(margin, lists, settings.cutoff) else low
   max(min(max(dimensions, min(low, leap)), max(high, leap)), 0.0)
 }
 
 // Returns the exponent that would explain the latest leap across this margin, or else the nearest.
-fn nearest_leap(margin: F64, builds: [Build], cutoff: F64) -> F64? {
+fn nearest_leap(margin: F64, lists: [UsedList], cutoff: F64) -> F64? {
   var nearest: F64? = none, least_distance = F64.infinity()
-  for i in 1..builds.size {
-    (from, to) = (builds[i - 1], builds[i])
+  for i in 1..lists.size {
+    (from, to) = (lists[i - 1], lists[i])
 
     // These are the margins that would reach as far with the cutoff of `to`.
     (start, near) = (from.margin + (from.cutoff - to.cutoff), margin + (cutoff - to.cutoff))

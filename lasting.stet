@@ -4,8 +4,9 @@
 // build. A list that's too narrow is soon used up, while one that's too wide is kept for good, so
 // it's approached from below.
 
-import ./ledger { Build, Reason }
+import ./ledger { Reason }
 import ./roaming { Roaming }
+import ./usage { UsedList }
 
 must only panic explicitly
 
@@ -13,7 +14,7 @@ must only panic explicitly
 const lists_judged = 5
 
 // Near a level, a margin that's 1% wider saves about a fifth of the builds. So it pays to widen it
-// while builds add more than the first share to the time of the steps, and to narrow it below the
+// while builds add more than the first share to the time of the uses, and to narrow it below the
 // second.
 const costly_share = 0.05
 const cheap_share = 0.005
@@ -34,44 +35,49 @@ const lone_doubt = 0.8
 // About how many builds it takes to feel for a margin from just below the level.
 const builds_to_settle = 3.0
 
-// Returns the factor to nudge a margin by, when a build takes as long as this many steps. Dear
+// Returns the factor to nudge a margin by, when a build takes as long as this many uses. Dear
 // builds allow fewer tries.
-pub fn nudge(build_steps: F64) -> F64 {
+pub fn nudge(uses_per_build: F64) -> F64 {
   claim result >= 1.0
 
-  factor = 1.0 + 0.01 * build_steps.sqrt()
+  factor = 1.0 + 0.01 * uses_per_build.sqrt()
   if factor > least_nudge { min(factor, most_nudge) } else { least_nudge }
 }
 
-// Returns the margin to follow that of the last of these builds, at a rebuild that meets this
+// Returns the margin to follow that of the last of these lists, at a rebuild that meets this
 // demand.
-pub fn next_margin(level: Roaming, builds: [Build], demand: Reason?, build_steps: F64) -> F64? {
-  current = (try builds.last()).margin
+pub fn next_margin(
+  level: Roaming,
+  lists: [UsedList],
+  demand: Reason?,
+  uses_per_build: F64,
+) -> F64? {
+  current = (try lists.last()).margin
   if not ledger.is_used_up(demand) {
-    if not is_too_wide(level, builds) { return current }
+    if not is_too_wide(level, lists) { return current }
 
     // Where something else keeps demanding rebuilds, each would have to feel its way up again.
     offset = if demand is none { 1.0 / level_offset } else { level_offset }
     return min(level.farthest * offset, current)
   }
 
-  judged = builds.last_items(lists_judged)
-  share = build_steps * F64(judged.size) / judged.sum(build => F64(build.steps))
+  judged = lists.last_items(lists_judged)
+  share = uses_per_build * F64(judged.size) / judged.sum(list => F64(list.uses))
   if share > costly_share {
-    return max(current * nudge(build_steps), level.lucky_margin())
+    return max(current * nudge(uses_per_build), level.lucky_margin())
   }
 
-  if share < cheap_share { current / nudge(build_steps) } else { current }
+  if share < cheap_share { current / nudge(uses_per_build) } else { current }
 }
 
 // Whether the last of these lists is wider than the level by more than luck would explain.
-pub fn is_too_wide(level: Roaming, builds: [Build]) -> Bool {
-  open = builds.last() else return false
+pub fn is_too_wide(level: Roaming, lists: [UsedList]) -> Bool {
+  open = lists.last() else return false
 
   // It's still on its way down.
   if open.reason == :too_wide { return open.margin > level.farthest }
 
-  has_settled = builds.last_items(2) is [before, _]
+  has_settled = lists.last_items(2) is [before, _]
     and before.margin / most_nudge <= open.margin <= before.margin * most_nudge
   allowed = (if has_settled { settled_ratio } else { 1.0 }) + lone_doubt / F64(open.items).powi(2)
   open.margin > level.farthest * allowed

@@ -1,15 +1,15 @@
-const level = Roaming { steps: 100.0, farthest: 1.0 }
+const level = Roaming { uses: 100.0, farthest: 1.0 }
 
-// Returns builds of 100 items with these margins, which each served this many steps.
-fn lists(margins: [F64], steps: Size = 10) -> List<Build> {
-  margins.map(margin => Build {
+// Returns lists of 100 items with these margins, which each served this many uses.
+fn lists(margins: [F64], uses: Size = 10) -> List<UsedList> {
+  margins.map(margin => UsedList {
     reason: :moved,
     cutoff: 2.0,
     margin,
     items: 100,
     list_size: 0,
     build_time: 0s,
-    steps,
+    uses,
   })
 }
 
@@ -20,8 +20,8 @@ test "a nudge is larger for dearer builds, within its bounds" {
 }
 
 test "a margin that's used up is nudged by how much its builds cost" {
-  (steps, expected) = each((499, 1.05), (500, 1.0), (5000, 1.0), (5001, 1.0 / 1.05))
-  expect next_margin(level, lists([1.0], steps), :moved, 25.0) == expected
+  (uses, expected) = each((499, 1.05), (500, 1.0), (5000, 1.0), (5001, 1.0 / 1.05))
+  expect next_margin(level, lists([1.0], uses), :moved, 25.0) == expected
 }
 
 test "a margin that's far too narrow goes straight to one that has a chance" {
@@ -40,7 +40,7 @@ test "a new item leaves a margin that was felt for, and narrows one that's too w
 
 test "a lone item's level is trusted less than a crowd's" {
   crowd = lists([1.5])
-  expect is_too_wide(level, crowd) and not is_too_wide(level, [Build { ..crowd[0], items: 1 }])
+  expect is_too_wide(level, crowd) and not is_too_wide(level, [UsedList { ..crowd[0], items: 1 }])
 }
 
 test "an early rebuild goes below the level, to feel its way up from there" {
@@ -49,5 +49,5 @@ test "an early rebuild goes below the level, to feel its way up from there" {
 }
 
 test "a list that's on its way down goes on to the level, even for a lone item" {
-  expect is_too_wide(level, [Build { ..lists([1.05])[0], items: 1, reason: :too_wide }])
+  expect is_too_wide(level, [UsedList { ..lists([1.05])[0], items: 1, reason: :too_wide }])
 }

@@ -1,6 +1,6 @@
 // Learns how fast movement uses up a margin.
 //
-// Movement is taken to be speed * steps^exponent. The exponent is 1 for items that go straight,
+// Movement is taken to be speed * uses^exponent. The exponent is 1 for items that go straight,
 // 1/2 for a random walk, and less for items that are held in place. Items may also move in hops,
 // with little to see in between, so the movements that used lists up limit a lifetime too.
 
@@ -18,15 +18,15 @@ const lowest_exponent = 0.25
 // A list that's this many times as fast as three in four are has met a jump, and not just bad luck.
 const jump_ratio = 1.5
 
-// The two largest movements together, after a list had been used for some steps. In a box that has
+// The two largest movements together, after a list had served some uses. In a box that has
 // shrunk, or with a cutoff that has risen, it's the margin that they'd need.
-pub data Sample { steps: F64, movement: F64 }
+pub data Sample { uses: F64, movement: F64 }
 
 data Trace {
   first: Sample,
   last: Sample,
 
-  // What `last` was a step earlier, in case a later check of the same step ends the list.
+  // What `last` was one use earlier, in case a later check before the next use ends the list.
   before_last: Sample,
 
   // The sample that used the list up, unless it was a jump that no margin would cover.
@@ -55,12 +55,12 @@ pub fn History.start_list(edit self) {
 
 pub fn History.latest_trails(self) -> List<read Trail> { @trails.latest(lists_kept) }
 
-// Of several checks in one step, only the latest counts, since the others may have come before the
-// items moved.
-pub fn History.observe(edit self, steps: Int, movement: F64, margin: F64, max_margin: F64) {
-  if steps == 0 { return }  // The items moved, but not in any step that we know of.
+// Of several checks between two uses, only the latest counts, since the others may have come before
+// the items moved.
+pub fn History.observe(edit self, uses: Int, movement: F64, margin: F64, max_margin: F64) {
+  if uses == 0 { return }  // The items moved, but the list has yet to be used.
 
-  sample = Sample { steps: F64(steps), movement }
+  sample = Sample { uses: F64(uses), movement }
   @trails.observe(sample)
   if not @is_tracing {
     if @traces.size == lists_kept { _ = @traces.remove(0) }
@@ -69,8 +69,8 @@ pub fn History.observe(edit self, steps: Int, movement: F64, margin: F64, max_ma
   }
 
   edit trace = @traces.last() else panic("the list in use has a trace")
-  if sample.steps == trace.first.steps { trace = Trace.new(sample) }
-  if sample.steps > trace.last.steps { trace.before_last = trace.last }
+  if sample.uses == trace.first.uses { trace = Trace.new(sample) }
+  if sample.uses > trace.last.uses { trace.before_last = trace.last }
   trace.last = if movement <= margin { sample } else { trace.before_last }
   if margin < movement <= max_margin { trace.ending = sample }
 }
@@ -97,29 +97,29 @@ fn History.typical_ending(self) -> Sample? {
 }
 
 fn Trace.ending_speed(self) -> Vote {
-  ending = @ending else return Vote { value: 0.0, weight: @last.steps }
-  Vote { value: ending.movement / ending.steps, weight: ending.steps }
+  ending = @ending else return Vote { value: 0.0, weight: @last.uses }
+  Vote { value: ending.movement / ending.uses, weight: ending.uses }
 }
 
 fn Trace.exponent(self) -> Vote? {
-  value = (@last.movement / @first.movement).ln() / (@last.steps / @first.steps).ln()
-  if value.is_finite() { Vote { value, weight: @last.steps } } else { none }
+  value = (@last.movement / @first.movement).ln() / (@last.uses / @first.uses).ln()
+  if value.is_finite() { Vote { value, weight: @last.uses } } else { none }
 }
 
 fn Trace.speed(self, exponent: F64) -> Vote {
-  Vote { value: @last.movement / @last.steps.pow(exponent), weight: @last.steps }
+  Vote { value: @last.movement / @last.uses.pow(exponent), weight: @last.uses }
 }
 
-// Returns how many steps a list with this margin would serve, which is infinite if nothing moves.
+// Returns how many uses a list with this margin would serve, which is infinite if nothing moves.
 pub fn Pace.lifetime(self, margin: F64) -> F64 {
   steady = @moves_to_use_up(margin, @speed)
   ending = @ending else return steady
-  min(steady, ending.steps * @moves_to_use_up(margin, ending.movement))
+  min(steady, ending.uses * @moves_to_use_up(margin, ending.movement))
 }
 
 // Returns how many times the typical speed the unluckiest of these lists had, which is at least 1.
 pub fn Pace.bad_luck(self, lists: [read Trail]) -> F64 {
-  speeds = lists.map(list => list.farthest / list.steps.pow(@exponent)).sorted()
+  speeds = lists.map(list => list.farthest / list.uses.pow(@exponent)).sorted()
   fast = speeds.get(speeds.size * 3 / 4) else return 1.0
   ratio = (speeds.last_where(speed => speed < fast * jump_ratio) else 0.0) / @speed
   if 1.0 < ratio < F64.infinity() { ratio } else { 1.0 }

@@ -1,8 +1,6 @@
-fn History.watch(edit self, steps: Int, speed: F64, exponent: F64) {
+fn History.watch(edit self, uses: Int, speed: F64, exponent: F64) {
   @start_list()
-  for step in 1..=steps {
-    @observe(step, speed * F64(step).pow(exponent), 100.0, 1000.0)
-  }
+  for use in 1..=uses { @observe(use, speed * F64(use).pow(exponent), 100.0, 1000.0) }
 }
 
 test "straight motion and a random walk are told apart" {
@@ -13,7 +11,7 @@ test "straight motion and a random walk are told apart" {
   expect pace.speed.is_near(0.25, 1e-9) and pace.exponent.is_near(exponent, 1e-9)
 }
 
-test "a jump doesn't count as speed, whether it ends a list or comes in its first step" {
+test "a jump doesn't count as speed, whether it ends a list or comes in its first use" {
   var history = History.new()
   history.watch(8, 0.25, 1.0)
   history.observe(9, 5000.0, 100.0, 1000.0)
@@ -35,7 +33,7 @@ test "a list lasts forever if nothing moves" {
   expect history.pace().lifetime(1.0) == F64.infinity()
 }
 
-test "a list serves at least one step, and a random walk takes longer to use a margin up" {
+test "a list serves at least one use, and a random walk takes longer to use a margin up" {
   expect Pace { speed: 2.0, exponent: 1.0 }.lifetime(1.0) == 1.0
   expect Pace { speed: 2.0, exponent: 1.0 }.lifetime(9.0) == 5.0
   expect Pace { speed: 2.0, exponent: 0.5 }.lifetime(9.0) == 21.0
@@ -54,7 +52,7 @@ test "items are taken to go straight until a list has been measured twice" {
   expect history.pace() == Pace { speed: 0.25, exponent: 1.0 }
 }
 
-// The items stay put for 4 steps, and then hop out of the margin.
+// The items stay put for 4 uses, and then hop out of the margin.
 fn History.watch_hop(edit self, length: F64) {
   @watch(4, 0.0, 1.0)
   @observe(5, length, 100.0, 1000.0)

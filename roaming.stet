@@ -9,10 +9,10 @@ must only panic explicitly
 const record_ratio = 1.02
 
 // Movement has leveled off if it came within this factor of its farthest in the first sixth of the
-// steps. Fewer steps than the least could all fall between two hops.
+// uses. Fewer uses than the least could all fall between two hops.
 const level_ratio = 1.2
 const level_wait = 6.0
-const least_steps = 20.0
+const least_uses = 20.0
 
 // How far vibrating items get depends on where in their swings they start, so a margin of this
 // share of one level may already last from a lucky start.
@@ -24,7 +24,7 @@ const escape_ratio = 1.4
 const slowdown_ratio = 8.0
 
 pub data Roaming {
-  steps: F64 = 0.0,
+  uses: F64 = 0.0,
 
   // The most that the two largest movements have come to together.
   farthest: F64 = 0.0,
@@ -34,21 +34,21 @@ pub data Roaming {
 }
 
 pub fn Roaming.observe(edit self, sample: Sample) {
-  (@steps, @farthest) = (sample.steps, max(@farthest, sample.movement))
+  (@uses, @farthest) = (sample.uses, max(@farthest, sample.movement))
   if sample.movement > (@records.last()?.movement else 0.0) * record_ratio { @records.push(sample) }
 }
 
-// Returns how many steps a list with this margin would have served. One that would have lasted
+// Returns how many uses a list with this margin would have served. One that would have lasted
 // until now is expected to last as long again.
 pub fn Roaming.lifetime(self, margin: F64) -> F64 {
-  if margin >= @farthest { return 2.0 * @steps }
+  if margin >= @farthest { return 2.0 * @uses }
   at = @records.partition_point(record => record.movement <= margin)
-  (@records.get(at) else @records.last())?.steps else @steps
+  (@records.get(at) else @records.last())?.uses else @uses
 }
 
 pub fn Roaming.is_level(self) -> Bool {
   @farthest.is_finite()
-    and @steps >= max(least_steps, level_wait * @lifetime(@farthest / level_ratio))
+    and @uses >= max(least_uses, level_wait * @lifetime(@farthest / level_ratio))
 }
 
 // Returns the narrowest margin that has a chance of lasting, if the items get no farther.
@@ -61,5 +61,5 @@ pub fn Roaming.is_escaped_by(self, movement: F64) -> Bool { movement > @farthest
 pub fn Roaming.explains(self, later: Roaming) -> Bool {
   halfway = @farthest / 2.0
   not @is_escaped_by(later.farthest)
-    and min(later.lifetime(halfway), later.steps) <= @lifetime(halfway) * slowdown_ratio
+    and min(later.lifetime(halfway), later.uses) <= @lifetime(halfway) * slowdown_ratio
 }

@@ -1,14 +1,14 @@
-fn seen(steps: Int, movement: fn(F64) -> F64) -> Roaming {
+fn seen(uses: Int, movement: fn(F64) -> F64) -> Roaming {
   var roaming = Roaming {}
-  for step in 1..=steps {
-    roaming.observe(Sample { steps: F64(step), movement: movement(F64(step)) })
+  for use in 1..=uses {
+    roaming.observe(Sample { uses: F64(use), movement: movement(F64(use)) })
   }
 
   roaming
 }
 
-// It's 1 at steps 4, 12, 20 and so on.
-fn swing(step: F64) -> F64 { 1.0 - (step % 8.0 - 4.0).abs() / 4.0 }
+// It's 1 at uses 4, 12, 20 and so on.
+fn swing(use: F64) -> F64 { 1.0 - (use % 8.0 - 4.0).abs() / 4.0 }
 
 test "a list lasts until the first movement beyond its margin, or else as long again" {
   roaming = seen(50, swing)
@@ -22,18 +22,18 @@ test "swings and rest level off, once they've been seen for long enough" {
 }
 
 test "flight, a random walk and a movement that can't be measured never level off" {
-  (steps, exponent) = (each(20, 100, 5000), each(1.0, 0.5, 0.25))
-  expect not seen(steps, step => step.pow(exponent)).is_level()
-  expect not seen(steps, _ => F64.infinity()).is_level()
+  (uses, exponent) = (each(20, 100, 5000), each(1.0, 0.5, 0.25))
+  expect not seen(uses, use => use.pow(exponent)).is_level()
+  expect not seen(uses, _ => F64.infinity()).is_level()
 }
 
-test "a long flight leaves few records" { expect seen(100_000, step => step).records.size < 500 }
+test "a long flight leaves few records" { expect seen(100_000, use => use).records.size < 500 }
 
 test "swings explain more of the same, but not wider ones, a slow flight or rest" {
   swings = seen(50, swing)
-  expect swings.explains(seen(each(0, 2, 200), step => swing(step) * 1.3))
-  expect not swings.explains(seen(4, step => swing(step) * 1.5))
+  expect swings.explains(seen(each(0, 2, 200), use => swing(use) * 1.3))
+  expect not swings.explains(seen(4, use => swing(use) * 1.5))
   speed = each(0.0, 0.01)
-  expect swings.explains(seen(24, step => step * speed))
-  expect not swings.explains(seen(25, step => step * speed))
+  expect swings.explains(seen(24, use => use * speed))
+  expect not swings.explains(seen(25, use => use * speed))
 }

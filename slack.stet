@@ -16,9 +16,13 @@ import ./pace
 import ./region { Change }
 import ./settings
 import ./usage { Usage }
-import ./watch { Outlook, Watch, first_review }
+import ./watch { Outlook, Watch }
 
 must only panic explicitly
+
+// A forecast costs more than a small check, so a list is only reviewed for an early rebuild after
+// this many recorded steps, and then each time that its age doubles.
+const first_review_steps = 16
 
 // A review may only have seen an item go from the middle of its swing to one end.
 const swing_allowance = 2.0
@@ -84,7 +88,7 @@ pub type Tuner {
   history: pace.History = pace.History.new(),
   watch: Watch = Watch.new(),
   growth: Growth = Growth.new(),
-  next_review: Int = first_review,
+  next_review_steps: Int = first_review_steps,
 
   // Why the list has to be rebuilt. Once this is set, only a build clears it.
   demand: Reason? = :no_list,
@@ -97,7 +101,9 @@ pub type Tuner {
   claim @demand != :too_wide
   claim @demand == :no_list or @ledger.builds > 0
   claim every pub method except [record_build, record_step] { identical(@ledger, old @ledger) }
-  claim every pub method except [record_build, check] { @next_review == old @next_review }
+  claim every pub method except [record_build, check] {
+    @next_review_steps == old @next_review_steps
+  }
   claim every pub method except [record_box] { identical(@box, old @box) }
   claim every pub method except [set_cutoff] { identical(@cutoff, old @cutoff) }
   claim every pub method { identical(@settings, old @settings) }
@@ -217,10 +223,10 @@ pub fn Tuner.check(edit self, positions: [Position]) -> Advice fails Problem {
 
   // Early advice only comes with a review, and the next is when the list is twice as old.
   claim if succeeds {
-    if @demand is none and @settings.may_rebuild_early and @age() >= old @next_review {
-      @next_review == 2 * @age()
+    if @demand is none and @settings.may_rebuild_early and @age() >= old @next_review_steps {
+      @next_review_steps == 2 * @age()
     } else {
-      @next_review == old @next_review and result is not :rebuild(_, :too_wide)
+      @next_review_steps == old @next_review_steps and result is not :rebuild(_, :too_wide)
     }
   }
 
@@ -249,8 +255,8 @@ pub fn Tuner.check(edit self, positions: [Position]) -> Advice fails Problem {
   }
 
   if @demand is some(reason) { return :rebuild(@next_margin(), reason) }
-  if @settings.may_rebuild_early and @ledger.open_steps() >= @next_review {
-    @next_review = 2 * @ledger.open_steps()
+  if @settings.may_rebuild_early and @ledger.open_steps() >= @next_review_steps {
+    @next_review_steps = 2 * @ledger.open_steps()
     next = @next_margin()
     if @would_gain_by(next) { return :rebuild(next, :too_wide) }
   }
@@ -311,7 +317,10 @@ pub fn Tuner.record_build(
       and elapsed >= 0s)
 
   claim if succeeds {
-    @margin == margin and identical(@built_at, positions) and @demand is none and @next_review == 16
+    @margin == margin
+      and identical(@built_at, positions)
+      and @demand is none
+      and @next_review_steps == 16
   }
 
   claim if succeeds {
@@ -352,7 +361,7 @@ pub fn Tuner.record_build(
   @usage.start_list(build)
   @history.start_list()
   @growth.observe(@usage.recent)
-  @next_review = first_review
+  @next_review_steps = first_review_steps
   @margin = margin
   @built_at.clear()
   @built_at.extend(positions)

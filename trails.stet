@@ -10,9 +10,9 @@ must only panic explicitly
 // After this many stairs, one more or less matters little, and the pace is the better guide.
 const stairs_kept = 8
 
-// A few short lists show only a part of a round of turns, so the trails go back this many steps,
+// A few short lists show only a part of a round of turns, so the trails go back this many uses,
 // unless that would take too many of them.
-const steps_kept = 100.0
+const uses_kept = 100.0
 const trails_kept = 24
 
 // A lone trail may be out by this share, and several may agree by chance.
@@ -20,7 +20,7 @@ const lone_doubt = 0.5
 
 // What was seen from one start.
 pub data Trail {
-  steps: F64 = 0.0,
+  uses: F64 = 0.0,
   farthest: F64 = 0.0,
 
   // The first few samples that were the farthest yet.
@@ -33,7 +33,7 @@ pub type Trails { ended: List<Trail> = [], open: Trail = Trail {} }
 pub fn Trails.new() -> Trails { Trails {} }
 
 pub fn Trails.observe(edit self, sample: Sample) {
-  @open.steps = sample.steps
+  @open.uses = sample.uses
   if sample.movement > @open.farthest {
     @open.farthest = sample.movement
     if @open.stairs.size < stairs_kept { @open.stairs.push(sample) }
@@ -42,7 +42,7 @@ pub fn Trails.observe(edit self, sample: Sample) {
 
 // Ends the open trail, and starts another.
 pub fn Trails.restart(edit self) {
-  if @open.steps == 0.0 { return }
+  if @open.uses == 0.0 { return }
   if @ended.size == trails_kept { _ = @ended.remove(0) }
   @ended.push(replace(edit @open, Trail {}))
 }
@@ -50,21 +50,21 @@ pub fn Trails.restart(edit self) {
 // Forgets the open trail, and starts another.
 pub fn Trails.abandon(edit self) { @open = Trail {} }
 
-// Returns the latest trails, newest first: at least this many, and enough to span these steps.
+// Returns the latest trails, newest first: at least this many, and enough to span these uses.
 pub fn Trails.latest(self, count: Int, span: F64 = 0.0) -> List<read Trail> {
-  var trails = List<read Trail>(), steps = @open.steps
-  if steps > 0.0 { trails.push(@open) }
+  var trails = List<read Trail>(), uses = @open.uses
+  if uses > 0.0 { trails.push(@open) }
   for trail in reverse @ended {
-    if trails.size >= count and steps > max(span, steps_kept) { break }
+    if trails.size >= count and uses > max(span, uses_kept) { break }
     trails.push(trail)
-    steps += trail.steps
+    uses += trail.uses
   }
 
   trails
 }
 
 // From this margin up, one trail shows a lifetime of `to` in place of `from`. Either is 0 if it
-// shows none. It may then still show that the margin `outlasted` some steps.
+// shows none. It may then still show that the margin `outlasted` some uses.
 data Change { margin: F64, from: F64 = 0.0, to: F64 = 0.0, outlasted: F64 = 0.0 }
 
 // The lifetimes that the trails show, for the margins from this one up to the next tally's.
@@ -92,7 +92,7 @@ pub type Lifetimes { tallies: List<Tally> }
 pub fn Lifetimes.of(trails: [read Trail]) -> Lifetimes {
   var tally = Tally {}, changes = List<Change>()
   for trail in trails {
-    tally.apply(Change { margin: 0.0, to: trail.stairs.first()?.steps else 0.0 })
+    tally.apply(Change { margin: 0.0, to: trail.stairs.first()?.uses else 0.0 })
     trail.add_changes(edit changes)
   }
 
@@ -110,16 +110,16 @@ fn Trail.add_changes(self, edit changes: List<Change>) {
   var from = 0.0
   for i, stair in @stairs {
     if @stairs.get(i + 1) is some(next) {
-      changes.push(Change { margin: stair.movement, from: stair.steps, to: next.steps })
+      changes.push(Change { margin: stair.movement, from: stair.uses, to: next.uses })
     } else if stair.movement < @farthest {
       // The stairs that came after this one weren't kept.
-      changes.push(Change { margin: stair.movement, from: stair.steps, outlasted: stair.steps })
+      changes.push(Change { margin: stair.movement, from: stair.uses, outlasted: stair.uses })
     } else {
-      from = stair.steps
+      from = stair.uses
     }
   }
 
-  changes.push(Change { margin: @farthest, from, outlasted: @steps })
+  changes.push(Change { margin: @farthest, from, outlasted: @uses })
 }
 
 // Brings a guess at this margin's lifetime to within about a standard error of the mean that was

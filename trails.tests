@@ -1,9 +1,9 @@
-// Follows one trail for each list of movements, which are a step apart.
+// Follows one trail for each list of movements, which are a use apart.
 fn followed(paths: [List<F64>]) -> Trails {
   var trails = Trails.new()
   for path in paths {
     trails.restart()
-    for step, movement in path { trails.observe(Sample { steps: F64(step + 1), movement }) }
+    for use, movement in path { trails.observe(Sample { uses: F64(use + 1), movement }) }
   }
 
   trails
@@ -31,7 +31,7 @@ test "a guess isn't cut short of a trail that the margin outlasted" {
 }
 
 test "a margin that takes many stairs to use up is left to the guess" {
-  seen = lifetimes([List.filled_by(20, step => F64(step + 1))])
+  seen = lifetimes([List.filled_by(20, use => F64(use + 1))])
   expect seen.correct(1.0, 7.5) > 5.0 and seen.correct(1.0, 8.5) == 1.0
 }
 
@@ -46,12 +46,12 @@ test "the tallies agree with a search of each trail" (
   tally = lifetimes(kept).tallies.last_where(tally => tally.margin <= F64(margin))
     else panic("the first is for 0")
   expect tally.count == F64(ends.size) and tally.sum == ends.sum()
-  expect tally.squares == ends.sum(steps => steps * steps)
+  expect tally.squares == ends.sum(uses => uses * uses)
   outlasted = kept.filter(path => path.all(x => x <= F64(margin))).map(path => F64(path.size))
   expect tally.outlasted == (outlasted.max() else 0.0)
 }
 
-test "the latest trails span 100 steps or more, unless there would be over 25" {
-  (steps, span, count) = each((1, 0.0, 25), (10, 0.0, 11), (10, 150.0, 16), (200, 0.0, 5))
-  expect followed(List.filled(40, List.filled(steps, 1.0))).latest(5, span).size == count
+test "the latest trails span 100 uses or more, unless there would be over 25" {
+  (uses, span, count) = each((1, 0.0, 25), (10, 0.0, 11), (10, 150.0, 16), (200, 0.0, 5))
+  expect followed(List.filled(40, List.filled(uses, 1.0))).latest(5, span).size == count
 }

@@ -1,20 +1,32 @@
-// Counts and times the uses of each list. The tuning goes by these, and calls them steps.
+// Counts and times the uses of each list. The ledger counts recorded steps, and the tuning counts
+// these uses.
 //
 // A recorded step is one use, unless its checks saw several moves, and then it's one for each. Such
 // a step may have used several lists, so its time is put down to their mean size, and not to the
 // size of the one that the ledger charges it to.
 
 import ./fit { Timing }
-import ./ledger { Build, builds_kept }
+import ./ledger { Build, Reason, builds_kept }
 
 must only panic explicitly
+
+// A list as the tuning sees it: what was reported at its build, and how often it has been used.
+pub data UsedList {
+  reason: Reason?,
+  cutoff: F64,
+  margin: F64,
+  items: Size,
+  list_size: Size,
+  build_time: Duration,
+  uses: Size = 0,
+}
 
 // The items and the pairs of some uses, added up, and the microseconds that those uses took.
 data Work { items: F64 = 0.0, pairs: F64 = 0.0, time: F64 = 0.0 }
 
 pub type Usage {
-  // The latest builds, oldest first. Their `steps` are their uses, and they have no step times.
-  pub readonly recent: List<Build> = [],
+  // The latest lists, oldest first.
+  pub readonly recent: List<UsedList> = [],
 
   // These count from the start. A timed list is one that was charged a step which could be timed.
   pub readonly uses: Size = 0,
@@ -27,7 +39,7 @@ pub type Usage {
   // The uses since the last step.
   untimed: Work = Work {},
 
-  // The steps of the latest timed lists, oldest first, and whether the last is the list in use.
+  // The work of the latest timed lists, oldest first, and whether the last is the list in use.
   timed: List<Work> = [],
   is_timing: Bool = false,
 }
@@ -35,11 +47,12 @@ pub type Usage {
 pub fn Usage.new() -> Usage { Usage {} }
 
 // Returns how many times the latest list has been used.
-pub fn Usage.open_uses(self) -> Size { @recent.last()?.steps else 0 }
+pub fn Usage.open_uses(self) -> Size { @recent.last()?.uses else 0 }
 
 pub fn Usage.start_list(edit self, build: Build) {
   if @recent.size == builds_kept { _ = @recent.remove(0) }
-  @recent.push(build)
+  Build { reason, cutoff, margin, items, list_size, build_time, .. } = build
+  @recent.push(UsedList { reason, cutoff, margin, items, list_size, build_time })
   (@movement, @is_timing) = (0.0, false)
 }
 
@@ -53,7 +66,7 @@ pub fn Usage.check(edit self, movement: F64?) {
 
 fn Usage.count_use(edit self) {
   edit open = @recent.last() else return
-  open.steps += 1
+  open.uses += 1
   @uses += 1
   @untimed.items += F64(open.items)
   @untimed.pairs += F64(open.list_size)

@@ -31,7 +31,7 @@ test "a step that used several lists is timed at their mean size" {
   usage.build(50)
   usage.check(0.0)
   usage.end_step(800us, is_pause: false)
-  expect usage.recent.map(build => build.steps) == [3, 1] and usage.timed_lists == 1
+  expect usage.recent.map(list => list.uses) == [3, 1] and usage.timed_lists == 1
   expect usage.timings() == [Timing { size: 10.0, time: 100.0 }]
 }
 

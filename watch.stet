@@ -20,16 +20,16 @@ const lists_to_catch_up = 3
 // A movement that's measured twice is the same to within this share, even if it's been rounded.
 const rounding = 0.01
 
-// A forecast costs more than a small check, so a list is only reviewed for an early rebuild at this
-// many steps, and then each time that its age doubles.
-pub const first_review = 16
+// The tuner reviews a list for an early rebuild by its age in recorded steps. The watch doesn't see
+// those, so it expects the reviews at the same ages in uses: at this one, and at each doubling.
+const first_review_uses = 16.0
 
 // What the costs say at a build. The defaults are for when they aren't known yet.
 pub data Outlook {
   // Whether the items have got so far that a list which covers them couldn't be the cheapest.
   is_in_vain: Bool = false,
 
-  // The age at which a narrower list could first have paid for its build.
+  // The age in uses at which a narrower list could first have paid for its build.
   payback: F64 = 0.0,
 }
 
@@ -58,12 +58,12 @@ pub type Watch {
   // How many lists have ended since the start.
   lists: Size = 0,
 
-  // These are counts of steps, as the tuning sees them: one for each use of a list.
+  // How many uses there had been in all, at the start and at the latest build.
   started_at: F64 = 0.0,
   list_started_at: F64 = 0.0,
 
-  // The list's age at its next review, and the payback from its outlook.
-  next_review: F64 = F64(first_review),
+  // The list's age in uses at its next review, and the payback from its outlook.
+  next_review_uses: F64 = first_review_uses,
   payback: F64 = 0.0,
 }
 
@@ -78,7 +78,7 @@ pub fn Watch.level(self) -> Roaming? {
 
     // The level has now held for longer than this start shows, and one start may be lucky.
     farthest = max(@current.farthest, min(@previous.farthest, known.farthest))
-    return Roaming { ..@current, steps: max(@current.steps, known.steps), farthest }
+    return Roaming { ..@current, uses: max(@current.uses, known.uses), farthest }
   }
 
   if is_level { @current } else { none }
@@ -92,105 +92,105 @@ pub fn Watch.needed_margin(self) -> F64 {
 
 // Returns how far the items have got lately, which in an old list is since its last review.
 pub fn Watch.farthest_lately(self) -> F64 {
-  if @current.steps > 0.0 { @current.farthest } else { @previous.farthest }
+  if @current.uses > 0.0 { @current.farthest } else { @previous.farthest }
 }
 
-// Returns the trails that span these steps. This start may be too new to show much, so they always
+// Returns the trails that span these uses. This start may be too new to show much, so they always
 // include the one before.
 pub fn Watch.latest_trails(self, span: F64) -> List<read Trail> { @trails.latest(2, span) }
 
-// Notes where the items are, after this many steps in all.
-pub fn Watch.check(edit self, positions: [Position], steps: Size, box: Region, cutoff: F64) {
+// Notes where the items are, after this many uses in all.
+pub fn Watch.check(edit self, positions: [Position], uses: Size, box: Region, cutoff: F64) {
   require @from.size <= positions.size
 
   claim @from.size <= positions.size
 
   @cutoff = cutoff
-  if F64(steps) > @last_seen() { @follow_review(positions, F64(steps), box) }
-  @observe(positions, F64(steps), box)
+  if F64(uses) > @last_seen() { @follow_review(positions, F64(uses), box) }
+  @observe(positions, F64(uses), box)
 }
 
-fn Watch.last_seen(self) -> F64 { @started_at + @current.steps }
+fn Watch.last_seen(self) -> F64 { @started_at + @current.uses }
 
-// From an old start, items that have stopped look like ones that vibrate widely. So the step after
+// From an old start, items that have stopped look like ones that vibrate widely. So the check after
 // a review gives the next one a new start, if it could find the list too wide. This doesn't depend
 // on `may_rebuild_early`, so that the setting changes no margin until it gives advice.
-fn Watch.follow_review(edit self, positions: [Position], step: F64, box: Region) {
+fn Watch.follow_review(edit self, positions: [Position], now: F64, box: Region) {
   claim @from.size == old @from.size or @from.size == positions.size
 
   age = @last_seen() - @list_started_at
-  if age < @next_review { return }
-  @next_review = 2.0 * age
-  if @next_review >= @payback and not @is_confirming() { @renew(positions, step, box) }
+  if age < @next_review_uses { return }
+  @next_review_uses = 2.0 * age
+  if @next_review_uses >= @payback and not @is_confirming() { @renew(positions, now, box) }
 }
 
 // Whether the level comes from before this start, which hasn't yet had the time to show it again.
 fn Watch.is_confirming(self) -> Bool {
-  @level() is some(level) and @current.steps < level.steps and not @current.is_level()
+  @level() is some(level) and @current.uses < level.uses and not @current.is_level()
 }
 
-fn Watch.observe(edit self, positions: [Position], step: F64, box: Region) {
+fn Watch.observe(edit self, positions: [Position], now: F64, box: Region) {
   require @from.size <= positions.size
 
   claim @from.size <= positions.size
 
-  // Of several checks in the first step, the latest counts, as the others may precede the move.
-  if step == @started_at {
+  // Of several checks before the first use, the latest counts, as others may precede the move.
+  if now == @started_at {
     @start_from(positions, box)
   } else {
     change = Change { then: @from_box, now: box }
     moved = movement.two_largest(@from, positions[..@from.size], change)
     (@latest, @latest_box) = (change.margin_for(@cutoff, moved), box)
-    steps = step - @started_at
-    @current.observe(Sample { steps, movement: @latest })
+    uses = now - @started_at
+    @current.observe(Sample { uses, movement: @latest })
     rise = if @cutoff > @from_cutoff { @cutoff - @from_cutoff } else { 0.0 }
-    @trails.observe(Sample { steps, movement: @latest + rise })
+    @trails.observe(Sample { uses, movement: @latest + rise })
   }
 }
 
-// Notes that a list was built from these positions, after this many steps in all.
+// Notes that a list was built from these positions, after this many uses in all.
 pub fn Watch.start_list(
   edit self,
   positions: [Position],
-  steps: Size,
+  uses: Size,
   box: Region,
   cutoff: F64,
   outlook: Outlook,
 ) {
   claim @from.size <= positions.size
 
-  step = F64(steps)
-  lasted = step - replace(edit @list_started_at, step)
-  (@next_review, @payback) = (F64(first_review), outlook.payback)
+  now = F64(uses)
+  lasted = now - replace(edit @list_started_at, now)
+  (@next_review_uses, @payback) = (first_review_uses, outlook.payback)
   if @from.is_empty() or positions.size < @from.size {
     @cutoff = cutoff
-    return @renew(positions, step, box)
+    return @renew(positions, now, box)
   }
 
   // Some programs sort or shift their items as they rebuild, and we can't follow them through that.
-  checked = if step == @last_seen() and box == @latest_box { some(@latest) } else { none }
+  checked = if now == @last_seen() and box == @latest_box { some(@latest) } else { none }
   if checked is none { @cutoff = cutoff }  // A check can only be compared at its own cutoff.
-  @observe(positions, step, box)
+  @observe(positions, now, box)
   if checked is some(moved) and (@latest - moved).abs() > moved * rounding {
     @current = Roaming { farthest: F64.infinity() }
     @trails.abandon()
-    return @renew(positions, step, box)
+    return @renew(positions, now, box)
   }
 
   // The end of a long list may be the end of the vibration, which a new start would show soonest.
-  is_in_doubt = @current.is_level() and 2.0 * lasted > @current.steps
+  is_in_doubt = @current.is_level() and 2.0 * lasted > @current.uses
   @known_level = @level()
   @lists += 1
-  if outlook.is_in_vain or is_in_doubt or @lists >= most_lists { @renew(positions, step, box) }
+  if outlook.is_in_vain or is_in_doubt or @lists >= most_lists { @renew(positions, now, box) }
 }
 
 // A level is only handed on if it was seen again, so that a stale one can't last.
-fn Watch.renew(edit self, positions: [Position], step: F64, box: Region) {
+fn Watch.renew(edit self, positions: [Position], now: F64, box: Region) {
   claim @from.size == positions.size
 
   @known_level = if @current.is_level() { @level() } else { none }
   @previous = replace(edit @current, Roaming {})
-  (@started_at, @lists) = (step, 0)
+  (@started_at, @lists) = (now, 0)
   @trails.restart()
   @start_from(positions, box)
 }

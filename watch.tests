@@ -3,59 +3,59 @@ import ./tests/helpers { on_line }
 
 const open_space = Region.at_origin(movement.unbounded)
 
-fn Watch.build(edit self, xs: [F64], steps: Size) {
-  @start_list(on_line(xs), steps, open_space, 2.0, Outlook { payback: F64.infinity() })
+fn Watch.build(edit self, xs: [F64], uses: Size) {
+  @start_list(on_line(xs), uses, open_space, 2.0, Outlook { payback: F64.infinity() })
 }
 
-// Checks one item at each of these steps, and rebuilds at every fourth.
+// Checks one item at each of these uses, and rebuilds at every fourth.
 fn Watch.follow(edit self, first: Size, last: Size, place: fn(Int) -> F64) {
-  for step in first..=last {
-    @check(on_line([place(step)]), step, open_space, 2.0)
-    if step % 4 == 0 { @build([place(step)], step) }
+  for use in first..=last {
+    @check(on_line([place(use)]), use, open_space, 2.0)
+    if use % 4 == 0 { @build([place(use)], use) }
   }
 }
 
-fn swing(step: Int) -> F64 { F64(step % 2) }
+fn swing(use: Int) -> F64 { F64(use % 2) }
 
-fn after_swings(steps: Size) -> Watch {
+fn after_swings(uses: Size) -> Watch {
   var watch = Watch.new()
   watch.build([0.0], 0)
-  watch.follow(1, steps, swing)
+  watch.follow(1, uses, swing)
   watch
 }
 
 test "movement is followed across rebuilds" {
   var watch = Watch.new()
   watch.build([0.0], 0)
-  watch.follow(1, 40, step => F64(step))
+  watch.follow(1, 40, use => F64(use))
   expect watch.current.farthest == 40.0 and watch.needed_margin() == 30.0
   expect watch.level() is none
 }
 
 test "a level outlasts the start that it was seen from" {
   watch = after_swings(4 * most_lists + 2)
-  expect watch.current.steps == 2.0
-  expect watch.level() is some(level) and level.farthest == 1.0 and level.steps == 256.0
+  expect watch.current.uses == 2.0
+  expect watch.level() is some(level) and level.farthest == 1.0 and level.uses == 256.0
 }
 
 test "a level is given up when the items fly off, fast or slowly" {
   var watch = after_swings(4 * most_lists)
   speed = each(0.001, 1.0)
-  watch.follow(257, 270, step => F64(step - 256) * speed)
+  watch.follow(257, 270, use => F64(use - 256) * speed)
   expect watch.level() is none
 }
 
 test "a level follows swings that grow or shrink a little, and isn't stuck at an old one" {
   var watch = after_swings(4 * most_lists)
   amplitude = each(0.85, 1.3)
-  watch.follow(257, 600, step => swing(step) * amplitude)
+  watch.follow(257, 600, use => swing(use) * amplitude)
   expect watch.level()?.farthest == amplitude
 }
 
 test "an added item doesn't disturb the watch, and a removed one starts it again" {
   var watch = after_swings(10)
   watch.build([0.0, 50.0], 11)
-  expect watch.current.steps == 11.0 and watch.current.farthest == 1.0
+  expect watch.current.uses == 11.0 and watch.current.farthest == 1.0
   watch.build([], 12)
   expect watch.current == Roaming {} and watch.from.is_empty()
 }
@@ -81,9 +81,9 @@ test "items that are wrapped into the box at a build are still followed" {
 fn farthest_at_reviews(payback: F64) -> List<F64> {
   var watch = Watch.new(), seen = List<F64>()
   watch.start_list(on_line([0.0]), 0, open_space, 2.0, Outlook { payback })
-  for step in 1..=128 {
-    watch.check(on_line([1.0]), step, open_space, 2.0)
-    if step is 16 | 32 | 64 | 128 { seen.push(watch.farthest_lately()) }
+  for use in 1..=128 {
+    watch.check(on_line([1.0]), use, open_space, 2.0)
+    if use is 16 | 32 | 64 | 128 { seen.push(watch.farthest_lately()) }
   }
 
   seen
