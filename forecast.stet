@@ -4,10 +4,10 @@ import ./fit { Line, Timing }
 import ./growth { Growth }
 import ./lasting
 import ./ledger { Reason }
+import ./lifetimes { Lifetimes }
 import ./pace { History, Pace }
 import ./roaming { Roaming }
 import ./settings { Settings }
-import ./trails { Lifetimes }
 import ./usage { Usage, UsedList }
 import ./watch { Watch }
 
@@ -242,7 +242,8 @@ pub fn Forecast.next_margin(self, current: F64, timed_lists: Int, demand: Reason
 fn Forecast.favors_lasting(self, level: Roaming, best: F64, current: F64) -> Bool {
   excess = if current >= level.lucky_margin() { excess_to_stay } else { excess_to_try }
   best >= level.lucky_margin()
-    or (level.farthest <= @settings.max_margin and @cost(level.farthest) <= @cost(best) * excess)
+    or (level.farthest() <= @settings.max_margin
+      and @cost(level.farthest()) <= @cost(best) * excess)
 }
 
 // Returns the margin to try in place of the best, when this many lists have been timed. The lists

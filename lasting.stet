@@ -30,7 +30,7 @@ const level_offset = 1.1
 const settled_ratio = 1.2
 
 // A lone item's level may be out by this share, and that of a crowd by much less.
-const lone_doubt = 0.8
+const lone_item_doubt = 0.8
 
 // About how many builds it takes to feel for a margin from just below the level.
 const builds_to_settle = 3.0
@@ -58,7 +58,7 @@ pub fn next_margin(
 
     // Where something else keeps demanding rebuilds, each would have to feel its way up again.
     offset = if demand is none { 1.0 / level_offset } else { level_offset }
-    return min(level.farthest * offset, current)
+    return min(level.farthest() * offset, current)
   }
 
   judged = lists.last_items(lists_judged)
@@ -75,15 +75,16 @@ pub fn is_too_wide(level: Roaming, lists: [UsedList]) -> Bool {
   open = lists.last() else return false
 
   // It's still on its way down.
-  if open.reason == :too_wide { return open.margin > level.farthest }
+  if open.reason == :too_wide { return open.margin > level.farthest() }
 
   has_settled = lists.last_items(2) is [before, _]
     and before.margin / most_nudge <= open.margin <= before.margin * most_nudge
-  allowed = (if has_settled { settled_ratio } else { 1.0 }) + lone_doubt / F64(open.items).powi(2)
-  open.margin > level.farthest * allowed
+  allowed =
+    (if has_settled { settled_ratio } else { 1.0 }) + lone_item_doubt / F64(open.items).powi(2)
+  open.margin > level.farthest() * allowed
 }
 
 // Returns how many builds to expect before a list lasts, when the first has this margin.
 pub fn builds_to_reach(level: Roaming, margin: F64) -> F64 {
-  if margin >= level.farthest * level_offset { 1.0 } else { builds_to_settle }
+  if margin >= level.farthest() * level_offset { 1.0 } else { builds_to_settle }
 }

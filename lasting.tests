@@ -1,4 +1,4 @@
-const level = Roaming { uses: 100.0, farthest: 1.0 }
+const level = Roaming.new().restated(uses: 100.0, farthest: 1.0)
 
 // Returns lists of 100 items with these margins, which each served this many uses.
 fn lists(margins: [F64], uses: Size = 10) -> List<UsedList> {

@@ -5,7 +5,7 @@
 // with little to see in between, so the movements that used lists up limit a lifetime too.
 
 import ./fit { Vote }
-import ./trails { Trail, Trails }
+import ./trails { Sample, Trail, Trails }
 
 must only panic explicitly
 
@@ -18,10 +18,8 @@ const lowest_exponent = 0.25
 // A list that's this many times as fast as three in four are has met a jump, and not just bad luck.
 const jump_ratio = 1.5
 
-// The two largest movements together, after a list had served some uses. In a box that has
-// shrunk, or with a cutoff that has risen, it's the margin that they'd need.
-pub data Sample { uses: F64, movement: F64 }
-
+// What one list showed of the pace. This isn't a `Trail`, which only ever adds to its records. A
+// speed needs the latest movement, even if the items have come back, and a jump has to be left out.
 data Trace {
   first: Sample,
   last: Sample,
@@ -35,6 +33,7 @@ data Trace {
 
 fn Trace.new(sample: Sample) -> Trace { Trace { first: sample, last: sample, before_last: sample } }
 
+// What the latest lists showed. The pace is fitted to their traces, and then held to their trails.
 pub type History {
   // The traces of the latest lists that have one, oldest first.
   traces: List<Trace> = [],

@@ -1,5 +1,5 @@
 fn seen(uses: Int, movement: fn(F64) -> F64) -> Roaming {
-  var roaming = Roaming {}
+  var roaming = Roaming.new()
   for use in 1..=uses {
     roaming.observe(Sample { uses: F64(use), movement: movement(F64(use)) })
   }
@@ -13,7 +13,7 @@ fn swing(use: F64) -> F64 { 1.0 - (use % 8.0 - 4.0).abs() / 4.0 }
 test "a list lasts until the first movement beyond its margin, or else as long again" {
   roaming = seen(50, swing)
   expect [0.1, 0.25, 0.6, 0.99].map(margin => roaming.lifetime(margin)) == [1.0, 2.0, 3.0, 4.0]
-  expect roaming.farthest == 1.0 and roaming.lifetime(each(1.0, 9.0)) == 100.0
+  expect roaming.farthest() == 1.0 and roaming.lifetime(each(1.0, 9.0)) == 100.0
 }
 
 test "swings and rest level off, once they've been seen for long enough" {
@@ -25,9 +25,12 @@ test "flight, a random walk and a movement that can't be measured never level of
   (uses, exponent) = (each(20, 100, 5000), each(1.0, 0.5, 0.25))
   expect not seen(uses, use => use.pow(exponent)).is_level()
   expect not seen(uses, _ => F64.infinity()).is_level()
+  expect not seen(uses, use => if use == 2.0 { F64.nan() } else { 0.5 }).is_level()
 }
 
-test "a long flight leaves few records" { expect seen(100_000, use => use).records.size < 500 }
+test "a long flight leaves few records" {
+  expect seen(100_000, use => use).trail.records.size < 500
+}
 
 test "swings explain more of the same, but not wider ones, a slow flight or rest" {
   swings = seen(50, swing)

@@ -4,10 +4,9 @@
 // leave out a rise of the cutoff, which a list that's built after it doesn't have to cover.
 
 import ./movement { Position }
-import ./pace { Sample }
 import ./region { Change, Region }
 import ./roaming { Roaming }
-import ./trails { Trail, Trails }
+import ./trails { Sample, Trail, Trails }
 
 must only panic explicitly
 
@@ -39,8 +38,8 @@ pub type Watch {
   from_box: Region = Region.at_origin(movement.unbounded),
 
   // What it has seen since, and what it saw before it was last renewed.
-  pub readonly current: Roaming = Roaming {},
-  previous: Roaming = Roaming {},
+  pub readonly current: Roaming = Roaming.new(),
+  previous: Roaming = Roaming.new(),
 
   // The trail from each start, and the cutoff at this one. A trail stands for a list that was built
   // at its start, so it does count a rise of the cutoff.
@@ -74,11 +73,11 @@ pub fn Watch.level(self) -> Roaming? {
   is_level = @current.is_level()
   if @known_level is some(known) and known.explains(@current) {
     if not is_level { return known }
-    if @current.farthest < known.lucky_margin() { return @current }  // The swings have shrunk.
+    if @current.farthest() < known.lucky_margin() { return @current }  // The swings have shrunk.
 
     // The level has now held for longer than this start shows, and one start may be lucky.
-    farthest = max(@current.farthest, min(@previous.farthest, known.farthest))
-    return Roaming { ..@current, uses: max(@current.uses, known.uses), farthest }
+    farthest = max(@current.farthest(), min(@previous.farthest(), known.farthest()))
+    return @current.restated(max(@current.uses(), known.uses()), farthest)
   }
 
   if is_level { @current } else { none }
@@ -92,7 +91,7 @@ pub fn Watch.needed_margin(self) -> F64 {
 
 // Returns how far the items have got lately, which in an old list is since its last review.
 pub fn Watch.farthest_lately(self) -> F64 {
-  if @current.uses > 0.0 { @current.farthest } else { @previous.farthest }
+  if @current.uses() > 0.0 { @current.farthest() } else { @previous.farthest() }
 }
 
 // Returns the trails that span these uses. This start may be too new to show much, so they always
@@ -110,7 +109,7 @@ pub fn Watch.check(edit self, positions: [Position], uses: Size, box: Region, cu
   @observe(positions, F64(uses), box)
 }
 
-fn Watch.last_seen(self) -> F64 { @started_at + @current.uses }
+fn Watch.last_seen(self) -> F64 { @started_at + @current.uses() }
 
 // From an old start, items that have stopped look like ones that vibrate widely. So the check after
 // a review gives the next one a new start, if it could find the list too wide. This doesn't depend
@@ -126,7 +125,7 @@ fn Watch.follow_review(edit self, positions: [Position], now: F64, box: Region) 
 
 // Whether the level comes from before this start, which hasn't yet had the time to show it again.
 fn Watch.is_confirming(self) -> Bool {
-  @level() is some(level) and @current.uses < level.uses and not @current.is_level()
+  @level() is some(level) and @current.uses() < level.uses() and not @current.is_level()
 }
 
 fn Watch.observe(edit self, positions: [Position], now: F64, box: Region) {
@@ -172,13 +171,13 @@ pub fn Watch.start_list(
   if checked is none { @cutoff = cutoff }  // A check can only be compared at its own cutoff.
   @observe(positions, now, box)
   if checked is some(moved) and (@latest - moved).abs() > moved * rounding {
-    @current = Roaming { farthest: F64.infinity() }
+    @current = Roaming.new().restated(0.0, F64.infinity())
     @trails.abandon()
     return @renew(positions, now, box)
   }
 
   // The end of a long list may be the end of the vibration, which a new start would show soonest.
-  is_in_doubt = @current.is_level() and 2.0 * lasted > @current.uses
+  is_in_doubt = @current.is_level() and 2.0 * lasted > @current.uses()
   @known_level = @level()
   @lists += 1
   if outlook.is_in_vain or is_in_doubt or @lists >= most_lists { @renew(positions, now, box) }
@@ -189,7 +188,7 @@ fn Watch.renew(edit self, positions: [Position], now: F64, box: Region) {
   claim @from.size == positions.size
 
   @known_level = if @current.is_level() { @level() } else { none }
-  @previous = replace(edit @current, Roaming {})
+  @previous = replace(edit @current, Roaming.new())
   (@started_at, @lists) = (now, 0)
   @trails.restart()
   @start_from(positions, box)

@@ -28,14 +28,14 @@ test "movement is followed across rebuilds" {
   var watch = Watch.new()
   watch.build([0.0], 0)
   watch.follow(1, 40, use => F64(use))
-  expect watch.current.farthest == 40.0 and watch.needed_margin() == 30.0
+  expect watch.current.farthest() == 40.0 and watch.needed_margin() == 30.0
   expect watch.level() is none
 }
 
 test "a level outlasts the start that it was seen from" {
   watch = after_swings(4 * most_lists + 2)
-  expect watch.current.uses == 2.0
-  expect watch.level() is some(level) and level.farthest == 1.0 and level.uses == 256.0
+  expect watch.current.uses() == 2.0
+  expect watch.level() is some(level) and level.farthest() == 1.0 and level.uses() == 256.0
 }
 
 test "a level is given up when the items fly off, fast or slowly" {
@@ -49,15 +49,15 @@ test "a level follows swings that grow or shrink a little, and isn't stuck at an
   var watch = after_swings(4 * most_lists)
   amplitude = each(0.85, 1.3)
   watch.follow(257, 600, use => swing(use) * amplitude)
-  expect watch.level()?.farthest == amplitude
+  expect watch.level()?.farthest() == amplitude
 }
 
 test "an added item doesn't disturb the watch, and a removed one starts it again" {
   var watch = after_swings(10)
   watch.build([0.0, 50.0], 11)
-  expect watch.current.uses == 11.0 and watch.current.farthest == 1.0
+  expect watch.current.uses() == 11.0 and watch.current.farthest() == 1.0
   watch.build([], 12)
-  expect watch.current == Roaming {} and watch.from.is_empty()
+  expect watch.current == Roaming.new() and watch.from.is_empty()
 }
 
 test "items that are sorted at a build aren't taken to have moved, or to need no wider margin" {
@@ -65,7 +65,7 @@ test "items that are sorted at a build aren't taken to have moved, or to need no
   watch.build([0.0, 9.0], 0)
   watch.check(on_line([0.5, 9.0]), 1, open_space, 2.0)
   watch.build([9.0, 0.5], 1)
-  expect watch.current == Roaming {} and watch.needed_margin() == F64.infinity()
+  expect watch.current == Roaming.new() and watch.needed_margin() == F64.infinity()
 }
 
 test "items that are wrapped into the box at a build are still followed" {
@@ -74,7 +74,7 @@ test "items that are wrapped into the box at a build are still followed" {
   watch.start_list(on_line([9.75]), 0, box, 2.0, Outlook { payback: F64.infinity() })
   watch.check(on_line([10.25]), 1, box, 2.0)
   watch.start_list(on_line([0.25]), 1, box, 2.0, Outlook { payback: F64.infinity() })
-  expect watch.current.farthest == 0.5
+  expect watch.current.farthest() == 0.5
 }
 
 // Rests an item after a move of 1, and returns how far it has lately got at each review.
@@ -102,7 +102,7 @@ test "being carried isn't movement, but what a smaller box uses up is" {
   var watch = Watch.new()
   watch.start_list(on_line([4.0]), 0, cube(16.0), 2.0, Outlook { payback: F64.infinity() })
   watch.check(on_line([side / 4.0]), 1, cube(side), 2.0)
-  expect watch.current.farthest == needed
+  expect watch.current.farthest() == needed
 }
 
 test "items that are scaled with the box between a check and its build are still followed" {
@@ -110,7 +110,7 @@ test "items that are scaled with the box between a check and its build are still
   watch.start_list(on_line([4.0]), 0, cube(16.0), 2.0, Outlook { payback: F64.infinity() })
   watch.check(on_line([4.5]), 1, cube(16.0), 2.0)
   watch.start_list(on_line([9.0]), 1, cube(32.0), 2.0, Outlook { payback: F64.infinity() })
-  expect watch.current.farthest == 1.0
+  expect watch.current.farthest() == 1.0
 }
 
 test "what a smaller box uses up goes by the cutoff in force, at a check or at a build" {
@@ -122,7 +122,7 @@ test "what a smaller box uses up goes by the cutoff in force, at a check or at a
     watch.start_list(on_line([2.0]), 1, cube(8.0), 3.0, Outlook {})
   }
 
-  expect watch.current.farthest == 3.0
+  expect watch.current.farthest() == 3.0
 }
 
 test "a cutoff that's set between a check and its build isn't taken for sorting, and hides none" {
