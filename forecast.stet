@@ -4,12 +4,11 @@ import ./fit { Line, Timing }
 import ./growth { Growth }
 import ./lasting
 import ./ledger { Reason }
-import ./lifetimes { Lifetimes }
-import ./pace { History, Pace }
+import ./motion { Motion }
 import ./roaming { Roaming }
 import ./settings { Settings }
+import ./stretches { Stretches }
 import ./usage { Usage, UsedList }
-import ./watch { Watch }
 
 must only panic explicitly
 
@@ -36,46 +35,10 @@ const costly_probe_interval = 7
 // the largest change.
 const typical_change = 1.25
 
-// A level was seen from one start, and a list from another may last this many times as long.
-const start_luck = 1.3
-
 // A margin somewhat below the level usually lasts, so the search starts if the level costs no more
 // than this many times the cheapest margin. It's slower to end, as going to and fro costs the most.
 const excess_to_try = 1.05
 const excess_to_stay = 1.15
-
-// What's known of how the items move.
-pub data Motion {
-  pace: Pace,
-
-  // The lifetimes that were really seen, which the pace is held to.
-  seen: Lifetimes = Lifetimes.of([]),
-
-  // How many times as far as usual the items may get in an unlucky list.
-  bad_luck: F64 = 1.0,
-
-  // What shows that the movement levels off, if it does.
-  level: Roaming? = none,
-
-  // The margin that the items have been seen to need, even from a lucky start.
-  needed_margin: F64 = F64.infinity(),
-}
-
-// The lists show how long narrower margins last, and the watch how long wider ones would have.
-pub fn Motion.of(history: History, watch: Watch, demand: Reason?) -> Motion {
-  (pace, lists) = (history.pace(), history.latest_trails())
-
-  // Items that wait for their turn look level to a watch that's newer than the list they used up.
-  moved = if demand == :moved { lists.first()?.farthest else 0.0 } else { 0.0 }
-  level = watch.level()
-  Motion {
-    pace,
-    seen: Lifetimes.of(lists + watch.latest_trails(lists.sum(list => list.uses))),
-    bad_luck: pace.bad_luck(lists),
-    level: if level is some(found) and found.is_escaped_by(moved) { none } else { level },
-    needed_margin: watch.needed_margin(),
-  }
-}
 
 // Sizes and times are for one item, so that they still apply when the number of items changes.
 pub type Forecast {
@@ -111,34 +74,6 @@ pub fn Forecast.of(settings: Settings, usage: Usage, motion: Motion, growth: Gro
   }
 }
 
-// Recent uses, divided at each interruption: a rebuild that a wider margin wouldn't have put off.
-data Stretches { ended: List<F64> = [], open: F64 = 0.0 }
-
-fn Stretches.of(lists: [UsedList]) -> Stretches {
-  var stretches = Stretches {}
-  for list in lists {
-    if not ledger.is_used_up(list.reason) and stretches.open > 0.0 {
-      stretches.ended.push(replace(edit stretches.open, 0.0))
-    }
-
-    stretches.open += F64(list.uses)
-  }
-
-  stretches
-}
-
-// Returns the builds for each use that these would have needed, with lists of this lifetime. A
-// list that just falls short of an interruption costs a whole build, and one that could have gone
-// on saves none. So one list in each stretch is taken to be unlucky.
-fn Stretches.build_rate(self, lifetime: F64, unlucky_lifetime: F64) -> F64 {
-  builds = @ended.sum(uses => {
-    left = uses - unlucky_lifetime
-    if left > 0.0 { 1.0 + max((left / lifetime).ceil(), 1.0) } else { 1.0 }
-  })
-
-  (builds + @open / lifetime) / (@ended.sum() + @open)
-}
-
 fn build_timing(list: UsedList) -> Timing {
   Timing { size: size_per_item(list), time: F64(list.build_time.micros()) / F64(list.items) }
 }
@@ -149,21 +84,6 @@ fn Forecast.list_size(self, margin: F64) -> F64 {
   reach = (@settings.cutoff + margin) / (@known.cutoff + @known.margin)
   size_per_item(@known) * reach.pow(if reach < 1.0 { @growth_below } else { @growth_above })
 }
-
-// The pace has movement go on growing, so near a level it says too little, and below it too much.
-fn Motion.lifetime(self, margin: F64) -> F64 {
-  level = @level else return @paced_lifetime(margin)
-  if margin >= level.lucky_margin() { return level.lifetime(margin) }
-  min(@paced_lifetime(margin), (level.lifetime(margin) * start_luck).floor())
-}
-
-// A level is already the farthest that the items get, so luck doesn't come into it.
-fn Motion.unlucky_lifetime(self, margin: F64) -> F64 {
-  is_near_level = @level is some(level) and margin >= level.lucky_margin()
-  @lifetime(if is_near_level { margin } else { margin / @bad_luck })
-}
-
-fn Motion.paced_lifetime(self, margin: F64) -> F64 { @seen.correct(@pace.lifetime(margin), margin) }
 
 // Returns the time of one use, with its share of a build.
 fn Forecast.cost(self, margin: F64) -> F64 { @cost_at(@list_size(margin), @build_rate(margin)) }

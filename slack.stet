@@ -7,10 +7,11 @@
 
 pub module
 
-import ./forecast { Forecast, Motion }
+import ./forecast { Forecast }
 import ./growth { Growth }
 import ./lasting
 import ./ledger
+import ./motion { Motion }
 import ./movement
 import ./pace
 import ./region { Change }
