@@ -4,7 +4,6 @@
 // compared with those of the lists before and after it: what a steady drift can't account for is
 // the doing of the margin and the cutoff.
 
-import ./settings { Settings }
 import ./usage { UsedList }
 
 must only panic explicitly
@@ -19,10 +18,15 @@ const least_difference = 0.02
 // A rebuild that changes the margin by more than this factor is a leap.
 const leap_ratio = 1.3
 
-// The latest estimates of the exponent, oldest first.
-pub type Growth { estimates: List<F64> = [] }
+pub type Growth {
+  // The exponent until the sizes show another.
+  dimensions: F64,
 
-pub fn Growth.new() -> Growth { Growth {} }
+  // The latest estimates of the exponent, oldest first.
+  estimates: List<F64> = [],
+}
+
+pub fn Growth.new(dimensions: Int) -> Growth { Growth { dimensions: F64(dimensions) } }
 
 // Learns from the newest of these lists.
 pub fn Growth.observe(edit self, lists: [UsedList]) {
@@ -49,11 +53,10 @@ fn off_trend(share: F64, before: F64, middle: F64, after: F64) -> F64 {
 fn log_reach(list: UsedList) -> F64 { (list.cutoff + list.margin).ln() }
 fn log_size(list: UsedList) -> F64 { (F64(list.list_size) / F64(list.items)).ln() }
 
-// Returns the exponent for margins near this one: of those that the sizes allow, it's the nearest
-// to `dimensions`.
-pub fn Growth.exponent(self, margin: F64, lists: [UsedList], settings: Settings) -> F64 {
-  dimensions = F64(settings.dimensions)
-  if @estimates.size < estimates_needed { return dimensions }
+// Returns the exponent for margins near this one, at the cutoff in force. Of those that the sizes
+// allow, it's the nearest to `dimensions`.
+pub fn Growth.exponent(self, margin: F64, lists: [UsedList], cutoff: F64) -> F64 {
+  if @estimates.size < estimates_needed { return @dimensions }
 
   // The more estimates there are, the more at each end can be outvoted.
   sorted = @estimates.sorted()
@@ -61,8 +64,8 @@ pub fn Growth.exponent(self, margin: F64, lists: [UsedList], settings: Settings)
   (low, high) = (sorted[outvoted], sorted[sorted.size - 1 - outvoted])
 
   // What held for other margins may not hold here, as when the reach takes in another cluster.
-  leap = nearest_leap(margin, lists, settings.cutoff) else low
-  max(min(max(dimensions, min(low, leap)), max(high, leap)), 0.0)
+  leap = nearest_leap(margin, lists, cutoff) else low
+  max(min(max(@dimensions, min(low, leap)), max(high, leap)), 0.0)
 }
 
 // Returns the exponent that would explain the latest leap across this margin, or else the nearest.

@@ -5,7 +5,7 @@ const probes = [0.9, 1.1, 0.9, 1.1, 0.9, 1.1, 0.9, 1.1, 0.9, 1.1, 0.9, 1.1]
 // Builds lists with these margins, and returns the exponent that's learned for margins near one.
 // `size` is given a list's margin and how many uses came before it. A wider list lasts longer.
 fn learned(margins: [F64], near: F64, size: fn(F64, Int) -> F64) -> F64 {
-  var growth = Growth.new(), lists = List<UsedList>(), uses_before = 0
+  var growth = Growth.new(3), lists = List<UsedList>(), uses_before = 0
   for margin in margins {
     uses = (margin * 20.0).to_int() else panic("a margin is finite")
     list_size = (1e8 * size(margin, uses_before)).to_int() else panic("a size is finite")
@@ -23,7 +23,7 @@ fn learned(margins: [F64], near: F64, size: fn(F64, Int) -> F64) -> F64 {
     uses_before += uses
   }
 
-  growth.exponent(near, lists, usual)
+  growth.exponent(near, lists, usual.cutoff)
 }
 
 test "any exponent is learned, even while the density drifts" {
@@ -66,7 +66,7 @@ test "empty lists teach nothing, and a wider list is never expected to be smalle
 // Builds lists with these cutoffs and margins, whose size is `size` of their reach, and returns the
 // exponent that's learned for a margin of 1 at this cutoff.
 fn learned_at(cutoff: F64, reaches: [(F64, F64)], size: fn(F64) -> F64) -> F64 {
-  var growth = Growth.new(), lists = List<UsedList>()
+  var growth = Growth.new(3), lists = List<UsedList>()
   for (built_for, margin) in reaches {
     list_size = (1e8 * size(built_for + margin)).to_int() else panic("a size is finite")
     lists.push(UsedList {
@@ -82,7 +82,7 @@ fn learned_at(cutoff: F64, reaches: [(F64, F64)], size: fn(F64) -> F64) -> F64 {
     growth.observe(lists)
   }
 
-  growth.exponent(1.0, lists, Settings { ..usual, cutoff })
+  growth.exponent(1.0, lists, cutoff)
 }
 
 test "each list's size is put down to its own cutoff" {

@@ -7,6 +7,7 @@
 
 pub module
 
+import ./choice
 import ./forecast { Forecast }
 import ./growth { Growth }
 import ./lasting
@@ -88,7 +89,7 @@ pub type Tuner {
   usage: Usage = Usage.new(),
   history: pace.History = pace.History.new(),
   watch: Watch = Watch.new(),
-  growth: Growth = Growth.new(),
+  growth: Growth,
   next_review_steps: Int = first_review_steps,
 
   // Why the list has to be rebuilt. Once this is set, only a build clears it.
@@ -138,7 +139,8 @@ pub fn Tuner.new(take settings: Settings) -> Tuner fails BadSetting {
   if settings.mistake() is some(mistake) { fail mistake }
   box = Region.at_origin(settings.period)
   (cutoff, margin) = (settings.cutoff, settings.first_margin())
-  Tuner { settings, margin, cutoff, box, built_in: box, built_for: cutoff }
+  growth = Growth.new(settings.dimensions)
+  Tuner { settings, margin, cutoff, box, built_in: box, built_for: cutoff, growth }
 }
 
 // Sets the cutoff that's in force from now on. The list in use reaches no farther than it did, so a
@@ -274,7 +276,7 @@ inline fn Tuner.cutoff_rise(self) -> F64 {
 // margin would have paid by now for its build, and for any others that it would soon need.
 fn Tuner.would_gain_by(self, next: F64) -> Bool {
   forecast = @forecast() else return false
-  builds_saved = F64(@usage.open_uses()) / forecast.payback(@margin - @cutoff_rise(), next)
+  builds_saved = F64(@usage.open_uses()) / forecast.costs.payback(@margin - @cutoff_rise(), next)
   if next >= @watch.farthest_lately() * swing_allowance { return builds_saved > 1.0 }
   level = @watch.level() else return false
   lasting.is_too_wide(level, @usage.recent) and builds_saved > lasting.builds_to_reach(level, next)
@@ -286,12 +288,12 @@ pub fn Tuner.next_margin(self) -> F64 {
   claim @margin / 1.5 <= result <= @margin * 1.5
 
   forecast = @forecast() else return @margin
-  forecast.next_margin(@margin, @usage.timed_lists, @demand)
+  choice.next_margin(forecast, @settings, @margin, @usage.timed_lists, @demand)
 }
 
 fn Tuner.forecast(self) -> Forecast? {
   motion = Motion.of(@history, @watch, @demand)
-  Forecast.of(Settings { ..@settings, cutoff: @cutoff }, @usage, motion, @growth)
+  Forecast.of(@usage, motion, @growth, @cutoff)
 }
 
 // Demands a rebuild for a new item. `check` notices by itself when there are more positions, so
@@ -373,9 +375,11 @@ pub fn Tuner.record_build(
 
 fn Tuner.outlook(self, margin: F64) -> Outlook {
   forecast = @forecast() else return Outlook {}
+  covering = @watch.current.lucky_margin()
   Outlook {
-    is_in_vain: forecast.rules_out(@watch.current.lucky_margin(), margin),
-    payback: forecast.soonest_payback(margin),
+    is_in_vain: covering > @settings.max_margin
+      or forecast.costs.use_time(covering) > forecast.cost(margin),
+    payback: forecast.costs.payback(margin, margin / choice.largest_change),
   }
 }
 
