@@ -17,6 +17,7 @@ import ./movement
 import ./pace
 import ./region { Change }
 import ./settings
+import ./start { Drift, Start }
 import ./usage { Usage }
 import ./watch { Outlook, Watch }
 
@@ -82,9 +83,7 @@ pub type Tuner {
   pub readonly box: Region,
 
   // Where the items and the box were when the list in use was built, and the cutoff then.
-  built_at: List<Position> = [],
-  built_in: Region,
-  built_for: F64,
+  built: Start,
 
   usage: Usage = Usage.new(),
   history: pace.History = pace.History.new(),
@@ -97,9 +96,9 @@ pub type Tuner {
 }
   claim @settings.mistake() is none
   claim @settings.min_margin <= @margin <= @settings.max_margin
-  claim 0.0 <= @cutoff <= 1e150 and 0.0 <= @built_for <= 1e150
-  claim @box.is_valid_for(@settings.period) and @built_in.is_valid_for(@settings.period)
-  claim @watch.from.size <= @built_at.size
+  claim 0.0 <= @cutoff <= 1e150 and 0.0 <= @built.cutoff <= 1e150
+  claim @box.is_valid_for(@settings.period) and @built.box.is_valid_for(@settings.period)
+  claim @watch.start.positions.size <= @built.positions.size
   claim @demand != :too_wide
   claim @demand == :no_list or @ledger.builds > 0
   claim every pub method except [record_build, record_step] { identical(@ledger, old @ledger) }
@@ -111,9 +110,7 @@ pub type Tuner {
   claim every pub method { identical(@settings, old @settings) }
   claim every pub method except [record_build] {
     @margin == old @margin
-      and identical(@built_at, old @built_at)
-      and identical(@built_in, old @built_in)
-      and identical(@built_for, old @built_for)
+      and identical(@built, old @built)
       and (old @demand is none or @demand == old @demand)
   }
 
@@ -140,7 +137,7 @@ pub fn Tuner.new(take settings: Settings) -> Tuner fails BadSetting {
   box = Region.at_origin(settings.period)
   (cutoff, margin) = (settings.cutoff, settings.first_margin())
   growth = Growth.new(settings.dimensions)
-  Tuner { settings, margin, cutoff, box, built_in: box, built_for: cutoff, growth }
+  Tuner { settings, margin, cutoff, box, built: Start { box, cutoff }, growth }
 }
 
 // Sets the cutoff that's in force from now on. The list in use reaches no farther than it did, so a
@@ -186,29 +183,29 @@ fn wrapping_axes(sides: Period) -> (Bool, Bool, Bool) {
 
 // Says whether the list can be used with the items where they are now. Call it after each move.
 pub fn Tuner.check(edit self, positions: [Position]) -> Advice fails Problem {
-  spec since_build = Change { then: old @built_in, now: old @box }
-  spec left = region.margin_left(old @margin, old @built_for, old @cutoff)
+  spec since_build = Change { then: old @built.box, now: old @box }
+  spec left = region.margin_left(old @margin, old @built.cutoff, old @cutoff)
   claim fails == positions.any(position => not position.is_finite())
   claim if fails { identical(self, old self) }
   claim if succeeds {
     (@demand is none)
       == (old @demand is none
-        and positions.size == @built_at.size
-        and region.fits_in_room(@built_at, positions, since_build, @cutoff, @margin)
-        and region.fits_in_room(@built_at, positions, since_build, @cutoff, left))
+        and positions.size == @built.positions.size
+        and region.fits_in_room(@built.positions, positions, since_build, @cutoff, @margin)
+        and region.fits_in_room(@built.positions, positions, since_build, @cutoff, left))
   }
 
   claim if succeeds and old @demand is none {
-    if positions.size > @built_at.size {
+    if positions.size > @built.positions.size {
       @demand == :item_added
-    } else if positions.size < @built_at.size {
+    } else if positions.size < @built.positions.size {
       @demand == :item_removed
-    } else if region.moved_beyond(@built_at, positions, since_build, @margin) {
+    } else if region.moved_beyond(@built.positions, positions, since_build, @margin) {
       @demand == :moved
-    } else if not region.fits_in_room(@built_at, positions, since_build, @cutoff, @margin) {
+    } else if not region.fits_in_room(@built.positions, positions, since_build, @cutoff, @margin) {
       @demand == :box_shrank
     } else {
-      @demand is none or (@demand == :cutoff_raised and @cutoff > @built_for)
+      @demand is none or (@demand == :cutoff_raised and @cutoff > @built.cutoff)
     }
   }
 
@@ -233,15 +230,14 @@ pub fn Tuner.check(edit self, positions: [Position]) -> Advice fails Problem {
     }
   }
 
-  if @demand is none and positions.size == @built_at.size {
-    change = Change { then: @built_in, now: @box }
-    moved = movement.two_largest(@built_at, positions, change)
+  if @demand is none and positions.size == @built.positions.size {
+    drift = @built.drift(positions, @box, @cutoff)
+    Drift { moved, change, rise } = drift
 
     // A position that isn't finite counts as infinitely far, so other checks can skip this pass.
     if moved > @margin { check_finite(positions) }
-    rise = @cutoff_rise()
-    used = change.margin_for(@cutoff, moved) + rise
-    @usage.check(change.margin_for(@built_for, moved))  // A new cutoff isn't a move.
+    used = drift.margin_at(@cutoff) + rise
+    @usage.check(drift.margin_at(@built.cutoff))  // A new cutoff isn't a move.
     @history.observe(@usage.open_uses(), used, @margin, @settings.max_margin)
     @watch.check(positions, @usage.uses, @box, @cutoff)
     if moved > @margin {
@@ -254,7 +250,8 @@ pub fn Tuner.check(edit self, positions: [Position]) -> Advice fails Problem {
   } else {
     check_finite(positions)
     if not ledger.is_used_up(@demand) { @usage.check(none) }  // Otherwise that move was counted.
-    @demand = @demand else if positions.size > @built_at.size { :item_added } else { :item_removed }
+    @demand = @demand
+      else if positions.size > @built.positions.size { :item_added } else { :item_removed }
   }
 
   if @demand is some(reason) { return :rebuild(@next_margin(), reason) }
@@ -267,16 +264,12 @@ pub fn Tuner.check(edit self, positions: [Position]) -> Advice fails Problem {
   :keep
 }
 
-// Returns how much of the list's margin has gone to a higher cutoff. A lower one gives none back.
-inline fn Tuner.cutoff_rise(self) -> F64 {
-  if @cutoff > @built_for { @cutoff - @built_for } else { 0.0 }
-}
-
 // A list that has lasted this long is expected to last as long again, so it's too wide if the next
 // margin would have paid by now for its build, and for any others that it would soon need.
 fn Tuner.would_gain_by(self, next: F64) -> Bool {
   forecast = @forecast() else return false
-  builds_saved = F64(@usage.open_uses()) / forecast.costs.payback(@margin - @cutoff_rise(), next)
+  builds_saved =
+    F64(@usage.open_uses()) / forecast.costs.payback(@margin - @built.cutoff_rise(@cutoff), next)
   if next >= @watch.farthest_lately() * swing_allowance { return builds_saved > 1.0 }
   level = @watch.level() else return false
   lasting.is_too_wide(level, @usage.recent) and builds_saved > lasting.builds_to_reach(level, next)
@@ -321,13 +314,13 @@ pub fn Tuner.record_build(
 
   claim if succeeds {
     @margin == margin
-      and identical(@built_at, positions)
+      and identical(@built.positions, positions)
       and @demand is none
       and @next_review_steps == 16
   }
 
   claim if succeeds {
-    identical(@built_in, @box) and identical(@built_for, @cutoff)
+    identical(@built.box, @box) and identical(@built.cutoff, @cutoff)
   }
 
   // The new account holds what was reported, and the demand that this build met.
@@ -366,10 +359,7 @@ pub fn Tuner.record_build(
   @growth.observe(@usage.recent)
   @next_review_steps = first_review_steps
   @margin = margin
-  @built_at.clear()
-  @built_at.extend(positions)
-  @built_in = @box
-  @built_for = @cutoff
+  @built.retake(positions, @box, @cutoff)
   @demand = none
 }
 
@@ -410,7 +400,9 @@ spec fn Tuner.age(self) -> Int { @ledger.recent.last()?.steps else 0 }
 // These let a proof in another module speak of a tuner's private state.
 
 pub spec fn Tuner.was_built_at(self, positions: [Position], box: Region, cutoff: F64) -> Bool {
-  identical(@built_at, positions) and identical(@built_in, box) and identical(@built_for, cutoff)
+  identical(@built.positions, positions)
+    and identical(@built.box, box)
+    and identical(@built.cutoff, cutoff)
 }
 
 pub spec fn Tuner.has_demand(self) -> Bool { @demand is not none }

@@ -4,8 +4,9 @@
 // leave out a rise of the cutoff, which a list that's built after it doesn't have to cover.
 
 import ./movement { Position }
-import ./region { Change, Region }
+import ./region { Region }
 import ./roaming { Roaming }
+import ./start { Start }
 import ./trails { Sample, Trail, Trails }
 
 must only panic explicitly
@@ -33,18 +34,16 @@ pub data Outlook {
 }
 
 pub type Watch {
-  // Where the items and the box were when the watch started. Items added later aren't followed.
-  pub readonly from: List<Position> = [],
-  from_box: Region = Region.at_origin(movement.unbounded),
+  // What it measures from. Items that were added since aren't followed.
+  pub readonly start: Start = Start { box: Region.at_origin(movement.unbounded), cutoff: 0.0 },
 
   // What it has seen since, and what it saw before it was last renewed.
   pub readonly current: Roaming = Roaming.new(),
   previous: Roaming = Roaming.new(),
 
-  // The trail from each start, and the cutoff at this one. A trail stands for a list that was built
-  // at its start, so it does count a rise of the cutoff.
+  // The trail from each start. It stands for a list that was built there, so it does count a rise
+  // of the cutoff.
   trails: Trails = Trails.new(),
-  from_cutoff: F64 = 0.0,
 
   // The level that was known at the last build or renewal.
   known_level: Roaming? = none,
@@ -100,9 +99,9 @@ pub fn Watch.latest_trails(self, span: F64) -> List<read Trail> { @trails.latest
 
 // Notes where the items are, after this many uses in all.
 pub fn Watch.check(edit self, positions: [Position], uses: Size, box: Region, cutoff: F64) {
-  require @from.size <= positions.size
+  require @start.positions.size <= positions.size
 
-  claim @from.size <= positions.size
+  claim @start.positions.size <= positions.size
 
   @cutoff = cutoff
   if F64(uses) > @last_seen() { @follow_review(positions, F64(uses), box) }
@@ -115,7 +114,8 @@ fn Watch.last_seen(self) -> F64 { @started_at + @current.uses() }
 // a review gives the next one a new start, if it could find the list too wide. This doesn't depend
 // on `may_rebuild_early`, so that the setting changes no margin until it gives advice.
 fn Watch.follow_review(edit self, positions: [Position], now: F64, box: Region) {
-  claim @from.size == old @from.size or @from.size == positions.size
+  claim @start.positions.size == old @start.positions.size
+    or @start.positions.size == positions.size
 
   age = @last_seen() - @list_started_at
   if age < @next_review_uses { return }
@@ -129,21 +129,19 @@ fn Watch.is_confirming(self) -> Bool {
 }
 
 fn Watch.observe(edit self, positions: [Position], now: F64, box: Region) {
-  require @from.size <= positions.size
+  require @start.positions.size <= positions.size
 
-  claim @from.size <= positions.size
+  claim @start.positions.size <= positions.size
 
   // Of several checks before the first use, the latest counts, as others may precede the move.
   if now == @started_at {
-    @start_from(positions, box)
+    @start.retake(positions, box, @cutoff)
   } else {
-    change = Change { then: @from_box, now: box }
-    moved = movement.two_largest(@from, positions[..@from.size], change)
-    (@latest, @latest_box) = (change.margin_for(@cutoff, moved), box)
+    drift = @start.drift(positions[..@start.positions.size], box, @cutoff)
+    (@latest, @latest_box) = (drift.margin_at(@cutoff), box)
     uses = now - @started_at
     @current.observe(Sample { uses, movement: @latest })
-    rise = if @cutoff > @from_cutoff { @cutoff - @from_cutoff } else { 0.0 }
-    @trails.observe(Sample { uses, movement: @latest + rise })
+    @trails.observe(Sample { uses, movement: @latest + drift.rise })
   }
 }
 
@@ -156,12 +154,12 @@ pub fn Watch.start_list(
   cutoff: F64,
   outlook: Outlook,
 ) {
-  claim @from.size <= positions.size
+  claim @start.positions.size <= positions.size
 
   now = F64(uses)
   lasted = now - replace(edit @list_started_at, now)
   (@next_review_uses, @payback) = (first_review_uses, outlook.payback)
-  if @from.is_empty() or positions.size < @from.size {
+  if @start.positions.is_empty() or positions.size < @start.positions.size {
     @cutoff = cutoff
     return @renew(positions, now, box)
   }
@@ -185,19 +183,11 @@ pub fn Watch.start_list(
 
 // A level is only handed on if it was seen again, so that a stale one can't last.
 fn Watch.renew(edit self, positions: [Position], now: F64, box: Region) {
-  claim @from.size == positions.size
+  claim @start.positions.size == positions.size
 
   @known_level = if @current.is_level() { @level() } else { none }
   @previous = replace(edit @current, Roaming.new())
   (@started_at, @lists) = (now, 0)
   @trails.restart()
-  @start_from(positions, box)
-}
-
-fn Watch.start_from(edit self, positions: [Position], box: Region) {
-  claim @from.size == positions.size
-
-  @from.clear()
-  @from.extend(positions)
-  (@from_box, @from_cutoff) = (box, @cutoff)
+  @start.retake(positions, box, @cutoff)
 }

@@ -57,7 +57,7 @@ test "an added item doesn't disturb the watch, and a removed one starts it again
   watch.build([0.0, 50.0], 11)
   expect watch.current.uses() == 11.0 and watch.current.farthest() == 1.0
   watch.build([], 12)
-  expect watch.current == Roaming.new() and watch.from.is_empty()
+  expect watch.current == Roaming.new() and watch.start.positions.is_empty()
 }
 
 test "items that are sorted at a build aren't taken to have moved, or to need no wider margin" {
