@@ -37,14 +37,14 @@ pub fn Motion.of(history: History, watch: Watch, demand: Reason?) -> Motion {
     seen: Lifetimes.of(lists + watch.latest_trails(lists.sum(list => list.uses))),
     bad_luck: pace.bad_luck(lists),
     level: agreed_level(watch, lists, demand),
-    needed_margin: watch.needed_margin(),
+    needed_margin: watch.leveling.needed_margin(),
   }
 }
 
 // Returns the watch's level, unless the movement that used up the latest list went beyond it. The
 // watch may be newer than that list, and then items that are waiting for their turn look level.
 fn agreed_level(watch: Watch, lists: [read Trail], demand: Reason?) -> Roaming? {
-  level = try watch.level()
+  level = try watch.leveling.level()
   is_escaped =
     demand == :moved and lists.first() is some(list) and level.is_escaped_by(list.farthest)
   if is_escaped { none } else { level }

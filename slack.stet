@@ -270,8 +270,8 @@ fn Tuner.would_gain_by(self, next: F64) -> Bool {
   forecast = @forecast() else return false
   builds_saved =
     F64(@usage.open_uses()) / forecast.costs.payback(@margin - @built.cutoff_rise(@cutoff), next)
-  if next >= @watch.farthest_lately() * swing_allowance { return builds_saved > 1.0 }
-  level = @watch.level() else return false
+  if next >= @watch.leveling.farthest_lately() * swing_allowance { return builds_saved > 1.0 }
+  level = @watch.leveling.level() else return false
   lasting.is_too_wide(level, @usage.recent) and builds_saved > lasting.builds_to_reach(level, next)
 }
 
@@ -365,7 +365,7 @@ pub fn Tuner.record_build(
 
 fn Tuner.outlook(self, margin: F64) -> Outlook {
   forecast = @forecast() else return Outlook {}
-  covering = @watch.current.lucky_margin()
+  covering = @watch.leveling.current.lucky_margin()
   Outlook {
     is_in_vain: covering > @settings.max_margin
       or forecast.costs.use_time(covering) > forecast.cost(margin),

@@ -1,7 +1,7 @@
 import vectors { vec3 }
+import ./leveling { most_lists }
+import ./roaming { Roaming }
 import ./tests/helpers { on_line }
-
-const open_space = Region.at_origin(movement.unbounded)
 
 fn Watch.build(edit self, xs: [F64], uses: Size) {
   @start_list(on_line(xs), uses, open_space, 2.0, Outlook { payback: F64.infinity() })
@@ -28,36 +28,36 @@ test "movement is followed across rebuilds" {
   var watch = Watch.new()
   watch.build([0.0], 0)
   watch.follow(1, 40, use => F64(use))
-  expect watch.current.farthest() == 40.0 and watch.needed_margin() == 30.0
-  expect watch.level() is none
+  expect watch.leveling.current.farthest() == 40.0 and watch.leveling.needed_margin() == 30.0
+  expect watch.leveling.level() is none
 }
 
 test "a level outlasts the start that it was seen from" {
   watch = after_swings(4 * most_lists + 2)
-  expect watch.current.uses() == 2.0
-  expect watch.level() is some(level) and level.farthest() == 1.0 and level.uses() == 256.0
+  expect watch.leveling.current.uses() == 2.0
+  expect watch.leveling.level() is some(level) and level.farthest() == 1.0 and level.uses() == 256.0
 }
 
 test "a level is given up when the items fly off, fast or slowly" {
   var watch = after_swings(4 * most_lists)
   speed = each(0.001, 1.0)
   watch.follow(257, 270, use => F64(use - 256) * speed)
-  expect watch.level() is none
+  expect watch.leveling.level() is none
 }
 
 test "a level follows swings that grow or shrink a little, and isn't stuck at an old one" {
   var watch = after_swings(4 * most_lists)
   amplitude = each(0.85, 1.3)
   watch.follow(257, 600, use => swing(use) * amplitude)
-  expect watch.level()?.farthest() == amplitude
+  expect watch.leveling.level()?.farthest() == amplitude
 }
 
 test "an added item doesn't disturb the watch, and a removed one starts it again" {
   var watch = after_swings(10)
   watch.build([0.0, 50.0], 11)
-  expect watch.current.uses() == 11.0 and watch.current.farthest() == 1.0
+  expect watch.leveling.current.uses() == 11.0 and watch.leveling.current.farthest() == 1.0
   watch.build([], 12)
-  expect watch.current == Roaming.new() and watch.start.positions.is_empty()
+  expect watch.leveling.current == Roaming.new() and watch.start.positions.is_empty()
 }
 
 test "items that are sorted at a build aren't taken to have moved, or to need no wider margin" {
@@ -65,7 +65,8 @@ test "items that are sorted at a build aren't taken to have moved, or to need no
   watch.build([0.0, 9.0], 0)
   watch.check(on_line([0.5, 9.0]), 1, open_space, 2.0)
   watch.build([9.0, 0.5], 1)
-  expect watch.current == Roaming.new() and watch.needed_margin() == F64.infinity()
+  expect watch.leveling.current == Roaming.new()
+    and watch.leveling.needed_margin() == F64.infinity()
 }
 
 test "items that are wrapped into the box at a build are still followed" {
@@ -74,7 +75,7 @@ test "items that are wrapped into the box at a build are still followed" {
   watch.start_list(on_line([9.75]), 0, box, 2.0, Outlook { payback: F64.infinity() })
   watch.check(on_line([10.25]), 1, box, 2.0)
   watch.start_list(on_line([0.25]), 1, box, 2.0, Outlook { payback: F64.infinity() })
-  expect watch.current.farthest() == 0.5
+  expect watch.leveling.current.farthest() == 0.5
 }
 
 // Rests an item after a move of 1, and returns how far it has lately got at each review.
@@ -83,7 +84,7 @@ fn farthest_at_reviews(payback: F64) -> List<F64> {
   watch.start_list(on_line([0.0]), 0, open_space, 2.0, Outlook { payback })
   for use in 1..=128 {
     watch.check(on_line([1.0]), use, open_space, 2.0)
-    if use is 16 | 32 | 64 | 128 { seen.push(watch.farthest_lately()) }
+    if use is 16 | 32 | 64 | 128 { seen.push(watch.leveling.farthest_lately()) }
   }
 
   seen
@@ -102,7 +103,7 @@ test "being carried isn't movement, but what a smaller box uses up is" {
   var watch = Watch.new()
   watch.start_list(on_line([4.0]), 0, cube(16.0), 2.0, Outlook { payback: F64.infinity() })
   watch.check(on_line([side / 4.0]), 1, cube(side), 2.0)
-  expect watch.current.farthest() == needed
+  expect watch.leveling.current.farthest() == needed
 }
 
 test "items that are scaled with the box between a check and its build are still followed" {
@@ -110,7 +111,7 @@ test "items that are scaled with the box between a check and its build are still
   watch.start_list(on_line([4.0]), 0, cube(16.0), 2.0, Outlook { payback: F64.infinity() })
   watch.check(on_line([4.5]), 1, cube(16.0), 2.0)
   watch.start_list(on_line([9.0]), 1, cube(32.0), 2.0, Outlook { payback: F64.infinity() })
-  expect watch.current.farthest() == 1.0
+  expect watch.leveling.current.farthest() == 1.0
 }
 
 test "what a smaller box uses up goes by the cutoff in force, at a check or at a build" {
@@ -122,7 +123,7 @@ test "what a smaller box uses up goes by the cutoff in force, at a check or at a
     watch.start_list(on_line([2.0]), 1, cube(8.0), 3.0, Outlook {})
   }
 
-  expect watch.current.farthest() == 3.0
+  expect watch.leveling.current.farthest() == 3.0
 }
 
 test "a cutoff that's set between a check and its build isn't taken for sorting, and hides none" {
@@ -131,7 +132,7 @@ test "a cutoff that's set between a check and its build isn't taken for sorting,
   watch.start_list(on_line([4.0, 12.0]), 0, cube(16.0), 2.0, Outlook {})
   watch.check(on_line([2.0, 6.0]), 1, cube(8.0), 2.0)
   watch.start_list(on_line(xs), 1, cube(8.0), 1.0, Outlook {})
-  expect watch.needed_margin() == needed
+  expect watch.leveling.needed_margin() == needed
 }
 
 test "a trail counts a rise of the cutoff since its start, and leaves out items that were sorted" {
