@@ -50,28 +50,39 @@ fn carry_along(at: F64, from: F64, to: F64, ratio: F64) -> F64 {
   if ratio == 1.0 { at + (to - from) } else { to + (at - from) * ratio }
 }
 
-// Returns the least share of its distance that a pair keeps, if it's only carried.
-inline fn Change.squeeze(self) -> F64 {
-  if @now.sides == @then.sides { return 1.0 }  // This is the usual case, and saves time.
-  ratios = @ratios()
-  min(min(ratios.x, ratios.y), min(ratios.z, 1.0))
-}
+// The least share of its distance that a pair keeps, if it's only carried.
+pub data Squeeze { share: F64 }
 
-// Returns what's left of a margin for the items to move in, which may be below 0.
-pub inline fn Change.room(self, cutoff: F64, margin: F64) -> F64 {
-  claim identical(result, room_left(self, cutoff, margin))
-  claim if is_sensible(self, cutoff, margin) { result <= margin } by {
+pub inline fn Change.squeeze(self) -> Squeeze {
+  claim every cutoff: F64 {
+    every margin: F64 {
+      identical(result.room(cutoff, margin), room_left(self, cutoff, margin))
+    }
+  }
+
+  claim every cutoff: F64 {
+    every margin: F64 {
+      if is_sensible(self, cutoff, margin) { result.room(cutoff, margin) <= margin }
+    }
+  } by {
     room_is_within_margin(self, cutoff, margin)
   }
 
-  margin - (1.0 - @squeeze()) * (cutoff + margin)
+  // This is the usual case, and saves time.
+  if @now.sides == @then.sides { return Squeeze { share: 1.0 } }
+  ratios = @ratios()
+  Squeeze { share: min(min(ratios.x, ratios.y), min(ratios.z, 1.0)) }
+}
+
+// Returns what's left of a margin for the items to move in, which may be below 0.
+pub inline fn Squeeze.room(self, cutoff: F64, margin: F64) -> F64 {
+  margin - (1.0 - @share) * (cutoff + margin)
 }
 
 // Returns the narrowest margin that has room for this much movement. That's the movement itself,
 // unless the box has shrunk.
-pub inline fn Change.margin_for(self, cutoff: F64, moved: F64) -> F64 {
-  squeeze = @squeeze()
-  if squeeze == 1.0 { moved } else { (moved + (1.0 - squeeze) * cutoff) / squeeze }
+pub inline fn Squeeze.margin_for(self, cutoff: F64, moved: F64) -> F64 {
+  if @share == 1.0 { moved } else { (moved + (1.0 - @share) * cutoff) / @share }
 }
 
 // These say the same for claims. They're written apart from the code, so that a slip can't change

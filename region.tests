@@ -21,13 +21,14 @@ test "a corner that's far from the items carries them by just as much as it move
 test "the side that shrinks the most takes the room, and growing adds none" {
   var sides = [14.0, 15.0, 20.0]
   sides.swap(0, each(0..3))
-  expect resized(sides[0], sides[1], sides[2]).room(2.0, 1.0) == 0.625
-  expect resized(20.0, 20.0, each(16.0, 20.0)).room(2.0, 1.0) == 1.0
-  expect resized(10.0, 10.0, 10.0).room(2.0, 1.0) == -0.125
+  expect resized(sides[0], sides[1], sides[2]).squeeze().room(2.0, 1.0) == 0.625
+  expect resized(20.0, 20.0, each(16.0, 20.0)).squeeze().room(2.0, 1.0) == 1.0
+  expect resized(10.0, 10.0, 10.0).squeeze().room(2.0, 1.0) == -0.125
 }
 
 test "the margin for a movement is the one whose room is just that much" {
   (change, moved) = (resized(each(4.0, 14.0, 16.0, 20.0), 16.0, 20.0), each(0.0, 0.3, 5.0))
   cutoff = each(0.0, 2.0)
-  expect change.room(cutoff, change.margin_for(cutoff, moved)).is_near(moved, 1e-12)
+  squeeze = change.squeeze()
+  expect squeeze.room(cutoff, squeeze.margin_for(cutoff, moved)).is_near(moved, 1e-12)
 }

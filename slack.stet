@@ -8,27 +8,18 @@
 pub module
 
 import ./choice
-import ./forecast { Forecast }
-import ./growth { Growth }
-import ./lasting
+import ./learner { Learner }
 import ./ledger
-import ./motion { Motion }
 import ./movement
-import ./pace
 import ./region { Change }
 import ./settings
-import ./start { Drift, Start }
-import ./usage { Usage }
-import ./watch { Outlook, Watch }
+import ./start { Drift, Start, cutoff_rise }
 
 must only panic explicitly
 
 // A forecast costs more than a small check, so a list is only reviewed for an early rebuild after
 // this many recorded steps, and then each time that its age doubles.
 const first_review_steps = 16
-
-// A review may only have seen an item go from the middle of its swing to one end.
-const swing_allowance = 2.0
 
 pub type Position = movement.Position
 pub type Period = movement.Period
@@ -85,10 +76,9 @@ pub type Tuner {
   // Where the items and the box were when the list in use was built, and the cutoff then.
   built: Start,
 
-  usage: Usage = Usage.new(),
-  history: pace.History = pace.History.new(),
-  watch: Watch = Watch.new(),
-  growth: Growth,
+  learner: Learner,
+
+  // The list's age in recorded steps at which it's next reviewed for an early rebuild.
   next_review_steps: Int = first_review_steps,
 
   // Why the list has to be rebuilt. Once this is set, only a build clears it.
@@ -98,7 +88,7 @@ pub type Tuner {
   claim @settings.min_margin <= @margin <= @settings.max_margin
   claim 0.0 <= @cutoff <= 1e150 and 0.0 <= @built.cutoff <= 1e150
   claim @box.is_valid_for(@settings.period) and @built.box.is_valid_for(@settings.period)
-  claim @watch.start.positions.size <= @built.positions.size
+  claim @learner.watch.start.positions.size <= @built.positions.size
   claim @demand != :too_wide
   claim @demand == :no_list or @ledger.builds > 0
   claim every pub method except [record_build, record_step] { identical(@ledger, old @ledger) }
@@ -136,8 +126,8 @@ pub fn Tuner.new(take settings: Settings) -> Tuner fails BadSetting {
   if settings.mistake() is some(mistake) { fail mistake }
   box = Region.at_origin(settings.period)
   (cutoff, margin) = (settings.cutoff, settings.first_margin())
-  growth = Growth.new(settings.dimensions)
-  Tuner { settings, margin, cutoff, box, built: Start { box, cutoff }, growth }
+  learner = Learner.new(settings.dimensions)
+  Tuner { settings, margin, cutoff, box, built: Start { box, cutoff }, learner }
 }
 
 // Sets the cutoff that's in force from now on. The list in use reaches no farther than it did, so a
@@ -232,47 +222,42 @@ pub fn Tuner.check(edit self, positions: [Position]) -> Advice fails Problem {
 
   if @demand is none and positions.size == @built.positions.size {
     drift = @built.drift(positions, @box, @cutoff)
-    Drift { moved, change, rise } = drift
 
     // A position that isn't finite counts as infinitely far, so other checks can skip this pass.
-    if moved > @margin { check_finite(positions) }
-    used = drift.margin_at(@cutoff) + rise
-    @usage.check(drift.margin_at(@built.cutoff))  // A new cutoff isn't a move.
-    @history.observe(@usage.open_uses(), used, @margin, @settings.max_margin)
-    @watch.check(positions, @usage.uses, @box, @cutoff)
-    if moved > @margin {
-      @demand = :moved
-    } else if moved > change.room(@cutoff, @margin) {
-      @demand = :box_shrank
-    } else if rise > 0.0 and moved > change.room(@cutoff, @margin - rise) {
-      @demand = :cutoff_raised
-    }
+    if drift.moved > @margin { check_finite(positions) }
+    @demand = demand_for(drift, @margin)
+    @learner.check(positions, @box, drift, @margin, @settings)
   } else {
     check_finite(positions)
-    if not ledger.is_used_up(@demand) { @usage.check(none) }  // Otherwise that move was counted.
-    @demand = @demand
-      else if positions.size > @built.positions.size { :item_added } else { :item_removed }
+    @learner.check_unmeasured(@demand)
+    has_more = positions.size > @built.positions.size
+    @demand = @demand else if has_more { :item_added } else { :item_removed }
   }
 
   if @demand is some(reason) { return :rebuild(@next_margin(), reason) }
-  if @settings.may_rebuild_early and @ledger.open_steps() >= @next_review_steps {
-    @next_review_steps = 2 * @ledger.open_steps()
-    next = @next_margin()
-    if @would_gain_by(next) { return :rebuild(next, :too_wide) }
-  }
-
-  :keep
+  is_review_due = @settings.may_rebuild_early and @ledger.open_steps() >= @next_review_steps
+  if is_review_due { @review() } else { :keep }
 }
 
-// A list that has lasted this long is expected to last as long again, so it's too wide if the next
-// margin would have paid by now for its build, and for any others that it would soon need.
-fn Tuner.would_gain_by(self, next: F64) -> Bool {
-  forecast = @forecast() else return false
-  builds_saved =
-    F64(@usage.open_uses()) / forecast.costs.payback(@margin - @built.cutoff_rise(@cutoff), next)
-  if next >= @watch.leveling.farthest_lately() * swing_allowance { return builds_saved > 1.0 }
-  level = @watch.leveling.level() else return false
-  lasting.is_too_wide(level, @usage.recent) and builds_saved > lasting.builds_to_reach(level, next)
+// This is the rule that users rely on. A list has to be rebuilt once the two largest movements
+// together exceed its room, and the reason is the first thing that makes them do so.
+inline fn demand_for(drift: Drift, margin: F64) -> Reason? {
+  (moved, squeeze, cutoff, rise) = (drift.moved, drift.squeeze, drift.cutoff_now, drift.rise())
+  if moved > margin { return :moved }
+  if moved > squeeze.room(cutoff, margin) { return :box_shrank }
+  if rise > 0.0 and moved > squeeze.room(cutoff, margin - rise) { :cutoff_raised } else { none }
+}
+
+// Advises an early rebuild if that would pay, and puts the next review at twice this age.
+fn Tuner.review(edit self) -> Advice {
+  require @ledger.builds > 0
+
+  claim identical(self, Tuner { ..old self, next_review_steps: 2 * @age() })
+  claim result == :keep or result == :rebuild(@next_margin(), :too_wide)
+
+  @next_review_steps = 2 * @ledger.open_steps()
+  (next, left) = (@next_margin(), @margin - cutoff_rise(@built.cutoff, @cutoff))
+  if @learner.would_gain_by(next, left, @cutoff) { :rebuild(next, :too_wide) } else { :keep }
 }
 
 // Returns the margin to use if you rebuild now. It's the one that `check` gives with a demand.
@@ -280,13 +265,8 @@ pub fn Tuner.next_margin(self) -> F64 {
   claim @settings.min_margin <= result <= @settings.max_margin
   claim @margin / 1.5 <= result <= @margin * 1.5
 
-  forecast = @forecast() else return @margin
-  choice.next_margin(forecast, @settings, @margin, @usage.timed_lists, @demand)
-}
-
-fn Tuner.forecast(self) -> Forecast? {
-  motion = Motion.of(@history, @watch, @demand)
-  Forecast.of(@usage, motion, @growth, @cutoff)
+  forecast = @learner.forecast(@cutoff, @demand) else return @margin
+  choice.next_margin(forecast, @settings, @margin, @learner.usage.timed_lists, @demand)
 }
 
 // Demands a rebuild for a new item. `check` notices by itself when there are more positions, so
@@ -343,7 +323,6 @@ pub fn Tuner.record_build(
   if elapsed < 0s { fail :negative_time }
   check_finite(positions)
 
-  @watch.start_list(positions, @usage.uses, @box, @cutoff, @outlook(margin))
   build = Build {
     reason,
     cutoff: @cutoff,
@@ -354,23 +333,11 @@ pub fn Tuner.record_build(
   }
 
   @ledger.open(build)
-  @usage.start_list(build)
-  @history.start_list()
-  @growth.observe(@usage.recent)
+  @learner.start_list(build, positions, @box, @settings)
   @next_review_steps = first_review_steps
   @margin = margin
   @built.retake(positions, @box, @cutoff)
   @demand = none
-}
-
-fn Tuner.outlook(self, margin: F64) -> Outlook {
-  forecast = @forecast() else return Outlook {}
-  covering = @watch.leveling.current.lucky_margin()
-  Outlook {
-    is_in_vain: covering > @settings.max_margin
-      or forecast.costs.use_time(covering) > forecast.cost(margin),
-    payback: forecast.costs.payback(margin, margin / choice.largest_change),
-  }
 }
 
 // Records one step that used the list, and charges it to the latest build. Leave the time of any
@@ -384,7 +351,7 @@ pub fn Tuner.record_step(edit self, elapsed: Duration) fails Problem {
   if elapsed < 0s { fail :negative_time }
   if @demand == :no_list { fail :no_list }
   is_pause = @ledger.charge_step(elapsed)
-  @usage.end_step(elapsed, is_pause)
+  @learner.end_step(elapsed, is_pause)
 }
 
 fn check_finite(positions: [Position]) fails Problem {

@@ -1,5 +1,6 @@
 // What a tuner passes on to the parts that choose its margin.
 import vectors { vec3 }
+import ./pace { Pace }
 import ./tests/helpers { usual }
 
 // Builds a list, and moves its one item to each of these places in turn, a step apart.
@@ -15,13 +16,13 @@ test "each list is measured by itself, so one odd list is outvoted" {
   var tuner = Tuner.new(usual)
   for _ in 0..2 { tuner.use_list(1.0, [0.25, 0.5, 0.75, 1.0]) }
   tuner.use_list(1.0, [0.01, 0.01])
-  expect tuner.history.pace() == pace.Pace { speed: 0.25, exponent: 1.0 }
+  expect tuner.learner.history.pace() == Pace { speed: 0.25, exponent: 1.0 }
 }
 
 test "a jump that ends a list isn't taken for the items' speed" {
   var tuner = Tuner.new(usual)
   tuner.use_list(1.0, [0.25, 0.5, 500.0])
-  expect tuner.history.pace() == pace.Pace { speed: 0.25, exponent: 1.0 }
+  expect tuner.learner.history.pace() == Pace { speed: 0.25, exponent: 1.0 }
 }
 
 test "a margin that was used up isn't expected to last longer next time" (path: List<u8>, end: u8) {
@@ -29,7 +30,7 @@ test "a margin that was used up isn't expected to last longer next time" (path: 
   xs = path.map(x => F64(x) / 255.0) + [1.01 + F64(end) / 100.0]
   var tuner = Tuner.new(usual)
   tuner.use_list(1.0, xs)
-  expect tuner.history.pace().lifetime(1.0) <= F64(xs.size)
+  expect tuner.learner.history.pace().lifetime(1.0) <= F64(xs.size)
 }
 
 test "a check that comes before the items have moved doesn't make them seem slower" {
@@ -42,7 +43,7 @@ test "a check that comes before the items have moved doesn't make them seem slow
     _ = tuner.check(now)
   }
 
-  expect tuner.history.pace().speed == 0.25
+  expect tuner.learner.history.pace().speed == 0.25
 }
 
 test "each move in a step is a use of the list, and a new cutoff isn't" {
@@ -60,5 +61,5 @@ test "each move in a step is a use of the list, and a new cutoff isn't" {
   }
 
   tuner.record_step(4ms)
-  expect tuner.usage.uses == 4 and tuner.ledger.steps == 1
+  expect tuner.learner.usage.uses == 4 and tuner.ledger.steps == 1
 }

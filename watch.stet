@@ -135,7 +135,7 @@ fn Watch.observe(edit self, positions: [Position], now: F64, box: Region) {
   (uses, needed) = (now - @started_at, drift.margin_at(@cutoff))
   @latest = Reading { movement: needed, box }
   @leveling.observe(Sample { uses, movement: needed })
-  @trails.observe(Sample { uses, movement: needed + drift.rise })
+  @trails.observe(Sample { uses, movement: needed + drift.rise() })
 }
 
 fn Watch.renew(edit self, positions: [Position], now: F64, box: Region) {
