@@ -1,6 +1,6 @@
 // Laws about several calls. This file is only here for its proofs, and users can't import it.
 
-import ./pairs
+import ./pairs { Reach }
 import ./region { Change }
 import ./slack { Period, Position, Tuner }
 
@@ -45,9 +45,8 @@ pub fn keeps_only_a_valid_list(
 ) -> Bool {
   require calls.all(call => call is not :build(_, _, _, _))
 
-  spec built_for = old tuner.cutoff
   claim if succeeds { tuner.margin == margin }
-  claim if calls.all(call => call is not :cutoff(_)) { identical(tuner.cutoff, built_for) }
+  claim if calls.all(call => call is not :cutoff(_)) { identical(tuner.cutoff, old tuner.cutoff) }
   claim if calls.all(call => call is not :box(_, _)) { identical(tuner.box, old tuner.box) }
   claim if succeeds and result {
     now.size == built_at.size
@@ -55,49 +54,48 @@ pub fn keeps_only_a_valid_list(
       and region.fits_in_room(
         built_at,
         now,
-        Change { then: old tuner.box, now: tuner.box },
+        change(old tuner, tuner),
         tuner.cutoff,
-        region.margin_left(margin, built_for, tuner.cutoff),
+        reach(old tuner, margin, tuner).margin_left(),
       )
   }
 
   // This is the harm that the rule is there to prevent, however the cutoff has changed.
   claim if succeeds and result and identical(tuner.box, old tuner.box) {
-    not pairs.misses_a_pair(built_at, now, built_for, tuner.cutoff, margin, tuner.box.sides)
+    not pairs.misses_in_fixed_box(built_at, now, reach(old tuner, margin, tuner), tuner.box.sides)
   } by {
     region.fixed_box_leaves_the_margin(
       built_at,
       now,
-      Change { then: old tuner.box, now: tuner.box },
+      change(old tuner, tuner),
       tuner.cutoff,
-      region.margin_left(margin, built_for, tuner.cutoff),
+      reach(old tuner, margin, tuner).margin_left(),
     )
-    pairs.small_movements_miss_no_pair(
-      built_at, now, built_for, tuner.cutoff, margin, tuner.box.sides,
+    pairs.small_movements_miss_none_in_fixed_box(
+      built_at,
+      now,
+      reach(old tuner, margin, tuner),
+      tuner.box.sides,
     )
   }
 
   // And this is that harm, however the box has moved, grown or shrunk.
   claim every extent: F64 {
     if succeeds and result {
-      not pairs.loses_a_pair(
+      not pairs.misses_in_changed_box(
         built_at,
         now,
-        built_for,
-        tuner.cutoff,
-        margin,
-        Change { then: old tuner.box, now: tuner.box },
+        reach(old tuner, margin, tuner),
+        change(old tuner, tuner),
         extent,
       )
     }
   } by {
-    pairs.movements_in_the_room_lose_no_pair(
+    pairs.movements_in_the_room_miss_none_in_changed_box(
       built_at,
       now,
-      built_for,
-      tuner.cutoff,
-      margin,
-      Change { then: old tuner.box, now: tuner.box },
+      reach(old tuner, margin, tuner),
+      change(old tuner, tuner),
       extent,
     )
   }
@@ -112,6 +110,15 @@ pub fn keeps_only_a_valid_list(
   }
 
   tuner.check(now) is :keep | :rebuild(_, :too_wide)
+}
+
+// The reach of a list that was built with this margin when the tuner was as in `before`.
+spec fn reach(before: Tuner, margin: F64, after: Tuner) -> Reach {
+  Reach { built_for: before.cutoff, margin, cutoff: after.cutoff }
+}
+
+spec fn change(before: Tuner, after: Tuner) -> Change {
+  Change { then: before.box, now: after.box }
 }
 
 // Whatever is called, the builds' accounts gain just as many steps as were accepted.

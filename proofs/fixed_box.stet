@@ -1,41 +1,32 @@
-// Why a missed pair has moved more than what the cutoff has left of the margin. Its distance at the
-// build is at most its two movements plus its distance now. That's shown for each axis, and then
-// for all three together.
+// Why a pair that's missed in a fixed box has moved more than what the cutoff has left of the
+// margin. Its distance at the build is at most its two movements plus its distance now. That's
+// shown for each axis, and then for all three together.
 
 part of pairs
 
-proof fn missed_pair_has_moved(
-  a_then: Position,
-  b_then: Position,
-  a_now: Position,
-  b_now: Position,
-  built_for: F64,
-  cutoff: F64,
-  margin: F64,
-  period: Period,
-) {
-  require is_missed(a_then, b_then, a_now, b_now, built_for, cutoff, margin, period)
+proof fn missed_in_fixed_box_has_moved(then: Pair, now: Pair, reach: Reach, period: Period) {
+  require is_missed_in_fixed_box(then, now, reach, period)
 
-  spec left = region.margin_left(margin, built_for, cutoff)
-  claim movement.distance(a_then, a_now, period) + movement.distance(b_then, b_now, period) > left
+  spec left = reach.margin_left()
+  claim movement.distance(then.a, now.a, period) + movement.distance(then.b, now.b, period) > left
 
-  movement_is_separation(a_then, a_now, period)
-  movement_is_separation(b_then, b_now, period)
-  gaps_are_small(a_then, b_then, period)
-  gaps_are_small(a_now, b_now, period)
-  gaps_are_small(a_then, a_now, period)
-  gaps_are_small(b_then, b_now, period)
+  movement_is_separation(then.a, now.a, period)
+  movement_is_separation(then.b, now.b, period)
+  gaps_are_small(then.a, then.b, period)
+  gaps_are_small(now.a, now.b, period)
+  gaps_are_small(then.a, now.a, period)
+  gaps_are_small(then.b, now.b, period)
   sides = wrapped_sides(period)
   sides_add_up(wrapped(period.x), wrapped(period.y), wrapped(period.z))
-  along_one_axis(a_then.x, b_then.x, a_now.x, b_now.x, period.x, sides)
-  along_one_axis(a_then.y, b_then.y, a_now.y, b_now.y, period.y, sides)
-  along_one_axis(a_then.z, b_then.z, a_now.z, b_now.z, period.z, sides)
-  (then, now) = (gaps(a_then, b_then, period), gaps(a_now, b_now, period))
-  (a_moved, b_moved) = (gaps(a_then, a_now, period), gaps(b_then, b_now, period))
+  along_one_axis(then.a.x, then.b.x, now.a.x, now.b.x, period.x, sides)
+  along_one_axis(then.a.y, then.b.y, now.a.y, now.b.y, period.y, sides)
+  along_one_axis(then.a.z, then.b.z, now.a.z, now.b.z, period.z, sides)
+  (at_build, apart) = (gaps(then.a, then.b, period), gaps(now.a, now.b, period))
+  (a_moved, b_moved) = (gaps(then.a, now.a, period), gaps(then.b, now.b, period))
   if triangle.length(a_moved) + triangle.length(b_moved) <= left {
     movement.sums_in_order(0.0, 0.0, triangle.length(a_moved), triangle.length(b_moved))
-    rise_adds_no_reach(built_for, cutoff, margin)
-    across_all_axes(then, a_moved, b_moved, now, cutoff, left, built_for + margin, sides)
+    rise_adds_no_reach(reach.built_for, reach.cutoff, reach.margin)
+    across_all_axes(at_build, a_moved, b_moved, apart, reach.cutoff, left, reach.listed(), sides)
   }
 }
 

@@ -4,49 +4,43 @@
 
 part of pairs
 
-proof fn lost_pair_has_moved(
-  a_then: Position,
-  b_then: Position,
-  a_now: Position,
-  b_now: Position,
-  built_for: F64,
-  cutoff: F64,
-  margin: F64,
+proof fn missed_in_changed_box_has_moved(
+  then: Pair,
+  now: Pair,
+  reach: Reach,
   change: Change,
   extent: F64,
 ) {
-  require is_lost(a_then, b_then, a_now, b_now, built_for, cutoff, margin, change, extent)
-  require region.margin_left(margin, built_for, cutoff) >= 0.0
-  require region.room_left(change, cutoff, region.margin_left(margin, built_for, cutoff)) >= 0.0
+  require is_missed_in_changed_box(then, now, reach, change, extent), reach.margin_left() >= 0.0
+  require region.room_left(change, reach.cutoff, reach.margin_left()) >= 0.0
 
-  spec left = region.margin_left(margin, built_for, cutoff)
-  claim movement.distance(region.place(a_then, change), a_now, change.now.sides)
-      + movement.distance(region.place(b_then, change), b_now, change.now.sides)
-    > region.room_left(change, cutoff, left)
+  spec carried = then.carried(change)
+  spec sides = change.now.sides
+  spec room = region.room_left(change, reach.cutoff, reach.margin_left())
+  claim movement.distance(carried.a, now.a, sides) + movement.distance(carried.b, now.b, sides)
+    > room
 
-  (a, b) = (region.place(a_then, change), region.place(b_then, change))
-  (squeeze, room) = (region.least_scale(change), region.room_left(change, cutoff, left))
-  sides = change.now.sides
   squeeze_is_least(change, extent)
-  carrying_keeps_distance(a_then, b_then, change, extent)
-  gaps_are_small(a_then, b_then, change.then.sides)
-  gaps_are_small(a, b, sides)
+  carrying_keeps_distance(then.a, then.b, change, extent)
+  gaps_are_small(then.a, then.b, change.then.sides)
+  gaps_are_small(carried.a, carried.b, sides)
   sides_are_bounded(wrapped(sides.x), wrapped(sides.y), wrapped(sides.z), extent)
-  rise_adds_no_reach(built_for, cutoff, margin)
+  rise_adds_no_reach(reach.built_for, reach.cutoff, reach.margin)
   beyond_the_room(
-    separation(a_then, b_then, change.then.sides),
-    separation(a, b, sides),
-    squeeze,
-    cutoff,
-    left,
-    built_for + margin,
+    separation(then.a, then.b, change.then.sides),
+    separation(carried.a, carried.b, sides),
+    region.least_scale(change),
+    reach.cutoff,
+    reach.margin_left(),
+    reach.listed(),
     wrapped_sides(sides),
     extent,
   )
 
   // From here on, it's the argument for a fixed box.
-  prove is_missed(a, b, a_now, b_now, cutoff, cutoff, room, sides)
-  missed_pair_has_moved(a, b, a_now, b_now, cutoff, cutoff, room, sides)
+  in_room = Reach { built_for: reach.cutoff, margin: room, cutoff: reach.cutoff }
+  prove is_missed_in_fixed_box(carried, now, in_room, sides)
+  missed_in_fixed_box_has_moved(carried, now, in_room, sides)
 }
 
 proof fn squeeze_is_least(change: Change, extent: F64) {
