@@ -1,17 +1,16 @@
 // The advice in a box that moves and changes size.
 import slack { Settings, Tuner }
 import vectors { vec3 }
+import ./films { formula_flight, formula_swings, random_flight, random_walk, resting }
 import ./helpers { usual }
-import ./worlds {
-  World, flying, gliding, in_boxes, in_flow, resting, scaled_by, swelling, swinging, wandering,
-}
+import ./worlds { World, in_boxes, in_flow, scaled_by, swelling }
 
 test "items that fly in a box that swells and shrinks come within 5%" {
-  expect in_boxes(gliding(0.002), swelling(0.01, 200.0)).overspend_on(17_667.0) <= 1.05
+  expect in_boxes(formula_flight(0.002), swelling(0.01, 200.0)).overspend_on(17_667.0) <= 1.05
 }
 
 test "items that vibrate in a box that swells and shrinks come within 15%" {
-  expect in_boxes(swinging(0.15, 10.0), swelling(0.01, 200.0)).overspend_on(33_478.0) <= 1.15
+  expect in_boxes(formula_swings(0.15, 10.0), swelling(0.01, 200.0)).overspend_on(33_478.0) <= 1.15
 }
 
 test "a box that's stretched comes within 5%, and only its shrinking demands rebuilds" {
@@ -26,7 +25,7 @@ test "a box that's stretched comes within 5%, and only its shrinking demands reb
 }
 
 test "a flow that's reported comes within 5%, and costs three times as much if it isn't" {
-  world = in_flow(gliding(0.002), 0.1)
+  world = in_flow(formula_flight(0.002), 0.1)
   expect world.overspend_on(17_520.0) <= 1.05
 
   var unaware = Tuner.new(world.settings)
@@ -39,7 +38,7 @@ test "a flow that's reported comes within 5%, and costs three times as much if i
 test "in a box whose sides swing by 1%, items that fly or wander come within 5%" {
   set_time_limit(120s)
   size = each(0.002, 0.02)
-  motion = if each(true, false) { flying(size) } else { wandering(size) }
+  motion = if each(true, false) { random_flight(size) } else { random_walk(size) }
   world = in_boxes(motion, swelling(0.01, each(20.0, 200.0, 2000.0)))
   (plain, early) = World { ..world, build_fixed: each(30_000.0, 300_000.0) }.overspend()
   expect plain <= 1.05 and early <= 1.05
@@ -47,14 +46,14 @@ test "in a box whose sides swing by 1%, items that fly or wander come within 5%"
 
 test "in a box whose sides swing by 1%, items that vibrate get a margin that lasts" {
   set_time_limit(120s)
-  motion = swinging(each(0.06, 0.15, 0.3), each(10.0, 40.0))
+  motion = formula_swings(each(0.06, 0.15, 0.3), each(10.0, 40.0))
   world = in_boxes(motion, swelling(0.01, each(20.0, 200.0, 2000.0)))
   (plain, early) = World { ..world, build_fixed: each(30_000.0, 300_000.0) }.overspend()
   expect plain <= 1.15 and early <= 1.15
 }
 
 test "a list that's far too wide is given up in a swelling box or a flow, if that's allowed" {
-  motion = each(resting(), swinging(0.03, 10.0), swinging(0.1, 40.0))
+  motion = each(resting(), formula_swings(0.03, 10.0), formula_swings(0.1, 40.0))
   world = each(in_boxes(motion, swelling(0.01, each(20.0, 200.0))), in_flow(motion, 0.1))
   var plain = Tuner.new(world.settings)
   var early = Tuner.new(Settings { ..world.settings, may_rebuild_early: true })
@@ -76,7 +75,10 @@ test "items that are only carried, by a flow or a box that grows, never cause a 
 }
 
 test "a box that's the same at every report changes no advice, wherever its corner is" {
-  world = World { film: each(flying(0.02), swinging(0.15, 10.0), swinging(0.01, 40.0)) }
+  world = World {
+    film: each(random_flight(0.02), formula_swings(0.15, 10.0), formula_swings(0.01, 40.0)),
+  }
+
   (corner, sides) = (vec3(0.1, -7.3, 1e17), vec3(5.3, 70.0, F64.infinity()))
   settings = Settings { ..usual, may_rebuild_early: each(false, true) }
   var silent = Tuner.new(Settings { ..settings, period: sides })

@@ -1,10 +1,9 @@
 // The advice when the cutoff changes during a run.
 import math { tau }
 import slack { Settings, Tuner }
+import ./films { formula_flight, formula_swings, random_flight, random_walk, resting }
 import ./helpers { usual }
-import ./worlds {
-  World, cutoffs_by, flying, gliding, in_boxes, resting, swelling, swinging, wandering,
-}
+import ./worlds { World, cutoffs_by, in_boxes, swelling }
 
 // The cutoff changes once, at the start of step 1,000.
 fn World.changing(self, from: F64, to: F64) -> World {
@@ -13,14 +12,14 @@ fn World.changing(self, from: F64, to: F64) -> World {
 }
 
 test "after the cutoff falls from 4 to 1, it comes within 5% of the best margin for 1" {
-  world = World { film: gliding(0.002) }.changing(4.0, 1.0)
+  world = World { film: formula_flight(0.002) }.changing(4.0, 1.0)
   expect (world.best_fixed_cost() / 2000.0).is_near(5298.0, 1.0)
   (plain, early) = world.overspend()
   expect plain <= 1.05 and early <= 1.05
 }
 
 test "the tuning goes on from the margin that it had reached" {
-  world = World { film: gliding(0.02), build_fixed: 3_000_000.0 }
+  world = World { film: formula_flight(0.02), build_fixed: 3_000_000.0 }
   var tuner = Tuner.new(usual)
   _ = world.run(edit tuner)
   (margin, accounts, advised) = (tuner.margin, copy tuner.ledger.recent, tuner.next_margin())
@@ -33,7 +32,7 @@ test "after a rise or a fall, items that fly or wander come within 5%" {
   set_time_limit(120s)
   (from, to) = each((2.0, 2.2), (1.0, 4.0), (0.0, 2.0), (8.0, 1.0))
   size = each(0.002, 0.02)
-  film = if each(true, false) { flying(size) } else { wandering(size) }
+  film = if each(true, false) { random_flight(size) } else { random_walk(size) }
   (plain, early) =
     World { film, build_fixed: each(30_000.0, 300_000.0) }.changing(from, to).overspend()
   expect plain <= 1.05 and early <= 1.05
@@ -41,21 +40,21 @@ test "after a rise or a fall, items that fly or wander come within 5%" {
 
 test "a change of cutoff doesn't mislead it about a list that doesn't grow by volume" {
   (from, to) = each((1.0, 4.0), (4.0, 1.0))
-  world = World { film: gliding(0.02), build_fixed: 300_000.0, growth: each(0..=2) }
+  world = World { film: formula_flight(0.02), build_fixed: 300_000.0, growth: each(0..=2) }
   (plain, early) = world.changing(from, to).overspend()
   expect plain <= 1.05 and early <= 1.05
 }
 
 test "in a box whose sides swing by 1%, it comes within 5% for the new cutoff" {
   (from, to) = each((1.0, 8.0), (4.0, 1.0))
-  world = in_boxes(gliding(0.002), swelling(0.01, each(20.0, 200.0)))
+  world = in_boxes(formula_flight(0.002), swelling(0.01, each(20.0, 200.0)))
   (plain, early) = world.changing(from, to).overspend()
   expect plain <= 1.05 and early <= 1.05
 }
 
 // The yardstick has the new cutoff throughout, as a fixed margin could keep a list of the old one.
 test "one rise isn't taken for wider swings" {
-  world = World { film: swinging(each(0.06, 0.15, 0.3), each(10.0, 40.0)) }
+  world = World { film: formula_swings(each(0.06, 0.15, 0.3), each(10.0, 40.0)) }
   to = each(2.2, 3.0, 8.0)
   best = world.changing(to, to).best_fixed_cost()
   var tuner = Tuner.new(Settings { ..usual, may_rebuild_early: each(false, true) })
@@ -65,7 +64,7 @@ test "one rise isn't taken for wider swings" {
 test "a cutoff that keeps rising is given room, and comes within 5%" {
   rate = each(0.001, 0.003)
   (plain, early) = World {
-    film: each(resting(), gliding(0.002), wandering(0.02)),
+    film: each(resting(), formula_flight(0.002), random_walk(0.02)),
     build_fixed: each(30_000.0, 300_000.0),
     cutoffs: cutoffs_by(step => 1.0 + rate * step),
   }.overspend()
@@ -76,7 +75,7 @@ test "a cutoff that keeps rising is given room, and comes within 5%" {
 test "a cutoff that swings by 1% at every step costs flying items under 5%" {
   cycle = each(20.0, 200.0, 2000.0)
   (plain, early) = World {
-    film: flying(each(0.002, 0.02)),
+    film: random_flight(each(0.002, 0.02)),
     build_fixed: each(30_000.0, 300_000.0),
     cutoffs: cutoffs_by(step => 2.0 + 0.02 * (tau * step / cycle).sin()),
   }.overspend()
@@ -93,7 +92,7 @@ test "a list that's never used up is kept after a fall, until the caller rebuild
 }
 
 test "setting the cutoff that's in force changes no advice" {
-  motion = each(flying(0.02), swinging(0.15, 10.0), swinging(0.01, 40.0))
+  motion = each(random_flight(0.02), formula_swings(0.15, 10.0), formula_swings(0.01, 40.0))
   world = in_boxes(motion, swelling(each(0.0, 0.01), 200.0))
   settings = Settings { ..world.settings, may_rebuild_early: each(false, true) }
   var silent = Tuner.new(settings), setting = Tuner.new(Settings { ..settings, cutoff: 7.0 })

@@ -1,4 +1,5 @@
 // Settings and small helpers that many tests share.
+import random
 import slack { Position, Reason, Settings, Tuner }
 import vectors { vec3 }
 
@@ -13,6 +14,10 @@ pub const endless = F64.infinity()
 pub fn on_each_axis(x: F64) -> Position { vec3(x, x, x) }
 
 pub fn on_line(xs: [F64]) -> List<Position> { xs.map(x => vec3(x, 0.0, 0.0)) }
+
+pub fn uniform_vector(edit rng: random.Rng) -> Position {
+  vec3(rng.float(), rng.float(), rng.float())
+}
 
 // Checks these positions, and returns the reason if the advice is to rebuild.
 pub fn demand_at(edit tuner: Tuner, positions: [Position]) -> Reason? {

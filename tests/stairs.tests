@@ -1,7 +1,9 @@
 // The advice when movement grows by stairs: items move in turns, or are only checked now and then.
-import ./worlds {
-  Schedule, World, gliding, hopping_in_turns, in_hops, in_hops_at, in_turns, swinging, walking,
+import ./films {
+  Schedule, formula_flight, formula_swings, formula_walk, hopping_in_turns, in_hops, in_hops_at,
+  in_turns,
 }
+import ./worlds { World }
 
 test "100 items that move in turns of ten come within 20%" {
   expect World { film: hopping_in_turns(100, 0.2, 10) }.overspend_on(36_619.0) <= 1.2
@@ -13,7 +15,7 @@ test "8 items that move in turns of five come within 20%" {
 
 test "items that are only checked after a hop come within 20%" {
   (interval, best) = each((10, 46_424.0), (50, 19_127.0))
-  film = in_hops(gliding(0.05), interval)
+  film = in_hops(formula_flight(0.05), interval)
   expect World { film, build_fixed: 300_000.0, checks: :once_in(interval) }.overspend_on(best)
     <= 1.2
 }
@@ -26,21 +28,27 @@ test "items that go straight in turns come within 20%, so long as each step move
 }
 
 test "items that wander or vibrate in turns come within 20%" {
-  film = in_turns(each(walking(1), swinging(0.15, 10.0), swinging(0.1, 40.0)), each(2, 5, 8))
+  film = in_turns(
+    each(formula_walk(1), formula_swings(0.15, 10.0), formula_swings(0.1, 40.0)),
+    each(2, 5, 8),
+  )
   expect World { film, build_fixed: each(30_000.0, 300_000.0) }.worst_overspend() <= 1.2
 }
 
 test "it comes within 20% however many steps there are to a check" {
   set_time_limit(120s)
   checks: Schedule = each(:once_in(each(2, 5, 20, 50)), :about_once_in(each(3, 10)))
-  film = in_hops_at(each(gliding(0.005), gliding(0.05), walking(1), swinging(0.1, 40.0)), checks)
+  film = in_hops_at(
+    each(formula_flight(0.005), formula_flight(0.05), formula_walk(1), formula_swings(0.1, 40.0)),
+    checks,
+  )
   expect World { film, build_fixed: each(30_000.0, 300_000.0), checks }.worst_overspend() <= 1.2
 }
 
 test "it comes within 20% when neither checks nor steps come at every frame" {
   interval = each(3, 7, 25)
   world = World {
-    film: in_hops(each(gliding(0.02), walking(1)), interval),
+    film: in_hops(each(formula_flight(0.02), formula_walk(1)), interval),
     build_fixed: each(30_000.0, 300_000.0),
     checks: :once_in(interval),
     recorded_steps: :once_in(10),

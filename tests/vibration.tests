@@ -1,8 +1,11 @@
 // Items that vibrate in place, for which a margin that's just wide enough may last for good.
 import slack { Settings, Tuner }
 import vectors { vec3 }
+import ./films {
+  followed_by, formula_flight, formula_swings, random_flight, random_swings, spliced,
+}
 import ./helpers { usual, usual_with_early_rebuilds }
-import ./worlds { World, flying, followed_by, gliding, spliced, swinging, vibrating }
+import ./worlds { World }
 
 test "items that swing in place aren't rebuilt for ever" {
   (amplitude, cycle, build_fixed) = each(
@@ -12,17 +15,18 @@ test "items that swing in place aren't rebuilt for ever" {
     (0.3, 40.0, 300_000.0),
   )
 
-  (plain, early) = World { film: swinging(amplitude, cycle), build_fixed }.overspend()
+  (plain, early) = World { film: formula_swings(amplitude, cycle), build_fixed }.overspend()
   expect plain <= 1.15 and early <= 1.15
 }
 
 test "slow swings keep a narrow margin that's often used up, since that's cheaper" {
-  (plain, early) = World { film: swinging(0.15, 200.0) }.overspend()
+  (plain, early) = World { film: formula_swings(0.15, 200.0) }.overspend()
   expect plain <= 1.03 and early <= 1.03
 }
 
 test "the advice follows items that stop swinging and fly off" {
-  (plain, early) = World { film: spliced(swinging(0.15, 10.0), 1000, gliding(0.002)) }.overspend()
+  (plain, early) =
+    World { film: spliced(formula_swings(0.15, 10.0), 1000, formula_flight(0.002)) }.overspend()
   expect plain <= 1.05 and early <= 1.05
 }
 
@@ -30,28 +34,37 @@ test "the advice follows items that stop swinging and fly off" {
 test "it comes within 15% of the best fixed margin, however far and fast the items swing" {
   set_time_limit(120s)
   (amplitude, cycle) = (each(0.06, 0.1, 0.15, 0.2, 0.3), each(5.0, 10.0, 20.0, 40.0, 100.0, 200.0))
-  film = if each(true, false) { swinging(amplitude, cycle) } else { vibrating(amplitude, cycle) }
+  film = if each(true, false) {
+    formula_swings(amplitude, cycle)
+  } else {
+    random_swings(amplitude, cycle)
+  }
+
   (plain, early) = World { film, build_fixed: each(30_000.0, 300_000.0) }.overspend()
   expect plain <= 1.15 and early <= 1.15
 }
 
 test "it comes within 5% once the items have flown off, whatever their swings were" {
-  film = followed_by(vibrating(each(0.1, 0.2), each(10.0, 100.0)), 500, flying(each(0.002, 0.02)))
+  film = followed_by(
+    random_swings(each(0.1, 0.2), each(10.0, 100.0)),
+    500,
+    random_flight(each(0.002, 0.02)),
+  )
   (plain, early) = World { film, build_fixed: each(30_000.0, 300_000.0) }.overspend()
   expect plain <= 1.05 and early <= 1.05
 }
 
 // The yardstick is the swings alone, as a fixed margin could be lucky in when they begin.
 test "it finds the margin that lasts for items that only begin to swing during the run" {
-  swings = swinging(each(0.15, 0.3), each(10.0, 40.0))
-  before = each(flying(0.01), swinging(0.07, 10.0))
+  swings = formula_swings(each(0.15, 0.3), each(10.0, 40.0))
+  before = each(random_flight(0.01), formula_swings(0.07, 10.0))
   best = World { film: swings }.best_fixed_cost()
   var tuner = Tuner.new(Settings { ..usual, may_rebuild_early: each(false, true) })
   expect World { film: followed_by(before, 500, swings) }.run(edit tuner) <= 1.15 * best
 }
 
 test "swings across the edge of a box that wraps cost what they do in open space" {
-  swings = swinging(0.15, 10.0)
+  swings = formula_swings(0.15, 10.0)
   wrapped = swings.map(positions => positions.map(position => position.map(x => x.floor_mod(20.0))))
   var tuner = Tuner.new(Settings { ..usual, period: vec3(20.0, 20.0, 20.0) })
   expect World { film: wrapped }.run(edit tuner) <= 1.15 * World { film: swings }.best_fixed_cost()
@@ -61,7 +74,7 @@ test "swings across the edge of a box that wraps cost what they do in open space
 const starting_wide = Settings { ..usual, min_margin: 0.3 }
 
 test "a list that's far too wide for the swings is given up, but only if that's allowed" {
-  world = World { film: swinging(0.1, 40.0), settings: starting_wide }
+  world = World { film: formula_swings(0.1, 40.0), settings: starting_wide }
   expect world.overspend().1 <= 1.15
   var plain = Tuner.new(starting_wide)
   _ = world.run(edit plain)
@@ -71,7 +84,12 @@ test "a list that's far too wide for the swings is given up, but only if that's 
 test "with early rebuilds, it comes within 15% from any margin that's too wide for the swings" {
   set_time_limit(120s)
   (amplitude, cycle) = (each(0.03, 0.06, 0.1, 0.15), each(5.0, 20.0, 40.0, 200.0))
-  film = if each(true, false) { swinging(amplitude, cycle) } else { vibrating(amplitude, cycle) }
+  film = if each(true, false) {
+    formula_swings(amplitude, cycle)
+  } else {
+    random_swings(amplitude, cycle)
+  }
+
   world = World { film, build_fixed: each(30_000.0, 300_000.0) }
   best = world.best_fixed_cost()
   var tuner = Tuner.new(usual_with_early_rebuilds)
@@ -80,7 +98,10 @@ test "with early rebuilds, it comes within 15% from any margin that's too wide f
 }
 
 test "advice to rebuild early that's ignored changes no demand" {
-  world = World { film: spliced(swinging(each(0.03, 0.15), 40.0), 1000, gliding(0.002)) }
+  world = World {
+    film: spliced(formula_swings(each(0.03, 0.15), 40.0), 1000, formula_flight(0.002)),
+  }
+
   var plain = Tuner.new(usual), early = Tuner.new(usual_with_early_rebuilds)
   for step, positions in world.film {
     advice = plain.check(positions)
@@ -98,8 +119,8 @@ test "advice to rebuild early that's ignored changes no demand" {
 
 // The yardstick is the later swings alone.
 test "with early rebuilds, it comes within 15% once wider movement has died down" {
-  swings = swinging(each(0.05, 0.1), each(10.0, 40.0))
-  before = each(flying(0.05), swinging(0.15, 10.0), swinging(0.3, 40.0))
+  swings = formula_swings(each(0.05, 0.1), each(10.0, 40.0))
+  before = each(random_flight(0.05), formula_swings(0.15, 10.0), formula_swings(0.3, 40.0))
   best = World { film: swings }.best_fixed_cost()
   var tuner = Tuner.new(usual_with_early_rebuilds)
   expect World { film: followed_by(before, 300, swings) }.run(edit tuner) <= 1.15 * best
