@@ -40,16 +40,14 @@ test "in a box whose sides swing by 1%, items that fly or wander come within 5%"
   size = each(0.002, 0.02)
   motion = if each(true, false) { random_flight(size) } else { random_walk(size) }
   world = in_boxes(motion, swelling(0.01, each(20.0, 200.0, 2000.0)))
-  (plain, early) = World { ..world, build_fixed: each(30_000.0, 300_000.0) }.overspend()
-  expect plain <= 1.05 and early <= 1.05
+  expect World { ..world, build_fixed: each(30_000.0, 300_000.0) }.worst_overspend() <= 1.05
 }
 
 test "in a box whose sides swing by 1%, items that vibrate get a margin that lasts" {
   set_time_limit(120s)
   motion = formula_swings(each(0.06, 0.15, 0.3), each(10.0, 40.0))
   world = in_boxes(motion, swelling(0.01, each(20.0, 200.0, 2000.0)))
-  (plain, early) = World { ..world, build_fixed: each(30_000.0, 300_000.0) }.overspend()
-  expect plain <= 1.15 and early <= 1.15
+  expect World { ..world, build_fixed: each(30_000.0, 300_000.0) }.worst_overspend() <= 1.15
 }
 
 test "a list that's far too wide is given up in a swelling box or a flow, if that's allowed" {

@@ -14,8 +14,7 @@ fn World.changing(self, from: F64, to: F64) -> World {
 test "after the cutoff falls from 4 to 1, it comes within 5% of the best margin for 1" {
   world = World { film: formula_flight(0.002) }.changing(4.0, 1.0)
   expect (world.best_fixed_cost() / 2000.0).is_near(5298.0, 1.0)
-  (plain, early) = world.overspend()
-  expect plain <= 1.05 and early <= 1.05
+  expect world.worst_overspend() <= 1.05
 }
 
 test "the tuning goes on from the margin that it had reached" {
@@ -33,23 +32,20 @@ test "after a rise or a fall, items that fly or wander come within 5%" {
   (from, to) = each((2.0, 2.2), (1.0, 4.0), (0.0, 2.0), (8.0, 1.0))
   size = each(0.002, 0.02)
   film = if each(true, false) { random_flight(size) } else { random_walk(size) }
-  (plain, early) =
-    World { film, build_fixed: each(30_000.0, 300_000.0) }.changing(from, to).overspend()
-  expect plain <= 1.05 and early <= 1.05
+  world = World { film, build_fixed: each(30_000.0, 300_000.0) }.changing(from, to)
+  expect world.worst_overspend() <= 1.05
 }
 
 test "a change of cutoff doesn't mislead it about a list that doesn't grow by volume" {
   (from, to) = each((1.0, 4.0), (4.0, 1.0))
   world = World { film: formula_flight(0.02), build_fixed: 300_000.0, growth: each(0..=2) }
-  (plain, early) = world.changing(from, to).overspend()
-  expect plain <= 1.05 and early <= 1.05
+  expect world.changing(from, to).worst_overspend() <= 1.05
 }
 
 test "in a box whose sides swing by 1%, it comes within 5% for the new cutoff" {
   (from, to) = each((1.0, 8.0), (4.0, 1.0))
   world = in_boxes(formula_flight(0.002), swelling(0.01, each(20.0, 200.0)))
-  (plain, early) = world.changing(from, to).overspend()
-  expect plain <= 1.05 and early <= 1.05
+  expect world.changing(from, to).worst_overspend() <= 1.05
 }
 
 // The yardstick has the new cutoff throughout, as a fixed margin could keep a list of the old one.
@@ -63,24 +59,24 @@ test "one rise isn't taken for wider swings" {
 
 test "a cutoff that keeps rising is given room, and comes within 5%" {
   rate = each(0.001, 0.003)
-  (plain, early) = World {
+  world = World {
     film: each(resting(), formula_flight(0.002), random_walk(0.02)),
     build_fixed: each(30_000.0, 300_000.0),
     cutoffs: cutoffs_by(step => 1.0 + rate * step),
-  }.overspend()
+  }
 
-  expect plain <= 1.05 and early <= 1.05
+  expect world.worst_overspend() <= 1.05
 }
 
 test "a cutoff that swings by 1% at every step costs flying items under 5%" {
   cycle = each(20.0, 200.0, 2000.0)
-  (plain, early) = World {
+  world = World {
     film: random_flight(each(0.002, 0.02)),
     build_fixed: each(30_000.0, 300_000.0),
     cutoffs: cutoffs_by(step => 2.0 + 0.02 * (tau * step / cycle).sin()),
-  }.overspend()
+  }
 
-  expect plain <= 1.05 and early <= 1.05
+  expect world.worst_overspend() <= 1.05
 }
 
 test "a list that's never used up is kept after a fall, until the caller rebuilds it" {

@@ -23,3 +23,15 @@ pub fn uniform_vector(edit rng: random.Rng) -> Position {
 pub fn demand_at(edit tuner: Tuner, positions: [Position]) -> Reason? {
   if tuner.check(positions) is :rebuild(_, reason) { reason } else { none }
 }
+
+pub fn whole(amount: F64) -> Int { amount.round().to_int() else panic("an amount is finite") }
+
+// Tries this many margins, evenly spread by ratio from one bound to the other.
+pub fn least_cost(settings: Settings, count: Int, cost: fn(F64) -> F64) -> F64 {
+  Settings { min_margin, max_margin, .. } = settings
+  costs = List.filled_by(count, i => {
+    cost(min_margin * (max_margin / min_margin).pow(F64(i) / F64(count - 1)))
+  })
+
+  costs.min() else panic("some margins are tried")
+}

@@ -6,33 +6,31 @@ import ./worlds { Density, World }
 
 test "the advice goes by how the list really grows" {
   (growth, limit) = each((0, 1.1), (1, 1.05))
-  (plain, early) = World { film: formula_flight(0.02), build_fixed: 300_000.0, growth }.overspend()
-  expect plain <= limit and early <= limit
+  world = World { film: formula_flight(0.02), build_fixed: 300_000.0, growth }
+  expect world.worst_overspend() <= limit
 }
 
 test "items that crowd together aren't taken for an effect of the margin" {
-  (plain, early) =
-    World { film: formula_flight(0.02), build_fixed: 300_000.0, density: :crowding }.overspend()
-  expect plain <= 1.05 and early <= 1.05
+  world = World { film: formula_flight(0.02), build_fixed: 300_000.0, density: :crowding }
+  expect world.worst_overspend() <= 1.05
 }
 
 test "it comes within 5% however the list grows, whatever `dimensions` says, as the density changes" {
   set_time_limit(120s)
-  (plain, early) = World {
+  world = World {
     film: formula_flight(each(0.02, 0.06)),
     build_fixed: each(30_000.0, 300_000.0),
     settings: Settings { ..usual, dimensions: each(1, 3) },
     density: each(Density.steady, :crowding, :thinning, :doubling_at(2500)),
     growth: each(0..=3),
-  }.overspend()
+  }
 
-  expect plain <= 1.05 and early <= 1.05
+  expect world.worst_overspend() <= 1.05
 }
 
 test "a change of density doesn't mislead it, whenever it comes" {
   density = each(Density.doubling_at(each(10, 25, 60, 2100)), :breathing)
-  (plain, early) = World { film: random_flight(each(0.005, 0.02)), density }.overspend()
-  expect plain <= 1.03 and early <= 1.03
+  expect World { film: random_flight(each(0.005, 0.02)), density }.worst_overspend() <= 1.03
 }
 
 test "a list that only begins to grow at some margin isn't expected to stay small beyond it" {
@@ -42,12 +40,10 @@ test "a list that only begins to grow at some margin isn't expected to stay smal
     flat_below: 1.0,
   }
 
-  (plain, early) = world.overspend()
-  expect plain <= 1.15 and early <= 1.15
+  expect world.worst_overspend() <= 1.15
 }
 
 test "it comes within 15% for items that swing and whose list doesn't grow by volume" {
   film = formula_swings(each(0.1, 0.3), each(10.0, 200.0))
-  (plain, early) = World { film, growth: each(0..=2) }.overspend()
-  expect plain <= 1.15 and early <= 1.15
+  expect World { film, growth: each(0..=2) }.worst_overspend() <= 1.15
 }

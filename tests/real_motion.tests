@@ -8,8 +8,7 @@ import ./worlds { World }
 test "with items that fly or wander, it comes within 3% of the best fixed margin" {
   size = each(0.002, 0.02)
   film = if each(true, false) { random_flight(size) } else { random_walk(size) }
-  (plain, early) = World { film, build_fixed: each(30_000.0, 300_000.0) }.overspend()
-  expect plain <= 1.03 and early <= 1.03
+  expect World { film, build_fixed: each(30_000.0, 300_000.0) }.worst_overspend() <= 1.03
 }
 
 test "with items that vibrate, only a first margin that's too wide costs much more than the best" {
@@ -34,17 +33,15 @@ test "a first margin that vibrating items never use up is kept for good" {
 }
 
 test "items that only move at every other step aren't taken to be at rest" {
-  (plain, early) =
-    World { film: in_hops(random_flight(0.04), 2), build_fixed: 3_000_000.0 }.overspend()
-  expect plain <= 1.03 and early <= 1.03
+  world = World { film: in_hops(random_flight(0.04), 2), build_fixed: 3_000_000.0 }
+  expect world.worst_overspend() <= 1.03
 }
 
 test "with items that move in hops, it comes within 20% of the best fixed margin" {
   size = each(0.01, 0.04)
   film =
     in_hops(if each(true, false) { random_flight(size) } else { random_walk(size) }, each(2, 5, 10))
-  (plain, early) = World { film, build_fixed: each(300_000.0, 3_000_000.0) }.overspend()
-  expect plain <= 1.2 and early <= 1.2
+  expect World { film, build_fixed: each(300_000.0, 3_000_000.0) }.worst_overspend() <= 1.2
 }
 
 test "allowing early rebuilds adds no more than 2% to the cost, however the items vibrate" {

@@ -1,13 +1,14 @@
-// Runs the tuner in made-up worlds whose true costs are known, and compares what it spends with
-// the best fixed margin, which is found by running them all.
+// Runs the tuner in ideal worlds, and compares what it spends with the best fixed margin. In a
+// World of worlds.tests the items really move. Here the movement since each build follows the very
+// formula that the package fits, so what's tested is how it fits costs and chooses from them.
 import random
 import slack { Position, Settings, Tuner }
 import vectors { vec3 }
-import ./helpers { usual, usual_with_early_rebuilds }
+import ./helpers { least_cost, usual, usual_with_early_rebuilds, whole }
 
 // One item does all the moving. Times are in microseconds, and they and the pairs are for each
 // item.
-data World {
+data IdealWorld {
   settings: Settings = usual,
 
   // The cutoff that has been set, if any.
@@ -29,29 +30,33 @@ data World {
   pause_chance: F64 = 0.0,
 }
 
-fn World.pairs(self, margin: F64) -> F64 {
+fn IdealWorld.pairs(self, margin: F64) -> F64 {
   reach = (@cutoff else @settings.cutoff) + margin
   10_000.0 * (reach / @settings.cutoff).powi(@settings.dimensions)
 }
 
-fn World.step_time(self, margin: F64) -> F64 { @step_fixed + @step_per_pair * @pairs(margin) }
-fn World.build_time(self, margin: F64) -> F64 { @build_fixed + @build_per_pair * @pairs(margin) }
-fn World.movement(self, age: Int) -> F64 { @speed * F64(age).pow(@exponent) }
+fn IdealWorld.step_time(self, margin: F64) -> F64 { @step_fixed + @step_per_pair * @pairs(margin) }
 
-fn World.has_arrival(self, step: Int) -> Bool {
+fn IdealWorld.build_time(self, margin: F64) -> F64 {
+  @build_fixed + @build_per_pair * @pairs(margin)
+}
+
+fn IdealWorld.movement(self, age: Int) -> F64 { @speed * F64(age).pow(@exponent) }
+
+fn IdealWorld.has_arrival(self, step: Int) -> Bool {
   @steps_between_arrivals is some(interval) and step % interval == 0
 }
 
-fn World.reported(self, time: F64, edit rng: random.Rng) -> Duration {
+fn IdealWorld.reported(self, time: F64, edit rng: random.Rng) -> Duration {
   measured = time * (1.0 + @noise * (2.0 * rng.float() - 1.0))
   pause = if rng.chance(@pause_chance) { 1h } else { 0s }
-  (measured.round().to_int() else panic("a time is finite")) * 1us + pause
+  whole(measured) * 1us + pause
 }
 
 const steps = 2000
 
 // Returns the true cost for each item of a run with the tuner's margins.
-fn World.run(self, edit tuner: Tuner, seed: Int) -> F64 {
+fn IdealWorld.run(self, edit tuner: Tuner, seed: Int) -> F64 {
   var rng = random.new(seed), total = 0.0, age = 0
   var positions = List.filled(@crowds[0], vec3(0.0, 0.0, 0.0))
   for step in 1..=steps {
@@ -60,7 +65,7 @@ fn World.run(self, edit tuner: Tuner, seed: Int) -> F64 {
     if tuner.check(positions) is :rebuild(margin, _) {
       items = @crowds[tuner.ledger.builds % @crowds.size]
       positions = List.filled(items, vec3(0.0, 0.0, 0.0))
-      pairs = @pairs(margin).round().to_int() else panic("a size is finite")
+      pairs = whole(@pairs(margin))
       elapsed = @reported(@build_time(margin), edit rng)
       tuner.record_build(positions, margin, pairs * items, elapsed * items)
       total += @build_time(margin)
@@ -75,7 +80,7 @@ fn World.run(self, edit tuner: Tuner, seed: Int) -> F64 {
   total
 }
 
-fn World.run_fixed(self, margin: F64) -> F64 {
+fn IdealWorld.run_fixed(self, margin: F64) -> F64 {
   var total = @build_time(margin), age = 0
   for step in 1..=steps {
     if @movement(age) > margin or @has_arrival(step) {
@@ -91,30 +96,32 @@ fn World.run_fixed(self, margin: F64) -> F64 {
 }
 
 // Returns the tuner's cost as a multiple of the best fixed margin's, after a run to settle in.
-fn World.overspend(self, edit tuner: Tuner, seed: Int = 0) -> F64 {
-  Settings { min_margin, max_margin, .. } = @settings
-  margins = List.filled_by(61, i => min_margin * (max_margin / min_margin).pow(F64(i) / 60.0))
-  best = margins.map(margin => @run_fixed(margin)).min() else panic("there are 61")
+fn IdealWorld.overspend(self, edit tuner: Tuner, seed: Int = 0) -> F64 {
+  best = least_cost(@settings, 61, margin => @run_fixed(margin))
   _ = @run(edit tuner, seed)
   @run(edit tuner, seed + 1) / best
 }
 
 test "it comes within 3% of the best fixed margin" {
   world = each(
-    World {},
-    World { speed: 0.002 },
-    World { speed: 0.1 },
-    World { speed: 0.05, exponent: 0.5 },
-    World { build_fixed: 3_000_000.0 },
-    World { build_fixed: 0.0, build_per_pair: 0.2 },
-    World { step_fixed: 100_000.0 },
-    World { settings: Settings { ..usual, dimensions: 2 } },
-    World { settings: Settings { ..usual, dimensions: 1 } },
-    World { settings: Settings { ..usual, dimensions: 1 }, speed: 0.1, build_fixed: 300_000.0 },
-    World { crowds: [40] },
-    World { crowds: [1, 40, 6] },
-    World { settings: Settings { ..usual, max_margin: 0.1 } },
-    World { settings: Settings { ..usual, min_margin: 1.5 } },
+    IdealWorld {},
+    IdealWorld { speed: 0.002 },
+    IdealWorld { speed: 0.1 },
+    IdealWorld { speed: 0.05, exponent: 0.5 },
+    IdealWorld { build_fixed: 3_000_000.0 },
+    IdealWorld { build_fixed: 0.0, build_per_pair: 0.2 },
+    IdealWorld { step_fixed: 100_000.0 },
+    IdealWorld { settings: Settings { ..usual, dimensions: 2 } },
+    IdealWorld { settings: Settings { ..usual, dimensions: 1 } },
+    IdealWorld {
+      settings: Settings { ..usual, dimensions: 1 },
+      speed: 0.1,
+      build_fixed: 300_000.0,
+    },
+    IdealWorld { crowds: [40] },
+    IdealWorld { crowds: [1, 40, 6] },
+    IdealWorld { settings: Settings { ..usual, max_margin: 0.1 } },
+    IdealWorld { settings: Settings { ..usual, min_margin: 1.5 } },
   )
 
   var tuner = Tuner.new(world.settings)
@@ -122,29 +129,30 @@ test "it comes within 3% of the best fixed margin" {
 }
 
 test "it comes within 5% although timings are 20% off and some include a long pause" {
-  world = World { speed: each(0.01, 0.05), noise: 0.2, pause_chance: 0.002 }
+  world = IdealWorld { speed: each(0.01, 0.05), noise: 0.2, pause_chance: 0.002 }
   var tuner = Tuner.new(world.settings)
   expect world.overspend(edit tuner, each(0..5)) <= 1.05
 }
 
 test "it follows a change of speed or of cost" {
   var tuner = Tuner.new(usual)
-  _ = World {}.run(edit tuner, 0)
-  changed = each(World { speed: 0.1 }, World { speed: 0.004 }, World { step_per_pair: 10.0 })
+  _ = IdealWorld {}.run(edit tuner, 0)
+  changed =
+    each(IdealWorld { speed: 0.1 }, IdealWorld { speed: 0.004 }, IdealWorld { step_per_pair: 10.0 })
   expect changed.overspend(edit tuner) <= 1.03
 }
 
 test "it follows a change of cutoff, although timings are 20% off and some include a long pause" {
-  world = World { speed: each(0.01, 0.05), noise: 0.2, pause_chance: 0.002 }
+  world = IdealWorld { speed: each(0.01, 0.05), noise: 0.2, pause_chance: 0.002 }
   (cutoff, seed) = (each(0.5, 6.0), each(0..5))
   var tuner = Tuner.new(usual)
   _ = world.run(edit tuner, seed + 2)
   tuner.set_cutoff(cutoff)
-  expect World { ..world, cutoff }.overspend(edit tuner, seed) <= 1.05
+  expect IdealWorld { ..world, cutoff }.overspend(edit tuner, seed) <= 1.05
 }
 
 test "it finds a wide margin from one so narrow that each list lasts a step" {
-  world = World { speed: 0.3, build_fixed: 1_000_000.0 }
+  world = IdealWorld { speed: 0.3, build_fixed: 1_000_000.0 }
   var tuner = Tuner.new(usual)
   tuner.record_build([vec3(0.0, 0.0, 0.0)], 0.02, 10_300, 1s)
   expect world.overspend(edit tuner) <= 1.03
@@ -152,11 +160,16 @@ test "it finds a wide margin from one so narrow that each list lasts a step" {
 
 test "it goes to the narrowest margins if no list can last two steps" {
   var tuner = Tuner.new(usual)
-  expect World { speed: 9.0 }.overspend(edit tuner) <= 1.03
+  expect IdealWorld { speed: 9.0 }.overspend(edit tuner) <= 1.03
 }
 
 test "it doesn't pay for a margin that new items would leave unused" {
-  world = World { speed: 0.005, build_fixed: 3_000_000.0, steps_between_arrivals: each(1, 4, 25) }
+  world = IdealWorld {
+    speed: 0.005,
+    build_fixed: 3_000_000.0,
+    steps_between_arrivals: each(1, 4, 25),
+  }
+
   var tuner = Tuner.new(usual)
   expect world.overspend(edit tuner) <= 1.03
 
@@ -173,10 +186,10 @@ test "with no step recorded, the margin stays" {
 test "items that come to rest keep their wide list, unless an early rebuild is allowed" {
   may_rebuild_early = each(false, true)
   var tuner = Tuner.new(Settings { ..usual, may_rebuild_early })
-  _ = World { speed: 0.3, build_fixed: 1_000_000.0 }.run(edit tuner, 0)
+  _ = IdealWorld { speed: 0.3, build_fixed: 1_000_000.0 }.run(edit tuner, 0)
   (wide, builds) = (tuner.margin, tuner.ledger.builds)
   expect wide > 1.5
-  _ = World { speed: 0.0, build_fixed: 1_000_000.0 }.run(edit tuner, 0)
+  _ = IdealWorld { speed: 0.0, build_fixed: 1_000_000.0 }.run(edit tuner, 0)
   if may_rebuild_early {
     expect tuner.margin < wide / 3.0
   } else {
@@ -186,7 +199,7 @@ test "items that come to rest keep their wide list, unless an early rebuild is a
 
 test "steady movement never calls for an early rebuild" {
   var tuner = Tuner.new(usual_with_early_rebuilds)
-  expect World { speed: 0.002, noise: 0.2 }.overspend(edit tuner, each(0..3)) <= 1.03
+  expect IdealWorld { speed: 0.002, noise: 0.2 }.overspend(edit tuner, each(0..3)) <= 1.03
   expect tuner.ledger.recent.all(build => build.reason == :moved)
 }
 
@@ -202,7 +215,7 @@ test "advice to rebuild early may be ignored, and doesn't hide a later demand" {
 
 test "after many builds, the margin still strays to each side of the best in turn" {
   var tuner = Tuner.new(usual)
-  _ = World { speed: 0.05, exponent: 0.5 }.run(edit tuner, 0)
+  _ = IdealWorld { speed: 0.05, exponent: 0.5 }.run(edit tuner, 0)
   expect tuner.ledger.builds > 40
   margins = tuner.ledger.recent.map(build => build.margin).last_items(10)
   for i in 2..margins.size {
@@ -232,14 +245,14 @@ test "extra checks of items that haven't moved change no advice" (moves: List<Mo
 }
 
 test "pauses don't mislead it when lists last so long that most of them include one" {
-  world = World { speed: 0.001, noise: 0.2, pause_chance: 0.01 }
+  world = IdealWorld { speed: 0.001, noise: 0.2, pause_chance: 0.01 }
   var tuner = Tuner.new(usual)
   expect world.overspend(edit tuner, each(0..5)) <= 1.05
 }
 
 // Uses lists of four margins for 40 steps each, and returns the margin that's then advised.
 fn margin_after(extra_time: fn(Int) -> Duration) -> F64 {
-  world = World { speed: 0.002 }
+  world = IdealWorld { speed: 0.002 }
   var tuner = Tuner.new(usual)
   for list, margin in [0.12, 0.15, 0.09, 0.1] {
     pairs = world.pairs(margin).to_int() else panic("a size is finite")

@@ -15,19 +15,16 @@ test "items that swing in place aren't rebuilt for ever" {
     (0.3, 40.0, 300_000.0),
   )
 
-  (plain, early) = World { film: formula_swings(amplitude, cycle), build_fixed }.overspend()
-  expect plain <= 1.15 and early <= 1.15
+  expect World { film: formula_swings(amplitude, cycle), build_fixed }.worst_overspend() <= 1.15
 }
 
 test "slow swings keep a narrow margin that's often used up, since that's cheaper" {
-  (plain, early) = World { film: formula_swings(0.15, 200.0) }.overspend()
-  expect plain <= 1.03 and early <= 1.03
+  expect World { film: formula_swings(0.15, 200.0) }.worst_overspend() <= 1.03
 }
 
 test "the advice follows items that stop swinging and fly off" {
-  (plain, early) =
-    World { film: spliced(formula_swings(0.15, 10.0), 1000, formula_flight(0.002)) }.overspend()
-  expect plain <= 1.05 and early <= 1.05
+  world = World { film: spliced(formula_swings(0.15, 10.0), 1000, formula_flight(0.002)) }
+  expect world.worst_overspend() <= 1.05
 }
 
 // The swings are wide enough to use the first margin up.
@@ -40,8 +37,7 @@ test "it comes within 15% of the best fixed margin, however far and fast the ite
     random_swings(amplitude, cycle)
   }
 
-  (plain, early) = World { film, build_fixed: each(30_000.0, 300_000.0) }.overspend()
-  expect plain <= 1.15 and early <= 1.15
+  expect World { film, build_fixed: each(30_000.0, 300_000.0) }.worst_overspend() <= 1.15
 }
 
 test "it comes within 5% once the items have flown off, whatever their swings were" {
@@ -50,8 +46,7 @@ test "it comes within 5% once the items have flown off, whatever their swings we
     500,
     random_flight(each(0.002, 0.02)),
   )
-  (plain, early) = World { film, build_fixed: each(30_000.0, 300_000.0) }.overspend()
-  expect plain <= 1.05 and early <= 1.05
+  expect World { film, build_fixed: each(30_000.0, 300_000.0) }.worst_overspend() <= 1.05
 }
 
 // The yardstick is the swings alone, as a fixed margin could be lucky in when they begin.

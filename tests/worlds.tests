@@ -3,7 +3,7 @@ import math { tau }
 import slack { Position, Reason, Region, Settings, Tuner }
 import vectors { vec3 }
 import ./films { Film, Schedule, by_coordinate, frames }
-import ./helpers { usual }
+import ./helpers { least_cost, usual, whole }
 
 // A run has this many frames to settle in, and the rest are counted.
 const settling_frames = 2000
@@ -119,7 +119,6 @@ fn World.pairs(self, frame: Int, margin: F64) -> F64 {
 
 fn use_time(pairs: F64) -> F64 { 2000.0 + pairs }
 fn World.build_time(self, pairs: F64) -> F64 { @build_fixed + 4.0 * pairs }
-fn whole(amount: F64) -> Int { amount.round().to_int() else panic("an amount is finite") }
 
 fn World.report(self, edit tuner: Tuner, frame: Int) {
   if @boxes.get(frame) is some(box) { tuner.record_box(box.corner, box.sides) }
@@ -195,9 +194,7 @@ fn World.run_fixed(self, margin: F64) -> F64 {
 }
 
 pub fn World.best_fixed_cost(self) -> F64 {
-  Settings { min_margin, max_margin, .. } = @settings
-  margins = List.filled_by(121, i => min_margin * (max_margin / min_margin).pow(F64(i) / 120.0))
-  margins.map(margin => @run_fixed(margin)).min() else panic("there are 121")
+  least_cost(@settings, 121, margin => @run_fixed(margin))
 }
 
 // Returns the tuner's cost as a multiple of the best fixed margin's, by default and with
