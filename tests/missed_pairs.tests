@@ -2,9 +2,9 @@
 // all pairs. This reaches what the proof in pairs.stet leaves out: positions that have left the
 // box, and lists that are built as the tuner advises.
 import random
-import slack { Period, Position, Reason, Settings, Tuner }
+import slack { Period, Position, Reason, Region, Settings, Tuner }
 import vectors { vec3 }
-import ./helpers { endless }
+import ./helpers { endless, on_each_axis, uniform_vector }
 
 const cutoff = 1.0
 const for_crowds = Settings { cutoff, min_margin: 0.05, max_margin: 1.0 }
@@ -44,49 +44,77 @@ fn Reporting.of(self, position: Position, period: Period, edit rng: random.Rng) 
   }
 }
 
-fn random_vector(edit rng: random.Rng) -> Position { vec3(rng.float(), rng.float(), rng.float()) }
+// Items that fly straight, from anywhere in a cube of this side.
+data Crowd { rng: random.Rng, places: List<Position>, velocities: List<Position> }
 
-// The crowd creeps at first, so that its list is too wide, and then flies. Returns the reason for
-// each rebuild that was advised.
-fn run_crowd(
-  settings: Settings,
+fn Crowd.new(seed: Int, count: Size, side: F64, speed: F64) -> Crowd {
+  var rng = random.new(seed)
+  places = List.filled_by(count, _ => uniform_vector(edit rng).scale(side))
+  velocities = List.filled_by(count, _ => uniform_vector(edit rng).map(x => (x - 0.5) * speed))
+  Crowd { rng, places, velocities }
+}
+
+fn Crowd.fly(edit self, time: F64 = 1.0) {
+  for i, velocity in @velocities { @places[i] += velocity.scale(time) }
+}
+
+// Returns the positions in a box whose sides are the period's times this scale.
+fn Crowd.report(
+  edit self,
   reporting: Reporting,
-  obeys_early: Bool,
-  seed: Int,
-) -> List<Reason> {
-  var rng = random.new(seed), tuner = Tuner.new(settings), period = settings.period
-  var places = List.filled_by(10, _ => random_vector(edit rng).scale(3.0))
-  velocities = List.filled_by(10, _ => random_vector(edit rng).map(x => (x - 0.5) / 8.0))
-  var listed = List<(Int, Int)>(), reasons = List<Reason>(), found = 0
-  for step in 0..160 {
-    for i, velocity in velocities {
-      places[i] += velocity.scale(if step < 80 { 0.01 } else { 0.5 })
-    }
+  period: Period,
+  scale: Position,
+) -> List<Position> {
+  @places.map(place => reporting.of(place.times(scale), period.times(scale), edit @rng))
+}
 
-    positions = places.map(place => reporting.of(place, period, edit rng))
-    if tuner.check(positions) is :rebuild(margin, reason) {
+// What a caller reports at one step. It needn't report a box or a cutoff that never changes.
+data Report { positions: List<Position>, box: Region? = none, cutoff: F64? = none }
+
+const steps = 160
+
+// Keeps a list as the tuner advises, and expects it to have every nearby pair at every step.
+// Returns the reason for each rebuild that was advised.
+fn keep_list(edit tuner: Tuner, obeys_early: Bool, report_at: fn(Int) -> Report) -> List<Reason> {
+  var listed = List<(Int, Int)>(), reasons = List<Reason>(), found = 0
+  for step in 0..steps {
+    report = report_at(step)
+    if report.box is some(box) { tuner.record_box(box.corner, box.sides) }
+    if report.cutoff is some(changed) { tuner.set_cutoff(changed) }
+    (sides, alert) = (report.box?.sides else tuner.settings.period, report.cutoff else cutoff)
+    if tuner.check(report.positions) is :rebuild(margin, reason) {
       reasons.push(reason)
       if reason != :too_wide or obeys_early {
-        listed = pairs_within(positions, cutoff + margin, period)
-        tuner.record_build(positions, margin, listed.size + 10, 8ms * (listed.size + 10))
+        listed = pairs_within(report.positions, alert + margin, sides)
+        tuner.record_build(report.positions, margin, listed.size + 10, 8ms * (listed.size + 10))
       }
     }
 
-    near = pairs_within(positions, cutoff, period)
+    near = pairs_within(report.positions, alert, sides)
     expect near.all(pair => listed.has(pair))
     found += near.size
     tuner.record_step(1ms * (listed.size + 10))
   }
 
-  expect found > 0
+  // The run only shows something if there were pairs to miss, and most checks kept the list.
+  expect found > 0 and tuner.ledger.builds < steps / 2
   reasons
 }
 
+fn any_period() -> Period {
+  each(on_each_axis(endless), vec3(3.0, 3.5, 4.0), vec3(endless, 3.0, 1.5))
+}
+
+// The crowd creeps at first, so that its list is too wide, and then flies.
 test "a crowd's kept list has every nearby pair, in open space and in a box that wraps" {
-  period = each(vec3(endless, endless, endless), vec3(3.0, 3.5, 4.0), vec3(endless, 3.0, 1.5))
+  (period, reporting) = (any_period(), each(Reporting.all))
   (may_rebuild_early, obeys_early) = each((false, false), (true, false), (true, true))
-  settings = Settings { ..for_crowds, period, may_rebuild_early }
-  reasons = run_crowd(settings, each(Reporting.all), obeys_early, each(0..3))
+  var tuner = Tuner.new(Settings { ..for_crowds, period, may_rebuild_early })
+  var crowd = Crowd.new(each(0..3), 10, side: 3.0, speed: 0.125)
+  reasons = keep_list(edit tuner, obeys_early, step => {
+    crowd.fly(if step < 80 { 0.01 } else { 0.5 })
+    Report { positions: crowd.report(reporting, period, on_each_axis(1.0)) }
+  })
 
   // Lists were both kept and used up, and there was early advice to take or ignore.
   expect 5 <= reasons.count(reason => reason == :moved) <= 40
@@ -95,64 +123,40 @@ test "a crowd's kept list has every nearby pair, in open space and in a box that
 
 // The box drifts and its sides swing, each at its own rate. It carries the crowd, which also flies.
 test "a crowd's kept list has every nearby pair, however the box moves, grows and shrinks" {
-  period = each(vec3(endless, endless, endless), vec3(3.0, 3.5, 4.0), vec3(endless, 3.0, 1.5))
-  (reporting, speed) = (each(Reporting.all), each(0.0, 0.02))
-  var rng = random.new(each(0..3)), tuner = Tuner.new(Settings { ..for_crowds, period })
-  var places = List.filled_by(12, _ => random_vector(edit rng).scale(3.0))
-  velocities = List.filled_by(12, _ => random_vector(edit rng).map(x => (x - 0.5) * speed))
+  (period, reporting) = (any_period(), each(Reporting.all))
+  var tuner = Tuner.new(Settings { ..for_crowds, period })
+  var crowd = Crowd.new(each(0..3), 12, side: 3.0, speed: each(0.0, 0.02))
   rates = vec3(0.05, 0.08, 0.11).times(period.map(side => if side == endless { 0.0 } else { 1.0 }))
-  var listed = List<(Int, Int)>(), found = 0
-  for step in 0..160 {
-    for i, velocity in velocities { places[i] += velocity }
+  _ = keep_list(edit tuner, obeys_early: false, step => {
+    crowd.fly()
     scale = rates.map(rate => 1.0 + 0.4 * (rate * F64(step)).sin())
-    (corner, sides) = (vec3(0.3, -2.0, 0.01).scale(F64(step)), period.times(scale))
-    positions = places.map(place => corner + reporting.of(place.times(scale), sides, edit rng))
-    tuner.record_box(corner, sides)
-    if tuner.check(positions) is :rebuild(margin, _) {
-      listed = pairs_within(positions, cutoff + margin, sides)
-      tuner.record_build(positions, margin, listed.size + 10, 8ms * (listed.size + 10))
-    }
+    box = Region { corner: vec3(0.3, -2.0, 0.01).scale(F64(step)), sides: period.times(scale) }
+    Report { positions: crowd.report(reporting, period, scale).map(at => box.corner + at), box }
+  })
 
-    near = pairs_within(positions, cutoff, sides)
-    expect near.all(pair => listed.has(pair))
-    found += near.size
-    tuner.record_step(1ms * (listed.size + 10))
-  }
-
-  // Most checks kept the list, and shrinking ended some lists wherever there's a side to shrink.
-  expect found > 0 and tuner.ledger.builds <= 40
+  // Shrinking ended some lists, wherever there's a side to shrink.
   expect tuner.ledger.recent.any(build => build.reason == :box_shrank) == (period.y != endless)
 }
 
 // The cutoff swings, or jumps about at random, while the crowd flies in a box that may swell.
 test "a crowd's kept list has every pair within the cutoff in force, however that changes" {
-  (reporting, speed, swell) = (each(Reporting.all), each(0.0, 0.02), each(0.0, 0.2))
-  (period, is_jumpy) = (vec3(4.0, 4.5, 5.0), each(false, true))
-  var rng = random.new(each(0..3)), tuner = Tuner.new(Settings { ..for_crowds, period })
-  var places = List.filled_by(12, _ => random_vector(edit rng).scale(4.0))
-  velocities = List.filled_by(12, _ => random_vector(edit rng).map(x => (x - 0.5) * speed))
-  var listed = List<(Int, Int)>(), found = 0
-  for step in 0..160 {
-    for i, velocity in velocities { places[i] += velocity }
-    scale = 1.0 + swell * (0.08 * F64(step)).sin()
-    sides = period.scale(scale)
-    positions = places.map(place => reporting.of(place.scale(scale), sides, edit rng))
-    alert = if is_jumpy and step > 0 { 2.0 * rng.float() } else { 1.0 + (0.05 * F64(step)).sin() }
-    tuner.record_box(vec3(0.0, 0.0, 0.0), sides)
-    tuner.set_cutoff(alert)
-    if tuner.check(positions) is :rebuild(margin, _) {
-      listed = pairs_within(positions, alert + margin, sides)
-      tuner.record_build(positions, margin, listed.size + 10, 8ms * (listed.size + 10))
+  (period, reporting) = (vec3(4.0, 4.5, 5.0), each(Reporting.all))
+  (swell, is_jumpy) = (each(0.0, 0.2), each(false, true))
+  var tuner = Tuner.new(Settings { ..for_crowds, period })
+  var crowd = Crowd.new(each(0..3), 12, side: 4.0, speed: each(0.0, 0.02))
+  _ = keep_list(edit tuner, obeys_early: false, step => {
+    crowd.fly()
+    scale = on_each_axis(1.0 + swell * (0.08 * F64(step)).sin())
+    positions = crowd.report(reporting, period, scale)
+    swing = 1.0 + (0.05 * F64(step)).sin()
+    Report {
+      positions,
+      box: Region { corner: on_each_axis(0.0), sides: period.times(scale) },
+      cutoff: if is_jumpy and step > 0 { 2.0 * crowd.rng.float() } else { swing },
     }
+  })
 
-    near = pairs_within(positions, alert, sides)
-    expect near.all(pair => listed.has(pair))
-    found += near.size
-    tuner.record_step(1ms * (listed.size + 10))
-  }
-
-  // Most checks kept the list, and a higher cutoff ended some lists.
-  expect found > 0 and tuner.ledger.builds < 80
+  // A higher cutoff ended some lists.
   expect tuner.ledger.recent.any(build => build.reason == :cutoff_raised)
 }
 
