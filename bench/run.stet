@@ -65,5 +65,9 @@ pub inline fn Run.play(self) -> Text {
     tuner.record_step(2ms)
   }
 
+  summary(tuner)
+}
+
+pub inline fn summary(tuner: Tuner) -> Text {
   "{tuner.ledger.builds} builds, margin {tuner.margin}"
 }
