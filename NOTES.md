@@ -16,7 +16,7 @@
    list doesn't grow by volume or my box changes. That holds with several moves to a step, and with
    several steps to a check. README.md gives the limits.
 7. With 500 items or more, a check is no slower than at commit ebc4203, in a fixed box or a changing
-   one: it takes at most 2% more instructions, and no more time. With 8 items, or in a program that
+   one, and the runs in bench/ take at most 2% more instructions. With 8 items, or in a program that
    checks from two places, it's no slower than at 27b9f3a. No test that always runs may pass or fail
    by a timing.
 

@@ -126,8 +126,9 @@ in the settings.
 | `may_rebuild_early` | This is off by default, and is explained above. |
 
 The tuner keeps two copies of the positions. `check` takes two passes over them, at about 2.5 ns an
-item in all, or 4 ns in a box that has changed. Choosing a margin takes about 20 µs. Times are
-counted in microseconds, so steps and builds that are much shorter than that can't be tuned.
+item in all. It's a little more in a box that has only moved, and 4 ns in one whose sides have
+changed. Choosing a margin takes about 20 µs. Times are counted in microseconds, so steps and builds
+that are much shorter than that can't be tuned.
 
 ## What's proved
 The *room* is the margin, less what a shrinking box and a higher cutoff have used up. "Steps, boxes
@@ -361,6 +362,9 @@ steadily, or go straight while it swings by 1% every 20 to 2,000 steps.
 ## Working on the package
 `stet prove --thorough` proves the claims, and `stet test --thorough --scripts` runs the tests and
 the example above. NOTES.md has the rules that must always hold.
+
+Those don't look at speed. After a change to `check` or what it calls, run `slow/speed.sh`. It
+builds the programs in bench/ against earlier commits, and compares their instructions and times.
 
 | To find | Read |
 |-|-|

@@ -1,7 +1,7 @@
 // Measures how far items have moved since a list was built.
 
 import vectors { Vec3 }
-import ./region { Change }
+import ./region { Change, Kind }
 
 must only panic explicitly
 
@@ -27,17 +27,17 @@ pub inline fn two_largest(before: [Position], now: [Position], change: Change) -
     }
   }
 
-  // Each case gets its own copy of the loop, so that a fixed box doesn't pay for carrying.
-  if change.is_none() {
-    measure(before, now, change, is_fixed: true)
-  } else {
-    measure(before, now, change, is_fixed: false)
+  // Each kind gets its own copy of the loop, so that it only pays for the carrying that it needs.
+  match change.kind() {
+    :fixed => measure(before, now, change, :fixed)
+    :shifted => measure(before, now, change, :shifted)
+    :resized => measure(before, now, change, :resized)
   }
 }
 
-inline fn measure(before: [Position], now: [Position], change: Change, is_fixed: Bool) -> F64 {
+inline fn measure(before: [Position], now: [Position], change: Change, kind: Kind) -> F64 {
   require before.size == now.size
-  proved require is_fixed == change.is_none()
+  proved require kind == change.kind()
 
   spec starts = region.carried(before, change)
   claim result >= 0.0
@@ -48,7 +48,7 @@ inline fn measure(before: [Position], now: [Position], change: Change, is_fixed:
     }
   }
 
-  period = change.now.sides
+  (shift, carrier, period) = (change.shift(), change.carrier(), change.now.sides)
 
   // Both are squared, so that the loop takes no roots.
   var largest = 0.0, second = 0.0
@@ -66,7 +66,13 @@ inline fn measure(before: [Position], now: [Position], change: Change, is_fixed:
       i == largest_at or square(starts[i], now[i], period) <= second
     }
 
-    start = if is_fixed { before[at] } else { change.carry(before[at]) }
+    start = match kind {
+      :fixed => before[at]
+      :shifted => before[at] + shift
+      :resized => carrier.carry(before[at])
+    }
+
+    prove identical(start, starts[at]) by { region.each_kind_carries_alike(before[at], change) }
     proof wrapping_only_shortens(start, now[at], period)
     if direct_squared(start, now[at]) <= second { continue }
     squared = distance_squared(start, now[at], period)
@@ -107,7 +113,7 @@ inline fn measure(before: [Position], now: [Position], change: Change, is_fixed:
 
 // Wrapping never makes a movement longer, so this is enough to pass over nearly every item.
 inline fn direct_squared(a: Position, b: Position) -> F64 {
-  (x, y, z) = ((b.x - a.x).abs(), (b.y - a.y).abs(), (b.z - a.z).abs())
+  (x, y, z) = (b.x - a.x, b.y - a.y, b.z - a.z)
   x * x + y * y + z * z
 }
 
@@ -179,6 +185,9 @@ proof fn wrapping_only_shortens(a: Position, b: Position, period: Period) {
   claim direct_squared(a, b).is_nan() or square(a, b, period) <= direct_squared(a, b)
 
   (x, y, z) = ((b.x - a.x).abs(), (b.y - a.y).abs(), (b.z - a.z).abs())
+  sign_is_squared_away(b.x - a.x)
+  sign_is_squared_away(b.y - a.y)
+  sign_is_squared_away(b.z - a.z)
   if x >= 0.0 and y >= 0.0 and z >= 0.0 {
     (u, v, w) = (shorter_way(x, period.x), shorter_way(y, period.y), shorter_way(z, period.z))
     way_is_shorter(x, period.x)
@@ -186,6 +195,17 @@ proof fn wrapping_only_shortens(a: Position, b: Position, period: Period) {
     way_is_shorter(z, period.z)
     sums_in_order(u * u, v * v, x * x, y * y)
     sums_in_order(u * u + v * v, w * w, x * x + y * y, z * z)
+  }
+}
+
+proof fn sign_is_squared_away(x: F64) {
+  claim identical(x * x, x.abs() * x.abs())
+
+  if x > 0.0 {
+    prove identical(x.abs(), x)
+  } else if x < 0.0 {
+    prove identical(x.abs(), -x)
+    prove identical(x * x, (-x) * (-x))
   }
 }
 

@@ -1,7 +1,8 @@
 import vectors { vec3 }
+import ./region { Region }
 
 fn fixed(period: Period) -> Change {
-  box = region.Region.at_origin(period)
+  box = Region.at_origin(period)
   Change { then: box, now: box }
 }
 
@@ -51,4 +52,24 @@ test "where space wraps, a movement is to the nearest image" (from: GridPoint, t
   }
 
   expect two_largest([position(from)], [position(to)], fixed(period)) == lengths.min()
+}
+
+test "each kind of change has its own loop, which measures from where an item is carried" {
+  then = Region { corner: vec3(1.0, 2.0, 3.0), sides: vec3(64.0, 32.0, F64.infinity()) }
+  (now, carried) = each(
+    (then, vec3(5.0, 6.0, 7.0)),
+    (Region { ..then, corner: vec3(2.0, 0.0, 6.0) }, vec3(6.0, 4.0, 10.0)),
+    (Region { ..then, sides: vec3(32.0, 32.0, F64.infinity()) }, vec3(3.0, 6.0, 7.0)),
+    (Region { corner: vec3(2.0, 0.0, 6.0), sides: then.sides * 2.0 }, vec3(10.0, 8.0, 10.0)),
+  )
+
+  moved = [carried + vec3(0.0, 0.0, -1.0), carried, carried + vec3(-3.0, 4.0, 0.0)]
+  expect two_largest(List.filled(3, vec3(5.0, 6.0, 7.0)), moved, Change { then, now }) == 6.0
+}
+
+test "a side that keeps its length loses no digits to a far corner, even if another changes" {
+  then = Region { corner: vec3(1e15, -1e300, 0.0), sides: vec3(F64.infinity(), 8.0, 8.0) }
+  sides = Period { ..then.sides, z: each(8.0, 4.0) }
+  now = Region { corner: then.corner + vec3(1.0, 0.0, 0.0), sides }
+  expect two_largest([vec3(0.3, 0.3, 0.0)], [vec3(1.3, 0.3, 0.0)], Change { then, now }) == 0.0
 }

@@ -20,9 +20,16 @@ internal fn Region.at_origin(sides: Period) -> Region { Region { corner: Vec3.ze
 // The box at some earlier moment, such as a build, and the box that's in force.
 pub data Change { then: Region, now: Region }
 
-pub inline fn Change.is_none(self) -> Bool {
-  @now.corner == @then.corner and @now.sides == @then.sides
+// Whether a box is as it was, has only moved, or has other sides.
+pub type Kind = fixed | shifted | resized
+
+pub inline fn Change.kind(self) -> Kind {
+  if @now.sides != @then.sides { return :resized }
+  if @now.corner == @then.corner { :fixed } else { :shifted }
 }
+
+// Returns how far the corner has moved, and with it each item, if no side has changed.
+pub inline fn Change.shift(self) -> Vec3<F64> { @now.corner - @then.corner }
 
 // Returns how many times as long each side has become.
 pub fn Change.ratios(self) -> Vec3<F64> {
@@ -34,21 +41,34 @@ fn ratio(then: F64, now: F64) -> F64 {
   if now == then { 1.0 } else { now / then }
 }
 
-// Returns where the box has taken an item that was at this position.
-pub fn Change.carry(self, position: Position) -> Position {
+// How a change carries items along. It's worked out once for them all, and then treats each axis
+// alike, so that a loop over the items has nothing to decide.
+pub data Carrier { x: AxisCarrier, y: AxisCarrier, z: AxisCarrier }
+
+pub data AxisCarrier { from: F64, to: F64, ratio: F64 }
+
+pub inline fn Change.carrier(self) -> Carrier {
   (from, to, ratios) = (@then.corner, @now.corner, @ratios())
-  vec3(
-    carry_along(position.x, from.x, to.x, ratios.x),
-    carry_along(position.y, from.y, to.y, ratios.y),
-    carry_along(position.z, from.z, to.z, ratios.z),
-  )
+  Carrier {
+    x: AxisCarrier.of(from.x, to.x, ratios.x),
+    y: AxisCarrier.of(from.y, to.y, ratios.y),
+    z: AxisCarrier.of(from.z, to.z, ratios.z),
+  }
 }
 
-// A side that keeps its length only needs a shift, which loses no digits to a corner that's far
-// off.
-fn carry_along(at: F64, from: F64, to: F64, ratio: F64) -> F64 {
-  if ratio == 1.0 { at + (to - from) } else { to + (at - from) * ratio }
+// A side that keeps its length only needs a shift. Measuring that from 0 loses no digits to a
+// corner that's far off.
+inline fn AxisCarrier.of(from: F64, to: F64, ratio: F64) -> AxisCarrier {
+  if ratio == 1.0 { return AxisCarrier { from: 0.0, to: to - from, ratio: 1.0 } }
+  AxisCarrier { from, to, ratio }
 }
+
+// Returns where the box has taken an item that was at this position.
+pub inline fn Carrier.carry(self, position: Position) -> Position {
+  vec3(@x.carry(position.x), @y.carry(position.y), @z.carry(position.z))
+}
+
+inline fn AxisCarrier.carry(self, at: F64) -> F64 { @to + (at - @from) * @ratio }
 
 // The least share of its distance that a pair keeps, if it's only carried.
 pub data Squeeze { share: F64 }

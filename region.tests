@@ -9,13 +9,13 @@ fn resized(x: F64, y: F64, z: F64) -> Change {
 test "an item is carried from corner to corner, and scaled on each axis" {
   then = Region { corner: vec3(1.0, 2.0, 3.0), sides: vec3(16.0, 8.0, endless) }
   now = Region { corner: vec3(-2.0, 5.0, 10.0), sides: vec3(20.0, 4.0, endless) }
-  expect Change { then, now }.carry(vec3(5.0, 5.0, 5.0)) == vec3(3.0, 6.5, 12.0)
+  expect Change { then, now }.carrier().carry(vec3(5.0, 5.0, 5.0)) == vec3(3.0, 6.5, 12.0)
 }
 
 test "a corner that's far from the items carries them by just as much as it moves" {
   then = Region { corner: vec3(1e15, -1e300, 0.0), sides: movement.unbounded }
   now = Region { ..then, corner: vec3(1e15 + 1.0, -1e300, 0.0) }
-  expect Change { then, now }.carry(vec3(0.3, 0.3, 0.3)) == vec3(1.3, 0.3, 0.3)
+  expect Change { then, now }.carrier().carry(vec3(0.3, 0.3, 0.3)) == vec3(1.3, 0.3, 0.3)
 }
 
 test "the side that shrinks the most takes the room, and growing adds none" {

@@ -1,4 +1,5 @@
-// Why the room is never more than the margin, and is all of it unless the box has shrunk.
+// Why the room is never more than the margin, and is all of it unless the box has shrunk. And why
+// each way of carrying an item gives the same place.
 
 part of region
 
@@ -38,4 +39,28 @@ proof fn share_is_taken(squeeze: F64, reach: F64, margin: F64) {
   claim if squeeze == 1.0 { margin - (1.0 - squeeze) * reach == margin }
 
   prove 0.0 <= 1.0 - squeeze <= 1.0
+}
+
+// However an item's place is worked out, it's exactly the one that the claims speak of.
+pub proof fn each_kind_carries_alike(at: Position, change: Change) {
+  claim identical(place(at, change), match change.kind() {
+    :fixed => at
+    :shifted => at + change.shift()
+    :resized => change.carrier().carry(at)
+  })
+
+  (from, to, ratios) = (change.then.corner, change.now.corner, change.ratios())
+  axis_carries_exactly(at.x, from.x, to.x, ratios.x)
+  axis_carries_exactly(at.y, from.y, to.y, ratios.y)
+  axis_carries_exactly(at.z, from.z, to.z, ratios.z)
+}
+
+proof fn axis_carries_exactly(at: F64, from: F64, to: F64, ratio: F64) {
+  claim identical(AxisCarrier.of(from, to, ratio).carry(at), coordinate(at, from, to, ratio))
+
+  if ratio == 1.0 { shifts_exactly(at, to - from) }
+}
+
+proof fn shifts_exactly(at: F64, shift: F64) {
+  claim identical(shift + (at - 0.0) * 1.0, at + shift)
 }
