@@ -184,10 +184,12 @@ pub proof fn staying_is_no_movement(at: Position, period: Period) {
 proof fn wrapping_only_shortens(a: Position, b: Position, period: Period) {
   claim direct_squared(a, b).is_nan() or square(a, b, period) <= direct_squared(a, b)
 
-  (x, y, z) = ((b.x - a.x).abs(), (b.y - a.y).abs(), (b.z - a.z).abs())
+  // On each axis, the difference has the same square as the length.
   sign_is_squared_away(b.x - a.x)
   sign_is_squared_away(b.y - a.y)
   sign_is_squared_away(b.z - a.z)
+
+  (x, y, z) = ((b.x - a.x).abs(), (b.y - a.y).abs(), (b.z - a.z).abs())
   if x >= 0.0 and y >= 0.0 and z >= 0.0 {
     (u, v, w) = (shorter_way(x, period.x), shorter_way(y, period.y), shorter_way(z, period.z))
     way_is_shorter(x, period.x)
@@ -201,12 +203,7 @@ proof fn wrapping_only_shortens(a: Position, b: Position, period: Period) {
 proof fn sign_is_squared_away(x: F64) {
   claim identical(x * x, x.abs() * x.abs())
 
-  if x > 0.0 {
-    prove identical(x.abs(), x)
-  } else if x < 0.0 {
-    prove identical(x.abs(), -x)
-    prove identical(x * x, (-x) * (-x))
-  }
+  if x < 0.0 { prove identical(x * x, (-x) * (-x)) }
 }
 
 proof fn way_is_shorter(length: F64, period: F64) {

@@ -50,6 +50,8 @@ pub proof fn each_kind_carries_alike(at: Position, change: Change) {
   })
 
   (from, to, ratios) = (change.then.corner, change.now.corner, change.ratios())
+
+  // The carrier is exact along each axis.
   axis_carries_exactly(at.x, from.x, to.x, ratios.x)
   axis_carries_exactly(at.y, from.y, to.y, ratios.y)
   axis_carries_exactly(at.z, from.z, to.z, ratios.z)
