@@ -27,8 +27,8 @@ build() {
     cp bench/*.stet "$package/bench"
   fi
 
-  (cd "$package" && stet build "bench/$caller.stet" -o "$work/$version.$caller") > "$work/log" 2>&1 ||
-    { cat "$work/log"; exit 1; }
+  (cd "$package" && stet build "bench/$caller.stet" -o "$work/$version.$caller") \
+    > "$work/log" 2>&1 || { cat "$work/log"; exit 1; }
 }
 
 # Prints how many millions of instructions a command takes.
